@@ -1,0 +1,3 @@
+# derivcheck
+
+A Stet package that checks hand-written derivatives. SPEC.md describes it.
