@@ -1,0 +1,40 @@
+// What one output did on one side of a point, as the step shrank by a factor of four at each level.
+//
+// NaN stands for a number that isn't known, because a step was out of bounds or the function had no
+// finite value there. It spreads to exactly the estimates that depend on that step.
+
+// The weights in `Side.estimate` depend on this.
+pub const shrink = 4.0
+
+// `changes` has how far the output moved at each level. `top_step` is negative on the left.
+pub data Side { top_step: F64, changes: List<F64> }
+
+// The length of the step at a level, where 0 is the longest.
+pub fn Side.step(self, level: Int) -> F64 { @top_step.abs().ldexp(-2 * level) }
+
+pub fn Side.secant(self, level: Int) -> F64 { @changes[level] / @step(level).copysign(@top_step) }
+
+// Extrapolates three secants to a step of zero (Richardson's method), which is exact for a cubic.
+pub fn Side.estimate(self, level: Int) -> F64 {
+  (fine, middle, coarse) = (@secant(level), @secant(level - 1), @secant(level - 2))
+  fine + (fine - middle) * (19.0 / 45.0) - (middle - coarse) / 45.0
+}
+
+// The first level that has a drift.
+pub const first_level = 3
+
+// How far the estimate moved from the level before. While curvature dominates, this is 64 times
+// smaller at each level. Once rounding does, it's about 4 times larger.
+pub fn Side.drift(self, level: Int) -> F64 { (@estimate(level) - @estimate(level - 1)).abs() }
+
+// The drift in the output's own units, in which noise is the same size at every level.
+pub fn Side.roughness(self, level: Int) -> F64 { @drift(level) * @step(level) }
+
+// A bound on how much further the estimate would drift if the step shrank to nothing.
+pub fn Side.curvature_error(self, level: Int) -> F64 {
+  (drift, next) = (@drift(level), @drift(level + 1))
+
+  // Near a power such as x^1.1 the drifts shrink slowly, and add up to far more than the first.
+  rest = if 0.0 < next <= 1.1 * drift { next / max(1.0 - next / drift, 0.01) } else { next }
+  2.0 * max(drift, rest)
+}
