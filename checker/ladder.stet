@@ -5,6 +5,10 @@ import ./side { Side, first_level }
 // The true slope is taken to be within `error` of `value`. `step` is the step that was chosen.
 pub data Slope { value: F64, error: F64, step: F64 }
 
+// `split` has the left and the right slope, which clearly differ. `unknown` means that neither side
+// had enough finite values in a row.
+pub type Reading = slope(Slope) | split(Slope, Slope) | unknown
+
 // One output along one direction. `base` is its value at the point itself.
 pub data Ladder { base: F64, left: Side, right: Side }
 
@@ -15,20 +19,48 @@ pub const fewest_levels = first_level + witness_levels + 1
 
 pub fn Ladder.levels(self) -> Int { @right.changes.size }
 
-// Returns none if there weren't enough finite values in a row on either side.
-pub fn Ladder.measure(self) -> Slope? {
-  var best: Slope? = none
+pub fn Ladder.measure(self) -> Reading {
+  var reading: Reading = :unknown
   for index, noise in @noise_by_level() {
     level = first_level + index
-    slope = join(@slope_on(@left, level, noise), @slope_on(@right, level, noise)) else continue
-
-    // A shorter step that contradicts a longer one has found a feature that the longer stepped
-    // over.
-    if best is some(kept) and kept.overlaps(slope) and kept.error <= slope.error { continue }
-    best = slope
+    reading = reading.refined(@slope_on(@left, level, noise), @slope_on(@right, level, noise))
   }
 
-  best
+  reading
+}
+
+// Takes in the slopes from the next shorter step. The sharpest reading is kept, but a shorter step
+// that contradicts a longer one has found a feature that the longer stepped over, so it wins.
+fn Reading.refined(self, left: Slope?, right: Slope?) -> Reading {
+  if left is some(a) and right is some(b) {
+    if clearly_differ(a, b) {
+      is_settled = self is :split(kept_a, kept_b) and kept_a.outranks(a) and kept_b.overlaps(b)
+      return if is_settled { self } else { :split(a, b) }
+    }
+
+    // A kink stands unless both sides are sharp enough to show that it's beside the point.
+    if self is :split(kept_a, kept_b) and hull(a, b).error > gap(kept_a, kept_b) / 4.0 {
+      return self
+    }
+
+    return @with_slope(hull(a, b))
+  }
+
+  only = (left else right) else return self
+  if self is :split(_, _) { self } else { @with_slope(only) }
+}
+
+fn Reading.with_slope(self, slope: Slope) -> Reading {
+  if self is :slope(kept) and kept.outranks(slope) { self } else { :slope(slope) }
+}
+
+// Whether the secants on a side grow without settling, as at a jump or at the tip of a square root.
+// `measure` can't tell that from noise.
+pub fn Ladder.runs_away(self, reading: Reading) -> Bool {
+  [@left.runaway(@base), @right.runaway(@base)].any(found => {
+    run = found else return false
+    not (reading is :slope(slope) and slope.step < run.step and slope.error < run.growth / 4.0)
+  })
 }
 
 // The noise at each usable level, from `first_level` on. It's the worst roughness that any finer
@@ -51,12 +83,16 @@ fn Ladder.slope_on(self, side: Side, level: Int, noise: F64) -> Slope? {
   if error.is_finite() { Slope { value: side.estimate(level), error, step } } else { none }
 }
 
-fn Slope.overlaps(self, other: Slope) -> Bool { @value.is_near(other.value, @error + other.error) }
+pub fn gap(a: Slope, b: Slope) -> F64 { (a.value - b.value).abs() }
 
-// One slope that covers whichever sides were measured.
-fn join(left: Slope?, right: Slope?) -> Slope? {
-  a = left else return right
-  b = right else return left
+pub fn clearly_differ(a: Slope, b: Slope) -> Bool { gap(a, b) > 2.0 * (a.error + b.error) }
+
+fn Slope.overlaps(self, other: Slope) -> Bool { gap(self, other) <= @error + other.error }
+
+fn Slope.outranks(self, other: Slope) -> Bool { @overlaps(other) and @error <= other.error }
+
+// One slope that covers both sides.
+pub fn hull(a: Slope, b: Slope) -> Slope {
   half_gap = (b.value - a.value) / 2.0
   Slope { value: a.value + half_gap, error: half_gap.abs() + max(a.error, b.error), step: a.step }
 }

@@ -3,9 +3,6 @@
 // NaN stands for a number that isn't known, because a step was out of bounds or the function had no
 // finite value there. It spreads to exactly the estimates that depend on that step.
 
-// The weights in `Side.estimate` depend on this.
-pub const shrink = 4.0
-
 // `changes` has how far the output moved at each level. `top_step` is negative on the left.
 pub data Side { top_step: F64, changes: List<F64> }
 
@@ -38,3 +35,33 @@ pub fn Side.curvature_error(self, level: Int) -> F64 {
   rest = if 0.0 < next <= 1.1 * drift { next / max(1.0 - next / drift, 0.01) } else { next }
   2.0 * max(drift, rest)
 }
+
+// Where a steady growth of the secants was last seen, and how much they grew there.
+pub data Runaway { step: F64, growth: F64 }
+
+// Noise doesn't keep one rate of growth for this many levels.
+const steady_levels = 5
+
+// Finds the finest stretch over which the secants grow at a steady rate and don't slow down.
+pub fn Side.runaway(self, base: F64) -> Runaway? {
+  var largest = 0.0
+  for change in @changes { largest = largest.max_ignoring_nan(change.abs()) }
+
+  // A stretch that begins with a smaller change than this could be one stair of the rounding.
+  least_change = max(1e-6 * largest, 1e3 * F64.epsilon() * base.abs())
+
+  var found: Runaway? = none, length = 0
+  for level in 3..@changes.size {
+    rate = @growth(level) / @growth(level - 1)
+    is_steady = rate > 0.99 and rate.is_near(@growth(level - 1) / @growth(level - 2), 0.05 * rate)
+    is_counted = is_steady and (length > 0 or @changes[level].abs() > least_change)
+    length = if is_counted { length + 1 } else { 0 }
+    if length >= steady_levels {
+      found = Runaway { step: @step(level), growth: @growth(level).abs() }
+    }
+  }
+
+  found
+}
+
+fn Side.growth(self, level: Int) -> F64 { @secant(level) - @secant(level - 1) }
