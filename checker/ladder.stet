@@ -19,6 +19,18 @@ pub const fewest_levels = first_level + witness_levels + 1
 
 pub fn Ladder.levels(self) -> Int { @right.changes.size }
 
+pub fn Ladder.finest_usable_step(self) -> F64 { @right.step(@levels() - witness_levels - 1) }
+
+// How steep the output gets near the point. It gives a scale to a slope of zero.
+pub fn Ladder.swing(self) -> F64 { max(@left.swing(), @right.swing()) }
+
+// Whether the shortest steps left the output exactly as it was.
+pub fn Ladder.ends_flat(self) -> Bool {
+  [@left.changes, @right.changes].all(changes => {
+    changes.last_items(first_level).all(change => change == 0.0 or change.is_nan())
+  })
+}
+
 pub fn Ladder.measure(self) -> Reading {
   var reading: Reading = :unknown
   for index, noise in @noise_by_level() {

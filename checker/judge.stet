@@ -1,0 +1,75 @@
+// Decides what a ladder says about a claimed slope.
+import ./ladder { Ladder, Reading, Slope, gap, hull }
+
+pub data Tolerance { relative: F64, absolute: F64 }
+
+// `corner` has the left and the right slope. `runaway` is a jump or an infinite slope.
+pub type Break = corner(F64, F64) | runaway
+
+pub type Finding =
+  | matches(Slope)  // The claim is as near as can be measured, and that's within the tolerance.
+  | close(Slope)    // There's a measurable difference, but it's within the tolerance.
+  | wrong(Slope)
+  | unsure(Slope?)  // The claim isn't ruled out, but the measurement is too rough to pass it.
+  | nonsmooth(Break)
+
+// What may be put down to rounding in the claimed slope itself, as a part of its size.
+pub const claim_rounding = 1e-12
+
+pub fn judge(ladder: Ladder, claimed: F64, tolerance: Tolerance) -> Finding {
+  reading = ladder.measure()
+  finding = compare(reading, claimed, margins_for(ladder, tolerance))
+  if finding is :wrong(_) | :unsure(_) and ladder.runs_away(reading) { return :nonsmooth(:runaway) }
+  finding
+}
+
+// A difference counts if it's over `slack` plus `relative` times the slope. A measurement can pass
+// a claim if its error is under `resolution` plus that same part of the slope.
+data Margins { relative: F64, slack: F64, resolution: F64 }
+
+fn margins_for(ladder: Ladder, tolerance: Tolerance) -> Margins {
+  Tolerance { relative, absolute } = tolerance
+  swing = ladder.swing()
+
+  // An output that visibly moves is held to its own scale, so that small units don't hide a slip.
+  // One that stands still, as 1 - tanh(20) does, may have a tiny slope that was rounded away.
+  slack = if ladder.ends_flat() { absolute } else { min(absolute, claim_rounding * swing) }
+  Margins { relative, slack, resolution: absolute + relative * swing }
+}
+
+fn Margins.allowance(self, slope: F64) -> F64 {
+  @slack + (@relative + claim_rounding) * slope.abs()
+}
+
+fn compare(reading: Reading, claimed: F64, margins: Margins) -> Finding {
+  match reading {
+    :unknown => :unsure(none)
+    :slope(slope) => compare_slope(slope, claimed, margins)
+    :split(left, right) => {
+      if gap(left, right) > margins.allowance(left.value) {
+        return :nonsmooth(:corner(left.value, right.value))
+      }
+
+      finding = compare_slope(hull(left, right), claimed, margins)
+      if finding is :matches(slope) { :close(slope) } else { finding }
+    }
+  }
+}
+
+fn compare_slope(slope: Slope, claimed: F64, margins: Margins) -> Finding {
+  Slope { value, error, .. } = slope
+  if not claimed.is_near(value, error + margins.allowance(value)) { return :wrong(slope) }
+  if error > margins.resolution + margins.relative * value.abs() { return :unsure(slope) }
+  is_exact = claimed.is_near(value, error + margins.slack + claim_rounding * value.abs())
+  if is_exact { :matches(slope) } else { :close(slope) }
+}
+
+// Whether a match is about as sharp as it will get, so that more steps would be wasted.
+pub fn is_settled(ladder: Ladder, slope: Slope) -> Bool {
+  // The long steps can pass right over a narrow feature, and then their error is as large as they
+  // are.
+  rounding = F64.epsilon() * ladder.base.abs() / slope.step
+  has_converged = ladder.ends_flat() or slope.error <= max(1e-3 * ladder.swing(), 100.0 * rounding)
+  has_converged
+    and (slope.error <= 1e-9 * slope.value.abs() or slope.step > ladder.finest_usable_step())
+}
