@@ -1,0 +1,112 @@
+// Chooses the directions to probe in, and how long their steps are.
+import random { Rng }
+import ./gate { Bounds, bounds_of }
+
+// How one coordinate may be moved.
+pub data Axis {
+  input: Size,
+  reach: F64,   // The longest step, for which there's room on at least one side.
+  weight: F64,  // Its move in a group's longest step. It's random, so that slips can't cancel out.
+  depth: Int,   // How often the longest step can be halved before it's lost in rounding.
+  delay: Int?,  // How often it's halved before it fits on both sides. On a bound, it never does.
+}
+
+// One coordinate moves along its unit vector, and a group of them along their weights.
+pub data Direction { axes: List<Axis> } where axes.size >= 1
+
+// Sorts the coordinates that have room to move into groups, each of which can share its steps. One
+// that's tiny, or on or near a bound, would otherwise spoil the steps of all the rest.
+pub fn group_axes(point: [F64], bounds: [Bounds], edit rng: Rng) -> List<Direction> {
+  var groups = Map<(Int, Int?), List<Axis>>()
+  for input, x in point {
+    axis = axis_for(input, x, bounds_of(bounds, input), edit rng) else continue
+    key = ((axis.depth - 36).floor_div(16), axis.delay.map(delay => delay / 16))
+    groups.get_or_insert(key, []).push(axis)
+  }
+
+  groups.map((_, axes) => Direction { axes })
+}
+
+fn axis_for(input: Size, x: F64, bounds: Bounds, edit rng: Rng) -> Axis? {
+  below = x - max(bounds.low, -F64.max_value())
+  above = min(bounds.high, F64.max_value()) - x
+  reach = min(max(x.abs(), 1.0) / 8.0, max(below, above))
+  if reach == 0.0 { return none }
+
+  // Zero has no size to go by, so it takes the size of its steps.
+  size = if x == 0.0 { 8.0 * reach } else { x.abs() }
+  shortest_step = max(size.ldexp(-46), F64.smallest_normal().ldexp(52))
+  near_room = min(below, above)
+  goes_up = if near_room >= reach { rng.chance(0.5) } else { above >= below }
+
+  Axis {
+    input,
+    reach,
+    weight: random_size(edit rng) * if goes_up { reach } else { -reach },
+    depth: exponent(reach) - exponent(shortest_step),
+    delay: if near_room > 0.0 { max(exponent(reach) - exponent(near_room), 0) } else { none },
+  }
+}
+
+// A weight that's never so small that it hides its entry.
+pub fn random_size(edit rng: Rng) -> F64 { 0.5 + 0.5 * rng.float() }
+
+fn exponent(x: F64) -> Int { x.frexp().1 }
+
+pub fn Direction.inputs(self) -> List<Size> { @axes.map(axis => axis.input) }
+
+pub fn Direction.is_single(self) -> Bool { @axes.size == 1 }
+
+pub fn Direction.is_two_sided(self) -> Bool { @axes.all(axis => axis.delay is not none) }
+
+pub fn Direction.halves(self) -> [Direction; 2] {
+  require @axes.size >= 2
+
+  middle = @axes.size / 2
+  [Direction { axes: @axes[..middle] }, Direction { axes: @axes[middle..] }]
+}
+
+fn Direction.component(self, axis: Axis) -> F64 {
+  if @is_single() { 1.0 } else { axis.weight }
+}
+
+pub fn Direction.vector(self, size: Size) -> List<F64> {
+  var vector = List.filled(size, 0.0)
+  for axis in @axes { vector[axis.input] = @component(axis) }
+  vector
+}
+
+// The least that an error of 1 in one entry changes the slope along this direction.
+pub fn Direction.least_component(self) -> F64 {
+  var least = F64.infinity()
+  for axis in @axes { least = min(least, @component(axis).abs()) }
+  least
+}
+
+// A lone coordinate's step has only six bits, so that adding it to the coordinate rarely rounds. It
+// isn't a power of two, since a function may well repeat at one.
+pub fn Direction.top_step(self) -> F64 {
+  if @is_single() { (45.0 / 64.0).ldexp(exponent(@axes[0].reach) - 1) } else { 1.0 }
+}
+
+// How many steps there are, when each is a quarter of the one before.
+pub fn Direction.levels(self) -> Int {
+  var depth = @axes[0].depth
+  for axis in @axes { depth = min(depth, axis.depth) }
+  max(depth / 2 + 1, 0)
+}
+
+pub fn Direction.moved(self, point: [F64], step: F64) -> List<F64> {
+  // No other coordinate moves.
+  claim result.size == point.size
+  claim every i, x in point {
+    identical(result[i], x) or any axis in @axes { axis.input == i }
+  }
+
+  var position = copy point
+  for axis in @axes {
+    position[axis.input] = point[axis.input] + step * @component(axis)
+  }
+
+  position
+}
