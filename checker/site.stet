@@ -1,0 +1,37 @@
+// One test point, and the calls that are made at it. `ask` is always the way through the gate.
+import ./gate { Call }
+import ./judge { Tolerance }
+
+// One of the user's functions returned a list of the wrong length.
+pub data WrongSize { call: Call, expected: Size, found: Size }
+
+WrongSize is Shown {
+  fn text(self) -> Text {
+    "`{@call}` returned {@found} numbers where {@expected} were expected"
+  }
+}
+
+// `values` is the function's result at the point, which is within the bounds.
+pub data Site { point: List<F64>, values: List<F64>, tolerance: Tolerance }
+
+// Returns none if the position is out of bounds.
+pub fn Site.values_at<E>(
+  self,
+  position: [F64],
+  ask: fn(Call, [F64], [F64]) -> List<F64>? fails E,
+) -> List<F64>? {
+  sized(try ask(:function, position, []), :function, @values.size)
+}
+
+pub fn Site.forward<E>(
+  self,
+  vector: [F64],
+  ask: fn(Call, [F64], [F64]) -> List<F64>? fails E,
+) -> List<F64> {
+  sized(ask(:forward, @point, vector) else panic("the point is in bounds"), :forward, @values.size)
+}
+
+fn sized(take numbers: List<F64>, call: Call, expected: Size) -> List<F64> {
+  if numbers.size != expected { fail WrongSize { call, expected, found: numbers.size } }
+  numbers
+}
