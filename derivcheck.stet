@@ -3,5 +3,41 @@
 pub module
 
 import ./checker/gate
+import ./checker/judge
+import ./checker/ladder
+import ./checker/report
+import ./checker/run
+import ./checker/site
 
+pub type Options = run.Options
+pub type Margin = run.Margin
 pub type Bounds = gate.Bounds
+
+pub type Report = report.Report
+pub type PointReport = report.PointReport
+pub type Verdict = report.Verdict
+pub type Entry = report.Entry
+pub type Form = report.Form
+pub type Slope = ladder.Slope
+pub type Kink = report.Kink
+pub type Break = judge.Break
+pub type Doubt = report.Doubt
+pub type Unmeasured = report.Unmeasured
+
+pub type BadInput = run.BadInput
+pub type WrongSize = site.WrongSize
+pub type Call = gate.Call
+
+// Checks `forward(x, v)`, which should be the derivative of `function` at x in the direction v.
+pub fn check_forward<E>(
+  function: fn([F64]) -> List<F64> fails E,
+  forward: fn([F64], [F64]) -> List<F64> fails E,
+  points: [List<F64>],
+  options: Options = Options {},
+) -> Report fails E | run.BadInput | site.WrongSize {
+  run.run(points, options, (call, x, vector) => match call {
+    :function => function(x)
+    :forward => forward(x, vector)
+    :transposed => panic("there's no transposed form to call")
+  })
+}

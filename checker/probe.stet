@@ -1,10 +1,9 @@
 // Steps along one direction, with shorter and shorter steps, and judges the slopes claimed for it.
 import ./direction { Direction }
-import ./gate { Call }
 import ./judge { Finding, Tolerance, is_settled, judge }
 import ./ladder { Ladder, fewest_levels }
 import ./side { Side }
-import ./site { Site }
+import ./site { Ask, Site }
 
 // The slope that's claimed for one output, and what came of testing it.
 pub data Trial { output: Size, claimed: F64, finding: Finding = :unsure(none) }
@@ -18,7 +17,7 @@ pub fn probe<E>(
   site: Site,
   take direction: Direction,
   take trials: List<Trial>,
-  ask: fn(Call, [F64], [F64]) -> List<F64>? fails E,
+  ask: Ask<E>,
 ) -> Probe {
   (top_step, levels) = (direction.top_step(), direction.levels())
   is_two_sided = direction.is_two_sided()

@@ -1,6 +1,10 @@
-// One test point, and the calls that are made at it. `ask` is always the way through the gate.
+// One test point, and the calls that are made at it.
 import ./gate { Call }
 import ./judge { Tolerance }
+
+// Calls one of the user's functions through the gate, with a position and a vector. It returns none
+// if the position is out of bounds.
+pub type Ask<E> = fn(Call, [F64], [F64]) -> List<F64>? fails E
 
 // One of the user's functions returned a list of the wrong length.
 pub data WrongSize { call: Call, expected: Size, found: Size }
@@ -15,19 +19,11 @@ WrongSize is Shown {
 pub data Site { point: List<F64>, values: List<F64>, tolerance: Tolerance }
 
 // Returns none if the position is out of bounds.
-pub fn Site.values_at<E>(
-  self,
-  position: [F64],
-  ask: fn(Call, [F64], [F64]) -> List<F64>? fails E,
-) -> List<F64>? {
+pub fn Site.values_at<E>(self, position: [F64], ask: Ask<E>) -> List<F64>? {
   sized(try ask(:function, position, []), :function, @values.size)
 }
 
-pub fn Site.forward<E>(
-  self,
-  vector: [F64],
-  ask: fn(Call, [F64], [F64]) -> List<F64>? fails E,
-) -> List<F64> {
+pub fn Site.forward<E>(self, vector: [F64], ask: Ask<E>) -> List<F64> {
   sized(ask(:forward, @point, vector) else panic("the point is in bounds"), :forward, @values.size)
 }
 

@@ -1,0 +1,74 @@
+// What a check found.
+import ./judge { Break }
+import ./ladder { Slope }
+import ./probe { Probe }
+
+// Which of the two claimed derivatives is meant.
+pub type Form = forward | transposed
+
+// One wrong entry of the Jacobian: the derivative of `output` by `input`, both counted from 0.
+pub data Entry { form: Form, output: Size, input: Size, claimed: F64, measured: Slope }
+
+// Where the function has no derivative. Moving `inputs` shows it in `output`.
+pub data Kink { output: Size, inputs: List<Size>, shape: Break }
+
+// An entry that could be neither passed nor blamed.
+pub data Unmeasured { output: Size, input: Size, claimed: F64, measured: Slope? }
+
+// A reason why the check couldn't finish its job at a point.
+pub type Doubt =
+  | out_of_budget
+  | not_finite(Size)  // This output has no finite value at the point itself.
+  | no_room           // The bounds let no coordinate move.
+  | unmeasured(Unmeasured)
+
+// From best to worst.
+pub type Verdict = agrees | nonsmooth | inconclusive | wrong
+
+pub type PointReport {
+  pub readonly entries: List<Entry> = [],
+  pub readonly doubts: List<Doubt> = [],
+  pub readonly kink: Kink? = none,
+}
+  // Nothing is blamed on the derivative at a nonsmooth point.
+  claim @kink is none or @entries.is_empty()
+
+// `points` is in the order of the test points. `evaluations` counts every call of the user's code.
+pub data Report { points: List<PointReport>, evaluations: Size }
+
+internal fn PointReport.new() -> PointReport { PointReport {} }
+
+pub fn PointReport.verdict(self) -> Verdict {
+  if @kink is not none { return :nonsmooth }
+  if not @entries.is_empty() { return :wrong }
+  if @doubts.is_empty() { :agrees } else { :inconclusive }
+}
+
+// The worst of the points' verdicts, except that nonsmooth points are left out if there are others.
+pub fn Report.verdict(self) -> Verdict {
+  if @points.any(point => point.verdict() == :wrong) { return :wrong }
+  if @points.any(point => point.verdict() == :inconclusive) { return :inconclusive }
+  if @points.any(point => point.verdict() == :agrees) { :agrees } else { :nonsmooth }
+}
+
+// Writes down what a probe of one coordinate found. It's the only way for an entry to be reported.
+internal fn PointReport.record(edit self, form: Form, probe: Probe) {
+  require probe.direction.is_single(), @kink is none
+
+  input = probe.direction.axes[0].input
+  for trial in probe.trials {
+    (output, claimed) = (trial.output, trial.claimed)
+    match trial.finding {
+      :wrong(measured) => @entries.push(Entry { form, output, input, claimed, measured })
+      :unsure(measured) =>
+        @doubts.push(:unmeasured(Unmeasured { output, input, claimed, measured }))
+      :matches(_) | :close(_) => {}
+      :nonsmooth(_) => panic("a kink is marked before its probe is recorded")
+    }
+  }
+}
+
+internal fn PointReport.doubt(edit self, take doubt: Doubt) { @doubts.push(doubt) }
+
+// Withdraws whatever else was found at the point.
+internal fn PointReport.mark_nonsmooth(edit self, take kink: Kink) { self = PointReport { kink } }

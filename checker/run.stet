@@ -1,0 +1,87 @@
+// Runs a whole check: it tests what it was given, and then examines each point in turn.
+import random { Rng }
+import ./direction { group_axes }
+import ./gate { Bounds, Call, Gate, OutOfBudget, first_outside }
+import ./judge { Tolerance }
+import ./report { PointReport, Report }
+import ./search { search_forward }
+import ./site { Ask, Site }
+
+pub type Margin = F64 where 0.0 <= it <= F64.max_value()
+
+pub data Options {
+  // One for each coordinate, or none at all.
+  bounds: List<Bounds> = [],
+  // The most calls of the function and its derivatives, over all the points together.
+  budget: Size = 1 << 56,
+  // An entry that's within this part of the measured slope is good enough.
+  tolerance: Margin = 1e-5,
+  // A slope this small counts as zero, where the function can't show any better.
+  absolute_tolerance: Margin = 1e-6,
+  // Chooses the random directions. The same seed gives the same report.
+  seed: Int = 0,
+}
+
+// A check that can't be made as it was asked for. Points and coordinates are counted from 0.
+pub type BadInput =
+  | no_points
+  | no_outputs(Size)     // The function returned an empty list at this point.
+  | bounds_size(Size)    // This point doesn't have as many coordinates as there are bounds.
+  | outside(Size, Size)  // At this point, this coordinate is out of bounds or isn't finite.
+
+BadInput is Shown {
+  fn text(self) -> Text {
+    match self {
+      :no_points => "there are no test points"
+      :no_outputs(point) => "the function has no outputs at point {point}"
+      :bounds_size(point) => "point {point} doesn't have one coordinate for each of the bounds"
+      :outside(point, input) => "x[{input}] of point {point} is out of bounds or isn't finite"
+    }
+  }
+}
+
+pub fn run<E>(
+  points: [List<F64>],
+  options: Options,
+  user: fn(Call, [F64], [F64]) -> List<F64> fails E,
+) -> Report {
+  validate(points, options.bounds)
+
+  var gate = Gate(options.bounds, options.budget), reports = List<PointReport>()
+  for index, point in points {
+    var report = PointReport()
+    examine(edit report, index, point, options, (call, at, vector) => {
+      gate.call(call, at, vector, user)
+    }) catch OutOfBudget(_) {
+      report.doubt(:out_of_budget)
+    }
+
+    reports.push(report)
+  }
+
+  Report { points: reports, evaluations: gate.spent }
+}
+
+fn validate(points: [List<F64>], bounds: [Bounds]) {
+  if points.is_empty() { fail BadInput.no_points }
+  for index, point in points {
+    if not bounds.is_empty() and point.size != bounds.size { fail BadInput.bounds_size(index) }
+    if first_outside(point, bounds) is some(input) { fail BadInput.outside(index, input) }
+  }
+}
+
+fn examine<E>(edit report: PointReport, index: Size, point: [F64], options: Options, ask: Ask<E>) {
+  values = ask(:function, point, []) else panic("the point was found to be in bounds")
+  if values.is_empty() { fail BadInput.no_outputs(index) }
+  if values.find_where(value => not value.is_finite()) is some(output) {
+    return report.doubt(:not_finite(output))
+  }
+
+  var rng = random.stream(options.seed, index)
+  groups = group_axes(point, options.bounds, edit rng)
+  if groups.is_empty() { return report.doubt(:no_room) }
+
+  tolerance = Tolerance { relative: options.tolerance, absolute: options.absolute_tolerance }
+  site = Site { point, values, tolerance }
+  search_forward(edit report, site, groups, ask)
+}

@@ -1,0 +1,111 @@
+fn curve(x: [F64]) -> List<F64> { [x[0] * x[1], x[0].sin() + x[2] * x[2]] }
+
+fn curve_forward(x: [F64], v: [F64]) -> List<F64> {
+  [x[1] * v[0] + x[0] * v[1], x[0].cos() * v[0] + 2.0 * x[2] * v[2]]
+}
+
+fn places(point: PointReport) -> List<(Int, Int)> {
+  point.entries.map(entry => (Int(entry.output), Int(entry.input))).sorted()
+}
+
+fn squares(x: [F64]) -> List<F64> { [x.sum(t => t * t)] }
+
+// The derivative of `squares`, with the wrong sign for the given coordinates.
+fn squares_forward(x: [F64], v: [F64], flipped: [Int]) -> List<F64> {
+  var total = 0.0
+  for i, t in x {
+    total += 2.0 * t * v[i] * if flipped.has(i) { -1.0 } else { 1.0 }
+  }
+
+  [total]
+}
+
+fn ramp(size: Size) -> List<F64> { List.filled_by(size, i => 1.0 + F64(i) / F64(size)) }
+
+test "a correct derivative agrees" {
+  found = check_forward(curve, curve_forward, [[0.3, -2.0, 5.0], [0.0, 0.0, 0.0], [1e-9, 1e6, 1.0]])
+  expect found.points.all(point => point.verdict() == :agrees)
+}
+
+test "a wrong entry is reported with what was claimed and what was measured" {
+  found = check_forward(squares, (x, v) => squares_forward(x, v, [1]), [[1.0, 3.0, 5.0]])
+  [entry] = found.points[0].entries else panic("there should be one entry")
+  expect found.verdict() == :wrong
+  expect (entry.form, entry.output, entry.input, entry.claimed) == (:forward, 0, 1, -6.0)
+  expect entry.measured.value.is_near(6.0, entry.measured.error) and entry.measured.error < 1e-9
+}
+
+test "two slips among a thousand coordinates take fewer calls than one for each coordinate" {
+  found = check_forward(squares, (x, v) => squares_forward(x, v, [613, 620]), [ramp(1000)])
+  expect places(found.points[0]) == [(0, 613), (0, 620)]
+  expect found.evaluations < 1000
+}
+
+test "a small entry doesn't hide behind a large one" {
+  found = check_forward(x => [1e7 * x[0] + x[1]], (_, v) => [1e7 * v[0] - v[1]], [[1.0, 1.0]])
+  expect places(found.points[0]) == [(0, 1)]
+}
+
+test "a nonsmooth point isn't blamed, even for a real slip, and the other points still are" {
+  found = check_forward(
+    x => [x[0].abs(), x[1] * x[1]],
+    (x, v) => [x[0].sign() * v[0], x[1] * v[1]],
+    [[0.0, 1.0], [-1.0, 1.0]],
+  )
+
+  expect found.points.map(point => point.verdict()) == [:nonsmooth, :wrong]
+  expect found.points.map(places) == [[], [(1, 1)]]
+}
+
+test "a budget that runs out keeps what was confirmed, and is never taken for a pass" {
+  points = [ramp(8), ramp(8)]
+  flipped = [0, 1, 2, 3, 4, 5, 6, 7]
+  short = check_forward(squares, (x, v) => squares_forward(x, v, flipped), points, Options {
+    budget: 400,
+  })
+
+  expect short.points.map(point => point.verdict()) == [:wrong, :inconclusive]
+  expect short.points.all(point => point.doubts == [:out_of_budget]) and short.evaluations == 400
+
+  spent = check_forward(curve, curve_forward, [[1.0, 2.0, 3.0]], Options { budget: each(0, 1, 9) })
+  expect spent.verdict() == :inconclusive
+}
+
+test "a point where nothing can be measured is inconclusive" {
+  undefined = check_forward(x => [x[0].ln()], (x, v) => [v[0] / x[0]], [[0.0]])
+  expect undefined.points[0].doubts == [:not_finite(0)]
+
+  pinned = Options { bounds: [Bounds { low: 1.0, high: 1.0 }] }
+  expect check_forward(x => [x[0]], (_, v) => [v[0]], [[1.0]], pinned).points[0].doubts
+    == [:no_room]
+
+  drowned = check_forward(x => [1e17 + x[0]], (_, v) => [v[0]], [[1.0]])
+  expect drowned.points[0].doubts is [:unmeasured(_)]
+}
+
+test "bad input is refused before anything is called" {
+  unit = Options { bounds: [Bounds { low: 0.0, high: 1.0 }] }
+  expect check_forward(curve, curve_forward, []) fails BadInput.no_points
+  expect check_forward(curve, curve_forward, [[0.5], [0.5, 0.5]], unit) fails BadInput.bounds_size(
+    1
+  )
+  expect check_forward(curve, curve_forward, [[0.5], [1.5]], unit) fails BadInput.outside(1, 0)
+  expect check_forward(curve, curve_forward, [[0.5, F64.nan()]]) fails BadInput.outside(0, 1)
+}
+
+test "a result of the wrong size is refused" {
+  expect check_forward(_ => [], curve_forward, [[1.0]]) fails BadInput.no_outputs(0)
+  expect check_forward(squares, curve_forward, [ramp(3)]) fails WrongSize {
+    call: :forward,
+    expected: 1,
+    found: 2,
+  }
+}
+
+data Diverged {}
+
+test "a failure of the user's code is passed on" {
+  expect check_forward(x => if x[0] > 1.0 { fail Diverged {} } else { [x[0]] }, (_, v) => [v[0]], [
+    [1.0],
+  ]) fails Diverged {}
+}
