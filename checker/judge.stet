@@ -16,25 +16,71 @@ pub type Finding =
 // What may be put down to rounding in the claimed slope itself, as a part of its size.
 pub const claim_rounding = 1e-12
 
+// Roughness that stops below some step may be rounding, and then the long steps are right. Or it
+// may be fine detail, and then the short ones are. So the ladder is read both ways.
 pub fn judge(ladder: Ladder, claimed: F64, tolerance: Tolerance) -> Finding {
-  reading = ladder.measure()
-  finding = compare(reading, claimed, margins_for(ladder, tolerance))
-  if finding is :wrong(_) | :unsure(_) and ladder.runs_away(reading) { return :nonsmooth(:runaway) }
+  (as_detail, as_rounding) = (ladder.measure(), ladder.measure(ladder.hidden_noise()))
+  margins = margins_for(ladder, as_rounding, tolerance)
+  finding = reconcile(
+    compare(as_detail, claimed, margins),
+    compare(as_rounding, claimed, margins),
+    grain * ladder.right.step(0),
+  )
+
+  if finding is :wrong(_) | :unsure(_) and ladder.runs_away(as_detail) {
+    return :nonsmooth(:runaway)
+  }
+
   finding
+}
+
+// Detail that's finer than this part of the longest step is far likelier to be an F64's rounding.
+const grain = 1e-8
+
+fn reconcile(as_detail: Finding, as_rounding: Finding, grain_step: F64) -> Finding {
+  if as_detail is :nonsmooth(_) { return as_detail }
+  if as_rounding is :matches(_) | :close(_) { return as_rounding }
+
+  // The tread of any stair agrees with a claim of zero, so that proves little.
+  fine = as_detail.slope() else return as_detail
+  (is_tread, is_below_grain) = (fine.value == 0.0, fine.step < grain_step)
+  if as_detail is :wrong(_) or (is_tread and is_below_grain) { return as_rounding }
+
+  match as_rounding {
+    :wrong(coarse) if is_tread or is_below_grain => :unsure(coarse)
+    :nonsmooth(_) if as_detail is :unsure(_) => as_rounding
+    else => as_detail
+  }
+}
+
+pub fn Finding.slope(self) -> Slope? {
+  match self {
+    :matches(slope) | :close(slope) | :wrong(slope) => slope
+    :unsure(slope) => slope
+    :nonsmooth(_) => none
+  }
 }
 
 // A difference counts if it's over `slack` plus `relative` times the slope. A measurement can pass
 // a claim if its error is under `resolution` plus that same part of the slope.
-data Margins { relative: F64, slack: F64, resolution: F64 }
+data Margins { relative: F64, slack: F64, resolution: F64, least_blame: F64 }
 
-fn margins_for(ladder: Ladder, tolerance: Tolerance) -> Margins {
+fn margins_for(ladder: Ladder, reading: Reading, tolerance: Tolerance) -> Margins {
   Tolerance { relative, absolute } = tolerance
   swing = ladder.swing()
 
   // An output that visibly moves is held to its own scale, so that small units don't hide a slip.
   // One that stands still, as 1 - tanh(20) does, may have a tiny slope that was rounded away.
-  slack = if ladder.ends_flat() { absolute } else { min(absolute, claim_rounding * swing) }
-  Margins { relative, slack, resolution: absolute + relative * swing }
+  is_moving = reading is :slope(slope) and slope.value.abs() > 100.0 * slope.error
+  slack = if ladder.ends_flat() and not is_moving {
+    absolute
+  } else {
+    min(absolute, claim_rounding * swing)
+  }
+
+  // Far enough below that, a factor such as 1 + tanh(-18) can be all rounding and yet look smooth.
+  // It can't be told from very small units, so it's neither blamed nor passed.
+  Margins { relative, slack, resolution: absolute + relative * swing, least_blame: 1e-6 * absolute }
 }
 
 fn Margins.allowance(self, slope: F64) -> F64 {
@@ -58,7 +104,10 @@ fn compare(reading: Reading, claimed: F64, margins: Margins) -> Finding {
 
 fn compare_slope(slope: Slope, claimed: F64, margins: Margins) -> Finding {
   Slope { value, error, .. } = slope
-  if not claimed.is_near(value, error + margins.allowance(value)) { return :wrong(slope) }
+  if not claimed.is_near(value, error + margins.allowance(value)) {
+    return if claimed.is_near(value, margins.least_blame) { :unsure(slope) } else { :wrong(slope) }
+  }
+
   if error > margins.resolution + margins.relative * value.abs() { return :unsure(slope) }
   is_exact = claimed.is_near(value, error + margins.slack + claim_rounding * value.abs())
   if is_exact { :matches(slope) } else { :close(slope) }

@@ -31,9 +31,18 @@ pub fn Ladder.ends_flat(self) -> Bool {
   })
 }
 
-pub fn Ladder.measure(self) -> Reading {
+// A staircase whose stairs are higher than this part of the output, or of 1, is taken to be meant.
+const most_rounding = 1e-4
+
+pub fn Ladder.hidden_noise(self) -> F64 {
+  plausible = most_rounding * max(@base.abs(), 1.0)
+  max(@left.hidden_noise(plausible), @right.hidden_noise(plausible))
+}
+
+// `least_noise` is taken to be in every value, however smooth they look.
+pub fn Ladder.measure(self, least_noise: F64 = 0.0) -> Reading {
   var reading: Reading = :unknown
-  for index, noise in @noise_by_level() {
+  for index, noise in @noise_by_level(least_noise) {
     level = first_level + index
     reading = reading.refined(@slope_on(@left, level, noise), @slope_on(@right, level, noise))
   }
@@ -77,8 +86,8 @@ pub fn Ladder.runs_away(self, reading: Reading) -> Bool {
 
 // The noise at each usable level, from `first_level` on. It's the worst roughness that any finer
 // level shows. Both sides share it, so that one can't look sharper than the other by luck.
-fn Ladder.noise_by_level(self) -> List<F64> {
-  var noises = List<F64>(), noise = 0.0
+fn Ladder.noise_by_level(self, least_noise: F64) -> List<F64> {
+  var noises = List<F64>(), noise = least_noise
   for level in reverse first_level..@levels() {
     if level < @levels() - witness_levels { noises.push(noise) }
     noise = noise.max_ignoring_nan(@left.roughness(level)).max_ignoring_nan(@right.roughness(level))

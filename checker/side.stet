@@ -77,3 +77,43 @@ pub fn Side.runaway(self, base: F64) -> Runaway? {
 }
 
 fn Side.growth(self, level: Int) -> F64 { @secant(level) - @secant(level - 1) }
+
+// How much rounding the side may hold that the shortest steps can't show. A value that went through
+// an F32, or lost digits in a subtraction, is a staircase: rough to long steps, and smooth within
+// one stair.
+//
+// It's the worst roughness since curvature last explained it. Anything over `plausible` is taken
+// for a real kink or jump.
+pub fn Side.hidden_noise(self, plausible: F64) -> F64 {
+  // Each item is the noise so far, from the shortest step upward.
+  var noises = List.filled(first_level + 1, 0.0)
+  for level in reverse first_level..@changes.size {
+    if @is_curvature(level) { break }
+    (noise, roughness) = (noises[noises.size - 1], @roughness(level))
+    is_first_stair = level + 1 < @changes.size and roughness > steepest_fall * noise
+    height = if is_first_stair { roughness / longest_step_weight } else { roughness }
+
+    // A real feature also disturbed the few estimates before this one, which share its step.
+    if height > plausible { return noises[noises.size - 1 - first_level] }
+    noises.push(noise.max_ignoring_nan(height))
+  }
+
+  noises[noises.size - 1]
+}
+
+// The part of a stair's height that shows in a roughness when only its longest step climbs the
+// stair.
+const longest_step_weight = 1.0 / (45.0 * 64.0)
+
+const steepest_fall = 2000.0
+
+// Curvature makes the roughness fall by 256 at each level, or by 1024 if its leading term is zero.
+fn Side.is_curvature(self, level: Int) -> Bool {
+  level + 1 < @changes.size
+    and @falls_smoothly(level)
+    and (level == first_level or @falls_smoothly(level - 1))
+}
+
+fn Side.falls_smoothly(self, level: Int) -> Bool {
+  100.0 < @roughness(level) / @roughness(level + 1) < steepest_fall
+}
