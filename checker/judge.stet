@@ -43,7 +43,7 @@ fn reconcile(as_detail: Finding, as_rounding: Finding, grain_step: F64) -> Findi
 
   // The tread of any stair agrees with a claim of zero, so that proves little.
   fine = as_detail.slope() else return as_detail
-  (is_tread, is_below_grain) = (fine.value == 0.0, fine.step < grain_step)
+  (is_tread, is_below_grain) = (fine.value.abs() <= fine.error, fine.step < grain_step)
   if as_detail is :wrong(_) or (is_tread and is_below_grain) { return as_rounding }
 
   match as_rounding {

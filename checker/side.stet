@@ -59,14 +59,15 @@ pub fn Side.runaway(self, base: F64) -> Runaway? {
   var largest = 0.0
   for change in @changes { largest = largest.max_ignoring_nan(change.abs()) }
 
-  // A stretch that begins with a smaller change than this could be one stair of the rounding.
-  least_change = max(1e-6 * largest, 1e3 * F64.epsilon() * base.abs())
+  // A stretch that begins with a smaller bend than this could be a rounding of the value at the
+  // point.
+  least_bend = max(1e-6 * largest, 1e3 * F64.epsilon() * base.abs())
 
   var found: Runaway? = none, length = 0
   for level in 3..@changes.size {
     rate = @growth(level) / @growth(level - 1)
     is_steady = rate > 0.99 and rate.is_near(@growth(level - 1) / @growth(level - 2), 0.05 * rate)
-    is_counted = is_steady and (length > 0 or @changes[level].abs() > least_change)
+    is_counted = is_steady and (length > 0 or @growth(level).abs() * @step(level) > least_bend)
     length = if is_counted { length + 1 } else { 0 }
     if length >= steady_levels {
       found = Runaway { step: @step(level), growth: @growth(level).abs() }
