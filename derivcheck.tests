@@ -109,3 +109,43 @@ test "a failure of the user's code is passed on" {
     [1.0],
   ]) fails Diverged {}
 }
+
+test "a kink is narrowed to its coordinate" {
+  var point = ramp(50)
+  point[37] = 0.0
+  found = check_forward(x => [x.sum(t => t.abs())], (_, v) => [v.sum()], [point])
+  kink = found.points[0].kink else panic("there should be a kink")
+  :corner(left, right) = kink.shape else panic("it should be a corner")
+  expect kink.inputs == [37] and left.is_near(-1.0, 1e-6) and right.is_near(1.0, 1e-6)
+}
+
+test "a kink that only shows when two coordinates move together names both" {
+  found = check_forward(
+    x => [max(min(x[0], x[1]), 0.0), max(min(x[0], -x[1]), 0.0)],
+    (_, _) => [0.0, 0.0],
+    [[0.0, 0.0]],
+  )
+  expect found.points[0].kink?.inputs == [0, 1]
+}
+
+test "a slight kink beside a steep slope still marks the point" {
+  found = check_forward(x => [1e7 * x[0] + x[1].abs()], (_, v) => [-1e7 * v[0]], [[1.0, 0.0]])
+  expect found.verdict() == :nonsmooth
+}
+
+test "a norm is nonsmooth at the corner of its bounds, though no coordinate has two sides" {
+  options = Options { bounds: [Bounds { low: 0.0 }, Bounds { low: 0.0 }] }
+  claimed = each(0.0, 1.0)
+  found = check_forward(
+    x => [x[0].hypot(x[1])],
+    (_, v) => [claimed * (v[0] + v[1])],
+    [[0.0, 0.0]],
+    options,
+  )
+  expect found.points[0].kink?.shape is some(:ridge(_, _))
+}
+
+test "a mismatch that no coordinate shows alone is neither blamed nor passed" {
+  found = check_forward(x => [x[0] + x[1]], (_, v) => [v[0] + v[1] + v[0] * v[1]], [[1.0, 1.0]])
+  expect found.points[0].doubts.has(:unexplained(0, [0, 1])) and found.verdict() == :inconclusive
+}

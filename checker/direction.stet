@@ -59,11 +59,16 @@ pub fn Direction.is_single(self) -> Bool { @axes.size == 1 }
 
 pub fn Direction.is_two_sided(self) -> Bool { @axes.all(axis => axis.delay is not none) }
 
-pub fn Direction.halves(self) -> [Direction; 2] {
-  require @axes.size >= 2
-
+// A lone coordinate has none.
+pub fn Direction.halves(self) -> List<Direction> {
+  if @is_single() { return [] }
   middle = @axes.size / 2
   [Direction { axes: @axes[..middle] }, Direction { axes: @axes[middle..] }]
+}
+
+// What a slope along this direction is multiplied by to give its share of a larger group's slope.
+pub fn Direction.scale_in_group(self) -> F64 {
+  if @is_single() { @axes[0].weight } else { 1.0 }
 }
 
 fn Direction.component(self, axis: Axis) -> F64 {

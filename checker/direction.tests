@@ -33,7 +33,7 @@ test "the shortest step still moves a coordinate, and is tiny beside it" {
 
 test "halves keep their weights, until one coordinate is left with a unit vector" {
   [group] = groups_at([1.0, 2.0, 3.0], []) else panic("there should be one group")
-  [first, rest] = group.halves()
+  [first, rest] = group.halves() else panic("there should be two halves")
   whole = group.vector(3)
   expect first.vector(3) == [1.0, 0.0, 0.0] and rest.vector(3) == [0.0, whole[1], whole[2]]
 }

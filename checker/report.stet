@@ -21,6 +21,8 @@ pub type Doubt =
   | not_finite(Size)  // This output has no finite value at the point itself.
   | no_room           // The bounds let no coordinate move.
   | unmeasured(Unmeasured)
+  // This output is off for these inputs together, but for no part of them.
+  | unexplained(Size, List<Size>)
 
 // From best to worst.
 pub type Verdict = agrees | nonsmooth | inconclusive | wrong

@@ -1,6 +1,8 @@
 // Finds the wrong entries of the forward derivative. It probes many coordinates at once, and halves
 // any group that doesn't match until single coordinates are left.
 import ./direction { Direction }
+import ./judge { Break }
+import ./ladder { Slope, clearly_differ }
 import ./probe { Probe, Trial, probe }
 import ./report { Kink, PointReport }
 import ./site { Ask, Site }
@@ -8,8 +10,8 @@ import ./site { Ask, Site }
 // Findings go straight into the report, so that they're kept if the budget runs out.
 pub fn search_forward<E>(edit report: PointReport, site: Site, groups: [Direction], ask: Ask<E>) {
   var pending = List<Probe>()
-  outputs = List.filled_by(site.values.size, output => Size(output))
-  var latest = try_all(edit report, site, groups, outputs, ask) else return
+  all_outputs = List.filled_by(site.values.size, output => Size(output))
+  var latest = try_all(edit report, site, groups, all_outputs, ask) else return
   loop {
     for found in take latest {
       if found.direction.is_single() {
@@ -21,8 +23,51 @@ pub fn search_forward<E>(edit report: PointReport, site: Site, groups: [Directio
 
     // Going deep first confirms some entries early, even if there's no budget to find them all.
     parent = pending.pop() else return
-    latest =
-      try_all(edit report, site, parent.direction.halves(), suspects(parent), ask) else return
+    outputs = suspects(parent)
+    latest = try_all(edit report, site, parent.direction.halves(), outputs, ask) else return
+    compare_with_halves(edit report, site, parent, latest[0], latest[1])
+    if report.kink is not none { return }
+  }
+}
+
+// A derivative is linear, so a group's slope is the sum of its halves' slopes, both as measured and
+// as claimed.
+fn compare_with_halves(
+  edit report: PointReport,
+  site: Site,
+  parent: Probe,
+  first: Probe,
+  second: Probe,
+) {
+  for index, whole in parent.trials.filter(is_suspect) {
+    :wrong(slope) = whole.finding else continue
+    (a, b) = (first.trials[index].finding, second.trials[index].finding)
+
+    // On the bounds there's no second side to show a kink, as for a norm at the origin of x >= 0.
+    if not parent.direction.is_two_sided() and a.slope() is some(p) and b.slope() is some(q) {
+      parts = add_slopes(first.direction.scale_in_group(), p, second.direction.scale_in_group(), q)
+      if clearly_differ(slope, parts)
+          and not slope.value.is_near(parts.value, site.tolerance.relative * slope.value.abs()) {
+        shape = Break.ridge(slope.value, parts.value)
+        return report.mark_nonsmooth(Kink {
+          output: whole.output,
+          inputs: parent.direction.inputs(),
+          shape,
+        })
+      }
+    }
+
+    if a is :matches(_) and b is :matches(_) {
+      report.doubt(:unexplained(whole.output, parent.direction.inputs()))
+    }
+  }
+}
+
+fn add_slopes(a_scale: F64, a: Slope, b_scale: F64, b: Slope) -> Slope {
+  Slope {
+    value: a_scale * a.value + b_scale * b.value,
+    error: a_scale.abs() * a.error + b_scale.abs() * b.error,
+    step: a.step,
   }
 }
 
@@ -38,7 +83,7 @@ fn try_all<E>(
   for direction in directions {
     found = probe_forward(site, direction, outputs, ask)
     if kink_in(found) is some(kink) {
-      report.mark_nonsmooth(kink)
+      locate_kink(edit report, site, direction, kink, ask)
       return none
     }
 
@@ -48,6 +93,23 @@ fn try_all<E>(
   probes
 }
 
+// Marks the point, and then narrows the kink to fewer coordinates for as long as one half shows it.
+fn locate_kink<E>(
+  edit report: PointReport,
+  site: Site,
+  direction: Direction,
+  kink: Kink,
+  ask: Ask<E>,
+) {
+  report.mark_nonsmooth(kink)
+  var untried = direction.halves()
+  while untried.pop() is some(half) {
+    narrower = kink_in(probe_forward(site, half, [kink.output], ask)) else continue
+    report.mark_nonsmooth(narrower)
+    untried = half.halves()
+  }
+}
+
 fn probe_forward<E>(site: Site, direction: Direction, outputs: [Size], ask: Ask<E>) -> Probe {
   claims = site.forward(direction.vector(site.point.size), ask)
   probe(site, direction, outputs.map(output => Trial { output, claimed: claims[output] }), ask)
@@ -55,8 +117,10 @@ fn probe_forward<E>(site: Site, direction: Direction, outputs: [Size], ask: Ask<
 
 // A group is halved even for a difference that's within the tolerance, since a small entry can be
 // quite wrong and yet make little difference beside the large ones.
+fn is_suspect(trial: Trial) -> Bool { trial.finding is not :matches(_) }
+
 fn suspects(found: Probe) -> List<Size> {
-  found.trials.filter(trial => trial.finding is not :matches(_)).map(trial => trial.output)
+  found.trials.filter(is_suspect).map(trial => trial.output)
 }
 
 pub fn kink_in(found: Probe) -> Kink? {
