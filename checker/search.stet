@@ -10,8 +10,7 @@ import ./site { Ask, Site }
 // Findings go straight into the report, so that they're kept if the budget runs out.
 pub fn search_forward<E>(edit report: PointReport, site: Site, groups: [Direction], ask: Ask<E>) {
   var pending = List<Probe>()
-  all_outputs = List.filled_by(site.values.size, output => Size(output))
-  var latest = try_all(edit report, site, groups, all_outputs, ask) else return
+  var latest = try_all(edit report, site, groups, site.outputs(), ask) else return
   loop {
     for found in take latest {
       if found.direction.is_single() {

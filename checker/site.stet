@@ -1,4 +1,5 @@
 // One test point, and the calls that are made at it.
+import ./direction { Axis }
 import ./gate { Call }
 import ./judge { Tolerance }
 
@@ -25,6 +26,23 @@ pub fn Site.values_at<E>(self, position: [F64], ask: Ask<E>) -> List<F64>? {
 
 pub fn Site.forward<E>(self, vector: [F64], ask: Ask<E>) -> List<F64> {
   sized(ask(:forward, @point, vector) else panic("the point is in bounds"), :forward, @values.size)
+}
+
+pub fn Site.transposed<E>(self, vector: [F64], ask: Ask<E>) -> List<F64> {
+  sized(
+    ask(:transposed, @point, vector) else panic("the point is in bounds"),
+    :transposed,
+    @point.size,
+  )
+}
+
+pub fn Site.outputs(self) -> List<Size> { List.filled_by(@values.size, output => Size(output)) }
+
+// A random direction in which all the given coordinates move.
+pub fn Site.weights_of(self, axes: [Axis]) -> List<F64> {
+  var vector = List.filled(@point.size, 0.0)
+  for axis in axes { vector[axis.input] = axis.weight }
+  vector
 }
 
 fn sized(take numbers: List<F64>, call: Call, expected: Size) -> List<F64> {

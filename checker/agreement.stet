@@ -1,0 +1,82 @@
+// Tests the forward form, J v, against the transposed form, Jᵀ w, without calling the function. If
+// both have the same J, then w · J v equals Jᵀ w · v for any v and w.
+import random { Rng }
+import ./direction { Axis, random_size }
+import ./judge { claim_rounding }
+import ./site { Ask, Site }
+
+// The rows and columns in which the two forms differ by more than rounding. `is_gross` says that
+// the two products differed by more than the tolerance.
+pub data Mismatch { outputs: List<Size>, inputs: List<Size>, is_gross: Bool }
+
+// Halves w to find the rows, and v to find the columns. If the forms agree, it takes two calls.
+pub fn find_mismatch<E>(site: Site, axes: [Axis], edit rng: Rng, ask: Ask<E>) -> Mismatch {
+  v = site.weights_of(axes)
+  pushed = site.forward(v, ask)
+  w = pushed.map(slope => output_weight(slope, site.tolerance.absolute, edit rng))
+  pulled = site.transposed(w, ask)
+
+  whole = imbalance(w, pushed, v, pulled)
+  if whole <= claim_rounding { return Mismatch { outputs: [], inputs: [], is_gross: false } }
+
+  outputs = failing_alone(site.outputs(), group => {
+    part = keep_only(w, group)
+    imbalance(part, pushed, v, site.transposed(part, ask)) > claim_rounding
+  })
+
+  inputs = failing_alone(axes.map(axis => axis.input), group => {
+    part = keep_only(v, group)
+    imbalance(w, site.forward(part, ask), part, pulled) > claim_rounding
+  })
+
+  Mismatch { outputs, inputs, is_gross: whole > site.tolerance.relative }
+}
+
+// Each output is weighed against its own slope, or the large ones would drown the small.
+fn output_weight(slope: F64, least_slope: F64, edit rng: Rng) -> F64 {
+  size = max(slope.abs(), least_slope)
+  weight = random_size(edit rng) * if rng.chance(0.5) { 1.0 } else { -1.0 }
+  if 1e-100 < size < F64.infinity() { weight / size } else { weight }
+}
+
+// How far w · pushed is from v · pulled, as a part of the size of their terms.
+fn imbalance(w: [F64], pushed: [F64], v: [F64], pulled: [F64]) -> F64 {
+  ((forward, forward_size), (backward, backward_size)) = (dot(w, pushed), dot(v, pulled))
+  size = forward_size + backward_size
+  if not size.is_finite() { return F64.infinity() }
+  if size == 0.0 { 0.0 } else { (forward - backward).abs() / size }
+}
+
+// Returns the product and the size of its terms. A weight of zero leaves its term out, even a NaN.
+fn dot(weights: [F64], slopes: [F64]) -> (F64, F64) {
+  var sum = 0.0, size = 0.0
+  for i, weight in weights {
+    if weight == 0.0 { continue }
+    sum += weight * slopes[i]
+    size += (weight * slopes[i]).abs()
+  }
+
+  (sum, size)
+}
+
+// Halves each group that fails, and returns the items that fail by themselves.
+fn failing_alone<E>(items: [Size], is_failing: fn([Size]) -> Bool fails E) -> List<Size> {
+  var found = List<Size>(), pending: List<(Int, Int)> = [(0, items.size)]
+  while pending.pop() is some((start, end)) {
+    if not is_failing(items[start..end]) { continue }
+    if end - start == 1 {
+      found.push(items[start])
+    } else {
+      middle = (start + end) / 2
+      pending.extend([(middle, end), (start, middle)])
+    }
+  }
+
+  found
+}
+
+fn keep_only(vector: [F64], kept: [Size]) -> List<F64> {
+  var part = List.filled(vector.size, 0.0)
+  for index in kept { part[index] = vector[index] }
+  part
+}

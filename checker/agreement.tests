@@ -1,0 +1,54 @@
+import random
+import ./direction { group_axes }
+import ./judge { Tolerance }
+
+type Matrix = List<List<F64>>
+
+// Compares the forms of two matrices, and returns what was found and the number of calls.
+fn compare(forward: Matrix, transposed: Matrix) -> (Mismatch, Int) {
+  var rng = random.new(1), calls = 0
+  point = List.filled(forward[0].size, 1.0)
+  tolerance = Tolerance { relative: 1e-5, absolute: 1e-6 }
+  site = Site { point, values: List.filled(forward.size, 0.0), tolerance }
+  found = find_mismatch(
+    site,
+    group_axes(point, [], edit rng)[0].axes,
+    edit rng,
+    (call, _, vector) => {
+      calls += 1
+      if call == :forward {
+        forward.map(row => dot(vector, row).0)
+      } else {
+        List.filled_by(point.size, input => dot(vector, transposed.map(row => row[input])).0)
+      }
+    },
+  )
+
+  (found, calls)
+}
+
+fn sample(rows: Size, columns: Size) -> Matrix {
+  List.filled_by(rows, i => List.filled_by(columns, j => F64(i * columns + j + 1).sin()))
+}
+
+test "forms that agree take two calls" {
+  expect compare(sample(30, 50), sample(30, 50))
+    == (Mismatch { outputs: [], inputs: [], is_gross: false }, 2)
+}
+
+test "halving finds the row and the column of a difference" {
+  var other = sample(64, 128)
+  other[40][77] = each(0.0, 5.0, F64.nan())
+  (found, calls) = compare(sample(64, 128), other)
+  expect found == Mismatch { outputs: [40], inputs: [77], is_gross: true } and calls == 30
+}
+
+test "two entries that have changed places don't cancel out" {
+  (found, _) = compare([[1.0, 2.0], [3.0, 4.0]], [[1.0, 3.0], [2.0, 4.0]])
+  expect found.outputs == [0, 1] and found.inputs == [0, 1]
+}
+
+test "a small output isn't drowned by a large one" {
+  (found, _) = compare([[1e20, 1e20], [1.0, 2.0]], [[1e20, 1e20], [1.0, -2.0]])
+  expect found.outputs == [1] and found.inputs == [1]
+}
