@@ -5,6 +5,7 @@ pub module
 import ./checker/gate
 import ./checker/judge
 import ./checker/ladder
+import ./checker/probe
 import ./checker/report
 import ./checker/run
 import ./checker/site
@@ -17,7 +18,7 @@ pub type Report = report.Report
 pub type PointReport = report.PointReport
 pub type Verdict = report.Verdict
 pub type Entry = report.Entry
-pub type Form = report.Form
+pub type Form = probe.Form
 pub type Slope = ladder.Slope
 pub type Kink = report.Kink
 pub type Break = judge.Break
@@ -28,14 +29,30 @@ pub type BadInput = run.BadInput
 pub type WrongSize = site.WrongSize
 pub type Call = gate.Call
 
-// Checks `forward(x, v)`, which should be the derivative of `function` at x in the direction v.
+// Checks both forms of a derivative. If J is the Jacobian of `function` at x, then `forward(x, v)`
+// should be J v, the derivative in the direction v, and `transposed(x, w)` should be Jᵀ w.
+pub fn check<E>(
+  function: fn([F64]) -> List<F64> fails E,
+  forward: fn([F64], [F64]) -> List<F64> fails E,
+  transposed: fn([F64], [F64]) -> List<F64> fails E,
+  points: [List<F64>],
+  options: Options = Options {},
+) -> Report fails E | BadInput | WrongSize {
+  run.run(points, options, has_transposed: true, (call, x, vector) => match call {
+    :function => function(x)
+    :forward => forward(x, vector)
+    :transposed => transposed(x, vector)
+  })
+}
+
+// The same, where there's no transposed form.
 pub fn check_forward<E>(
   function: fn([F64]) -> List<F64> fails E,
   forward: fn([F64], [F64]) -> List<F64> fails E,
   points: [List<F64>],
   options: Options = Options {},
-) -> Report fails E | run.BadInput | site.WrongSize {
-  run.run(points, options, (call, x, vector) => match call {
+) -> Report fails E | BadInput | WrongSize {
+  run.run(points, options, has_transposed: false, (call, x, vector) => match call {
     :function => function(x)
     :forward => forward(x, vector)
     :transposed => panic("there's no transposed form to call")

@@ -149,3 +149,72 @@ test "a mismatch that no coordinate shows alone is neither blamed nor passed" {
   found = check_forward(x => [x[0] + x[1]], (_, v) => [v[0] + v[1] + v[0] * v[1]], [[1.0, 1.0]])
   expect found.points[0].doubts.has(:unexplained(0, [0, 1])) and found.verdict() == :inconclusive
 }
+
+fn curve_transposed(x: [F64], w: [F64]) -> List<F64> {
+  [x[1] * w[0] + x[0].cos() * w[1], x[0] * w[0], 2.0 * x[2] * w[1]]
+}
+
+fn blamed(found: Report) -> List<(Form, Int, Int)> {
+  found.points[0].entries.map(entry => (entry.form, Int(entry.output), Int(entry.input)))
+}
+
+test "both forms of a correct derivative agree" {
+  expect check(curve, curve_forward, curve_transposed, [[0.3, -2.0, 5.0], [0.0, 0.0, 0.0]])
+      .verdict()
+    == :agrees
+}
+
+test "the blame goes to whichever form is wrong" {
+  (forward_offset, transposed_offset) = each((1.0, 0.0), (0.0, 1.0), (1.0, 1.0), (1.0, 2.0))
+  found = check(
+    curve,
+    (x, v) => {
+      var slopes = curve_forward(x, v)
+      slopes[1] += forward_offset * v[2]
+      slopes
+    },
+    (x, w) => {
+      var slopes = curve_transposed(x, w)
+      slopes[2] += transposed_offset * w[1]
+      slopes
+    },
+    [[0.3, -2.0, 5.0]],
+  )
+
+  var expected = List<(Form, Int, Int)>()
+  if forward_offset != 0.0 { expected.push((:forward, 1, 2)) }
+  if transposed_offset != 0.0 { expected.push((:transposed, 1, 2)) }
+  expect blamed(found) == expected and found.points[0].doubts.is_empty()
+}
+
+test "the transposed form gives away a forward slip that a steep slope had hidden" {
+  found = check(
+    x => [1e10 * x[0] + x[1]],
+    (_, v) => [1e10 * v[0] + 1.1 * v[1]],
+    (_, w) => [1e10 * w[0], w[0]],
+    [[0.0, 0.0]],
+  )
+  expect blamed(found) == [(:forward, 0, 1)]
+}
+
+test "forms that differ at a kink aren't blamed" {
+  found = check(x => [x[0].abs()], (_, v) => [v[0].abs()], (_, _) => [0.0], [[0.0]])
+  expect found.verdict() == :nonsmooth and found.points[0].doubts.is_empty()
+}
+
+test "a transposed form that ignores its vector isn't passed" {
+  found = check(x => [3.0 * x[0]], (_, v) => [3.0 * v[0]], (_, _) => [3.0], [[1.0]])
+  expect found.points[0].doubts == [:forms_disagree]
+}
+
+test "a pinned coordinate is left out of both forms" {
+  options = Options { bounds: [Bounds {}, Bounds { low: 2.0, high: 2.0 }] }
+  found = check(
+    x => [x[0] * x[1]],
+    (x, v) => [x[1] * v[0]],
+    (x, w) => [x[1] * w[0], F64.nan()],
+    [[1.0, 2.0]],
+    options,
+  )
+  expect found.verdict() == :agrees
+}

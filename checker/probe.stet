@@ -5,8 +5,11 @@ import ./ladder { Ladder, fewest_levels }
 import ./side { Side }
 import ./site { Ask, Site }
 
+// Which of the two claimed derivatives is meant.
+pub type Form = forward | transposed
+
 // The slope that's claimed for one output, and what came of testing it.
-pub data Trial { output: Size, claimed: F64, finding: Finding = :unsure(none) }
+pub data Trial { form: Form, output: Size, claimed: F64, finding: Finding = :unsure(none) }
 
 // Only `probe` can make one, so its findings always come from steps along its own direction.
 pub type Probe { pub readonly direction: Direction, pub readonly trials: List<Trial> }

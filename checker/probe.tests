@@ -12,7 +12,8 @@ fn run(
 ) -> (List<Finding>, Int) {
   var rng = random.new(1), gate = Gate(bounds, 1000)
   site = Site { point, values: f(point), tolerance: Tolerance { relative: 1e-5, absolute: 1e-6 } }
-  trials = List.filled_by(claims.size, output => Trial { output, claimed: claims[output] })
+  trials =
+    List.filled_by(claims.size, output => Trial { form: :forward, output, claimed: claims[output] })
   found = probe(site, group_axes(point, bounds, edit rng)[0], trials, (call, at, vector) => {
     gate.call(call, at, vector, (_, position, _) => f(position))
   })

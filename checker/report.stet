@@ -1,10 +1,7 @@
 // What a check found.
 import ./judge { Break }
 import ./ladder { Slope }
-import ./probe { Probe }
-
-// Which of the two claimed derivatives is meant.
-pub type Form = forward | transposed
+import ./probe { Form, Probe }
 
 // One wrong entry of the Jacobian: the derivative of `output` by `input`, both counted from 0.
 pub data Entry { form: Form, output: Size, input: Size, claimed: F64, measured: Slope }
@@ -13,7 +10,7 @@ pub data Entry { form: Form, output: Size, input: Size, claimed: F64, measured: 
 pub data Kink { output: Size, inputs: List<Size>, shape: Break }
 
 // An entry that could be neither passed nor blamed.
-pub data Unmeasured { output: Size, input: Size, claimed: F64, measured: Slope? }
+pub data Unmeasured { form: Form, output: Size, input: Size, claimed: F64, measured: Slope? }
 
 // A reason why the check couldn't finish its job at a point.
 pub type Doubt =
@@ -23,6 +20,7 @@ pub type Doubt =
   | unmeasured(Unmeasured)
   // This output is off for these inputs together, but for no part of them.
   | unexplained(Size, List<Size>)
+  | forms_disagree  // They do for random vectors, but in no entry, so one of them isn't linear.
 
 // From best to worst.
 pub type Verdict = agrees | nonsmooth | inconclusive | wrong
@@ -54,16 +52,16 @@ pub fn Report.verdict(self) -> Verdict {
 }
 
 // Writes down what a probe of one coordinate found. It's the only way for an entry to be reported.
-internal fn PointReport.record(edit self, form: Form, probe: Probe) {
+internal fn PointReport.record(edit self, probe: Probe) {
   require probe.direction.is_single(), @kink is none
 
   input = probe.direction.axes[0].input
   for trial in probe.trials {
-    (output, claimed) = (trial.output, trial.claimed)
+    (form, output, claimed) = (trial.form, trial.output, trial.claimed)
     match trial.finding {
       :wrong(measured) => @entries.push(Entry { form, output, input, claimed, measured })
       :unsure(measured) =>
-        @doubts.push(:unmeasured(Unmeasured { output, input, claimed, measured }))
+        @doubts.push(:unmeasured(Unmeasured { form, output, input, claimed, measured }))
       :matches(_) | :close(_) => {}
       :nonsmooth(_) => panic("a kink is marked before its probe is recorded")
     }

@@ -6,6 +6,7 @@ import ./judge { Tolerance }
 import ./report { PointReport, Report }
 import ./search { search_forward }
 import ./site { Ask, Site }
+import ./transposed { search_transposed }
 
 pub type Margin = F64 where 0.0 <= it <= F64.max_value()
 
@@ -43,6 +44,7 @@ BadInput is Shown {
 pub fn run<E>(
   points: [List<F64>],
   options: Options,
+  has_transposed: Bool,
   user: fn(Call, [F64], [F64]) -> List<F64> fails E,
 ) -> Report {
   validate(points, options.bounds)
@@ -50,7 +52,7 @@ pub fn run<E>(
   var gate = Gate(options.bounds, options.budget), reports = List<PointReport>()
   for index, point in points {
     var report = PointReport()
-    examine(edit report, index, point, options, (call, at, vector) => {
+    examine(edit report, index, point, options, has_transposed, (call, at, vector) => {
       gate.call(call, at, vector, user)
     }) catch OutOfBudget(_) {
       report.doubt(:out_of_budget)
@@ -70,7 +72,14 @@ fn validate(points: [List<F64>], bounds: [Bounds]) {
   }
 }
 
-fn examine<E>(edit report: PointReport, index: Size, point: [F64], options: Options, ask: Ask<E>) {
+fn examine<E>(
+  edit report: PointReport,
+  index: Size,
+  point: [F64],
+  options: Options,
+  has_transposed: Bool,
+  ask: Ask<E>,
+) {
   values = ask(:function, point, []) else panic("the point was found to be in bounds")
   if values.is_empty() { fail BadInput.no_outputs(index) }
   if values.find_where(value => not value.is_finite()) is some(output) {
@@ -84,4 +93,7 @@ fn examine<E>(edit report: PointReport, index: Size, point: [F64], options: Opti
   tolerance = Tolerance { relative: options.tolerance, absolute: options.absolute_tolerance }
   site = Site { point, values, tolerance }
   search_forward(edit report, site, groups, ask)
+  if has_transposed and report.kink is none {
+    search_transposed(edit report, site, groups.flat_map(group => group.axes), edit rng, ask)
+  }
 }

@@ -14,7 +14,7 @@ pub fn search_forward<E>(edit report: PointReport, site: Site, groups: [Directio
   loop {
     for found in take latest {
       if found.direction.is_single() {
-        report.record(:forward, found)
+        report.record(found)
       } else if not suspects(found).is_empty() {
         pending.push(found)
       }
@@ -111,7 +111,12 @@ fn locate_kink<E>(
 
 fn probe_forward<E>(site: Site, direction: Direction, outputs: [Size], ask: Ask<E>) -> Probe {
   claims = site.forward(direction.vector(site.point.size), ask)
-  probe(site, direction, outputs.map(output => Trial { output, claimed: claims[output] }), ask)
+  probe(
+    site,
+    direction,
+    outputs.map(output => Trial { form: :forward, output, claimed: claims[output] }),
+    ask,
+  )
 }
 
 // A group is halved even for a difference that's within the tolerance, since a small entry can be

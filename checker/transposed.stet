@@ -1,0 +1,89 @@
+// Checks the transposed form, once the forward form has been searched. Where the two agree it
+// shares the forward form's verdict, and where they don't, a probe of that coordinate decides
+// between them.
+import random { Rng }
+import ./agreement { find_mismatch }
+import ./direction { Axis, Direction }
+import ./probe { Trial, probe }
+import ./report { PointReport }
+import ./search { kink_in }
+import ./site { Ask, Site }
+
+// An output and an input.
+type Place = (Size, Size)
+
+pub fn search_transposed<E>(
+  edit report: PointReport,
+  site: Site,
+  axes: [Axis],
+  edit rng: Rng,
+  ask: Ask<E>,
+) {
+  mismatch = find_mismatch(site, axes, edit rng, ask)
+  blamed = Set.of(report.entries.map(entry => (entry.output, entry.input)))
+  var outputs = Set.of(mismatch.outputs), inputs = Set.of(mismatch.inputs)
+  for (output, input) in blamed {
+    outputs.add(output)
+    inputs.add(input)
+  }
+
+  forward = forward_entries(site, outputs, inputs, ask)
+  judged = judged_places(report)
+  var trials = Map<Size, List<Trial>>(), has_disagreement = false
+  for output in outputs {
+    row = site.transposed(unit_vector(site.values.size, output), ask)
+    for input in inputs {
+      place = (output, input)
+      (claimed, other) = (row[input], forward.get(place) else 0.0)
+      is_same = other.is_finite() and claimed.is_near(other, site.tolerance.relative * other.abs())
+      if is_same and not blamed.has(place) { continue }
+      has_disagreement = has_disagreement or not is_same
+
+      edit column = trials.get_or_insert(input, [])
+      column.push(Trial { form: :transposed, output, claimed })
+      if not judged.has(place) {
+        column.push(Trial { form: :forward, output, claimed: other })
+      }
+    }
+  }
+
+  if mismatch.is_gross and not has_disagreement { report.doubt(:forms_disagree) }
+  for axis in axes {
+    column = trials.get(axis.input) else continue
+    found = probe(site, Direction { axes: [axis] }, column, ask)
+    if kink_in(found) is some(kink) { return report.mark_nonsmooth(kink) }
+    report.record(found)
+  }
+}
+
+// Zeros are left out, since a large Jacobian is mostly those.
+fn forward_entries<E>(
+  site: Site,
+  outputs: Set<Size>,
+  inputs: Set<Size>,
+  ask: Ask<E>,
+) -> Map<Place, F64> {
+  var entries = Map<Place, F64>()
+  for input in inputs {
+    column = site.forward(unit_vector(site.point.size, input), ask)
+    for output in outputs {
+      if column[output] != 0.0 { entries[(output, input)] = column[output] }
+    }
+  }
+
+  entries
+}
+
+// The entries of the forward form that the report already speaks of.
+fn judged_places(report: PointReport) -> Set<Place> {
+  var places = Set.of(report.entries.map(entry => (entry.output, entry.input)))
+  for doubt in report.doubts {
+    if doubt is :unmeasured(entry) { places.add((entry.output, entry.input)) }
+  }
+
+  places
+}
+
+fn unit_vector(size: Size, index: Size) -> List<F64> {
+  List.filled_by(size, i => if i == index { 1.0 } else { 0.0 })
+}
