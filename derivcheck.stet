@@ -2,6 +2,7 @@
 
 pub module
 
+import ./checker/agreement
 import ./checker/gate
 import ./checker/judge
 import ./checker/ladder
@@ -45,7 +46,30 @@ pub fn check<E>(
   })
 }
 
-// The same, where there's no transposed form.
+// Checks the gradient of a function with one output. Its entries are those of output 0 of the
+// forward form.
+pub fn check_gradient<E>(
+  function: fn([F64]) -> F64 fails E,
+  gradient: fn([F64]) -> List<F64> fails E,
+  points: [List<F64>],
+  options: Options = Options {},
+) -> Report fails E | BadInput | WrongSize {
+  check_forward(
+    x => [function(x)],
+    (x, v) => {
+      slopes = gradient(x)
+      if slopes.size != x.size {
+        fail WrongSize { call: :transposed, expected: x.size, found: slopes.size }
+      }
+
+      [agreement.dot(v, slopes).0]
+    },
+    points,
+    options,
+  )
+}
+
+// Like `check`, where there's no transposed form.
 pub fn check_forward<E>(
   function: fn([F64]) -> List<F64> fails E,
   forward: fn([F64], [F64]) -> List<F64> fails E,

@@ -218,3 +218,27 @@ test "a pinned coordinate is left out of both forms" {
   )
   expect found.verdict() == :agrees
 }
+
+test "a forward form that ignores its direction isn't passed" {
+  found = check_forward(x => [x[0].sin()], (x, _) => [x[0].cos()], [[1.0]])
+  expect found.points[0].doubts == [:not_linear(0)]
+}
+
+test "probing one by one finds a slip that a steep slope hides from a group" {
+  options = Options { one_by_one: true }
+  found =
+    check_forward(x => [1e14 * x[0] + x[1]], (_, v) => [1e14 * v[0] - v[1]], [[0.0, 0.0]], options)
+  expect blamed(found) == [(:forward, 0, 1)]
+}
+
+test "a gradient is checked entry by entry" {
+  point = [1.0, 2.0, 3.0]
+  expect check_gradient(x => squares(x)[0], x => x.map(t => 2.0 * t), [point]).verdict() == :agrees
+  expect blamed(check_gradient(x => squares(x)[0], x => [2.0, F64.nan(), 2.0 * x[2]], [point]))
+    == [(:forward, 0, 1)]
+  expect check_gradient(x => squares(x)[0], _ => [2.0], [point]) fails WrongSize {
+    expected: 3,
+    found: 1,
+    ..,
+  }
+}

@@ -32,6 +32,21 @@ pub fn find_mismatch<E>(site: Site, axes: [Axis], edit rng: Rng, ask: Ask<E>) ->
   Mismatch { outputs, inputs, is_gross: whole > site.tolerance.relative }
 }
 
+// Returns an output for which the forward form doesn't scale with its vector. A lone coordinate is
+// only probed along its unit vector, so a form that forgot to multiply by v would pass that probe.
+pub fn find_nonlinear<E>(site: Site, axes: [Axis], ask: Ask<E>) -> Size? {
+  v = site.weights_of(axes)
+
+  // Doubling is exact, so a linear form gives the same digits however much it cancels.
+  (once, scaled) = (site.forward(v, ask), site.forward(v.map(x => -2.0 * x), ask))
+  for output, slope in once {
+    allowance = site.tolerance.relative * slope.abs() + F64.smallest_normal()
+    if (scaled[output] / -2.0 - slope).abs() > allowance { return output }
+  }
+
+  none
+}
+
 // Each output is weighed against its own slope, or the large ones would drown the small.
 fn output_weight(slope: F64, least_slope: F64, edit rng: Rng) -> F64 {
   size = max(slope.abs(), least_slope)
@@ -48,7 +63,7 @@ fn imbalance(w: [F64], pushed: [F64], v: [F64], pulled: [F64]) -> F64 {
 }
 
 // Returns the product and the size of its terms. A weight of zero leaves its term out, even a NaN.
-fn dot(weights: [F64], slopes: [F64]) -> (F64, F64) {
+pub fn dot(weights: [F64], slopes: [F64]) -> (F64, F64) {
   var sum = 0.0, size = 0.0
   for i, weight in weights {
     if weight == 0.0 { continue }

@@ -20,7 +20,8 @@ pub type Doubt =
   | unmeasured(Unmeasured)
   // This output is off for these inputs together, but for no part of them.
   | unexplained(Size, List<Size>)
-  | forms_disagree  // They do for random vectors, but in no entry, so one of them isn't linear.
+  | not_linear(Size)  // This output of the forward form doesn't scale with the direction.
+  | forms_disagree    // They do for random vectors, but in no entry, so one of them isn't linear.
 
 // From best to worst.
 pub type Verdict = agrees | nonsmooth | inconclusive | wrong

@@ -1,6 +1,7 @@
 // Runs a whole check: it tests what it was given, and then examines each point in turn.
 import random { Rng }
-import ./direction { group_axes }
+import ./agreement { find_nonlinear }
+import ./direction { Direction, group_axes }
 import ./gate { Bounds, Call, Gate, OutOfBudget, first_outside }
 import ./judge { Tolerance }
 import ./report { PointReport, Report }
@@ -19,6 +20,8 @@ pub data Options {
   tolerance: Margin = 1e-5,
   // A slope this small counts as zero, where the function can't show any better.
   absolute_tolerance: Margin = 1e-6,
+  // Probes every coordinate alone. It costs more, but a slight slope can't hide beside a steep one.
+  one_by_one: Bool = false,
   // Chooses the random directions. The same seed gives the same report.
   seed: Int = 0,
 }
@@ -92,8 +95,16 @@ fn examine<E>(
 
   tolerance = Tolerance { relative: options.tolerance, absolute: options.absolute_tolerance }
   site = Site { point, values, tolerance }
-  search_forward(edit report, site, groups, ask)
-  if has_transposed and report.kink is none {
-    search_transposed(edit report, site, groups.flat_map(group => group.axes), edit rng, ask)
+  axes = groups.flat_map(group => group.axes)
+  directions = if options.one_by_one {
+    axes.map(axis => Direction { axes: [axis] })
+  } else {
+    groups
   }
+
+  search_forward(edit report, site, directions, ask)
+  if report.kink is not none { return }
+
+  if find_nonlinear(site, axes, ask) is some(output) { report.doubt(:not_linear(output)) }
+  if has_transposed { search_transposed(edit report, site, axes, edit rng, ask) }
 }
