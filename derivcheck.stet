@@ -10,6 +10,7 @@ import ./checker/probe
 import ./checker/report
 import ./checker/run
 import ./checker/site
+import ./checker/slips
 
 pub type Options = run.Options
 pub type Margin = run.Margin
@@ -20,6 +21,7 @@ pub type PointReport = report.PointReport
 pub type Verdict = report.Verdict
 pub type Entry = report.Entry
 pub type Form = probe.Form
+pub type Slip = slips.Slip
 pub type Slope = ladder.Slope
 pub type Kink = report.Kink
 pub type Break = judge.Break

@@ -2,9 +2,17 @@
 import ./judge { Break }
 import ./ladder { Slope }
 import ./probe { Form, Probe }
+import ./slips { Slip }
 
 // One wrong entry of the Jacobian: the derivative of `output` by `input`, both counted from 0.
-pub data Entry { form: Form, output: Size, input: Size, claimed: F64, measured: Slope }
+pub data Entry {
+  form: Form,
+  output: Size,
+  input: Size,
+  claimed: F64,
+  measured: Slope,
+  slip: Slip = :unclear,
+}
 
 // Where the function has no derivative. Moving `inputs` shows it in `output`.
 pub data Kink { output: Size, inputs: List<Size>, shape: Break }
@@ -67,6 +75,10 @@ internal fn PointReport.record(edit self, probe: Probe) {
       :nonsmooth(_) => panic("a kink is marked before its probe is recorded")
     }
   }
+}
+
+internal fn PointReport.set_slips(edit self, guess: fn(Entry) -> Slip) {
+  for edit entry in @entries { entry.slip = guess(entry) }
 }
 
 internal fn PointReport.doubt(edit self, take doubt: Doubt) { @doubts.push(doubt) }

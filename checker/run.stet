@@ -7,6 +7,7 @@ import ./judge { Tolerance }
 import ./report { PointReport, Report }
 import ./search { search_forward }
 import ./site { Ask, Site }
+import ./slips { suggest_slips }
 import ./transposed { search_transposed }
 
 pub type Margin = F64 where 0.0 <= it <= F64.max_value()
@@ -64,6 +65,7 @@ pub fn run<E>(
     reports.push(report)
   }
 
+  suggest_slips(edit reports, points)
   Report { points: reports, evaluations: gate.spent }
 }
 

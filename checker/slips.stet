@@ -1,0 +1,151 @@
+// Guesses what slip made each wrong entry, from its numbers and those of the other wrong entries.
+import math { pi, tau }
+import ./ladder { Slope }
+import ./probe { Form }
+import ./report { Entry, PointReport }
+
+pub type Slip =
+  | wrong_sign
+  | missing_factor(F64)       // The entry would be right if it were multiplied by this.
+  | missing_input(Size)       // It would be right if it were multiplied by this coordinate.
+  | swapped_with(Size, Size)  // It has changed places with the entry for this output and input.
+  | omitted_term(F64)         // It would be right if this were added.
+  | extra_term                // It should be zero.
+  | not_finite
+  | unclear  // The measurement is too rough to show a pattern.
+
+pub fn suggest_slips(edit reports: [PointReport], points: [List<F64>]) {
+  var by_place = Map<(Form, Size, Size), List<Entry>>()
+  for report in reports {
+    for entry in report.entries {
+      by_place.get_or_insert((entry.form, entry.output, entry.input), []).push(entry)
+    }
+  }
+
+  for index, edit report in reports {
+    rows = report.entries.group_by(entry => (entry.form, entry.output))
+    columns = report.entries.group_by(entry => (entry.form, entry.input))
+    report.set_slips(entry => {
+      Entry { form, output, input, .. } = entry
+      likely_slip(entry, Evidence {
+        row: rows.get((form, output)) else panic("an entry is in its own row"),
+        column: columns.get((form, input)) else panic("an entry is in its own column"),
+        mirror: rows.get((form, input))?.first_where(other => other.input == output),
+        history: by_place.get((form, output, input)) else panic("an entry is in its own place"),
+        point: points[index],
+      })
+    })
+  }
+}
+
+// The other wrong entries of the same form that bear on one. The lists include that entry too.
+data Evidence {
+  row: [Entry],
+  column: [Entry],
+  mirror: Entry?,    // The entry with its two indices exchanged.
+  history: [Entry],  // The same entry at every point.
+  point: [F64],
+}
+
+// Any difference could be called an omitted term, so that's the guess when nothing else fits.
+fn likely_slip(entry: Entry, evidence: Evidence) -> Slip {
+  Entry { claimed, measured, .. } = entry
+  if not claimed.is_finite() { return :not_finite }
+  if admits(measured, -claimed) { return :wrong_sign }
+  if swap_partner(entry, evidence) is some(other) {
+    return :swapped_with(other.output, other.input)
+  }
+
+  if admits(measured, 0.0) { return :extra_term }
+  if claimed == 0.0 { return :omitted_term(measured.value) }
+  if is_rough(entry) { return :unclear }
+  factor_slip(entry, evidence) else :omitted_term(shortfall_of(entry).value)
+}
+
+fn swap_partner(entry: Entry, evidence: Evidence) -> Entry? {
+  if evidence.mirror is some(other) and are_swapped(entry, other) { return other }
+  if evidence.row.first_where(other => are_swapped(entry, other)) is some(other) { return other }
+  evidence.column.first_where(other => are_swapped(entry, other))
+}
+
+fn are_swapped(a: Entry, b: Entry) -> Bool {
+  admits(a.measured, b.claimed) and admits(b.measured, a.claimed)
+}
+
+// At one point a factor and a term look alike, so other points count for more than a round number
+// does.
+fn factor_slip(entry: Entry, evidence: Evidence) -> Slip? {
+  ratio = ratio_of(entry)
+  elsewhere = evidence.history.filter(other => is_tested_by(entry, other))
+  if not elsewhere.is_empty()
+      and elsewhere.all(other => meet(shortfall_of(other), shortfall_of(entry))) {
+    return none
+  }
+
+  if elsewhere.all(other => meet(ratio_of(other), ratio)) {
+    if familiar_factor(ratio) is some(factor) { return :missing_factor(factor) }
+    if not elsewhere.is_empty() { return :missing_factor(ratio.value) }
+  }
+
+  if evidence.point.find_where(x => admits(ratio, x)) is some(input) {
+    return :missing_input(input)
+  }
+
+  // A step of the chain rule that's left out scales a whole row or column.
+  is_shared = [evidence.row, evidence.column].any(line => {
+    line.any(other => is_tested_by(entry, other) and meet(ratio_of(other), ratio))
+  })
+
+  if is_shared { :missing_factor(ratio.value) } else { none }
+}
+
+const familiar_constants = [pi, tau, 180.0 / pi, 2.0.sqrt(), 2.0.ln(), 10.0.ln()]
+
+// Returns the ratio exactly, if it or its reciprocal is a whole number or a common constant.
+fn familiar_factor(ratio: Slope) -> F64? {
+  size = ratio.value.abs()
+  whole = max(size, 1.0 / size).round()
+
+  // With a large enough number, or a wide enough error, some whole number would always fit.
+  is_telling = whole * (ratio.error / size + guess_margin) < 1e-2
+  for constant in familiar_constants[..] + if is_telling { [whole][..] } else { [] } {
+    for factor in [constant, 1.0 / constant] {
+      if admits(ratio, factor.copysign(ratio.value)) { return factor.copysign(ratio.value) }
+    }
+  }
+
+  none
+}
+
+// Allows for rounding in the claimed entries.
+const guess_margin = 1e-9
+
+fn admits(slope: Slope, x: F64) -> Bool {
+  x.is_near(slope.value, slope.error + guess_margin * slope.value.abs())
+}
+
+fn meet(a: Slope, b: Slope) -> Bool { admits(Slope { ..a, error: a.error + b.error }, b.value) }
+
+fn ratio_of(entry: Entry) -> Slope {
+  Slope {
+    ..entry.measured,
+    value: entry.measured.value / entry.claimed,
+    error: entry.measured.error / entry.claimed.abs(),
+  }
+}
+
+fn shortfall_of(entry: Entry) -> Slope {
+  Slope { ..entry.measured, value: entry.measured.value - entry.claimed }
+}
+
+fn is_rough(entry: Entry) -> Bool {
+  entry.measured.error > 1e-2 * min(entry.measured.value.abs(), shortfall_of(entry).value.abs())
+}
+
+// Whether another entry is different enough that a pattern which they share is no coincidence.
+fn is_tested_by(entry: Entry, other: Entry) -> Bool {
+  other.claimed.is_finite()
+    and other.claimed != 0.0
+    and not is_rough(other)
+    and not other.claimed.abs().is_near(entry.claimed.abs(), 0.01 * entry.claimed.abs())
+}
