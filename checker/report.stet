@@ -3,6 +3,7 @@ import ./judge { Break }
 import ./ladder { Slope }
 import ./probe { Form, Probe }
 import ./slips { Slip }
+import ./wording { describe_report }
 
 // One wrong entry of the Jacobian: the derivative of `output` by `input`, both counted from 0.
 pub data Entry {
@@ -44,6 +45,10 @@ pub type PointReport {
 
 // `points` is in the order of the test points. `evaluations` counts every call of the user's code.
 pub data Report { points: List<PointReport>, evaluations: Size }
+
+Report is Shown {
+  fn text(self) -> Text { describe_report(self) }
+}
 
 internal fn PointReport.new() -> PointReport { PointReport {} }
 

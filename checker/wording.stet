@@ -1,0 +1,89 @@
+// Puts a report into words.
+import ./ladder { Slope }
+import ./probe { Form }
+import ./report { Doubt, Entry, Kink, Report }
+import ./slips { Slip }
+
+pub fn describe_report(report: Report) -> Text {
+  var lines = List<Text>()
+  for index, point in report.points {
+    lines.push("point {index}: {point.verdict()}")
+    if point.kink is some(kink) { lines.push("  {describe_kink(kink)}") }
+    for entry in point.entries.sorted_by(entry => (Int(entry.form), entry.output, entry.input)) {
+      lines.push("  {describe_entry(entry)}")
+    }
+
+    for doubt in point.doubts { lines.push("  {describe_doubt(doubt)}") }
+  }
+
+  lines.push(
+    "verdict: {report.verdict()}, after {Int(report.evaluations).with_noun("evaluation", "evaluations")}"
+  )
+  lines.join("\n")
+}
+
+fn describe_entry(entry: Entry) -> Text {
+  Entry { form, output, input, claimed, measured, slip } = entry
+  "{entry_name(form, output, input)} is {number(claimed)}, but measures {measurement(measured)}: {describe_slip(slip)}"
+}
+
+fn describe_slip(slip: Slip) -> Text {
+  match slip {
+    :wrong_sign => "wrong sign?"
+    :missing_factor(factor) => "missing a factor of {number(factor)}?"
+    :missing_input(input) => "missing a factor of x[{input}]?"
+    :swapped_with(output, input) => "swapped with df[{output}]/dx[{input}]?"
+    :omitted_term(term) => "omitted a term worth {number(term)}?"
+    :extra_term => "a term that doesn't belong?"
+    :not_finite => "a division by zero or an overflow?"
+    :unclear => "too rough to guess why"
+  }
+}
+
+fn describe_kink(kink: Kink) -> Text {
+  shape = match kink.shape {
+    :corner(left, right) => "has slope {number(left)} on one side and {number(right)} on the other"
+    :runaway => "has a jump or an infinite slope"
+    :ridge(whole, parts) => "has slope {number(whole)}, but its parts add up to {number(parts)}"
+  }
+
+  "along {coordinates(kink.inputs)}, f[{kink.output}] {shape}"
+}
+
+fn describe_doubt(doubt: Doubt) -> Text {
+  match doubt {
+    :out_of_budget => "the budget ran out before this point was finished"
+    :not_finite(output) => "f[{output}] isn't finite at the point"
+    :no_room => "the bounds let no coordinate move"
+    :unmeasured(entry) => {
+      start = "{entry_name(entry.form, entry.output, entry.input)} is {number(entry.claimed)}"
+      slope = entry.measured else return "{start}, and can't be measured"
+      "{start}, and measures {measurement(slope)}, which settles nothing at these tolerances"
+    }
+    :unexplained(output, inputs) => "f[{output}] doesn't match along {coordinates(inputs)} together, though it does along each half of them"
+    :not_linear(output) => "output {output} of the forward form doesn't scale with the direction"
+    :forms_disagree => "the two forms disagree, but in no one entry, so one of them isn't linear"
+  }
+}
+
+fn entry_name(form: Form, output: Size, input: Size) -> Text { "{form} df[{output}]/dx[{input}]" }
+
+fn coordinates(inputs: [Size]) -> Text {
+  named = inputs.first_items(4).map(input => "x[{input}]").join(", ")
+  if inputs.size > 4 { "{named} and {inputs.size - 4} more" } else { named }
+}
+
+// The error is only shown if it's large enough to matter to the digits that are.
+fn measurement(slope: Slope) -> Text {
+  is_sharp = slope.error <= 1e-7 * slope.value.abs() or (slope.value == 0.0 and slope.error < 1e-7)
+  if is_sharp { return number(slope.value) }
+  "{number(slope.value)} ± {number(slope.error, 2)}"
+}
+
+fn number(x: F64, significant: Int = 7) -> Text {
+  (digits, exponent) = x.abs().decimal_digits() else return "{x}"
+  dropped = max("{digits}".size - significant, 0)
+  unit = 10.pow(dropped)
+  rounded = F64.from_decimal((digits + unit / 2) / unit, exponent + dropped)
+  "{if x < 0.0 { -rounded } else { rounded }}"
+}
