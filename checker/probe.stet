@@ -42,9 +42,7 @@ pub fn probe<E>(
       item.ladder.right.changes.push(change(right, output, item.ladder.base))
     }
 
-    // Judging costs more than a cheap function does, so it waits for every second level.
-    is_last = level == levels - 1
-    if not (is_last or (level + 1 >= fewest_levels and level % 2 == 1)) { continue }
+    if level + 1 < levels and not is_checkpoint(level + 1) { continue }
     open.retain(item => {
       edit trial = trials[item.index]
       trial.finding = judge(item.ladder, trial.claimed, tolerance)
@@ -54,6 +52,12 @@ pub fn probe<E>(
   }
 
   Probe { direction, trials }
+}
+
+// Judging costs more than a cheap function does, so it isn't done at every level, and less often on
+// the long way down to a tiny coordinate.
+fn is_checkpoint(levels: Int) -> Bool {
+  levels >= fewest_levels and levels % (if levels < 32 { 2 } else { 32 }) == 0
 }
 
 // A trial that needs more steps.
