@@ -1,0 +1,87 @@
+// Checks large problems, and fails unless just the planted slips are found, in few evaluations.
+import derivcheck { Report, check, check_gradient }
+
+fn start(size: Size) -> List<F64> { List.filled_by(size, i => 1.5 * F64(i).sin()) }
+
+fn rosenbrock(x: [F64]) -> F64 {
+  var total = 0.0
+  for i in 1..x.size {
+    total += 100.0 * (x[i] - x[i - 1] * x[i - 1]).powi(2) + (1.0 - x[i - 1]).powi(2)
+  }
+
+  total
+}
+
+fn rosenbrock_gradient(x: [F64], flipped: Size?) -> List<F64> {
+  var gradient = List.filled(x.size, 0.0)
+  for i in 1..x.size {
+    bend = 200.0 * (x[i] - x[i - 1] * x[i - 1])
+    gradient[i] += bend
+    gradient[i - 1] -= 2.0 * x[i - 1] * bend + 2.0 * (1.0 - x[i - 1])
+  }
+
+  if flipped is some(i) { gradient[i] = -gradient[i] }
+  gradient
+}
+
+// A ring of cells, each of which is pulled by the next and has a cubic loss.
+fn ring(x: [F64]) -> List<F64> {
+  List.filled_by(x.size, i => x[(i + 1) % x.size] - x[i].powi(3))
+}
+
+// The pull goes to the cell that's `shift` along. `halved` names a cell whose loss is claimed too
+// small.
+fn ring_derivative(x: [F64], v: [F64], shift: Int, halved: Size?) -> List<F64> {
+  List.filled_by(x.size, i => {
+    v[(i + shift).floor_mod(x.size)] - (if halved == i { 1.5 } else { 3.0 }) * x[i] * x[i] * v[i]
+  })
+}
+
+data Unexpected { name: Text }
+
+// `inputs` are the columns of the entries that should be reported.
+fn verify(name: Str, report: Report, inputs: [Int], most_evaluations: Int) {
+  Console.print("{name}: {report.verdict()}, after {report.evaluations} evaluations")
+  found = report.points.flat_map(point => point.entries.map(entry => Int(entry.input)))
+  is_clear = report.points.all(point => point.doubts.is_empty() and point.kink is none)
+  if not is_clear or found.sorted() != inputs or report.evaluations > most_evaluations {
+    fail Unexpected { name }
+  }
+}
+
+// `shift` is 1 for the right derivative, and -1 has the two forms exchanged.
+fn check_ring(size: Size, shift: Int, forward_halved: Size?, transposed_halved: Size?) -> Report {
+  check(
+    ring,
+    (x, v) => ring_derivative(x, v, shift, forward_halved),
+    (x, w) => ring_derivative(x, w, -shift, transposed_halved),
+    [start(size)],
+  )
+}
+
+fn main() {
+  size = 200_000
+  (point, minimum) = (start(size), List.filled(size, 1.0))
+  verify(
+    "gradient",
+    check_gradient(rosenbrock, x => rosenbrock_gradient(x, none), [point, minimum]),
+    [],
+    100,
+  )
+  verify(
+    "one sign",
+    check_gradient(rosenbrock, x => rosenbrock_gradient(x, 777), [point]),
+    [777],
+    1500,
+  )
+  verify("ring", check_ring(size, 1, none, none), [], 60)
+  verify("a factor in each form", check_ring(size, 1, 123, 876), [123, 876], 1600)
+
+  // Each column has two wrong entries in each form.
+  verify(
+    "all exchanged",
+    check_ring(1000, -1, none, none),
+    List.filled_by(4000, i => i / 4),
+    150_000,
+  )
+}
