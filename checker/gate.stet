@@ -9,10 +9,16 @@ pub type Call = function | forward | transposed
 
 pub data OutOfBudget {}
 
-// An empty list of bounds leaves every coordinate free.
-pub type Gate { bounds: List<Bounds>, budget: Size, pub readonly spent: Size = 0 }
+// An empty list of bounds leaves every coordinate free. It's unique, since a copy could spend the
+// budget again.
+pub unique type Gate { bounds: List<Bounds>, budget: Size, pub readonly spent: Size = 0 }
+  claim @spent <= @budget
 
-pub fn Gate.new(bounds: [Bounds], budget: Size) -> Gate { Gate { bounds, budget } }
+pub fn Gate.new(bounds: [Bounds], budget: Size) -> Gate {
+  claim result.budget == budget and result.spent == 0
+
+  Gate { bounds, budget }
+}
 
 // Calls the user's code at a position. Returns none, at no cost, if that's out of bounds.
 pub fn Gate.call<E>(
@@ -24,7 +30,11 @@ pub fn Gate.call<E>(
 ) -> List<F64>? {
   claim before call_user(_, position, _, _) { is_within(position, old @bounds) }
   claim @spent == old @spent + call_user.calls.size
-  claim if old @spent <= @budget { @spent <= @budget }
+  claim @budget == old @budget
+  claim before call_user(_, _, _, _) { old @spent < old @budget }
+
+  // It refuses nothing else.
+  claim if is_within(at, old @bounds) and old @spent < old @budget { call_user called }
 
   if first_outside(at, @bounds) is not none { return none }
   if @spent >= @budget { fail OutOfBudget {} }

@@ -40,6 +40,10 @@ pub fn judge(ladder: Ladder, claimed: F64, tolerance: Tolerance) -> Finding {
 const grain = 1e-8
 
 fn reconcile(as_detail: Finding, as_rounding: Finding, grain_step: F64) -> Finding {
+  // A kink in the finest detail always stands, and nothing is blamed at a kink of either reading.
+  claim if as_detail is :nonsmooth(_) { result is :nonsmooth(_) }
+  claim if result is :wrong(_) { as_rounding is :wrong(_) and as_detail is not :nonsmooth(_) }
+
   if as_detail is :nonsmooth(_) { return as_detail }
   if as_rounding is :matches(_) | :close(_) { return as_rounding }
 
@@ -90,6 +94,10 @@ fn Margins.allowance(self, slope: F64) -> F64 {
 }
 
 fn compare(reading: Reading, claimed: F64, margins: Margins) -> Finding {
+  // Two slopes that are further apart than the tolerance are a kink, whatever was claimed.
+  claim (result is :nonsmooth(_))
+    == (reading is :split(left, right) and gap(left, right) > margins.allowance(left.value))
+
   match reading {
     :unknown => :unsure(none)
     :slope(slope) => compare_slope(slope, claimed, margins)

@@ -60,6 +60,12 @@ pub fn PointReport.verdict(self) -> Verdict {
 
 // The worst of the points' verdicts, except that nonsmooth points are left out if there are others.
 pub fn Report.verdict(self) -> Verdict {
+  // A pass needs a point that was checked, and leaves no entry and no doubt unmentioned.
+  claim (result == :agrees)
+    == ((any point in @points { point.kink is none }) and every point in @points {
+      point.entries.is_empty() and (point.doubts.is_empty() or point.kink is not none)
+    })
+
   if @points.any(point => point.verdict() == :wrong) { return :wrong }
   if @points.any(point => point.verdict() == :inconclusive) { return :inconclusive }
   if @points.any(point => point.verdict() == :agrees) { :agrees } else { :nonsmooth }
@@ -68,6 +74,17 @@ pub fn Report.verdict(self) -> Verdict {
 // Writes down what a probe of one coordinate found. It's the only way for an entry to be reported.
 internal fn PointReport.record(edit self, probe: Probe) {
   require probe.direction.is_single(), @kink is none
+
+  // Each new entry is one that this probe found wrong, and is in the column that it moved.
+  claim every entry in @entries {
+    (any kept in old @entries { identical(entry, kept) })
+      or (entry.input == probe.direction.axes[0].input and any trial in probe.trials {
+        trial.form == entry.form
+          and trial.output == entry.output
+          and identical(trial.claimed, entry.claimed)
+          and identical(trial.finding, :wrong(entry.measured))
+      })
+  }
 
   input = probe.direction.axes[0].input
   for trial in probe.trials {

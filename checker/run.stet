@@ -2,7 +2,7 @@
 import random { Rng }
 import ./agreement { find_nonlinear }
 import ./direction { Direction, group_axes }
-import ./gate { Bounds, Call, Gate, OutOfBudget, first_outside }
+import ./gate { Bounds, Call, Gate, OutOfBudget, first_outside, is_within }
 import ./judge { Tolerance }
 import ./report { PointReport, Report }
 import ./search { search_forward }
@@ -51,13 +51,22 @@ pub fn run<E>(
   has_transposed: Bool,
   user: fn(Call, [F64], [F64]) -> List<F64> fails E,
 ) -> Report {
+  // The user's code is never called out of bounds.
+  claim before gate.call_user(_, position, _, _) { is_within(position, options.bounds) }
+
+  // There's one gate, it has the user's budget, and there's no way round it. Its own claims say
+  // that it counts every call, and makes none beyond that budget.
+  claim Gate.new.calls.size <= 1
+  claim before Gate.new(_, budget) { budget == options.budget }
+  claim never uses gate.call_user except [Gate.call, user]
+
   validate(points, options.bounds)
 
-  var gate = Gate(options.bounds, options.budget), reports = List<PointReport>()
+  var meter = Gate(options.bounds, options.budget), reports = List<PointReport>()
   for index, point in points {
     var report = PointReport()
     examine(edit report, index, point, options, has_transposed, (call, at, vector) => {
-      gate.call(call, at, vector, user)
+      meter.call(call, at, vector, user)
     }) catch OutOfBudget(_) {
       report.doubt(:out_of_budget)
     }
@@ -66,7 +75,7 @@ pub fn run<E>(
   }
 
   suggest_slips(edit reports, points)
-  Report { points: reports, evaluations: gate.spent }
+  Report { points: reports, evaluations: meter.spent }
 }
 
 fn validate(points: [List<F64>], bounds: [Bounds]) {
