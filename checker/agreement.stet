@@ -16,8 +16,9 @@ pub fn find_mismatch<E>(site: Site, axes: [Axis], edit rng: Rng, ask: Ask<E>) ->
   w = pushed.map(slope => output_weight(slope, site.tolerance.absolute, edit rng))
   pulled = site.transposed(w, ask)
 
-  whole = imbalance(w, pushed, v, pulled)
-  if whole <= claim_rounding { return Mismatch { outputs: [], inputs: [], is_gross: false } }
+  if imbalance(w, pushed, v, pulled) <= claim_rounding {
+    return Mismatch { outputs: [], inputs: [], is_gross: false }
+  }
 
   outputs = failing_alone(site.outputs(), group => {
     part = keep_only(w, group)
@@ -29,7 +30,11 @@ pub fn find_mismatch<E>(site: Site, axes: [Axis], edit rng: Rng, ask: Ask<E>) ->
     imbalance(w, site.forward(part, ask), part, pulled) > claim_rounding
   })
 
-  Mismatch { outputs, inputs, is_gross: whole > site.tolerance.relative }
+  // The weights bring each output's term to about 1, unless its slope is negligible. Then it may be
+  // all rounding, which the two forms needn't share.
+  is_gross =
+    imbalance(w, pushed, v, pulled, least_size: 1.0) > max(site.tolerance.relative, claim_rounding)
+  Mismatch { outputs, inputs, is_gross }
 }
 
 // Returns an output for which the forward form doesn't scale with its vector. A lone coordinate is
@@ -55,9 +60,9 @@ fn output_weight(slope: F64, least_slope: F64, edit rng: Rng) -> F64 {
 }
 
 // How far w · pushed is from v · pulled, as a part of the size of their terms.
-fn imbalance(w: [F64], pushed: [F64], v: [F64], pulled: [F64]) -> F64 {
+fn imbalance(w: [F64], pushed: [F64], v: [F64], pulled: [F64], least_size: F64 = 0.0) -> F64 {
   ((forward, forward_size), (backward, backward_size)) = (dot(w, pushed), dot(v, pulled))
-  size = forward_size + backward_size
+  size = max(forward_size + backward_size, least_size)
   if not size.is_finite() { return F64.infinity() }
   if size == 0.0 { 0.0 } else { (forward - backward).abs() / size }
 }

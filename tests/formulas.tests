@@ -75,6 +75,14 @@ pub fn Formula.values(self, x: [F64]) -> List<F64> { @run(x, x).map(dual => dual
 
 pub fn Formula.forward(self, x: [F64], v: [F64]) -> List<F64> { @run(x, v).map(dual => dual.slope) }
 
+pub fn Formula.transposed(self, x: [F64], w: [F64]) -> List<F64> {
+  List.filled_by(x.size, input => {
+    var sum = 0.0
+    for output, weight in w { sum += weight * @entry(x, output, input) }
+    sum
+  })
+}
+
 pub fn Formula.entry(self, x: [F64], output: Size, input: Size) -> F64 {
   @forward(x, List.filled_by(x.size, i => if i == input { 1.0 } else { 0.0 }))[output]
 }

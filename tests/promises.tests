@@ -20,11 +20,9 @@ fn watched_check(formula: Formula, points: [List<F64>], options: Options) -> Rep
     },
     (x, w) => {
       Spy.saw(false, copy x)
-      List.filled_by(x.size, input => {
-        var sum = 0.0
-        for output, weight in w { sum += weight * formula.entry(x, output, input) }
-        if input == 0 { -sum } else { sum }
-      })
+      var slopes = formula.transposed(x, w)
+      slopes[0] = -slopes[0]
+      slopes
     },
     points,
     options,
