@@ -12,3 +12,17 @@
 4. Each entry that's reported was confirmed by moving that coordinate alone.
 5. A correct derivative isn't blamed for curvature or for rounding noise.
 6. I'm never told that my derivative agrees when the check couldn't tell, or didn't finish.
+
+## Other rules
+- Points are checked in order, so an early one can use up the budget. Entries that were confirmed before then are kept.
+- No entry is reported until every group of coordinates at that point has been probed once for kinks. A kink that's found later withdraws the point's entries.
+- A jump, an infinite slope, and slopes on the bounds that don't add up all count as nonsmooth. So may a kink that's too near the point to be told from one at it.
+- A coordinate whose two bounds are equal is left out, in both forms. If none can move, the point is inconclusive.
+- A point at which any output isn't finite is inconclusive. A value that isn't finite at a step only leaves that step out.
+- A claimed entry that's NaN or infinite is wrong, wherever a slope can be measured.
+- A difference of less than a millionth of `absolute_tolerance` is never blamed.
+- A form that isn't linear in its vector is a doubt and not an entry, since no one entry can be confirmed.
+- An entry that's wrong in both forms is reported once for each.
+- If a wrong sign and a swap both fit, the guess is the sign.
+- Points may have different numbers of coordinates, if there are no bounds.
+- A gradient of the wrong length is a `WrongSize` whose `call` is `transposed`.

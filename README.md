@@ -1,3 +1,88 @@
 # derivcheck
 
-A Stet package that checks hand-written derivatives. SPEC.md describes it.
+A Stet package that checks hand-written derivatives. You give it a function, its claimed derivatives and some test points. It measures the real slopes, finds the entries that are wrong, and guesses the slip.
+
+Add it to your project with `stet add DIR numeric/derivcheck`, where DIR is this folder.
+
+```stet
+import numeric/derivcheck { Bounds, Options }
+
+fn f(x: [F64]) -> List<F64> { [x[0] * x[1], x[0].ln() + x[1].cos()] }
+
+// J v: the derivative of f at x, in the direction v.
+fn forward(x: [F64], v: [F64]) -> List<F64> {
+  [x[1] * v[0] + x[0] * v[1], v[0] / x[0] + x[1].sin() * v[1]]
+}
+
+// Jᵀ w: the transposed form, also called the adjoint or reverse mode.
+fn transposed(x: [F64], w: [F64]) -> List<F64> {
+  [x[1] * w[0] + w[1] / x[0], x[0] * w[0] - x[1].sin() * w[1]]
+}
+
+fn main() -> u8 {
+  options = Options { bounds: [Bounds { low: 0.1 }, Bounds {}], budget: 1000 }
+  report = derivcheck.check(f, forward, transposed, [[0.7, 1.3]], options)
+  Console.print("{report}")
+  if report.verdict() == :agrees { 0 } else { 1 }
+}
+```
+```
+point 0: wrong
+  forward df[1]/dx[1] is 0.9635582, but measures -0.9635582: wrong sign?
+verdict: wrong, after 140 evaluations
+```
+
+demo/main.stet is a longer example, with three slips and a kink.
+
+## Calls
+| Call | What you have |
+|-|-|
+| `check(f, forward, transposed, points, options)` | Both forms |
+| `check_forward(f, forward, points, options)` | Only J v |
+| `check_gradient(f, gradient, points, options)` | One output, and its gradient. Its entries are reported as `forward df[0]` |
+
+The functions may be closures, and a failure of theirs is passed on to you. A check fails with `BadInput` if there are no points or one is out of bounds, and with `WrongSize` if a function returns a list of the wrong length.
+
+| Option | Default | Meaning |
+|-|-|-|
+| `bounds` | none | A `Bounds { low, high }` for each coordinate, ends included. Steps reach up to an eighth of a coordinate's size, or of 1, so declare where your code is safe to call |
+| `budget` | no limit | The most calls of all your functions, over all the points |
+| `tolerance` | 1e-5 | The relative error that an entry may have. Try 1e-2 for a function that's noisy or uses single precision |
+| `absolute_tolerance` | 1e-6 | A slope that counts as zero where the function can't show better. Lower it if your slopes are smaller than this |
+| `one_by_one` | false | Probes each coordinate alone, and not in groups |
+| `seed` | 0 | Chooses the random directions |
+
+## The report
+Each of `report.points` has a `verdict()`:
+
+| Verdict | Meaning |
+|-|-|
+| `agrees` | Every probe matched, and was sharp enough to tell |
+| `wrong` | `entries` lists each wrong entry's `form`, `output`, `input`, `claimed` value, `measured` slope and likely `slip`. If `doubts` isn't empty, there may be more |
+| `nonsmooth` | `kink` says where. Nothing is blamed at this point |
+| `inconclusive` | `doubts` says why, such as noise or a spent budget |
+
+`report.verdict()` is `wrong` if any point is, and otherwise `inconclusive` if any point is. It's `agrees` if at least one point agrees and the rest are nonsmooth. So test for `:agrees`, and not for the absence of entries.
+
+A slip is a guess: a wrong sign, a missing factor, swapped indices, an omitted or extra term, or a value that isn't finite. At one point a factor and a term can look alike, so give two or more points, with numbers that aren't round.
+
+## How it works
+1. It moves many coordinates at once, in a random direction, by steps that shrink by four each time. On each side it extrapolates the slope, and takes the step where curvature and the measured noise together give the least error.
+2. It halves a group that doesn't match, until single coordinates are left.
+3. It tests that w · J v equals Jᵀ w · v, and halves w and v if not. A probe of that coordinate then decides which form is wrong.
+
+A correct derivative takes about 20 to 60 evaluations for each point, however many coordinates it has. One slip among 200,000 coordinates takes about 1,300. If nearly everything is wrong or too noisy to pass, expect up to about 140 for each coordinate, so set a budget if the function is slow.
+
+## What it can't see
+- In a group, a slip or a kink can hide if it changes an output's slope by less than the error of the measurement. That's typically a billionth of the group's slope, and at worst about the tolerance. `one_by_one` doesn't have this gap.
+- It only sees the values that your function returns. Rounding that makes stairs higher than 1e-4 (of the output, if that's over 1) is taken to be meant, so a derivative that ignores those stairs may be blamed. So may one that depends on a feature that rounding erases, or on a flat spot narrower than about 1e-7.
+
+## What's proved, and what's only tested
+Your functions are called from one place, the gate. That nothing else calls them is only tested. These are proved:
+- The gate never calls your code at a position that's outside your bounds or isn't finite.
+- A check has one gate, with your budget. It counts every call, and makes none once the budget is spent.
+- A point that's marked nonsmooth has no entries. Two measured one-sided slopes that clearly differ, by more than the tolerance, are judged to be a kink whatever was claimed. Measuring them, and carrying that judgment to the report, are only tested.
+- Recording a probe adds only entries that this probe found wrong, in its own column, and a step moves no coordinate outside its direction. That the probe has just one coordinate is checked on every call.
+- The overall verdict is `agrees` exactly when some point is smooth, and no smooth point has an entry or a doubt.
+
+The rest is only tested: the error bounds, that a correct derivative isn't blamed, that wrong entries are found, and the guesses. The tests compare it with the exact Jacobians of thousands of random formulas, with and without planted slips, and watch every call that it makes.
