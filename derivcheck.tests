@@ -224,6 +224,21 @@ test "a forward form that ignores its direction isn't passed" {
   expect found.points[0].doubts == [:not_linear(0)]
 }
 
+test "a forward form that's NaN for all but a unit vector isn't passed" {
+  root = check_forward(x => [x[0].sin()], (x, v) => [x[0].cos() * v[0].sqrt()], [[1.0]])
+  expect root.points[0].doubts == [:not_linear(0)]
+
+  unit_only =
+    check_forward(x => [x[0]], (_, v) => [if v[0] == 1.0 { 1.0 } else { F64.nan() }], [[1.0]])
+  expect unit_only.points[0].doubts == [:not_linear(0)]
+}
+
+test "neither a NaN entry nor an overflow is taken for a form that isn't linear" {
+  found = check_forward(x => [x[0]], (_, v) => [F64.nan() * v[0]], [[1.0]])
+  expect blamed(found) == [(:forward, 0, 0)] and found.points[0].doubts.is_empty()
+  expect check_gradient(x => x[0].exp(), x => [x[0].exp()], [[707.0]]).verdict() == :agrees
+}
+
 test "probing one by one finds a slip that a steep slope hides from a group" {
   options = Options { one_by_one: true }
   found =

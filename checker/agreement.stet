@@ -37,19 +37,23 @@ pub fn find_mismatch<E>(site: Site, axes: [Axis], edit rng: Rng, ask: Ask<E>) ->
   Mismatch { outputs, inputs, is_gross }
 }
 
-// Returns an output for which the forward form doesn't scale with its vector. A lone coordinate is
-// only probed along its unit vector, so a form that forgot to multiply by v would pass that probe.
-pub fn find_nonlinear<E>(site: Site, axes: [Axis], ask: Ask<E>) -> Size? {
+// Returns the outputs for which the forward form doesn't scale with its vector. A lone coordinate
+// is only probed along its unit vector, so a form that forgot to multiply by v would pass that
+// probe.
+pub fn find_nonlinear<E>(site: Site, axes: [Axis], ask: Ask<E>) -> List<Size> {
   v = site.weights_of(axes)
+  (once, scaled) = (site.forward(v, ask), site.forward(v.map(x => test_scale * x), ask))
+  site.outputs()
+    .filter(output => not is_scaled(once[output], scaled[output], site.tolerance.relative))
+}
 
-  // Doubling is exact, so a linear form gives the same digits however much it cancels.
-  (once, scaled) = (site.forward(v, ask), site.forward(v.map(x => -2.0 * x), ask))
-  for output, slope in once {
-    allowance = site.tolerance.relative * slope.abs() + F64.smallest_normal()
-    if (scaled[output] / -2.0 - slope).abs() > allowance { return output }
-  }
+// Doubling is exact, so a linear form gives the same digits however much it cancels.
+const test_scale = -2.0
 
-  none
+// It's false for a NaN, which shows nothing. Two slopes that overflowed only need the right signs.
+fn is_scaled(once: F64, scaled: F64, tolerance: F64) -> Bool {
+  if not once.is_finite() { return scaled / test_scale == once }
+  once.is_near(scaled / test_scale, tolerance * once.abs() + F64.smallest_normal())
 }
 
 // Each output is weighed against its own slope, or the large ones would drown the small.

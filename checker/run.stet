@@ -116,6 +116,13 @@ fn examine<E>(
   search_forward(edit report, site, directions, ask)
   if report.kink is not none { return }
 
-  if find_nonlinear(site, axes, ask) is some(output) { report.doubt(:not_linear(output)) }
+  // An entry that isn't finite spoils its whole output, and has been reported already.
+  spoiled =
+    Set.of(report.entries.filter(entry => not entry.claimed.is_finite()).map(entry => entry.output))
+  if find_nonlinear(site, axes, ask).first_where(output => not spoiled.has(output))
+      is some(output) {
+    report.doubt(:not_linear(output))
+  }
+
   if has_transposed { search_transposed(edit report, site, axes, edit rng, ask) }
 }
