@@ -207,6 +207,24 @@ test "a transposed form that ignores its vector isn't passed" {
   expect found.points[0].doubts == [:forms_disagree]
 }
 
+test "nor is it passed beside an entry that the forms round differently, or where it's tiny" {
+  beside = check(
+    x => [3.0 * x[0] + x[1].sin()],
+    (x, v) => [3.0 * v[0] + x[1].cos() * v[1]],
+    (x, _) => [3.0, (1.0 - x[1].sin().powi(2)).sqrt()],
+    [[1.0, 1.5707963267948966]],
+  )
+  expect beside.points[0].doubts == [:forms_disagree]
+
+  tiny = check(squares, (x, v) => [2.0 * x[0] * v[0]], (x, _) => [2.0 * x[0]], [[1e-13]])
+  expect tiny.points[0].doubts == [:forms_disagree]
+}
+
+test "forms that differ within the tolerance agree" {
+  found = check(x => [x[0]], (_, v) => [1.000009 * v[0]], (_, w) => [0.999991 * w[0]], [[1.0]])
+  expect found.verdict() == :agrees
+}
+
 test "a pinned coordinate is left out of both forms" {
   options = Options { bounds: [Bounds {}, Bounds { low: 2.0, high: 2.0 }] }
   found = check(

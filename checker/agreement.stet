@@ -47,6 +47,14 @@ pub fn find_nonlinear<E>(site: Site, axes: [Axis], ask: Ask<E>) -> List<Size> {
     .filter(output => not is_scaled(once[output], scaled[output], site.tolerance.relative))
 }
 
+// The same test for the transposed form, whose entries are only read at unit vectors too.
+pub fn is_transposed_scaled<E>(site: Site, axes: [Axis], edit rng: Rng, ask: Ask<E>) -> Bool {
+  var w = List<F64>()
+  for _ in site.values { w.push(random_size(edit rng) / 2.0) }
+  (once, scaled) = (site.transposed(w, ask), site.transposed(w.map(x => test_scale * x), ask))
+  axes.all(axis => is_scaled(once[axis.input], scaled[axis.input], site.tolerance.relative))
+}
+
 // Doubling is exact, so a linear form gives the same digits however much it cancels.
 const test_scale = -2.0
 

@@ -2,7 +2,7 @@
 // shares the forward form's verdict, and where they don't, a probe of that coordinate decides
 // between them.
 import random { Rng }
-import ./agreement { find_mismatch }
+import ./agreement { find_mismatch, is_transposed_scaled }
 import ./direction { Axis, Direction }
 import ./probe { Trial, probe }
 import ./report { PointReport }
@@ -53,6 +53,14 @@ pub fn search_transposed<E>(
     found = probe(site, Direction { axes: [axis] }, column, ask)
     if kink_in(found) is some(kink) { return report.mark_nonsmooth(kink) }
     report.record(found)
+  }
+
+  // Every entry passed, so the forms should only have differed by rounding or within the tolerance.
+  has_differed = mismatch.is_gross or not mismatch.outputs.is_empty()
+  if has_differed
+      and report.verdict() == :agrees
+      and not is_transposed_scaled(site, axes, edit rng, ask) {
+    report.doubt(:forms_disagree)
   }
 }
 
