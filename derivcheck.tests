@@ -150,6 +150,23 @@ test "a mismatch that no coordinate shows alone is neither blamed nor passed" {
   expect found.points[0].doubts.has(:unexplained(0, [0, 1])) and found.verdict() == :inconclusive
 }
 
+// It has a slope in every direction at the origin, but they aren't those of any one gradient.
+fn twisted(x: [F64]) -> F64 {
+  x[0] + x[1] + if x[0] == 0.0 { 0.0 } else { x[0] * x[1] * x[1] / (x[0] * x[0] + x[1] * x[1]) }
+}
+
+test "an entry that's off within the tolerance doesn't explain a group that's far off" {
+  slope = each(1.0, 1.000001)
+  found = check_gradient(twisted, _ => [slope, 1.0], [[0.0, 0.0]])
+  expect found.points[0].doubts == [:unexplained(0, [0, 1])]
+}
+
+test "entries that are within the tolerance agree, even where their slopes cancel in a group" {
+  options = Options { seed: each(0..20) }
+  found = check_gradient(x => x[0] + x[1], _ => [1.000009, 0.999991], [[0.0, 0.0]], options)
+  expect found.verdict() == :agrees
+}
+
 fn curve_transposed(x: [F64], w: [F64]) -> List<F64> {
   [x[1] * w[0] + x[0].cos() * w[1], x[0] * w[0], 2.0 * x[2] * w[1]]
 }

@@ -1,7 +1,7 @@
 // Finds the wrong entries of the forward derivative. It probes many coordinates at once, and halves
 // any group that doesn't match until single coordinates are left.
 import ./direction { Direction }
-import ./judge { Break }
+import ./judge { Break, Finding, Tolerance }
 import ./ladder { Slope, clearly_differ }
 import ./probe { Probe, Trial, probe }
 import ./report { Kink, PointReport }
@@ -24,50 +24,83 @@ pub fn search_forward<E>(edit report: PointReport, site: Site, groups: [Directio
     parent = pending.pop() else return
     outputs = suspects(parent)
     latest = try_all(edit report, site, parent.direction.halves(), outputs, ask) else return
-    compare_with_halves(edit report, site, parent, latest[0], latest[1])
+    compare_with_parts(
+      edit report,
+      site,
+      parent.direction,
+      parent.trials.filter(is_suspect),
+      latest,
+    )
     if report.kink is not none { return }
   }
 }
 
-// A derivative is linear, so a group's slope is the sum of its halves' slopes, both as measured and
-// as claimed.
-fn compare_with_halves(
+// A derivative is linear, so a group's slope is the sum of its parts' slopes, both as measured and
+// as claimed. Each part has a trial for each of the group's `trials`.
+fn compare_with_parts(
   edit report: PointReport,
   site: Site,
-  parent: Probe,
-  first: Probe,
-  second: Probe,
+  group: Direction,
+  trials: [Trial],
+  parts: [Probe],
 ) {
-  for index, whole in parent.trials.filter(is_suspect) {
+  for index, whole in trials {
     :wrong(slope) = whole.finding else continue
-    (a, b) = (first.trials[index].finding, second.trials[index].finding)
+    shares = shares_of(parts, index) else continue
 
     // On the bounds there's no second side to show a kink, as for a norm at the origin of x >= 0.
-    if not parent.direction.is_two_sided() and a.slope() is some(p) and b.slope() is some(q) {
-      parts = add_slopes(first.direction.scale_in_group(), p, second.direction.scale_in_group(), q)
-      if clearly_differ(slope, parts)
-          and not slope.value.is_near(parts.value, site.tolerance.relative * slope.value.abs()) {
-        shape = Break.ridge(slope.value, parts.value)
-        return report.mark_nonsmooth(Kink {
-          output: whole.output,
-          inputs: parent.direction.inputs(),
-          shape,
-        })
-      }
+    if not group.is_two_sided() and ridge_in(slope, shares, site.tolerance) is some(shape) {
+      return report.mark_nonsmooth(Kink { output: whole.output, inputs: group.inputs(), shape })
     }
 
-    if a is :matches(_) and b is :matches(_) {
-      report.doubt(:unexplained(whole.output, parent.direction.inputs()))
+    if not is_explained(whole.claimed, slope, shares, site.tolerance) {
+      report.doubt(:unexplained(whole.output, group.inputs()))
     }
   }
 }
 
-fn add_slopes(a_scale: F64, a: Slope, b_scale: F64, b: Slope) -> Slope {
-  Slope {
-    value: a_scale * a.value + b_scale * b.value,
-    error: a_scale.abs() * a.error + b_scale.abs() * b.error,
-    step: a.step,
+// One part's trial, with its slopes in the units of the whole group.
+data Share { claimed: F64, measured: Slope, finding: Finding }
+
+// Returns none if a part couldn't be measured.
+fn shares_of(parts: [Probe], index: Size) -> List<Share>? {
+  var shares = List<Share>()
+  for part in parts {
+    Trial { claimed, finding, .. } = part.trials[index]
+    (scale, slope) = (part.direction.scale_in_group(), try finding.slope())
+    measured = Slope { ..slope, value: scale * slope.value, error: scale.abs() * slope.error }
+    shares.push(Share { claimed: scale * claimed, measured, finding })
   }
+
+  shares
+}
+
+fn ridge_in(slope: Slope, shares: [Share], tolerance: Tolerance) -> Break? {
+  total = Slope {
+    ..slope,
+    value: shares.sum(share => share.measured.value),
+    error: shares.sum(share => share.measured.error),
+  }
+
+  is_tolerated = slope.value.is_near(total.value, tolerance.relative * slope.value.abs())
+  if clearly_differ(slope, total) and not is_tolerated {
+    :ridge(slope.value, total.value)
+  } else {
+    none
+  }
+}
+
+// Whether the parts account for a group whose claim is wrong. They can do that without being wrong
+// themselves, if their slopes nearly cancel and their differences don't.
+fn is_explained(claimed: F64, slope: Slope, shares: [Share], tolerance: Tolerance) -> Bool {
+  if shares.any(share => share.finding is :wrong(_)) { return true }
+  if shares.all(share => share.finding is :matches(_)) { return false }
+  leeway = shares.sum(share => {
+    Slope { value, error, .. } = share.measured
+    (share.claimed - value).abs() + error + tolerance.relative * value.abs()
+  })
+
+  claimed.is_near(slope.value, slope.error + leeway)
 }
 
 // Probes each direction, or marks the point and returns none at the first kink.
