@@ -281,6 +281,17 @@ test "probing one by one finds a slip that a steep slope hides from a group" {
   expect blamed(found) == [(:forward, 0, 1)]
 }
 
+test "probing one by one finds such a slip in the transposed form too" {
+  found = check(
+    x => [1e14 * x[0] + x[1]],
+    (_, v) => [1e14 * v[0] + v[1]],
+    (_, w) => [1e14 * w[0], -w[0]],
+    [[0.0, 0.0]],
+    Options { one_by_one: true },
+  )
+  expect blamed(found) == [(:transposed, 0, 1)]
+}
+
 test "a gradient is checked entry by entry" {
   point = [1.0, 2.0, 3.0]
   expect check_gradient(x => squares(x)[0], x => x.map(t => 2.0 * t), [point]).verdict() == :agrees

@@ -124,5 +124,7 @@ fn examine<E>(
     report.doubt(:not_linear(output))
   }
 
-  if has_transposed { search_transposed(edit report, site, axes, edit rng, ask) }
+  if has_transposed {
+    search_transposed(edit report, site, axes, options.one_by_one, edit rng, ask)
+  }
 }

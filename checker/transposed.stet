@@ -16,6 +16,7 @@ pub fn search_transposed<E>(
   edit report: PointReport,
   site: Site,
   axes: [Axis],
+  one_by_one: Bool,
   edit rng: Rng,
   ask: Ask<E>,
 ) {
@@ -25,6 +26,12 @@ pub fn search_transposed<E>(
   for (output, input) in blamed {
     outputs.add(output)
     inputs.add(input)
+  }
+
+  // The products add up all the entries, so a slight one can hide there as it can in a group.
+  if one_by_one {
+    outputs.extend(site.outputs())
+    inputs.extend(axes.map(axis => axis.input))
   }
 
   forward = forward_entries(site, outputs, inputs, ask)
