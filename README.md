@@ -49,7 +49,7 @@ The functions may be closures, and a failure of theirs is passed on to you. A ch
 | `budget` | no limit | The most calls of all your functions, over all the points |
 | `tolerance` | 1e-5 | The relative error that an entry may have. Try 1e-2 for a function that's noisy or uses single precision |
 | `absolute_tolerance` | 1e-6 | A slope that counts as zero where the function can't show better. Lower it if your slopes are smaller than this |
-| `one_by_one` | false | Probes each coordinate alone, and not in groups |
+| `one_by_one` | false | Probes each coordinate alone, even if its group matches, and compares the two forms entry by entry |
 | `seed` | 0 | Chooses the random directions |
 
 ## The report

@@ -124,6 +124,7 @@ test "a kink that only shows when two coordinates move together names both" {
     x => [max(min(x[0], x[1]), 0.0), max(min(x[0], -x[1]), 0.0)],
     (_, _) => [0.0, 0.0],
     [[0.0, 0.0]],
+    Options { one_by_one: each(false, true) },
   )
   expect found.points[0].kink?.inputs == [0, 1]
 }
@@ -134,7 +135,11 @@ test "a slight kink beside a steep slope still marks the point" {
 }
 
 test "a norm is nonsmooth at the corner of its bounds, though no coordinate has two sides" {
-  options = Options { bounds: [Bounds { low: 0.0 }, Bounds { low: 0.0 }] }
+  options = Options {
+    bounds: [Bounds { low: 0.0 }, Bounds { low: 0.0 }],
+    one_by_one: each(false, true),
+  }
+
   claimed = each(0.0, 1.0)
   found = check_forward(
     x => [x[0].hypot(x[1])],
@@ -157,12 +162,15 @@ fn twisted(x: [F64]) -> F64 {
 
 test "an entry that's off within the tolerance doesn't explain a group that's far off" {
   slope = each(1.0, 1.000001)
-  found = check_gradient(twisted, _ => [slope, 1.0], [[0.0, 0.0]])
+  found = check_gradient(twisted, _ => [slope, 1.0], [[0.0, 0.0]], Options {
+    one_by_one: each(false, true),
+  })
+
   expect found.points[0].doubts == [:unexplained(0, [0, 1])]
 }
 
 test "entries that are within the tolerance agree, even where their slopes cancel in a group" {
-  options = Options { seed: each(0..20) }
+  options = Options { seed: each(0..20), one_by_one: each(false, true) }
   found = check_gradient(x => x[0] + x[1], _ => [1.000009, 0.999991], [[0.0, 0.0]], options)
   expect found.verdict() == :agrees
 }

@@ -66,6 +66,8 @@ pub fn Direction.halves(self) -> List<Direction> {
   [Direction { axes: @axes[..middle] }, Direction { axes: @axes[middle..] }]
 }
 
+pub fn Direction.singles(self) -> List<Direction> { @axes.map(axis => Direction { axes: [axis] }) }
+
 // What a slope along this direction is multiplied by to give its share of a larger group's slope.
 pub fn Direction.scale_in_group(self) -> F64 {
   if @is_single() { @axes[0].weight } else { 1.0 }

@@ -1,7 +1,7 @@
 // Runs a whole check: it tests what it was given, and then examines each point in turn.
 import random { Rng }
 import ./agreement { find_nonlinear }
-import ./direction { Direction, group_axes }
+import ./direction { group_axes }
 import ./gate { Bounds, Call, Gate, OutOfBudget, first_outside, is_within }
 import ./judge { Tolerance }
 import ./report { PointReport, Report }
@@ -106,15 +106,10 @@ fn examine<E>(
 
   tolerance = Tolerance { relative: options.tolerance, absolute: options.absolute_tolerance }
   site = Site { point, values, tolerance }
-  axes = groups.flat_map(group => group.axes)
-  directions = if options.one_by_one {
-    axes.map(axis => Direction { axes: [axis] })
-  } else {
-    groups
-  }
-
-  search_forward(edit report, site, directions, ask)
+  search_forward(edit report, site, groups, options.one_by_one, ask)
   if report.kink is not none { return }
+
+  axes = groups.flat_map(group => group.axes)
 
   // An entry that isn't finite spoils its whole output, and has been reported already.
   spoiled =

@@ -8,9 +8,19 @@ import ./report { Kink, PointReport }
 import ./site { Ask, Site }
 
 // Findings go straight into the report, so that they're kept if the budget runs out.
-pub fn search_forward<E>(edit report: PointReport, site: Site, groups: [Direction], ask: Ask<E>) {
+pub fn search_forward<E>(
+  edit report: PointReport,
+  site: Site,
+  groups: [Direction],
+  one_by_one: Bool,
+  ask: Ask<E>,
+) {
   var pending = List<Probe>()
   var latest = try_all(edit report, site, groups, site.outputs(), ask) else return
+  if one_by_one {
+    latest = try_singly(edit report, site, latest, ask) else return
+  }
+
   loop {
     for found in take latest {
       if found.direction.is_single() {
@@ -33,6 +43,30 @@ pub fn search_forward<E>(edit report: PointReport, site: Site, groups: [Directio
     )
     if report.kink is not none { return }
   }
+}
+
+// Probes each coordinate of each group alone, or marks the point and returns none at the first
+// kink. The groups are still needed, since some kinks only show when several coordinates move.
+fn try_singly<E>(
+  edit report: PointReport,
+  site: Site,
+  groups: [Probe],
+  ask: Ask<E>,
+) -> List<Probe>? {
+  var probes = List<Probe>()
+  for group in groups {
+    if group.direction.is_single() {
+      probes.push(group)
+      continue
+    }
+
+    parts = try try_all(edit report, site, group.direction.singles(), site.outputs(), ask)
+    compare_with_parts(edit report, site, group.direction, group.trials, parts)
+    if report.kink is not none { return none }
+    probes.append(parts)
+  }
+
+  probes
 }
 
 // A derivative is linear, so a group's slope is the sum of its parts' slopes, both as measured and

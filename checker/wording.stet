@@ -60,7 +60,7 @@ fn describe_doubt(doubt: Doubt) -> Text {
       slope = entry.measured else return "{start}, and can't be measured"
       "{start}, and measures {measurement(slope)}, which settles nothing at these tolerances"
     }
-    :unexplained(output, inputs) => "f[{output}] doesn't match along {coordinates(inputs)} together, though it does along each half of them"
+    :unexplained(output, inputs) => "f[{output}] doesn't match along {coordinates(inputs)} together, though it does along each part of them"
     :not_linear(output) => "output {output} of the forward form doesn't scale with the direction"
     :forms_disagree => "the two forms disagree, but in no one entry, so one of them isn't linear"
   }
