@@ -54,8 +54,12 @@ pub fn run<E>(
   // The user's code is never called out of bounds.
   claim before gate.call_user(_, position, _, _) { is_within(position, options.bounds) }
 
-  // There's one gate, it has the user's budget, and there's no way round it. Its own claims say
-  // that it counts every call, and makes none beyond that budget.
+  // Nor is it called more often than the budget allows, and the report has the true count.
+  claim gate.call_user.calls.size <= options.budget
+  claim if succeeds { result.evaluations == gate.call_user.calls.size }
+  claim if succeeds { result.evaluations <= options.budget }
+
+  // There's one gate, it has the user's budget, and there's no way round it.
   claim Gate.new.calls.size <= 1
   claim before Gate.new(_, budget) { budget == options.budget }
   claim never uses gate.call_user except [Gate.call, user]
@@ -64,6 +68,8 @@ pub fn run<E>(
 
   var meter = Gate(options.bounds, options.budget), reports = List<PointReport>()
   for index, point in points {
+    invariant meter.spent == gate.call_user.calls.size and meter.budget == options.budget
+
     var report = PointReport()
     examine(edit report, index, point, options, has_transposed, (call, at, vector) => {
       meter.call(call, at, vector, user)
