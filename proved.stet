@@ -19,7 +19,7 @@ claim before User.answer(_) inside gate.call_user { User.answer never called }
 export fn check_somehow(way: Way, points: [List<F64>], options: Options) -> Size
     fails Refused | BadInput | WrongSize {
   claim before User.answer(position) { is_within(position, options.bounds) }
-  claim gate.call_user.calls.size <= options.budget
+  claim before gate.call_user { gate.call_user.calls.size < options.budget }
   claim if succeeds { result == gate.call_user.calls.size }
 
   report = match way {

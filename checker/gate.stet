@@ -12,7 +12,7 @@ pub data OutOfBudget {}
 // An empty list of bounds leaves every coordinate free. It's unique, since a copy could spend the
 // budget again.
 pub unique type Gate {
-  bounds: List<Bounds>,
+  pub readonly bounds: List<Bounds>,
   pub readonly budget: Size,
   pub readonly spent: Size = 0,
 }
@@ -35,8 +35,7 @@ pub fn Gate.call<E>(
   claim before call_user(_, position, _, _) { is_within(position, old @bounds) }
   claim @spent == old @spent + call_user.calls.size
   claim @budget == old @budget
-  claim call_user.calls.size <= min(1, old @budget - old @spent)
-  claim before call_user(_, _, _, _) { old @spent < old @budget }
+  claim before call_user(_, _, _, _) { old @spent + call_user.calls.size < old @budget }
 
   // It refuses nothing else.
   claim if is_within(at, old @bounds) and old @spent < old @budget { call_user called }

@@ -99,7 +99,17 @@ internal fn PointReport.record(edit self, probe: Probe) {
   }
 }
 
+// Whether two reports differ in nothing but their guesses.
+internal spec fn same_findings(a: PointReport, b: PointReport) -> Bool {
+  identical(a.kink, b.kink)
+    and identical(a.doubts, b.doubts)
+    and a.entries.size == b.entries.size
+    and every i, entry in a.entries { identical(entry, Entry { ..b.entries[i], slip: entry.slip }) }
+}
+
 internal fn PointReport.set_slips(edit self, guess: fn(Entry) -> Slip) {
+  claim same_findings(self, old self)
+
   for edit entry in @entries { entry.slip = guess(entry) }
 }
 

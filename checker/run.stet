@@ -4,7 +4,7 @@ import ./agreement { find_nonlinear }
 import ./direction { group_axes }
 import ./gate { Bounds, Call, Gate, OutOfBudget, first_outside, is_within }
 import ./judge { Tolerance }
-import ./report { PointReport, Report }
+import ./report { PointReport, Report, same_findings }
 import ./search { search_forward }
 import ./site { Ask, Site }
 import ./slips { suggest_slips }
@@ -55,7 +55,7 @@ pub fn run<E>(
   claim before gate.call_user(_, position, _, _) { is_within(position, options.bounds) }
 
   // Nor is it called more often than the budget allows, and the report has the true count.
-  claim gate.call_user.calls.size <= options.budget
+  claim before gate.call_user { gate.call_user.calls.size < options.budget }
   claim if succeeds { result.evaluations == gate.call_user.calls.size }
   claim if succeeds { result.evaluations <= options.budget }
 
@@ -64,24 +64,61 @@ pub fn run<E>(
   claim before Gate.new(_, budget) { budget == options.budget }
   claim never uses gate.call_user except [Gate.call, user]
 
+  // Each point is checked once, in order, and only the guesses are added to what was found there.
+  claim before check_point(_, index, point) {
+    index == check_point.calls.size and index < points.size and identical(point, points[index])
+  }
+
+  claim if succeeds {
+    result.points.size == points.size
+      and check_point.calls.size == points.size
+      and every check_point(_, index) returned found {
+        index < points.size and same_findings(result.points[index], found)
+      }
+  }
+
   validate(points, options.bounds)
 
   var meter = Gate(options.bounds, options.budget), reports = List<PointReport>()
   for index, point in points {
     invariant meter.spent == gate.call_user.calls.size and meter.budget == options.budget
-
-    var report = PointReport()
-    examine(edit report, index, point, options, has_transposed, (call, at, vector) => {
-      meter.call(call, at, vector, user)
-    }) catch OutOfBudget(_) {
-      report.doubt(:out_of_budget)
+    invariant reports.size == index and check_point.calls.size == index
+    invariant every check_point(_, done) returned found {
+      done < index and identical(reports[done], found)
     }
 
-    reports.push(report)
+    reports.push(check_point(edit meter, index, point, options, has_transposed, user))
   }
 
   suggest_slips(edit reports, points)
   Report { points: reports, evaluations: meter.spent }
+}
+
+fn check_point<E>(
+  edit meter: Gate,
+  index: Size,
+  point: [F64],
+  options: Options,
+  has_transposed: Bool,
+  user: fn(Call, [F64], [F64]) -> List<F64> fails E,
+) -> PointReport {
+  claim meter.spent == old meter.spent + gate.call_user.calls.size
+    and meter.budget == old meter.budget
+  claim before gate.call_user(_, position, _, _) { is_within(position, old meter.bounds) }
+  claim before gate.call_user {
+    old meter.spent + gate.call_user.calls.size < old meter.budget
+  }
+
+  claim identical(meter.bounds, old meter.bounds)
+
+  var report = PointReport()
+  examine(edit report, index, point, options, has_transposed, (call, at, vector) => {
+    meter.call(call, at, vector, user)
+  }) catch OutOfBudget(_) {
+    report.doubt(:out_of_budget)
+  }
+
+  report
 }
 
 fn validate(points: [List<F64>], bounds: [Bounds]) {

@@ -2,7 +2,7 @@
 import math { pi, tau }
 import ./ladder { Slope }
 import ./probe { Form }
-import ./report { Entry, PointReport }
+import ./report { Entry, PointReport, same_findings }
 
 pub type Slip =
   | wrong_sign
@@ -15,6 +15,8 @@ pub type Slip =
   | unclear  // The measurement is too rough to show a pattern.
 
 pub fn suggest_slips(edit reports: [PointReport], points: [List<F64>]) {
+  claim every i, report in reports { same_findings(report, (old reports)[i]) }
+
   var by_place = Map<(Form, Size, Size), List<Entry>>()
   for report in reports {
     for entry in report.entries {
