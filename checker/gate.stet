@@ -15,8 +15,12 @@ pub unique type Gate {
   pub readonly bounds: List<Bounds>,
   pub readonly budget: Size,
   pub readonly spent: Size = 0,
+  pub readonly has_run_out: Bool = false,  // A call has been refused for want of budget.
 }
   claim @spent <= @budget
+  claim every method {
+    if old @has_run_out { @has_run_out }
+  }
 
 pub fn Gate.new(bounds: [Bounds], budget: Size) -> Gate {
   claim result.budget == budget and result.spent == 0
@@ -37,11 +41,18 @@ pub fn Gate.call<E>(
   claim @budget == old @budget
   claim before call_user(_, _, _, _) { old @spent + call_user.calls.size < old @budget }
 
+  claim @has_run_out
+    == (old @has_run_out or (is_within(at, old @bounds) and old @spent == old @budget))
+
   // It refuses nothing else.
   claim if is_within(at, old @bounds) and old @spent < old @budget { call_user called }
 
   if first_outside(at, @bounds) is not none { return none }
-  if @spent >= @budget { fail OutOfBudget {} }
+  if @spent >= @budget {
+    @has_run_out = true
+    fail OutOfBudget {}
+  }
+
   @spent += 1
   call_user(call, at, vector, user)
 }

@@ -19,6 +19,7 @@ test "a position has to be finite even with no bounds" {
 test "every kind of call is paid for from one budget" {
   var gate = Gate([], 3)
   for call in Call.all { expect gate.call(call, [1.0], [1.0], echo) == [1.0] }
+  expect not gate.has_run_out
   expect gate.call(each(Call.all), [1.0], [1.0], echo) fails OutOfBudget {}
-  expect gate.spent == 3
+  expect gate.spent == 3 and gate.has_run_out
 }

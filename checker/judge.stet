@@ -21,8 +21,26 @@ pub const claim_rounding = 1e-12
 // Roughness that stops below some step may be rounding, and then the long steps are right. Or it
 // may be fine detail, and then the short ones are. So the ladder is read both ways.
 pub fn judge(ladder: Ladder, claimed: F64, tolerance: Tolerance) -> Finding {
+  // Two one-sided slopes that clearly differ, by more than the tolerance, are a kink.
+  claim if ladder.measure() is :split(left, right) and is_past_tolerance(left, right, tolerance) {
+    result is :nonsmooth(_)
+  }
+
   (as_detail, as_rounding) = (ladder.measure(), ladder.measure(ladder.hidden_noise()))
   margins = margins_for(ladder, as_rounding, tolerance)
+  prove if as_detail is :split(left, right) and is_past_tolerance(left, right, tolerance) {
+    gap(left, right) > margins.allowance(left.value)
+  } by {
+    if as_detail is :split(left, right) {
+      smaller_sum(
+        gap(left, right),
+        margins.slack,
+        tolerance.absolute,
+        (tolerance.relative + claim_rounding) * left.value.abs(),
+      )
+    }
+  }
+
   finding = reconcile(
     compare(as_detail, claimed, margins),
     compare(as_rounding, claimed, margins),
@@ -34,6 +52,11 @@ pub fn judge(ladder: Ladder, claimed: F64, tolerance: Tolerance) -> Finding {
   }
 
   finding
+}
+
+spec fn is_past_tolerance(left: Slope, right: Slope, tolerance: Tolerance) -> Bool {
+  (left.value - right.value).abs()
+    > tolerance.absolute + (tolerance.relative + claim_rounding) * left.value.abs()
 }
 
 // Detail that's finer than this part of the longest step is far likelier to be an F64's rounding.
@@ -72,6 +95,9 @@ pub fn Finding.slope(self) -> Slope? {
 data Margins { relative: F64, slack: F64, resolution: F64, least_blame: F64 }
 
 fn margins_for(ladder: Ladder, reading: Reading, tolerance: Tolerance) -> Margins {
+  claim identical(result.relative, tolerance.relative)
+  claim tolerance.absolute.is_nan() or result.slack <= tolerance.absolute
+
   Tolerance { relative, absolute } = tolerance
   swing = ladder.swing()
 
@@ -81,7 +107,7 @@ fn margins_for(ladder: Ladder, reading: Reading, tolerance: Tolerance) -> Margin
   slack = if ladder.ends_flat() and not is_moving {
     absolute
   } else {
-    min(absolute, claim_rounding * swing)
+    absolute.min_ignoring_nan(claim_rounding * swing)
   }
 
   // Far enough below that, a factor such as 1 + tanh(-18) can be all rounding and yet look smooth.
@@ -131,4 +157,8 @@ pub fn is_settled(ladder: Ladder, slope: Slope) -> Bool {
   has_converged = ladder.ends_flat() or slope.error <= max(1e-3 * ladder.swing(), 100.0 * rounding)
   has_converged
     and (slope.error <= 1e-9 * slope.value.abs() or slope.step > ladder.finest_usable_step())
+}
+
+proof fn smaller_sum(limit: F64, small: F64, large: F64, rest: F64) {
+  claim if small <= large and limit > large + rest { limit > small + rest }
 }

@@ -53,6 +53,8 @@ pub fn Ladder.measure(self, least_noise: F64 = 0.0) -> Reading {
 // Takes in the slopes from the next shorter step. The sharpest reading is kept, but a shorter step
 // that contradicts a longer one has found a feature that the longer stepped over, so it wins.
 fn Reading.refined(self, left: Slope?, right: Slope?) -> Reading {
+  claim if left is some(a) and right is some(b) and clearly_differ(a, b) { result is :split(_, _) }
+
   if left is some(a) and right is some(b) {
     if clearly_differ(a, b) {
       is_settled = self is :split(kept_a, kept_b) and kept_a.outranks(a) and kept_b.overlaps(b)

@@ -14,6 +14,14 @@ pub data Trial { form: Form, output: Size, claimed: F64, finding: Finding = :uns
 // Only `probe` can make one, so its findings always come from steps along its own direction.
 pub type Probe { pub readonly direction: Direction, pub readonly trials: List<Trial> }
 
+pub spec fn Probe.shows_kink(self) -> Bool {
+  any trial in @trials { trial.finding is :nonsmooth(_) }
+}
+
+pub spec fn is_kink_seen() -> Bool {
+  any probe returned found { found.shows_kink() }
+}
+
 // It stops once every claim has clearly matched. Any other finding rests on all the steps, down to
 // the shortest, since one of those might overturn it.
 pub fn probe<E>(
@@ -22,6 +30,15 @@ pub fn probe<E>(
   take trials: List<Trial>,
   ask: Ask<E>,
 ) -> Probe {
+  claim if succeeds {
+    identical(result.direction, direction) and same_claims(result.trials, trials)
+  }
+
+  // Each finding is what `judge` said of that claim, and only a match is taken from fewer steps.
+  claim if succeeds and direction.levels() > 0 {
+    every trial in result.trials { is_judged(trial, direction.levels()) }
+  }
+
   (top_step, levels) = (direction.top_step(), direction.levels())
   is_two_sided = direction.is_two_sided()
   absolute = site.tolerance.absolute * direction.least_component()
@@ -32,26 +49,96 @@ pub fn probe<E>(
   })
 
   for level in 0..levels {
+    invariant same_claims(trials, old trials)
+    invariant every item in open { item.ladder.levels() == level }
+    invariant levels == 0 or every i, trial in trials {
+      is_judged(trial, levels) or (level < levels and is_open(open, i))
+    }
+
     if open.is_empty() { break }
     step = top_step.ldexp(-2 * level)
     left = site.values_at(direction.moved(site.point, -step), ask)
     right = site.values_at(direction.moved(site.point, step), ask)
-    for edit item in open {
-      output = trials[item.index].output
-      item.ladder.left.changes.push(change(left, output, item.ladder.base))
-      item.ladder.right.changes.push(change(right, output, item.ladder.base))
-    }
-
+    add_level(edit open, trials, left, right)
     if level + 1 < levels and not is_checkpoint(level + 1) { continue }
-    open.retain(item => {
-      edit trial = trials[item.index]
-      trial.finding = judge(item.ladder, trial.claimed, tolerance)
-      is_done = trial.finding is :matches(slope) and is_settled(item.ladder, slope)
-      not is_done or (is_two_sided and not has_both_sides(item.ladder))
-    })
+    open = judge_open(edit trials, open, level + 1, tolerance, is_two_sided)
   }
 
   Probe { direction, trials }
+}
+
+fn add_level(edit open: [Open], trials: [Trial], left: List<F64>?, right: List<F64>?) {
+  claim every i, item in open {
+    item.index == (old open)[i].index and item.ladder.levels() == (old open)[i].ladder.levels() + 1
+  }
+
+  for edit item in open {
+    output = trials[item.index].output
+    item.ladder.left.changes.push(change(left, output, item.ladder.base))
+    item.ladder.right.changes.push(change(right, output, item.ladder.base))
+  }
+}
+
+// Judges each open trial from its `levels` steps, and returns those that need more.
+fn judge_open(
+  edit trials: [Trial],
+  take open: List<Open>,
+  levels: Int,
+  tolerance: Tolerance,
+  is_two_sided: Bool,
+) -> List<Open> {
+  proved require every item in open { item.ladder.levels() == levels }
+
+  claim same_claims(trials, old trials)
+  claim every item in result { item.ladder.levels() == levels }
+  claim every i, trial in trials {
+    if is_open(open, i) {
+      is_judged(trial, levels) and (trial.finding is :matches(_) or is_open(result, i))
+    } else {
+      identical(trial, (old trials)[i])
+    }
+  }
+
+  var still_open = List<Open>()
+  for done, item in take open {
+    invariant same_claims(trials, old trials)
+    invariant every kept in still_open { kept.ladder.levels() == levels }
+    invariant every i, trial in trials {
+      if is_open((old open)[..done], i) {
+        is_judged(trial, levels) and (trial.finding is :matches(_) or is_open(still_open, i))
+      } else {
+        identical(trial, (old trials)[i])
+      }
+    }
+
+    edit trial = trials[item.index]
+    trial.finding = judge(item.ladder, trial.claimed, tolerance)
+    is_done = trial.finding is :matches(slope) and is_settled(item.ladder, slope)
+    if not is_done or (is_two_sided and not has_both_sides(item.ladder)) { still_open.push(item) }
+  }
+
+  still_open
+}
+
+spec fn is_open(open: [Open], index: Int) -> Bool {
+  any item in open { item.index == index }
+}
+
+spec fn is_judged(trial: Trial, levels: Int) -> Bool {
+  any judge(ladder, claimed) returned finding {
+    identical(claimed, trial.claimed)
+      and identical(finding, trial.finding)
+      and (finding is :matches(_) or ladder.levels() == levels)
+  }
+}
+
+// Whether two lists of trials differ in nothing but their findings.
+pub spec fn same_claims(a: [Trial], b: [Trial]) -> Bool {
+  a.size == b.size and every i, trial in a {
+    trial.form == b[i].form
+      and trial.output == b[i].output
+      and identical(trial.claimed, b[i].claimed)
+  }
 }
 
 // Judging costs more than a cheap function does, so it isn't done at every level, and less often on

@@ -4,6 +4,7 @@ import ./agreement { find_nonlinear }
 import ./direction { group_axes }
 import ./gate { Bounds, Call, Gate, OutOfBudget, first_outside, is_within }
 import ./judge { Tolerance }
+import ./probe { is_kink_seen }
 import ./report { PointReport, Report, same_findings }
 import ./search { search_forward }
 import ./site { Ask, Site }
@@ -102,6 +103,43 @@ fn check_point<E>(
   has_transposed: Bool,
   user: fn(Call, [F64], [F64]) -> List<F64> fails E,
 ) -> PointReport {
+  // A point that the budget cut short always has a doubt that says so.
+  claim if succeeds and (meter.has_run_out or examine_through failed _) {
+    result.doubts.has(:out_of_budget)
+  }
+
+  // A kink that any probe finds marks the point, even if the budget then runs out.
+  claim if succeeds and is_kink_seen() { result.kink is not none }
+
+  var report = PointReport(), is_cut_short = false
+  examine_through(
+    edit meter,
+    edit report,
+    index,
+    point,
+    options,
+    has_transposed,
+    user,
+  ) catch OutOfBudget(_) {
+    is_cut_short = true
+  }
+
+  // The gate is asked as well, so that a helper that caught its failure couldn't hide it.
+  if is_cut_short or meter.has_run_out { report.doubt(:out_of_budget) }
+  report
+}
+
+// The proof of these claims follows `meter` through every loop of the search, and only finishes if
+// the function has no others. So claims about the report go on `check_point` or `examine`.
+fn examine_through<E>(
+  edit meter: Gate,
+  edit report: PointReport,
+  index: Size,
+  point: [F64],
+  options: Options,
+  has_transposed: Bool,
+  user: fn(Call, [F64], [F64]) -> List<F64> fails E,
+) {
   claim meter.spent == old meter.spent + gate.call_user.calls.size
     and meter.budget == old meter.budget
   claim before gate.call_user(_, position, _, _) { is_within(position, old meter.bounds) }
@@ -111,14 +149,9 @@ fn check_point<E>(
 
   claim identical(meter.bounds, old meter.bounds)
 
-  var report = PointReport()
   examine(edit report, index, point, options, has_transposed, (call, at, vector) => {
     meter.call(call, at, vector, user)
-  }) catch OutOfBudget(_) {
-    report.doubt(:out_of_budget)
-  }
-
-  report
+  })
 }
 
 fn validate(points: [List<F64>], bounds: [Bounds]) {
@@ -137,6 +170,8 @@ fn examine<E>(
   has_transposed: Bool,
   ask: Ask<E>,
 ) {
+  claim if is_kink_seen() { report.kink is not none }
+
   values = ask(:function, point, []) else panic("the point was found to be in bounds")
   if values.is_empty() { fail BadInput.no_outputs(index) }
   if values.find_where(value => not value.is_finite()) is some(output) {

@@ -3,7 +3,7 @@
 import ./direction { Direction }
 import ./judge { Break, Finding, Tolerance }
 import ./ladder { Slope, clearly_differ }
-import ./probe { Probe, Trial, probe }
+import ./probe { Probe, Trial, is_kink_seen, probe }
 import ./report { Kink, PointReport }
 import ./site { Ask, Site }
 
@@ -15,6 +15,8 @@ pub fn search_forward<E>(
   one_by_one: Bool,
   ask: Ask<E>,
 ) {
+  claim if is_kink_seen() { report.kink is not none }
+
   var pending = List<Probe>()
   var latest = try_all(edit report, site, groups, site.outputs(), ask) else return
   if one_by_one {
@@ -22,6 +24,8 @@ pub fn search_forward<E>(
   }
 
   loop {
+    invariant not is_kink_seen()
+
     for found in take latest {
       if found.direction.is_single() {
         report.record(found)
@@ -53,8 +57,12 @@ fn try_singly<E>(
   groups: [Probe],
   ask: Ask<E>,
 ) -> List<Probe>? {
+  claim if is_kink_seen() { report.kink is not none and (fails or result is none) }
+
   var probes = List<Probe>()
   for group in groups {
+    invariant not is_kink_seen()
+
     if group.direction.is_single() {
       probes.push(group)
       continue
@@ -145,8 +153,12 @@ fn try_all<E>(
   outputs: [Size],
   ask: Ask<E>,
 ) -> List<Probe>? {
+  claim if is_kink_seen() { report.kink is not none and (fails or result is none) }
+
   var probes = List<Probe>()
   for direction in directions {
+    invariant not is_kink_seen()
+
     found = probe_forward(site, direction, outputs, ask)
     if kink_in(found) is some(kink) {
       locate_kink(edit report, site, direction, kink, ask)
@@ -167,6 +179,8 @@ fn locate_kink<E>(
   kink: Kink,
   ask: Ask<E>,
 ) {
+  claim report.kink is not none
+
   report.mark_nonsmooth(kink)
   var untried = direction.halves()
   while untried.pop() is some(half) {
@@ -195,6 +209,8 @@ fn suspects(found: Probe) -> List<Size> {
 }
 
 pub fn kink_in(found: Probe) -> Kink? {
+  claim (result is not none) == found.shows_kink()
+
   for trial in found.trials {
     if trial.finding is :nonsmooth(shape) {
       return Kink { output: trial.output, inputs: found.direction.inputs(), shape }

@@ -4,7 +4,7 @@
 import random { Rng }
 import ./agreement { find_mismatch, is_transposed_scaled }
 import ./direction { Axis, Direction }
-import ./probe { Trial, probe }
+import ./probe { Trial, is_kink_seen, probe }
 import ./report { PointReport }
 import ./search { kink_in }
 import ./site { Ask, Site }
@@ -20,6 +20,8 @@ pub fn search_transposed<E>(
   edit rng: Rng,
   ask: Ask<E>,
 ) {
+  claim if is_kink_seen() { report.kink is not none }
+
   mismatch = find_mismatch(site, axes, edit rng, ask)
   blamed = Set.of(report.entries.map(entry => (entry.output, entry.input)))
   var outputs = Set.of(mismatch.outputs), inputs = Set.of(mismatch.inputs)
@@ -56,6 +58,8 @@ pub fn search_transposed<E>(
 
   if mismatch.is_gross and not has_disagreement { report.doubt(:forms_disagree) }
   for axis in axes {
+    invariant not is_kink_seen()
+
     column = trials.get(axis.input) else continue
     found = probe(site, Direction { axes: [axis] }, column, ask)
     if kink_in(found) is some(kink) { return report.mark_nonsmooth(kink) }
