@@ -104,10 +104,11 @@ pub fn Direction.levels(self) -> Int {
 }
 
 pub fn Direction.moved(self, point: [F64], step: F64) -> List<F64> {
-  // No other coordinate moves.
-  claim result.size == point.size
-  claim every i, x in point {
-    identical(result[i], x) or any axis in @axes { axis.input == i }
+  claim @only_moves(point, result)
+
+  // A lone coordinate moves by just that step.
+  claim if @axes is [axis] {
+    identical(result[axis.input], point[axis.input] + step * 1.0)
   }
 
   var position = copy point
@@ -116,4 +117,13 @@ pub fn Direction.moved(self, point: [F64], step: F64) -> List<F64> {
   }
 
   position
+}
+
+pub spec fn Direction.has(self, input: Int) -> Bool {
+  any axis in @axes { axis.input == input }
+}
+
+// Whether every other coordinate of `position` is as it is in `point`.
+pub spec fn Direction.only_moves(self, point: [F64], position: [F64]) -> Bool {
+  position.size == point.size and every i, x in point { identical(position[i], x) or @has(i) }
 }

@@ -18,6 +18,10 @@ pub spec fn Probe.shows_kink(self) -> Bool {
   any trial in @trials { trial.finding is :nonsmooth(_) }
 }
 
+pub spec fn Probe.was_made(self) -> Bool {
+  any probe returned found { identical(found, self) }
+}
+
 pub spec fn is_kink_seen() -> Bool {
   any probe returned found { found.shows_kink() }
 }
@@ -33,6 +37,9 @@ pub fn probe<E>(
   claim if succeeds {
     identical(result.direction, direction) and same_claims(result.trials, trials)
   }
+
+  // The function is only measured at the point, moved along this direction.
+  claim before Site.values_at(_, position) { direction.only_moves(site.point, position) }
 
   // Each finding is what `judge` said of that claim, and only a match is taken from fewer steps.
   claim if succeeds and direction.levels() > 0 {

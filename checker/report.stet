@@ -74,6 +74,9 @@ pub fn Report.verdict(self) -> Verdict {
 // Writes down what a probe of one coordinate found. It's the only way for an entry to be reported.
 internal fn PointReport.record(edit self, probe: Probe) {
   require probe.direction.is_single(), @kink is none
+  proved require probe.direction.is_single(), @kink is none
+
+  claim @kink is none
 
   // Each new entry is one that this probe found wrong, and is in the column that it moved.
   claim every entry in @entries {
@@ -96,6 +99,26 @@ internal fn PointReport.record(edit self, probe: Probe) {
       :matches(_) | :close(_) => {}
       :nonsmooth(_) => panic("a kink is marked before its probe is recorded")
     }
+  }
+}
+
+// Whether a probe that moved just this entry's coordinate found its claim wrong, by this slope.
+internal spec fn is_confirmed(entry: Entry) -> Bool {
+  any probe.probe returned found {
+    found.direction.axes.size == 1
+      and found.direction.axes[0].input == entry.input
+      and any trial in found.trials {
+        trial.form == entry.form
+          and trial.output == entry.output
+          and identical(trial.claimed, entry.claimed)
+          and identical(trial.finding, :wrong(entry.measured))
+      }
+  }
+}
+
+internal spec fn adds_only_confirmed(now: PointReport, was: PointReport) -> Bool {
+  every entry in now.entries {
+    is_confirmed(entry) or any kept in was.entries { identical(entry, kept) }
   }
 }
 

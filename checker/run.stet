@@ -5,7 +5,7 @@ import ./direction { group_axes }
 import ./gate { Bounds, Call, Gate, OutOfBudget, first_outside, is_within }
 import ./judge { Tolerance }
 import ./probe { is_kink_seen }
-import ./report { PointReport, Report, same_findings }
+import ./report { PointReport, Report, is_confirmed, same_findings }
 import ./search { search_forward }
 import ./site { Ask, Site }
 import ./slips { suggest_slips }
@@ -111,6 +111,13 @@ fn check_point<E>(
   // A kink that any probe finds marks the point, even if the budget then runs out.
   claim if succeeds and is_kink_seen() { result.kink is not none }
 
+  // Each entry was confirmed by a probe of its coordinate alone, and every probe is at this point.
+  claim if succeeds {
+    every entry in result.entries { is_confirmed(entry) }
+  }
+
+  claim before probe.probe(site) { identical(site.point, point) }
+
   var report = PointReport(), is_cut_short = false
   examine_through(
     edit meter,
@@ -140,6 +147,8 @@ fn examine_through<E>(
   has_transposed: Bool,
   user: fn(Call, [F64], [F64]) -> List<F64> fails E,
 ) {
+  proved require report.kink is none and report.entries.is_empty()
+
   claim meter.spent == old meter.spent + gate.call_user.calls.size
     and meter.budget == old meter.budget
   claim before gate.call_user(_, position, _, _) { is_within(position, old meter.bounds) }
@@ -170,7 +179,11 @@ fn examine<E>(
   has_transposed: Bool,
   ask: Ask<E>,
 ) {
+  proved require report.kink is none and report.entries.is_empty()
+
   claim if is_kink_seen() { report.kink is not none }
+  claim every entry in report.entries { is_confirmed(entry) }
+  claim before probe.probe(site) { identical(site.point, point) }
 
   values = ask(:function, point, []) else panic("the point was found to be in bounds")
   if values.is_empty() { fail BadInput.no_outputs(index) }

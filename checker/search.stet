@@ -4,7 +4,7 @@ import ./direction { Direction }
 import ./judge { Break, Finding, Tolerance }
 import ./ladder { Slope, clearly_differ }
 import ./probe { Probe, Trial, is_kink_seen, probe }
-import ./report { Kink, PointReport }
+import ./report { Kink, PointReport, adds_only_confirmed }
 import ./site { Ask, Site }
 
 // Findings go straight into the report, so that they're kept if the budget runs out.
@@ -15,7 +15,10 @@ pub fn search_forward<E>(
   one_by_one: Bool,
   ask: Ask<E>,
 ) {
+  proved require report.kink is none
+
   claim if is_kink_seen() { report.kink is not none }
+  claim adds_only_confirmed(report, old report)
 
   var pending = List<Probe>()
   var latest = try_all(edit report, site, groups, site.outputs(), ask) else return
@@ -24,9 +27,13 @@ pub fn search_forward<E>(
   }
 
   loop {
-    invariant not is_kink_seen()
+    invariant not is_kink_seen() and report.kink is none
+    invariant adds_only_confirmed(report, old report)
+    invariant every found in latest { found.was_made() }
 
     for found in take latest {
+      invariant report.kink is none and adds_only_confirmed(report, old report)
+
       if found.direction.is_single() {
         report.record(found)
       } else if not suspects(found).is_empty() {
@@ -57,11 +64,21 @@ fn try_singly<E>(
   groups: [Probe],
   ask: Ask<E>,
 ) -> List<Probe>? {
+  proved require report.kink is none
+
   claim if is_kink_seen() { report.kink is not none and (fails or result is none) }
+  claim adds_nothing(report, old report)
+  claim if succeeds and result is some(probes) {
+    identical(report.kink, (old report).kink)
+      and every found in probes { found.was_made() or is_among(found, groups) }
+  }
 
   var probes = List<Probe>()
   for group in groups {
     invariant not is_kink_seen()
+      and adds_nothing(report, old report)
+      and identical(report.kink, (old report).kink)
+    invariant every made in probes { made.was_made() or is_among(made, groups) }
 
     if group.direction.is_single() {
       probes.push(group)
@@ -86,6 +103,8 @@ fn compare_with_parts(
   trials: [Trial],
   parts: [Probe],
 ) {
+  claim adds_nothing(report, old report)
+
   for index, whole in trials {
     :wrong(slope) = whole.finding else continue
     shares = shares_of(parts, index) else continue
@@ -154,10 +173,17 @@ fn try_all<E>(
   ask: Ask<E>,
 ) -> List<Probe>? {
   claim if is_kink_seen() { report.kink is not none and (fails or result is none) }
+  claim adds_nothing(report, old report)
+  claim if succeeds and result is some(probes) {
+    identical(report.kink, (old report).kink) and every found in probes { found.was_made() }
+  }
 
   var probes = List<Probe>()
   for direction in directions {
     invariant not is_kink_seen()
+      and adds_nothing(report, old report)
+      and identical(report.kink, (old report).kink)
+    invariant every made in probes { made.was_made() }
 
     found = probe_forward(site, direction, outputs, ask)
     if kink_in(found) is some(kink) {
@@ -218,4 +244,12 @@ pub fn kink_in(found: Probe) -> Kink? {
   }
 
   none
+}
+
+spec fn adds_nothing(now: PointReport, was: PointReport) -> Bool {
+  now.kink is not none or identical(now.entries, was.entries)
+}
+
+spec fn is_among(found: Probe, probes: [Probe]) -> Bool {
+  any other in probes { identical(other, found) }
 }

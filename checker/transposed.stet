@@ -5,7 +5,7 @@ import random { Rng }
 import ./agreement { find_mismatch, is_transposed_scaled }
 import ./direction { Axis, Direction }
 import ./probe { Trial, is_kink_seen, probe }
-import ./report { PointReport }
+import ./report { PointReport, adds_only_confirmed }
 import ./search { kink_in }
 import ./site { Ask, Site }
 
@@ -20,7 +20,10 @@ pub fn search_transposed<E>(
   edit rng: Rng,
   ask: Ask<E>,
 ) {
+  proved require report.kink is none
+
   claim if is_kink_seen() { report.kink is not none }
+  claim adds_only_confirmed(report, old report)
 
   mismatch = find_mismatch(site, axes, edit rng, ask)
   blamed = Set.of(report.entries.map(entry => (entry.output, entry.input)))
@@ -58,7 +61,8 @@ pub fn search_transposed<E>(
 
   if mismatch.is_gross and not has_disagreement { report.doubt(:forms_disagree) }
   for axis in axes {
-    invariant not is_kink_seen()
+    invariant not is_kink_seen() and report.kink is none
+    invariant adds_only_confirmed(report, old report)
 
     column = trials.get(axis.input) else continue
     found = probe(site, Direction { axes: [axis] }, column, ask)
