@@ -18,7 +18,7 @@ claim before User.answer(_) inside gate.call_user { User.answer never called }
 // It's an export because a rule that says `inside` needs one to start from.
 export fn check_somehow(way: Way, points: [List<F64>], options: Options) -> Size
     fails Refused | BadInput | WrongSize {
-  claim before User.answer(position) { is_within(position, options.bounds) }
+  claim before gate.call_user(_, position) { is_within(position, options.bounds) }
   claim before gate.call_user { gate.call_user.calls.size < options.budget }
   claim if succeeds { result == gate.call_user.calls.size }
 

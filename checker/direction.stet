@@ -17,8 +17,20 @@ pub data Direction { axes: List<Axis> } where axes.size >= 1
 // Sorts the coordinates that have room to move into groups, each of which can share its steps. One
 // that's tiny, or on or near a bound, would otherwise spoil the steps of all the rest.
 pub fn group_axes(point: [F64], bounds: [Bounds], edit rng: Rng) -> List<Direction> {
+  claim every input, x in point {
+    if can_move(x, bounds, input) { covers(result, input) }
+  }
+
   var groups = Map<(Int, Int?), List<Axis>>()
   for input, x in point {
+    invariant every i in 0..input {
+      if can_move(point[i], bounds, i) {
+        any _, axes in groups {
+          any axis in axes { axis.input == i }
+        }
+      }
+    }
+
     axis = axis_for(input, x, bounds_of(bounds, input), edit rng) else continue
     key = ((axis.depth - 36).floor_div(16), axis.delay.map(delay => delay / 16))
     groups.get_or_insert(key, []).push(axis)
@@ -28,10 +40,13 @@ pub fn group_axes(point: [F64], bounds: [Bounds], edit rng: Rng) -> List<Directi
 }
 
 fn axis_for(input: Size, x: F64, bounds: Bounds, edit rng: Rng) -> Axis? {
-  below = x - max(bounds.low, -F64.max_value())
-  above = min(bounds.high, F64.max_value()) - x
+  claim if has_room(x, bounds) { result is not none }
+  claim if result is some(axis) { axis.input == input }
+
+  (low, high) = (max(bounds.low, -F64.max_value()), min(bounds.high, F64.max_value()))
+  if low == high { return none }
+  (below, above) = (x - low, high - x)
   reach = min(max(x.abs(), 1.0) / 8.0, max(below, above))
-  if reach == 0.0 { return none }
 
   // Zero has no size to go by, so it takes the size of its steps.
   size = if x == 0.0 { 8.0 * reach } else { x.abs() }
@@ -61,12 +76,26 @@ pub fn Direction.is_two_sided(self) -> Bool { @axes.all(axis => axis.delay is no
 
 // A lone coordinate has none.
 pub fn Direction.halves(self) -> List<Direction> {
+  claim if @axes.size > 1 {
+    result is [first, second] and identical(first.axes + second.axes, @axes)
+  }
+
+  claim every input: Size {
+    if @axes.size > 1 and @has(input) { covers(result, input) }
+  }
+
   if @is_single() { return [] }
   middle = @axes.size / 2
   [Direction { axes: @axes[..middle] }, Direction { axes: @axes[middle..] }]
 }
 
-pub fn Direction.singles(self) -> List<Direction> { @axes.map(axis => Direction { axes: [axis] }) }
+pub fn Direction.singles(self) -> List<Direction> {
+  claim every input: Size {
+    if @has(input) { covers(result, input) }
+  }
+
+  @axes.map(axis => Direction { axes: [axis] })
+}
 
 // What a slope along this direction is multiplied by to give its share of a larger group's slope.
 pub fn Direction.scale_in_group(self) -> F64 {
@@ -126,4 +155,23 @@ pub spec fn Direction.has(self, input: Int) -> Bool {
 // Whether every other coordinate of `position` is as it is in `point`.
 pub spec fn Direction.only_moves(self, point: [F64], position: [F64]) -> Bool {
   position.size == point.size and every i, x in point { identical(position[i], x) or @has(i) }
+}
+
+pub spec fn covers(directions: [Direction], input: Int) -> Bool {
+  any direction in directions { direction.has(input) }
+}
+
+pub spec fn can_move(x: F64, bounds: [Bounds], input: Int) -> Bool {
+  if bounds.is_empty() {
+    x.is_finite()
+  } else {
+    0 <= input < bounds.size and has_room(x, bounds[input])
+  }
+}
+
+// Whether the bounds hold a second finite number beside x.
+spec fn has_room(x: F64, bounds: Bounds) -> Bool {
+  x.is_finite()
+    and bounds.low <= x <= bounds.high
+    and ((bounds.low < x and -F64.max_value() < x) or (x < bounds.high and x < F64.max_value()))
 }

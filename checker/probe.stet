@@ -22,6 +22,21 @@ pub spec fn Probe.was_made(self) -> Bool {
   any probe returned found { identical(found, self) }
 }
 
+// Whether it moved this input, and found the forward form right for this output. Only a lone
+// coordinate is let off a difference that's within the tolerance.
+pub spec fn Probe.passes(self, input: Int, output: Int) -> Bool {
+  @direction.has(input) and any trial in @trials {
+    trial.form == :forward
+      and trial.output == output
+      and (trial.finding is :matches(_)
+        or (trial.finding is :close(_) and @direction.axes.size == 1))
+  }
+}
+
+pub spec fn is_passed(input: Int, output: Int) -> Bool {
+  any probe returned found { found.passes(input, output) }
+}
+
 pub spec fn is_kink_seen() -> Bool {
   any probe returned found { found.shows_kink() }
 }

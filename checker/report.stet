@@ -52,7 +52,13 @@ Report is Shown {
 
 internal fn PointReport.new() -> PointReport { PointReport {} }
 
+internal spec fn PointReport.is_clear(self) -> Bool {
+  @kink is none and @entries.is_empty() and @doubts.is_empty()
+}
+
 pub fn PointReport.verdict(self) -> Verdict {
+  claim (result == :agrees) == @is_clear()
+
   if @kink is not none { return :nonsmooth }
   if not @entries.is_empty() { return :wrong }
   if @doubts.is_empty() { :agrees } else { :inconclusive }
@@ -78,6 +84,11 @@ internal fn PointReport.record(edit self, probe: Probe) {
 
   claim @kink is none
 
+  // Anything but a match, or a difference within the tolerance, leaves an entry or a doubt.
+  claim @is_clear()
+    == ((old self).is_clear()
+      and every trial in probe.trials { trial.finding is :matches(_) | :close(_) })
+
   // Each new entry is one that this probe found wrong, and is in the column that it moved.
   claim every entry in @entries {
     (any kept in old @entries { identical(entry, kept) })
@@ -90,7 +101,11 @@ internal fn PointReport.record(edit self, probe: Probe) {
   }
 
   input = probe.direction.axes[0].input
-  for trial in probe.trials {
+  for done, trial in probe.trials {
+    invariant @is_clear()
+      == ((old self).is_clear()
+        and every earlier in probe.trials[..done] { earlier.finding is :matches(_) | :close(_) })
+
     (form, output, claimed) = (trial.form, trial.output, trial.claimed)
     match trial.finding {
       :wrong(measured) => @entries.push(Entry { form, output, input, claimed, measured })
@@ -102,18 +117,20 @@ internal fn PointReport.record(edit self, probe: Probe) {
   }
 }
 
-// Whether a probe that moved just this entry's coordinate found its claim wrong, by this slope.
+// Whether the probe moved just this entry's coordinate, and found its claim wrong by this slope.
+internal spec fn confirms(found: Probe, entry: Entry) -> Bool {
+  found.direction.axes.size == 1
+    and found.direction.axes[0].input == entry.input
+    and any trial in found.trials {
+      trial.form == entry.form
+        and trial.output == entry.output
+        and identical(trial.claimed, entry.claimed)
+        and identical(trial.finding, :wrong(entry.measured))
+    }
+}
+
 internal spec fn is_confirmed(entry: Entry) -> Bool {
-  any probe.probe returned found {
-    found.direction.axes.size == 1
-      and found.direction.axes[0].input == entry.input
-      and any trial in found.trials {
-        trial.form == entry.form
-          and trial.output == entry.output
-          and identical(trial.claimed, entry.claimed)
-          and identical(trial.finding, :wrong(entry.measured))
-      }
-  }
+  any probe.probe returned found { confirms(found, entry) }
 }
 
 internal spec fn adds_only_confirmed(now: PointReport, was: PointReport) -> Bool {

@@ -1,10 +1,10 @@
 // Runs a whole check: it tests what it was given, and then examines each point in turn.
 import random { Rng }
 import ./agreement { find_nonlinear }
-import ./direction { group_axes }
+import ./direction { can_move, group_axes }
 import ./gate { Bounds, Call, Gate, OutOfBudget, first_outside, is_within }
 import ./judge { Tolerance }
-import ./probe { is_kink_seen }
+import ./probe { is_kink_seen, is_passed }
 import ./report { PointReport, Report, is_confirmed, same_findings }
 import ./search { search_forward }
 import ./site { Ask, Site }
@@ -118,6 +118,13 @@ fn check_point<E>(
 
   claim before probe.probe(site) { identical(site.point, point) }
 
+  // A point only agrees if every entry that can be measured was passed, and the forms were
+  // compared.
+  claim if succeeds and result.verdict() == :agrees { is_all_passed(point, options.bounds) }
+  claim if succeeds and result.verdict() == :agrees and has_transposed {
+    search_transposed returned _
+  }
+
   var report = PointReport(), is_cut_short = false
   examine_through(
     edit meter,
@@ -184,6 +191,8 @@ fn examine<E>(
   claim if is_kink_seen() { report.kink is not none }
   claim every entry in report.entries { is_confirmed(entry) }
   claim before probe.probe(site) { identical(site.point, point) }
+  claim if succeeds and report.is_clear() { is_all_passed(point, options.bounds) }
+  claim if succeeds and report.is_clear() and has_transposed { search_transposed returned _ }
 
   values = ask(:function, point, []) else panic("the point was found to be in bounds")
   if values.is_empty() { fail BadInput.no_outputs(index) }
@@ -212,5 +221,16 @@ fn examine<E>(
 
   if has_transposed {
     search_transposed(edit report, site, axes, options.one_by_one, edit rng, ask)
+  }
+}
+
+// Whether a probe has passed the forward form for each output, by each coordinate that can move.
+spec fn is_all_passed(point: [F64], bounds: [Bounds]) -> Bool {
+  any search_forward(_, site) returned _ {
+    every input, x in point {
+      every output in 0..site.values.size {
+        if can_move(x, bounds, input) { is_passed(input, output) }
+      }
+    }
   }
 }

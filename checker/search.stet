@@ -1,10 +1,10 @@
 // Finds the wrong entries of the forward derivative. It probes many coordinates at once, and halves
 // any group that doesn't match until single coordinates are left.
-import ./direction { Direction }
+import ./direction { Direction, covers }
 import ./judge { Break, Finding, Tolerance }
 import ./ladder { Slope, clearly_differ }
-import ./probe { Probe, Trial, is_kink_seen, probe }
-import ./report { Kink, PointReport, adds_only_confirmed }
+import ./probe { Probe, Trial, is_kink_seen, is_passed, probe }
+import ./report { Kink, PointReport, adds_only_confirmed, confirms }
 import ./site { Ask, Site }
 
 // Findings go straight into the report, so that they're kept if the budget runs out.
@@ -20,6 +20,13 @@ pub fn search_forward<E>(
   claim if is_kink_seen() { report.kink is not none }
   claim adds_only_confirmed(report, old report)
 
+  // If it reports nothing, then every entry in the groups' columns was passed by some probe.
+  claim every input: Size, output: Size {
+    if succeeds and report.is_clear() and covers(groups, input) and output < site.values.size {
+      is_passed(input, output)
+    }
+  }
+
   var pending = List<Probe>()
   var latest = try_all(edit report, site, groups, site.outputs(), ask) else return
   if one_by_one {
@@ -30,16 +37,17 @@ pub fn search_forward<E>(
     invariant not is_kink_seen() and report.kink is none
     invariant adds_only_confirmed(report, old report)
     invariant every found in latest { found.was_made() }
-
-    for found in take latest {
-      invariant report.kink is none and adds_only_confirmed(report, old report)
-
-      if found.direction.is_single() {
-        report.record(found)
-      } else if not suspects(found).is_empty() {
-        pending.push(found)
+    invariant every input: Size, output: Size {
+      if report.is_clear() and covers(groups, input) and output < site.values.size {
+        is_passed(input, output)
+          or tries(latest, input, output)
+          or suspect_in(pending, input, output)
       }
     }
+
+    invariant every group in pending { group.direction.axes.size > 1 }
+
+    sort_out(edit report, edit pending, latest)
 
     // Going deep first confirms some entries early, even if there's no budget to find them all.
     parent = pending.pop() else return
@@ -53,6 +61,49 @@ pub fn search_forward<E>(
       latest,
     )
     if report.kink is not none { return }
+  }
+}
+
+// Records what the lone coordinates showed, and keeps the groups that need halving.
+fn sort_out(edit report: PointReport, edit pending: List<Probe>, take latest: List<Probe>) {
+  proved require report.kink is none, every group in pending { group.direction.axes.size > 1 }
+
+  claim report.kink is none and every group in pending { group.direction.axes.size > 1 }
+  claim every entry in report.entries {
+    (any found in latest { confirms(found, entry) })
+      or any kept in (old report).entries { identical(entry, kept) }
+  }
+
+  claim if report.is_clear() { (old report).is_clear() }
+  claim every input: Size, output: Size {
+    if report.is_clear()
+        and (tries(latest, input, output) or suspect_in(old pending, input, output)) {
+      suspect_in(pending, input, output) or any found in latest { found.passes(input, output) }
+    }
+  }
+
+  for done, found in take latest {
+    invariant report.kink is none and every group in pending { group.direction.axes.size > 1 }
+    invariant every entry in report.entries {
+      (any other in old latest { confirms(other, entry) })
+        or any kept in (old report).entries { identical(entry, kept) }
+    }
+
+    invariant if report.is_clear() { (old report).is_clear() }
+    invariant every input: Size, output: Size {
+      if report.is_clear()
+          and (tries((old latest)[..done], input, output)
+            or suspect_in(old pending, input, output)) {
+        suspect_in(pending, input, output)
+          or any other in old latest { other.passes(input, output) }
+      }
+    }
+
+    if found.direction.is_single() {
+      report.record(found)
+    } else if not suspects(found).is_empty() {
+      pending.push(found)
+    }
   }
 }
 
@@ -73,12 +124,27 @@ fn try_singly<E>(
       and every found in probes { found.was_made() or is_among(found, groups) }
   }
 
+  claim if succeeds and result is none { report.kink is not none }
+  claim every input: Size, output: Size {
+    if succeeds
+        and result is some(probes)
+        and tries(groups, input, output)
+        and output < site.values.size {
+      tries(probes, input, output)
+    }
+  }
+
   var probes = List<Probe>()
-  for group in groups {
+  for done, group in groups {
     invariant not is_kink_seen()
       and adds_nothing(report, old report)
       and identical(report.kink, (old report).kink)
     invariant every made in probes { made.was_made() or is_among(made, groups) }
+    invariant every input: Size, output: Size {
+      if tries(groups[..done], input, output) and output < site.values.size {
+        tries(probes, input, output)
+      }
+    }
 
     if group.direction.is_single() {
       probes.push(group)
@@ -104,6 +170,7 @@ fn compare_with_parts(
   parts: [Probe],
 ) {
   claim adds_nothing(report, old report)
+  claim if report.is_clear() { (old report).is_clear() }
 
   for index, whole in trials {
     :wrong(slope) = whole.finding else continue
@@ -178,12 +245,24 @@ fn try_all<E>(
     identical(report.kink, (old report).kink) and every found in probes { found.was_made() }
   }
 
+  claim if succeeds and result is none { report.kink is not none }
+  claim if report.is_clear() { (old report).is_clear() }
+  claim every input: Size, output: Size {
+    if succeeds and result is some(probes) and covers(directions, input) and outputs.has(output) {
+      tries(probes, input, output)
+    }
+  }
+
   var probes = List<Probe>()
-  for direction in directions {
+  for done, direction in directions {
     invariant not is_kink_seen()
       and adds_nothing(report, old report)
       and identical(report.kink, (old report).kink)
     invariant every made in probes { made.was_made() }
+    invariant if report.is_clear() { (old report).is_clear() }
+    invariant every input: Size, output: Size {
+      if covers(directions[..done], input) and outputs.has(output) { tries(probes, input, output) }
+    }
 
     found = probe_forward(site, direction, outputs, ask)
     if kink_in(found) is some(kink) {
@@ -231,6 +310,8 @@ fn probe_forward<E>(site: Site, direction: Direction, outputs: [Size], ask: Ask<
 fn is_suspect(trial: Trial) -> Bool { trial.finding is not :matches(_) }
 
 fn suspects(found: Probe) -> List<Size> {
+  claim every trial in found.trials { trial.finding is :matches(_) or result.has(trial.output) }
+
   found.trials.filter(is_suspect).map(trial => trial.output)
 }
 
@@ -252,4 +333,19 @@ spec fn adds_nothing(now: PointReport, was: PointReport) -> Bool {
 
 spec fn is_among(found: Probe, probes: [Probe]) -> Bool {
   any other in probes { identical(other, found) }
+}
+
+// Whether one of the probes moved this input, with a trial of the forward form for this output.
+spec fn tries(probes: [Probe], input: Int, output: Int) -> Bool {
+  any found in probes {
+    found.direction.has(input)
+      and any trial in found.trials { trial.form == :forward and trial.output == output }
+  }
+}
+
+spec fn suspect_in(probes: [Probe], input: Int, output: Int) -> Bool {
+  any found in probes {
+    found.direction.has(input)
+      and any trial in found.trials { trial.output == output and trial.finding is not :matches(_) }
+  }
 }

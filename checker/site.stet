@@ -36,7 +36,11 @@ pub fn Site.transposed<E>(self, vector: [F64], ask: Ask<E>) -> List<F64> {
   )
 }
 
-pub fn Site.outputs(self) -> List<Size> { List.filled_by(@values.size, output => Size(output)) }
+pub fn Site.outputs(self) -> List<Size> {
+  claim every output: Size { result.has(output) == (output < @values.size) }
+
+  List.filled_by(@values.size, output => Size(output))
+}
 
 // A random direction in which all the given coordinates move.
 pub fn Site.weights_of(self, axes: [Axis]) -> List<F64> {

@@ -24,6 +24,7 @@ pub fn search_transposed<E>(
 
   claim if is_kink_seen() { report.kink is not none }
   claim adds_only_confirmed(report, old report)
+  claim if report.is_clear() { (old report).is_clear() and has_every_probe_passed() }
 
   mismatch = find_mismatch(site, axes, edit rng, ask)
   blamed = Set.of(report.entries.map(entry => (entry.output, entry.input)))
@@ -63,6 +64,7 @@ pub fn search_transposed<E>(
   for axis in axes {
     invariant not is_kink_seen() and report.kink is none
     invariant adds_only_confirmed(report, old report)
+    invariant if report.is_clear() { (old report).is_clear() and has_every_probe_passed() }
 
     column = trials.get(axis.input) else continue
     found = probe(site, Direction { axes: [axis] }, column, ask)
@@ -109,4 +111,10 @@ fn judged_places(report: PointReport) -> Set<Place> {
 
 fn unit_vector(size: Size, index: Size) -> List<F64> {
   List.filled_by(size, i => if i == index { 1.0 } else { 0.0 })
+}
+
+spec fn has_every_probe_passed() -> Bool {
+  every probe returned found {
+    every trial in found.trials { trial.finding is :matches(_) | :close(_) }
+  }
 }
