@@ -1,5 +1,5 @@
 // Compares the checker's verdicts with the exact Jacobians of random formulas.
-import derivcheck { Options, Report, check }
+import derivcheck { Form, Options, Report, Slip, check }
 import random
 import ./formulas { Formula, Operation, random_bounds, random_formula, random_point, smooth }
 
@@ -84,4 +84,59 @@ test "a planted slip is the only entry that's reported, and its true slope is wi
   }
 
   expect unsure <= 1
+}
+
+// Checks the exact derivative, with the sign of one entry flipped in the given forms.
+fn Case.with_flipped(self, forms: [Form], output: Size, input: Size) -> Report {
+  truth = @formula.entry(@point, output, input)
+  check(
+    x => @formula.values(x),
+    (x, v) => {
+      var slopes = @formula.forward(x, v)
+      if forms.has(:forward) { slopes[output] -= 2.0 * truth * v[input] }
+      slopes
+    },
+    (x, w) => {
+      var slopes = @formula.transposed(x, w)
+      if forms.has(:transposed) { slopes[input] -= 2.0 * truth * w[output] }
+      slopes
+    },
+    [@point],
+    @options,
+  )
+}
+
+test "a wrong sign is blamed on just the forms that have it, in groups or one by one" {
+  forms: List<Form> = each([Form.transposed][..], [Form.forward, :transposed][..])
+  one_by_one = each(false, true)
+  var planted = 0
+  for seed in 0..400 {
+    var case = random_case(seed, smooth)
+    case.options.one_by_one = one_by_one
+    (output, input) = (seed % case.formula.outputs.size, seed % case.formula.inputs)
+    if case.formula.entry(case.point, output, input).abs() < 1e-3 { continue }
+    planted += 1
+    entries = case.with_flipped(forms, output, input).points[0].entries
+    expect entries.map(entry => (entry.form, entry.output, entry.input, entry.slip))
+      == forms.map(form => (form, Size(output), Size(input), Slip.wrong_sign))
+  }
+
+  expect planted >= 100
+}
+
+test "noise in a function's values isn't blamed on its derivative" {
+  (noise, one_by_one) = (each(1e-14, 1e-11, 1e-8, 1e-6), each(false, true))
+  for seed in 0..200 {
+    Case { formula, point, options } = random_case(seed, smooth)
+    var rng = random.new(seed)
+    found = check(
+      x => formula.values(x).map(value => value * (1.0 + noise * (2.0 * rng.float() - 1.0))),
+      (x, v) => formula.forward(x, v),
+      (x, w) => formula.transposed(x, w),
+      [point],
+      Options { ..options, one_by_one },
+    )
+
+    expect found.verdict() is :agrees | :inconclusive
+  }
 }

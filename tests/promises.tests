@@ -1,5 +1,5 @@
 // Watches every call that the checker makes, as the user's code would see it.
-import derivcheck { Bounds, Options, Report, check }
+import derivcheck { Bounds, Margin, Options, Report, check, check_forward, check_gradient }
 import random
 import ./formulas { Formula, Operation, random_bounds, random_formula, random_point }
 
@@ -33,14 +33,48 @@ fn is_inside(position: [F64], bounds: [Bounds]) -> Bool {
   every i, x in position { x.is_finite() and bounds[i].low <= x <= bounds[i].high }
 }
 
-test "no call leaves the bounds or exceeds the budget" (seed: Int, budget: u8) {
+test "no call leaves the bounds or exceeds the budget" (seed: Int, budget: u8, one_by_one: Bool) {
   var rng = random.new(seed)
   formula = random_formula(Operation.all, edit rng)
   point = random_point(formula.inputs, edit rng)
-  options = Options { bounds: random_bounds(point, edit rng), budget: 2 * Int(budget) }
+  options = Options { bounds: random_bounds(point, edit rng), budget: 2 * Int(budget), one_by_one }
   found = watched_check(formula, [point, point], options)
   expect Spy.saw.calls.all(call => is_inside(call.args.position, options.bounds))
   expect Spy.saw.calls.size == found.evaluations and found.evaluations <= options.budget
+}
+
+test "nor does one that's made for a forward form alone, or for a gradient" (
+  seed: Int,
+  budget: u8,
+  is_gradient: Bool,
+) {
+  var rng = random.new(seed)
+  point = random_point(rng.between(1, 6), edit rng)
+  options = Options { bounds: random_bounds(point, edit rng), budget: Int(budget) }
+  found = if is_gradient {
+    check_gradient(
+      x => watched_sum(true, x),
+      x => List.filled(x.size, watched_sum(false, x)),
+      [point],
+      options,
+    )
+  } else {
+    check_forward(
+      x => [watched_sum(true, x)],
+      (x, v) => [watched_sum(false, x) * v.sum()],
+      [point],
+      options,
+    )
+  }
+
+  expect Spy.saw.calls.all(call => is_inside(call.args.position, options.bounds))
+  expect Spy.saw.calls.all(call => call.args.is_function or call.args.position == point)
+  expect Spy.saw.calls.size == found.evaluations and found.evaluations <= options.budget
+}
+
+fn watched_sum(is_function: Bool, x: [F64]) -> F64 {
+  Spy.saw(is_function, copy x)
+  x.sum()
 }
 
 const extremes = [
@@ -83,7 +117,7 @@ test "wherever the budget runs out, a point with a kink isn't blamed or passed" 
     (_, _) => [7.0, 7.0],
     (_, _) => [7.0, 7.0, 7.0, 7.0],
     [[1.0, 2.0, 3.0, 1e-9]],
-    Options { budget: each(0..200) },
+    Options { budget: each(0..200), one_by_one: each(false, true) },
   )
   expect found.verdict() is :nonsmooth | :inconclusive
 }
@@ -93,4 +127,87 @@ test "wherever the budget runs out, a slip isn't passed" {
   found = watched_check(formula, [[1.0, 2.0, 3.0]], Options { budget: each(0..200) })
   expect found.verdict() is :wrong | :inconclusive
   expect found.points[0].entries.all(entry => (entry.output, entry.input) == (0, 0))
+}
+
+test "a budget that's one call short is never taken for a pass, and one that's enough changes nothing" {
+  var rng = random.new(each(0..40))
+  formula = random_formula(Operation.all, edit rng)
+  points = [random_point(formula.inputs, edit rng), random_point(formula.inputs, edit rng)]
+  one_by_one = each(false, true)
+  full = exact_check(formula, points, Options { one_by_one })
+  enough = exact_check(formula, points, Options { one_by_one, budget: full.evaluations })
+  expect "{enough}" == "{full}"
+
+  short = exact_check(formula, points, Options { one_by_one, budget: full.evaluations - 1 })
+  expect short.points[1].doubts.has(:out_of_budget) and short.points[1].verdict() != :agrees
+}
+
+fn exact_check(formula: Formula, points: [List<F64>], options: Options) -> Report {
+  check(
+    x => formula.values(x),
+    (x, v) => formula.forward(x, v),
+    (x, w) => formula.transposed(x, w),
+    points,
+    options,
+  )
+}
+
+// Functions that have no derivative at the origin.
+fn kinked(shape: Int, x: F64, y: F64) -> F64 {
+  [x.abs(), max(x, y), x.hypot(y), max(x, 0.0) * y.exp(), x.abs().sqrt(), x.floor()][shape]
+}
+
+test "a kink marks the point in any coordinate, beside any others, whatever is claimed" {
+  (shape, one_by_one) = (each(0..6), each(false, true))
+  var rng = random.new(each(0..20))
+  size = rng.between(2, 9)
+  var point = List.filled_by(size, _ => [0.0, 1e-12, 0.7, -3.0, 1e3][rng.below(5)])
+  first = rng.below(size)
+  second = (first + 1 + rng.below(size - 1)) % size
+  claimed = [0.0, 1.0, -7.0, F64.nan()][rng.below(4)]
+  (point[first], point[second]) = (0.0, 0.0)
+  found = check(
+    x => [x.sum(t => t.sin()), x.sum(t => t.cos()) + kinked(shape, x[first], x[second])],
+    (_, v) => [claimed * v.sum(), claimed * v.sum()],
+    (x, w) => x.map(_ => claimed * w.sum()),
+    [point],
+    Options { one_by_one },
+  )
+
+  expect found.verdict() == :nonsmooth and found.points[0].kink?.output == 1
+}
+
+// Picks one of the numbers by the bits of its arguments, so the same call gives the same answer.
+fn scrambled(numbers: [F64], x: [F64], salt: u64) -> F64 {
+  var bits = salt
+  for t in x {
+    bits = ((bits ^ t.bits()) ^ (bits >> 29)) *% 0x9e37_79b9_7f4a_7c15
+  }
+
+  numbers.get(Int(bits >> 40) % (numbers.size + 1)) else x.sum()
+}
+
+test "whatever numbers come back, there's a report, and no entry in it is within its own error" (
+  numbers: List<F64>,
+  x: F64,
+  y: F64,
+  tolerance: Margin,
+  absolute_tolerance: Margin,
+  one_by_one: Bool,
+) {
+  // A point that isn't finite is refused, which has its own test.
+  point = [x, y].map(t => if t.is_finite() { t } else { 0.0 })
+  found = check(
+    at => [scrambled(numbers, at, 0), at[0] * scrambled(numbers, [], 1)],
+    (_, v) => [scrambled(numbers, v, 2), scrambled(numbers, v, 3)],
+    (_, w) => [scrambled(numbers, w, 4), scrambled(numbers, w, 5)],
+    [point],
+    Options { tolerance, absolute_tolerance, one_by_one },
+  )
+
+  expect "{found}".starts_with("point 0: {found.verdict()}")
+  expect found.points[0].entries.all(entry => {
+    entry.measured.value.is_finite()
+      and not entry.claimed.is_near(entry.measured.value, entry.measured.error)
+  })
 }
