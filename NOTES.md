@@ -21,7 +21,9 @@
 - A point at which any output isn't finite is inconclusive. A value that isn't finite at a step only leaves that step out.
 - A claimed entry that's NaN or infinite is wrong, wherever a slope can be measured.
 - A difference of less than a millionth of `absolute_tolerance` is never blamed.
-- A form that isn't linear in its vector is a doubt and not an entry, since no one entry can be confirmed.
+- A form that isn't linear in its vector is a doubt and not an entry, since no one entry can be confirmed. That includes one that's right for a unit vector and NaN for others.
+- A group of coordinates that's off by more than its parts account for is a doubt, even if each part is within the tolerance.
+- `one_by_one` still probes each group once, since some kinks only show when several coordinates move.
 - An entry that's wrong in both forms is reported once for each.
 - If a wrong sign and a swap both fit, the guess is the sign.
 - Points may have different numbers of coordinates, if there are no bounds.

@@ -75,15 +75,21 @@ A correct derivative takes about 20 to 60 evaluations for each point, however ma
 
 ## What it can't see
 - In a group, a slip or a kink can hide if it changes an output's slope by less than the error of the measurement. That's typically a billionth of the group's slope, and at worst about the tolerance. `one_by_one` doesn't have this gap.
-- It only sees the values that your function returns. Rounding that makes stairs higher than 1e-4 (of the output, if that's over 1) is taken to be meant, so a derivative that ignores those stairs may be blamed. So may one that depends on a feature that rounding erases, or on a flat spot narrower than about 1e-7. Among 100,000 random formulas that could round to single precision, six correct derivatives were blamed. Among 300,000 in double precision, none was.
+- It only sees the values that your function returns. Rounding that makes stairs higher than 1e-4 (of the output, if that's over 1) is taken to be meant, so a derivative that ignores those stairs may be blamed. So may one that depends on a feature that rounding erases, or on a flat spot narrower than about 1e-7. Among 100,000 random formulas that could round to single precision, six correct derivatives were blamed. Among 300,000 in double precision, none was. Random noise of that size can mislead it too: with 1e-4 of it in every value, 10 of 40,000 were blamed at the default tolerance, and with 1e-8 none was.
+- A kink that only shows when several coordinates move together is missed if they're in different groups. Coordinates that are tiny, or on or near a bound, are grouped apart from the rest. And if the budget runs out before a slight kink is found, the entries that were confirmed by then are still reported.
 - On a bound only the inside slope exists, and the derivative is held to it. So `abs` at a lower bound of 0 should claim 1, and not 0.
 
 ## What's proved, and what's only tested
-Your functions are called from one place, the gate. That nothing else calls them is only tested. These are proved:
-- The gate never calls your code at a position that's outside your bounds or isn't finite.
-- A check has one gate, with your budget. It counts every call, and makes none once the budget is spent.
-- A point that's marked nonsmooth has no entries. Two measured one-sided slopes that clearly differ, by more than the tolerance, are judged to be a kink whatever was claimed. Measuring them, and carrying that judgment to the report, are only tested.
-- Recording a probe adds only entries that this probe found wrong, in its own column, and a step moves no coordinate outside its direction. That the probe has just one coordinate is checked on every call.
-- The overall verdict is `agrees` exactly when some point is smooth, and no smooth point has an entry or a doubt.
+A *probe* steps along one direction, and judges the slopes that were claimed for it. These are proved, for any points and options, and whatever your functions return:
 
-The rest is only tested: the error bounds, that a correct derivative isn't blamed, that wrong entries are found, and the guesses. The tests compare it with the exact Jacobians of thousands of random formulas, with and without planted slips, and watch every call that it makes.
+- **Bounds.** Your code is only reached through one gate, which never passes on a position that's outside your bounds or isn't finite. That the few lines between the gate and your function leave the position as it is, is only tested.
+- **Budget.** Your code is never called more often than your budget allows. `evaluations` is within the budget, and is never less than the number of those calls. That it's exactly that number is only tested.
+- **Kinks.** Two measured one-sided slopes that clearly differ, by more than the tolerances, are judged to be a kink whatever was claimed. A probe's findings are those judgments, and only a match can come from less than all of its steps. If any probe finds a kink, the point is marked nonsmooth and has no entries, even if the budget then runs out. Measuring the two slopes is only tested, and so is noticing a jump, an infinite slope or slopes on the bounds that don't add up.
+- **Entries.** Each reported entry was found wrong, with that very claim and measurement, by a probe at that point which moved no other coordinate. Adding the guesses changes nothing else in the report. That the claim is what your derivative returned is only tested.
+- **A spent budget.** A point that the budget cut short has the doubt `out_of_budget`, so it doesn't agree.
+- **What `agrees` means.** A point only agrees if, for each output and each coordinate that has room to move, a probe that moved this coordinate passed the forward form. With two forms, their comparison also ran to its end, and each of its probes passed. That it picks every entry in which the forms differ is only tested, as are the tests of linearity and of a group against its parts.
+- **The overall verdict** is `agrees` exactly when some point is smooth, and no smooth point has an entry or a doubt.
+
+The first two rest on proved.stet, which follows every call from `check`, `check_forward` and `check_gradient` to your functions. The next four are claims of `check_point` in checker/run.stet, and `run` is proved to put its findings in the report. Those four are about checks that return a report: it isn't proved that a check ends, or that it never panics. Indexes are checked at run time.
+
+The numerics are only tested: the error bounds, that a correct derivative isn't blamed, that a wrong one doesn't pass its probe, and the guesses. The tests compare it with the exact Jacobians of thousands of random formulas, with and without noise and planted slips. They also give it functions that return arbitrary numbers, and watch every call that it makes.
