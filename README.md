@@ -90,6 +90,6 @@ A *probe* steps along one direction, and judges the slopes that were claimed for
 - **What `agrees` means.** A point only agrees if, for each output and each coordinate that has room to move, a probe that moved this coordinate passed the forward form. With two forms, their comparison also ran to its end, and each of its probes passed. That it picks every entry in which the forms differ is only tested, as are the tests of linearity and of a group against its parts.
 - **The overall verdict** is `agrees` exactly when some point is smooth, and no smooth point has an entry or a doubt.
 
-The first two rest on proved.stet, which follows every call from `check`, `check_forward` and `check_gradient` to your functions. The next four are claims of `check_point` in checker/run.stet, and `run` is proved to put its findings in the report. Those four are about checks that return a report: it isn't proved that a check ends, or that it never panics. Indexes are checked at run time.
+The first two rest on proved.stet, which follows every call from `check`, `check_forward` and `check_gradient` to your functions. The next four meet in the claims of `check_point` in checker/run.stet, and `run` is proved to put its findings in the report. Those four are about checks that return a report: it isn't proved that a check ends, or that it never panics. Indexes are checked at run time.
 
 The numerics are only tested: the error bounds, that a correct derivative isn't blamed, that a wrong one doesn't pass its probe, and the guesses. The tests compare it with the exact Jacobians of thousands of random formulas, with and without noise and planted slips. They also give it functions that return arbitrary numbers, and watch every call that it makes.
