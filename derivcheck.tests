@@ -311,3 +311,17 @@ test "a gradient is checked entry by entry" {
     ..,
   }
 }
+
+const nanometer = 1e-9
+
+test "a term that only acts over nanometers isn't stepped over" {
+  found =
+    check_gradient(x => x[0] + nanometer * (x[0] / nanometer).tanh(), _ => [1.0], [[nanometer]])
+  expect blamed(found) == [(:forward, 0, 0)]
+}
+
+test "nor is a kink where a gap of two nanometers begins" {
+  found =
+    check_gradient(x => x[0] - x[0].clamp(nanometer, 3.0 * nanometer), _ => [1.0], [[nanometer]])
+  expect found.verdict() == :nonsmooth
+}
