@@ -1,5 +1,5 @@
 // Compares the checker's verdicts with the exact Jacobians of random formulas.
-import derivcheck { Form, Options, Report, Slip, check }
+import derivcheck { Form, Options, Report, Slip, check, check_forward }
 import random
 import ./formulas { Formula, Operation, random_bounds, random_formula, random_point, smooth }
 
@@ -139,4 +139,31 @@ test "noise in a function's values isn't blamed on its derivative" {
 
     expect found.verdict() is :agrees | :inconclusive
   }
+}
+
+// Whether a derivative that leaves out the formula is passed, if the formula is shrunk to `width`
+// around `center` and added to an ordinary slope. Shrinking it doesn't change its slopes.
+fn is_omission_passed(formula: Formula, point: [F64], center: F64, width: F64) -> Bool {
+  found = check_forward(
+    x => formula.values(x.map(t => (t - center) / width)).map(value => x.sum() + width * value),
+    (_, v) => formula.outputs.map(_ => v.sum()),
+    [point.map(t => center + width * t)],
+  )
+
+  found.verdict() == :agrees
+}
+
+test "an omitted term isn't passed, however short the distance that it acts over" {
+  (center, width) = each((0.0, 1e-3), (0.0, 1e-9), (0.0, 1e-14), (0.3, 1e-7), (1e4, 1e-4))
+  var planted = 0
+  for seed in 0..200 {
+    var rng = random.new(seed)
+    formula = random_formula(smooth, edit rng)
+    point = List.filled_by(formula.inputs, _ => rng.normal())
+    if formula.entry(point, 0, 0).abs() < 0.1 { continue }
+    planted += 1
+    expect not is_omission_passed(formula, point, center, width)
+  }
+
+  expect planted >= 50
 }
