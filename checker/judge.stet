@@ -149,12 +149,13 @@ fn compare_slope(slope: Slope, claimed: F64, margins: Margins) -> Finding {
   if is_exact { :matches(slope) } else { :close(slope) }
 }
 
-// Whether a match is about as sharp as it will get, so that more steps would be wasted.
-pub fn is_settled(ladder: Ladder, slope: Slope) -> Bool {
-  // The long steps can pass right over a narrow feature, and then their error is as large as they
-  // are.
-  rounding = F64.epsilon() * ladder.base.abs() / slope.step
-  has_converged = ladder.ends_flat() or slope.error <= max(1e-3 * ladder.swing(), 100.0 * rounding)
+// Whether a match is about as sharp as it will get, so that more steps would be wasted. They would
+// go down to `shortest_step`.
+pub fn is_settled(ladder: Ladder, slope: Slope, shortest_step: F64) -> Bool {
+  // The long steps can pass right over a narrow feature, which looks like noise to them. So what's
+  // left unexplained has to be too little for the shortest steps to make anything of.
+  least_change = F64.epsilon() * ladder.base.abs() + slope.value.abs() * shortest_step
+  has_converged = ladder.ends_flat() or slope.error * slope.step <= 1e4 * least_change
   has_converged
     and (slope.error <= 1e-9 * slope.value.abs() or slope.step > ladder.finest_usable_step())
 }

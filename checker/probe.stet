@@ -62,7 +62,7 @@ pub fn probe<E>(
   }
 
   (top_step, levels) = (direction.top_step(), direction.levels())
-  is_two_sided = direction.is_two_sided()
+  (is_two_sided, shortest_step) = (direction.is_two_sided(), top_step.ldexp(-2 * (levels - 1)))
   absolute = site.tolerance.absolute * direction.least_component()
   tolerance = Tolerance { ..site.tolerance, absolute }
 
@@ -83,7 +83,7 @@ pub fn probe<E>(
     right = site.values_at(direction.moved(site.point, step), ask)
     add_level(edit open, trials, left, right)
     if level + 1 < levels and not is_checkpoint(level + 1) { continue }
-    open = judge_open(edit trials, open, level + 1, tolerance, is_two_sided)
+    open = judge_open(edit trials, open, level + 1, tolerance, is_two_sided, shortest_step)
   }
 
   Probe { direction, trials }
@@ -108,6 +108,7 @@ fn judge_open(
   levels: Int,
   tolerance: Tolerance,
   is_two_sided: Bool,
+  shortest_step: F64,
 ) -> List<Open> {
   proved require every item in open { item.ladder.levels() == levels }
 
@@ -135,7 +136,7 @@ fn judge_open(
 
     edit trial = trials[item.index]
     trial.finding = judge(item.ladder, trial.claimed, tolerance)
-    is_done = trial.finding is :matches(slope) and is_settled(item.ladder, slope)
+    is_done = trial.finding is :matches(slope) and is_settled(item.ladder, slope, shortest_step)
     if not is_done or (is_two_sided and not has_both_sides(item.ladder)) { still_open.push(item) }
   }
 
