@@ -1,3 +1,5 @@
+import random
+
 fn curve(x: [F64]) -> List<F64> { [x[0] * x[1], x[0].sin() + x[2] * x[2]] }
 
 fn curve_forward(x: [F64], v: [F64]) -> List<F64> {
@@ -324,4 +326,17 @@ test "nor is a kink where a gap of two nanometers begins" {
   found =
     check_gradient(x => x[0] - x[0].clamp(nanometer, 3.0 * nanometer), _ => [1.0], [[nanometer]])
   expect found.verdict() == :nonsmooth
+}
+
+test "a bound that's close by doesn't let a wrong sign pass in a noisy function" {
+  var rng = random.new(each(0..20))
+  options = Options { bounds: [Bounds { low: 0.0 }] }
+  found =
+    check_gradient(x => 1.0 + 1e-3 * x[0] + 1e-6 * rng.float(), _ => [-1e-3], [[1e-12]], options)
+  expect found.verdict() != :agrees
+}
+
+test "nor does a stiff term that only matters far from the point" {
+  found = check_gradient(x => x[0] + 1e20 * x[0] * x[0], _ => [-1.48], [[2.4e-21]])
+  expect found.verdict() != :agrees
 }
