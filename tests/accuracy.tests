@@ -1,5 +1,5 @@
 // Compares the checker's verdicts with the exact Jacobians of random formulas.
-import derivcheck { Form, Options, Report, Slip, check, check_forward }
+import derivcheck { Bounds, Form, Options, Report, Slip, check, check_forward, check_gradient }
 import random
 import ./formulas { Formula, Operation, random_bounds, random_formula, random_point, smooth }
 
@@ -166,4 +166,31 @@ test "an omitted term isn't passed, however short the distance that it acts over
   }
 
   expect planted >= 50
+}
+
+test "noise doesn't get a wrong sign passed, however near a bound the point is" {
+  (noise, tolerance) = (each(1e-8, 1e-6, 1e-4), each(1e-5, 1e-2))
+  for seed in 0..200 {
+    var rng = random.new(seed)
+    formula = random_formula(smooth, edit rng)
+    point = List.filled_by(formula.inputs, _ => rng.normal())
+    truth = formula.entry(point, 0, 0)
+    if truth.abs() < 0.1 { continue }
+    found = check_forward(
+      x => formula.values(x).map(value => value + noise * rng.float()),
+      (x, v) => formula.forward(x, [-v[0]][..] + v[1..]),
+      [point],
+      Options { bounds: point.map(x => Bounds { low: x - 10.0.powi(-(seed % 15)) }), tolerance },
+    )
+
+    expect found.verdict() != :agrees
+  }
+}
+
+test "no stiffness gets a wrong sign passed, where short steps can measure the slope" {
+  (stiffness, power) = (10.0.powi(each(0..40)), each(2, 3))
+  found = check_gradient(x => (1.0 + stiffness * x[0]).powi(power) / stiffness, _ => [-1.0], [
+    [0.3 / stiffness],
+  ])
+  expect found.verdict() != :agrees
 }
