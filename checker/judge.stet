@@ -68,7 +68,11 @@ fn reconcile(as_detail: Finding, as_rounding: Finding, grain_step: F64) -> Findi
   claim if result is :wrong(_) { as_rounding is :wrong(_) and as_detail is not :nonsmooth(_) }
 
   if as_detail is :nonsmooth(_) { return as_detail }
-  if as_rounding is :matches(_) | :close(_) { return as_rounding }
+  if as_rounding is :matches(coarse) | :close(coarse) {
+    // The long steps can't overrule a slope that they're too rough to tell from the claim.
+    is_blurred = as_detail is :wrong(fine) and gap(fine, coarse) <= coarse.error
+    return if is_blurred { :unsure(coarse) } else { as_rounding }
+  }
 
   // The tread of any stair agrees with a claim of zero, so that proves little.
   fine = as_detail.slope() else return as_detail

@@ -21,8 +21,17 @@ pub fn Ladder.levels(self) -> Int { @right.changes.size }
 
 pub fn Ladder.finest_usable_step(self) -> F64 { @right.step(@levels() - witness_levels - 1) }
 
-// How steep the output gets near the point. It gives a scale to a slope of zero.
-pub fn Ladder.swing(self) -> F64 { max(@left.swing(), @right.swing()) }
+// How steep the output gets near the point. It gives a scale to a slope of zero. Only the longest
+// step counts, since the secants on a side that a bound cuts short may be all noise.
+pub fn Ladder.swing(self) -> F64 {
+  for level in 0..@levels() {
+    if @left.changes[level].is_finite() or @right.changes[level].is_finite() {
+      return max(@left.swing(level), @right.swing(level))
+    }
+  }
+
+  0.0
+}
 
 // Whether the shortest steps left the output exactly as it was.
 pub fn Ladder.ends_flat(self) -> Bool {

@@ -36,10 +36,10 @@ pub fn Side.curvature_error(self, level: Int) -> F64 {
   2.0 * max(drift, rest)
 }
 
-// The size of the longest secant, or 0 if there's none. It's capped at what even curvature would
+// The size of the secant at a level, or 0 if there's none. It's capped at what even curvature would
 // make of the next two, since a long step up an exponential says nothing about the point.
-pub fn Side.swing(self) -> F64 {
-  top = @changes.find_where(change => change.is_finite()) else return 0.0
+pub fn Side.swing(self, top: Int) -> F64 {
+  if not @changes[top].is_finite() { return 0.0 }
   var swing = @secant(top).abs()
   for level in top + 1..min(top + 3, @changes.size) {
     swing = swing.min_ignoring_nan(@secant(level).abs().ldexp(2 * (level - top)))
