@@ -340,3 +340,11 @@ test "nor does a stiff term that only matters far from the point" {
   found = check_gradient(x => x[0] + 1e20 * x[0] * x[0], _ => [-1.48], [[2.4e-21]])
   expect found.verdict() != :agrees
 }
+
+test "a narrow bump isn't taken for rounding where its curvature changes sign" {
+  bump = 1.6317113445319134 * nanometer
+  found = check_gradient(x => x[0] + nanometer * (-(x[0] / nanometer).powi(2)).exp(), _ => [1.0], [
+    [bump],
+  ])
+  expect blamed(found) == [(:forward, 0, 0)]
+}
