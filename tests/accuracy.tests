@@ -1,7 +1,7 @@
 // Compares the checker's verdicts with the exact Jacobians of random formulas.
 import derivcheck { Bounds, Form, Options, Report, Slip, check, check_forward, check_gradient }
 import random
-import ./formulas { Formula, Operation, random_bounds, random_formula, random_point, smooth }
+import ./formulas { Formula, Operation, Step, random_bounds, random_formula, random_point, smooth }
 
 data Case { formula: Formula, point: List<F64>, options: Options }
 
@@ -154,7 +154,8 @@ fn is_omission_passed(formula: Formula, point: [F64], center: F64, width: F64) -
 }
 
 test "an omitted term isn't passed, however short the distance that it acts over" {
-  (center, width) = each((0.0, 1e-3), (0.0, 1e-9), (0.0, 1e-14), (0.3, 1e-7), (1e4, 1e-4))
+  (center, width) =
+    each((0.0, 1e-3), (0.0, 1e-9), (0.0, 1e-14), (0.0, 1e-30), (0.3, 1e-7), (1e4, 1e-4))
   var planted = 0
   for seed in 0..200 {
     var rng = random.new(seed)
@@ -193,4 +194,17 @@ test "no stiffness gets a wrong sign passed, where short steps can measure the s
     [0.3 / stiffness],
   ])
   expect found.verdict() != :agrees
+}
+
+test "an omitted bump isn't passed anywhere on its flank" {
+  width = each(1e-9, 1e-20)
+  bump = Formula {
+    inputs: 1,
+    steps: [Step { operation: :exponential, a: 0, b: 0, constant: 0.0 }],
+    outputs: [1],
+  }
+
+  for place in 20..400 {
+    expect not is_omission_passed(bump, [F64(place) / 200.0], 0.0, width)
+  }
 }
