@@ -45,7 +45,7 @@ const most_rounding = 1e-4
 
 pub fn Ladder.hidden_noise(self) -> F64 {
   plausible = most_rounding * max(@base.abs(), 1.0)
-  max(@left.hidden_noise(plausible), @right.hidden_noise(plausible))
+  max(@left.hidden_noise(plausible, @right), @right.hidden_noise(plausible, @left))
 }
 
 // `least_noise` is taken to be in every value, however smooth they look.

@@ -83,13 +83,14 @@ fn Side.growth(self, level: Int) -> F64 { @secant(level) - @secant(level - 1) }
 // an F32, or lost digits in a subtraction, is a staircase: rough to long steps, and smooth within
 // one stair.
 //
-// It's the worst roughness since curvature last explained it. Anything over `plausible` is taken
-// for a real kink or jump.
-pub fn Side.hidden_noise(self, plausible: F64) -> F64 {
+// It's the worst roughness since curvature last explained it, on this side or the `other`, since
+// the terms of a curve can cancel on one. Anything over `plausible` is taken for a real kink or
+// jump.
+pub fn Side.hidden_noise(self, plausible: F64, other: Side) -> F64 {
   // Each item is the noise so far, from the shortest step upward.
   var noises = List.filled(first_level + 1, 0.0)
   for level in reverse first_level..@changes.size {
-    if @is_curvature(level) { break }
+    if @is_curvature(level) or other.is_curvature(level) { break }
     (noise, roughness) = (noises[noises.size - 1], @roughness(level))
     is_first_stair = level + 1 < @changes.size and roughness > steepest_fall * noise
     height = if is_first_stair { roughness / longest_step_weight } else { roughness }
