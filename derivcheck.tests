@@ -348,3 +348,11 @@ test "a narrow bump isn't taken for rounding where its curvature changes sign" {
   ])
   expect blamed(found) == [(:forward, 0, 0)]
 }
+
+test "a wave that's too fast for the shortest step isn't blamed on its derivative" {
+  // The coordinate is a time in seconds since 1970, and the wave is at about 500 Hz.
+  now = 1.7e9
+  found =
+    check_gradient(x => (3000.0 * (x[0] - now) + 1.0).sin(), _ => [3000.0 * 1.0.cos()], [[now]])
+  expect found.verdict() == :inconclusive
+}
