@@ -208,3 +208,18 @@ test "an omitted bump isn't passed anywhere on its flank" {
     expect not is_omission_passed(bump, [F64(place) / 200.0], 0.0, width)
   }
 }
+
+test "the exact derivative of a wave isn't blamed, whatever its frequency" {
+  (center, offset, trend) = (each(0.0, 0.3, 1.7e9), each(0.0, 300.0), each(0.0, 1.0))
+  for seed in 0..200 {
+    var rng = random.new(seed)
+    (frequency, phase) = (10.0.pow(20.0 * rng.float()), 6.0 * rng.float())
+    found = check_gradient(
+      x => offset + trend * (x[0] - center) + (frequency * (x[0] - center) + phase).sin(),
+      _ => [trend + frequency * phase.cos()],
+      [[center]],
+    )
+
+    expect found.verdict() != :wrong
+  }
+}
