@@ -51,6 +51,7 @@ pub fn judge(ladder: Ladder, claimed: F64, tolerance: Tolerance) -> Finding {
     return :nonsmooth(:runaway)
   }
 
+  if finding is :wrong(slope) and ladder.could_hide(claimed - slope.value) { return :unsure(slope) }
   finding
 }
 

@@ -48,6 +48,17 @@ pub fn Ladder.hidden_noise(self) -> F64 {
   max(@left.hidden_noise(plausible, @right), @right.hidden_noise(plausible, @left))
 }
 
+// Whether what looks like noise could be a wave that adds this much to the slope, and is too fast
+// for even the shortest steps to follow.
+pub fn Ladder.could_hide(self, slope: F64) -> Bool {
+  noise = @noise_by_level(0.0).last() else return false
+  slope.is_finite()
+    and least_wave * max(@base.abs(), 1.0) < noise < 1e3 * slope.abs() * @finest_usable_step()
+}
+
+// Noise that's less than this part of the output, or of 1, is taken to be rounding.
+const least_wave = 1e-8
+
 // `least_noise` is taken to be in every value, however smooth they look.
 pub fn Ladder.measure(self, least_noise: F64 = 0.0) -> Reading {
   var reading: Reading = :unknown
