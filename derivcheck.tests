@@ -356,3 +356,8 @@ test "a wave that's too fast for the shortest step isn't blamed on its derivativ
     check_gradient(x => (3000.0 * (x[0] - now) + 1.0).sin(), _ => [3000.0 * 1.0.cos()], [[now]])
   expect found.verdict() == :inconclusive
 }
+
+test "a kink is seen when a bound was relaxed to just beyond it" {
+  options = Options { bounds: [Bounds { low: -1e-12 }] }
+  expect check_gradient(x => x[0].abs(), _ => [0.0], [[0.0]], options).verdict() == :nonsmooth
+}
