@@ -211,3 +211,12 @@ test "whatever numbers come back, there's a report, and no entry in it is within
       and not entry.claimed.is_near(entry.measured.value, entry.measured.error)
   })
 }
+
+test "a kink at zero marks the point, however little room there is on one side" {
+  (shape, room) = (each(0..6), 10.0.powi(-each(1, 5, 10, 11, 12, 13, 14, 15, 16, 30, 200)))
+  bounds = each(Bounds { low: -room }, Bounds { high: room })
+  found =
+    check_gradient(x => kinked(shape, x[0], 0.0), _ => [7.0], [[0.0]], Options { bounds: [bounds] })
+
+  expect found.verdict() == :nonsmooth
+}
