@@ -48,10 +48,16 @@ fn axis_for(input: Size, x: F64, bounds: Bounds, edit rng: Rng) -> Axis? {
   (below, above) = (x - low, high - x)
   reach = min(max(x.abs(), 1.0) / 8.0, max(below, above))
 
-  // Zero has no size to go by, so it takes the size of its steps.
-  size = if x == 0.0 { 8.0 * reach } else { x.abs() }
-  shortest_step = max(size.ldexp(-46), F64.smallest_normal().ldexp(52))
   near_room = min(below, above)
+
+  // Zero has no size to go by, so it takes the size of the steps that fit on both sides.
+  size = if x != 0.0 {
+    x.abs()
+  } else {
+    8.0 * if 0.0 < near_room < reach { near_room } else { reach }
+  }
+
+  shortest_step = max(size.ldexp(-46), F64.smallest_normal().ldexp(52))
   goes_up = if near_room >= reach { rng.chance(0.5) } else { above >= below }
 
   Axis {
