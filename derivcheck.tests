@@ -361,3 +361,18 @@ test "a kink is seen when a bound was relaxed to just beyond it" {
   options = Options { bounds: [Bounds { low: -1e-12 }] }
   expect check_gradient(x => x[0].abs(), _ => [0.0], [[0.0]], options).verdict() == :nonsmooth
 }
+
+const quadrant = [Bounds { low: 0.0 }, Bounds { low: 0.0 }]
+
+test "a tie at the corner of the bounds isn't blamed when probing one by one" {
+  options = Options { bounds: quadrant, one_by_one: true, seed: each(0..10) }
+  found = check_gradient(x => max(x[0], x[1]), _ => [1.0, 0.0], [[0.0, 0.0]], options)
+  expect found.verdict() == :nonsmooth
+}
+
+test "nor is it blamed when the two forms break the tie differently" {
+  options = Options { bounds: quadrant, seed: each(0..10) }
+  found =
+    check(x => [max(x[0], x[1])], (_, v) => [v[0]], (_, w) => [0.0, w[0]], [[0.0, 0.0]], options)
+  expect found.verdict() == :nonsmooth
+}
