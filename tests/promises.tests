@@ -220,3 +220,25 @@ test "a kink at zero marks the point, however little room there is on one side" 
 
   expect found.verdict() == :nonsmooth
 }
+
+test "no way of breaking a tie on the bounds is blamed, in either form" {
+  (is_least, one_by_one) = (each(false, true), each(false, true))
+  var rng = random.new(each(0..100))
+  size = rng.between(2, 9)
+  var tied = List.filled_by(size, i => i)
+  rng.shuffle(edit tied)
+  tied.truncate(rng.between(2, size))
+  (forward_pick, transposed_pick) = (tied[rng.below(tied.size)], tied[rng.below(tied.size)])
+  found = check(
+    x => {
+      values = tied.map(i => x[i]).sorted_by(value => value)
+      [x.sum(t => t.sin()) + values[if is_least { 0 } else { values.size - 1 }]]
+    },
+    (_, v) => [v.sum() + v[forward_pick]],
+    (_, w) => List.filled_by(size, i => if i == transposed_pick { 2.0 * w[0] } else { w[0] }),
+    [List.filled(size, 0.0)],
+    Options { bounds: List.filled(size, Bounds { low: 0.0 }), one_by_one, seed: rng.below(1000) },
+  )
+
+  expect found.verdict() is :nonsmooth | :agrees
+}
