@@ -103,6 +103,14 @@ pub fn Direction.singles(self) -> List<Direction> {
   @axes.map(axis => Direction { axes: [axis] })
 }
 
+// Each of these inputs alone, and then the rest together.
+pub fn Direction.apart(self, inputs: Set<Size>) -> List<Direction> {
+  var parts = @singles().filter(single => inputs.has(single.axes[0].input))
+  rest = @axes.filter(axis => not inputs.has(axis.input))
+  if not rest.is_empty() { parts.push(Direction { axes: rest }) }
+  parts
+}
+
 // What a slope along this direction is multiplied by to give its share of a larger group's slope.
 pub fn Direction.scale_in_group(self) -> F64 {
   if @is_single() { @axes[0].weight } else { 1.0 }

@@ -6,7 +6,7 @@ import ./gate { Bounds, Call, Gate, OutOfBudget, first_outside, is_within }
 import ./judge { Tolerance }
 import ./probe { is_kink_seen, is_passed }
 import ./report { PointReport, Report, is_confirmed, same_findings }
-import ./search { search_forward }
+import ./search { search_forward, search_ridges }
 import ./site { Ask, Site }
 import ./slips { suggest_slips }
 import ./transposed { search_transposed }
@@ -220,8 +220,14 @@ fn examine<E>(
   }
 
   if has_transposed {
+    searched = blamed_inputs(report)
     search_transposed(edit report, site, axes, options.one_by_one, edit rng, ask)
+    search_ridges(edit report, site, groups, blamed_inputs(report).difference(searched), ask)
   }
+}
+
+fn blamed_inputs(report: PointReport) -> Set<Size> {
+  Set.of(report.entries.map(entry => entry.input))
 }
 
 // Whether a probe has passed the forward form for each output, by each coordinate that can move.

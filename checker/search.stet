@@ -160,6 +160,34 @@ fn try_singly<E>(
   probes
 }
 
+// Marks the point if the slopes of these inputs don't add up with the rest of a group on the
+// bounds. It's for inputs that were probed alone though their group matched, as it can at a tie.
+pub fn search_ridges<E>(
+  edit report: PointReport,
+  site: Site,
+  groups: [Direction],
+  inputs: Set<Size>,
+  ask: Ask<E>,
+) {
+  claim if is_kink_seen() { report.kink is not none }
+  claim adds_nothing(report, old report)
+  claim if (old report).kink is not none { report.kink is not none }
+  claim if report.is_clear() { (old report).is_clear() }
+
+  if report.kink is not none { return }
+  outputs = Set.of(report.entries.map(entry => entry.output)).keys()
+  for group in groups {
+    invariant not is_kink_seen() and report.kink is none and adds_nothing(report, old report)
+    invariant if report.is_clear() { (old report).is_clear() }
+
+    parts = group.apart(inputs)
+    if group.is_two_sided() or parts.size == 1 { continue }
+    probes = try_all(edit report, site, [group][..] + parts, outputs, ask) else return
+    compare_with_parts(edit report, site, group, probes[0].trials, probes[1..])
+    if report.kink is not none { return }
+  }
+}
+
 // A derivative is linear, so a group's slope is the sum of its parts' slopes, both as measured and
 // as claimed. Each part has a trial for each of the group's `trials`.
 fn compare_with_parts(
@@ -173,15 +201,17 @@ fn compare_with_parts(
   claim if report.is_clear() { (old report).is_clear() }
 
   for index, whole in trials {
-    :wrong(slope) = whole.finding else continue
+    slope = whole.finding.slope() else continue
     shares = shares_of(parts, index) else continue
+    is_wrong = whole.finding is :wrong(_)
+    if not is_wrong and not shares.any(share => share.finding is :wrong(_)) { continue }
 
     // On the bounds there's no second side to show a kink, as for a norm at the origin of x >= 0.
     if not group.is_two_sided() and ridge_in(slope, shares, site.tolerance) is some(shape) {
       return report.mark_nonsmooth(Kink { output: whole.output, inputs: group.inputs(), shape })
     }
 
-    if not is_explained(whole.claimed, slope, shares, site.tolerance) {
+    if is_wrong and not is_explained(whole.claimed, slope, shares, site.tolerance) {
       report.doubt(:unexplained(whole.output, group.inputs()))
     }
   }
