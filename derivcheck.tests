@@ -376,3 +376,51 @@ test "nor is it blamed when the two forms break the tie differently" {
     check(x => [max(x[0], x[1])], (_, v) => [v[0]], (_, w) => [0.0, w[0]], [[0.0, 0.0]], options)
   expect found.verdict() == :nonsmooth
 }
+
+// Adds up two terms as sparse code does, but with `=` in place of `+=`.
+fn last_term(weights: [F64]) -> F64 {
+  if weights[1] != 0.0 { 2.0 * weights[1] } else { weights[0] }
+}
+
+test "a forward form that overwrites its sum isn't passed, even across two groups" {
+  found = check_forward(x => [x[0] + 2.0 * x[1]], (_, v) => [last_term(v)], [[0.0, 1.0]], Options {
+    bounds: quadrant,
+    one_by_one: each(false, true),
+  })
+
+  expect found.points[0].doubts == [:not_linear(0)]
+}
+
+test "probing one by one finds a slight term that isn't linear" {
+  found = check_forward(
+    x => [1e7 * x[0] + x[1]],
+    (_, v) => [1e7 * v[0] + v[1] * v[1]],
+    [[1.0, 1.0]],
+    Options { one_by_one: true },
+  )
+
+  expect found.points[0].doubts == [:not_linear(0)]
+}
+
+test "a transposed form that overwrites its sum isn't passed among many outputs" {
+  found = check(
+    x => [x[0], 2.0 * x[0]][..] + x[1..],
+    (_, v) => [v[0], 2.0 * v[0]][..] + v[1..],
+    (_, w) => [last_term(w)][..] + w[2..],
+    [ramp(300)],
+    Options { tolerance: 1e-2, one_by_one: each(false, true) },
+  )
+
+  expect found.points[0].doubts == [:forms_disagree]
+}
+
+test "nor beside an entry that the forms round differently" {
+  found = check(
+    x => [x[0], 2.0 * x[0], x[1].sin()],
+    (x, v) => [v[0], 2.0 * v[0], x[1].cos() * v[1]],
+    (x, w) => [last_term(w), (1.0 - x[1].sin().powi(2)).sqrt() * w[2]],
+    [[1.0, 1.5707963267948966]],
+  )
+
+  expect found.points[0].doubts == [:forms_disagree]
+}
