@@ -1,7 +1,7 @@
 // Tests the forward form, J v, against the transposed form, Jᵀ w, without calling the function. If
 // both have the same J, then w · J v equals Jᵀ w · v for any v and w.
 import random { Rng }
-import ./direction { Axis, random_size }
+import ./direction { Axis, Direction, random_size }
 import ./judge { claim_rounding }
 import ./site { Ask, Site }
 
@@ -37,22 +37,77 @@ pub fn find_mismatch<E>(site: Site, axes: [Axis], edit rng: Rng, ask: Ask<E>) ->
   Mismatch { outputs, inputs, is_gross }
 }
 
-// Returns the outputs for which the forward form doesn't scale with its vector. A lone coordinate
-// is only probed along its unit vector, so a form that forgot to multiply by v would pass that
-// probe.
-pub fn find_nonlinear<E>(site: Site, axes: [Axis], ask: Ask<E>) -> List<Size> {
-  v = site.weights_of(axes)
-  (once, scaled) = (site.forward(v, ask), site.forward(v.map(x => test_scale * x), ask))
-  site.outputs()
-    .filter(output => not is_scaled(once[output], scaled[output], site.tolerance.relative))
+// Returns the outputs for which the forward form doesn't scale with its vector, or doesn't add up
+// over the `parts` that were probed separately. A lone coordinate is only probed along its unit
+// vector, so a form that forgot to multiply by v, or that overwrites a sum, would pass that probe.
+pub fn find_nonlinear<E>(site: Site, parts: [Direction], ask: Ask<E>) -> List<Size> {
+  var found = Set<Size>(), sums = List.filled(site.values.size, Sum {})
+  for part in parts {
+    v = site.weights_of(part.axes)
+    (once, scaled) = (site.forward(v, ask), site.forward(v.map(x => test_scale * x), ask))
+    for output, slope in once {
+      if not is_scaled(slope, scaled[output], site.tolerance.relative) { found.add(output) }
+      sums[output].add(slope)
+    }
+  }
+
+  if parts.size > 1 {
+    v = site.weights_of(parts.flat_map(part => part.axes))
+
+    // A part's slope can be all rounding, if its own terms cancel.
+    slack = site.tolerance.absolute * v.sum(weight => weight.abs())
+    for output, slope in site.forward(v, ask) {
+      if sums[output].rules_out(slope, site.tolerance.relative, slack) { found.add(output) }
+    }
+  }
+
+  found.keys()
 }
 
-// The same test for the transposed form, whose entries are only read at unit vectors too.
-pub fn is_transposed_scaled<E>(site: Site, axes: [Axis], edit rng: Rng, ask: Ask<E>) -> Bool {
+// The same tests for the transposed form, whose entries are only read at unit vectors too.
+pub fn is_transposed_linear<E>(site: Site, axes: [Axis], edit rng: Rng, ask: Ask<E>) -> Bool {
   var w = List<F64>()
   for _ in site.values { w.push(random_size(edit rng) / 2.0) }
   (once, scaled) = (site.transposed(w, ask), site.transposed(w.map(x => test_scale * x), ask))
-  axes.all(axis => is_scaled(once[axis.input], scaled[axis.input], site.tolerance.relative))
+  if not axes.all(
+    axis => is_scaled(once[axis.input], scaled[axis.input], site.tolerance.relative)
+  ) {
+    return false
+  }
+
+  // The outputs are split by each bit of their index in turn, so that any two are parted once.
+  slack = site.tolerance.absolute + claim_rounding * axes.sum(axis => once[axis.input].abs())
+  var bit = 1
+  while bit < w.size {
+    var sums = List.filled(site.point.size, Sum {})
+    for side in [0, bit] {
+      half = keep_only(w, site.outputs().filter(output => (output & bit) == side))
+      for input, slope in site.transposed(half, ask) { sums[input].add(slope) }
+    }
+
+    if axes.any(
+      axis => sums[axis.input].rules_out(once[axis.input], site.tolerance.relative, slack)
+    ) {
+      return false
+    }
+
+    bit *= 2
+  }
+
+  true
+}
+
+// A total, and the size of its terms.
+data Sum { total: F64 = 0.0, size: F64 = 0.0 }
+
+fn Sum.add(edit self, term: F64) {
+  @total += term
+  @size += term.abs()
+}
+
+// A sum whose terms aren't finite rules nothing out.
+fn Sum.rules_out(self, total: F64, tolerance: F64, slack: F64) -> Bool {
+  @size.is_finite() and not total.is_near(@total, (tolerance + claim_rounding) * @size + slack)
 }
 
 // Doubling is exact, so a linear form gives the same digits however much it cancels.

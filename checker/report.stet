@@ -29,7 +29,7 @@ pub type Doubt =
   | unmeasured(Unmeasured)
   // This output is off for these inputs together, but for no part of them.
   | unexplained(Size, List<Size>)
-  | not_linear(Size)  // This output of the forward form doesn't scale with the direction.
+  | not_linear(Size)  // This output of the forward form isn't linear in the direction.
   | forms_disagree    // They do for random vectors, but in no entry, so one of them isn't linear.
 
 // From best to worst.

@@ -214,7 +214,8 @@ fn examine<E>(
   // An entry that isn't finite spoils its whole output, and has been reported already.
   spoiled =
     Set.of(report.entries.filter(entry => not entry.claimed.is_finite()).map(entry => entry.output))
-  if find_nonlinear(site, axes, ask).first_where(output => not spoiled.has(output))
+  parts = if options.one_by_one { groups.flat_map(group => group.singles()) } else { copy groups }
+  if find_nonlinear(site, parts, ask).first_where(output => not spoiled.has(output))
       is some(output) {
     report.doubt(:not_linear(output))
   }

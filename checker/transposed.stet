@@ -2,7 +2,7 @@
 // shares the forward form's verdict, and where they don't, a probe of that coordinate decides
 // between them.
 import random { Rng }
-import ./agreement { find_mismatch, is_transposed_scaled }
+import ./agreement { find_mismatch, is_transposed_linear }
 import ./direction { Axis, Direction }
 import ./probe { Trial, is_kink_seen, probe }
 import ./report { PointReport, adds_only_confirmed }
@@ -73,10 +73,11 @@ pub fn search_transposed<E>(
   }
 
   // Every entry passed, so the forms should only have differed by rounding or within the tolerance.
-  has_differed = mismatch.is_gross or not mismatch.outputs.is_empty()
+  has_differed =
+    mismatch.is_gross or not mismatch.outputs.is_empty() or not mismatch.inputs.is_empty()
   if has_differed
       and report.verdict() == :agrees
-      and not is_transposed_scaled(site, axes, edit rng, ask) {
+      and not is_transposed_linear(site, axes, edit rng, ask) {
     report.doubt(:forms_disagree)
   }
 }

@@ -61,7 +61,7 @@ fn describe_doubt(doubt: Doubt) -> Text {
       "{start}, and measures {measurement(slope)}, which settles nothing at these tolerances"
     }
     :unexplained(output, inputs) => "f[{output}] doesn't match along {coordinates(inputs)} together, though it does along each part of them"
-    :not_linear(output) => "output {output} of the forward form doesn't scale with the direction"
+    :not_linear(output) => "output {output} of the forward form isn't linear in the direction"
     :forms_disagree => "the two forms disagree, but in no one entry, so one of them isn't linear"
   }
 }
