@@ -424,3 +424,9 @@ test "nor beside an entry that the forms round differently" {
 
   expect found.points[0].doubts == [:forms_disagree]
 }
+
+test "a transposed entry is held to the slope, and not to a forward entry that's nearly off" {
+  options = Options { tolerance: 1e-2 }
+  found = check(x => [x[0]], (_, v) => [1.009 * v[0]], (_, w) => [1.018 * w[0]], [[1.0]], options)
+  expect blamed(found) == [(:transposed, 0, 0)]
+}
