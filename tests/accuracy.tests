@@ -223,3 +223,20 @@ test "the exact derivative of a wave isn't blamed, whatever its frequency" {
     expect found.verdict() != :wrong
   }
 }
+
+test "each form is blamed just if it's off by more than the tolerance" {
+  shares = [-1.9, -1.1, -0.9, 0.0, 0.2, 0.9, 1.1, 1.9]
+  (forward_share, transposed_share, tolerance) =
+    (each(shares), each(shares), each(1e-8, 1e-5, 1e-2))
+  found = check(
+    x => [x[0].sin()],
+    (x, v) => [(1.0 + forward_share * tolerance) * x[0].cos() * v[0]],
+    (x, w) => [(1.0 + transposed_share * tolerance) * x[0].cos() * w[0]],
+    [[0.3]],
+    Options { tolerance },
+  )
+
+  forms = found.points[0].entries.map(entry => entry.form)
+  expect forms.has(:forward) == (forward_share.abs() > 1.0)
+  expect forms.has(:transposed) == (transposed_share.abs() > 1.0)
+}
