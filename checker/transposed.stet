@@ -42,13 +42,17 @@ pub fn search_transposed<E>(
 
   forward = forward_entries(site, outputs, inputs, ask)
   judged = judged_places(report)
+
+  // The forward entry may have used up the tolerance, so one that shares its verdict gets little
+  // more.
+  margin = site.tolerance.relative / 100.0
   var trials = Map<Size, List<Trial>>(), has_disagreement = false
   for output in outputs {
     row = site.transposed(unit_vector(site.values.size, output), ask)
     for input in inputs {
       place = (output, input)
       (claimed, other) = (row[input], forward.get(place) else 0.0)
-      is_same = other.is_finite() and claimed.is_near(other, site.tolerance.relative * other.abs())
+      is_same = other.is_finite() and claimed.is_near(other, margin * other.abs())
       if is_same and not blamed.has(place) { continue }
       has_disagreement = has_disagreement or not is_same
 
