@@ -30,3 +30,9 @@ test "a kink in many coordinates names the first few" {
   expect describe_kink(kink)
     == "along x[1], x[2], x[3], x[5] and 2 more, f[2] has a jump or an infinite slope"
 }
+
+test "a slight difference is shown, and isn't put down to a swap with itself" {
+  found = check_gradient(x => x[0], _ => [1.0000000001], [[1.0]], Options { tolerance: 1e-12 })
+  expect "{found}".lines()[1]
+    == "  forward df[0]/dx[0] is 1.0000000001, but measures 1: too rough to guess why"
+}
