@@ -1,6 +1,7 @@
 // Makes the slips that people make, and expects each to be named.
-import derivcheck { Report, Slip, check_forward, check_gradient }
+import derivcheck { Options, Report, Slip, check_forward, check_gradient }
 import math { pi }
+import random
 
 fn slips_in(found: Report) -> List<Slip> {
   found.points[0].entries.sorted_by(entry => (entry.output, entry.input)).map(entry => entry.slip)
@@ -90,4 +91,18 @@ test "an entry that isn't a number" {
 
 test "no pattern is read into a rough measurement" {
   expect slip_for([0.3], x => 1e11 + x, _ => 7.3) == :unclear
+}
+
+test "at any tolerance, a guess changes the entry, and the two numbers that are printed differ" {
+  var rng = random.new(each(0..100))
+  (slope, error) = (rng.normal() * 10.0.powi(rng.between(-3, 9)), 10.0.powi(-rng.between(1, 11)))
+  found = check_gradient(x => slope * x[0], _ => [slope * (1.0 + error)], [[0.0]], Options {
+    tolerance: 0.0,
+    absolute_tolerance: 0.0,
+  })
+
+  slip = slips_in(found)[0]
+  expect slip != :swapped_with(0, 0) and slip != :missing_factor(1.0)
+  words = "{found}".lines()[1].words().list()
+  expect words[3].trim_chars(",") != words[6].trim_chars(":")
 }
