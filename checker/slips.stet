@@ -53,6 +53,9 @@ data Evidence {
 fn likely_slip(entry: Entry, evidence: Evidence) -> Slip {
   Entry { claimed, measured, .. } = entry
   if not claimed.is_finite() { return :not_finite }
+
+  // A difference that's within the guesses' own margin would fit every pattern.
+  if admits(measured, claimed) { return :unclear }
   if admits(measured, -claimed) { return :wrong_sign }
   if swap_partner(entry, evidence) is some(other) {
     return :swapped_with(other.output, other.input)

@@ -24,7 +24,9 @@ pub fn describe_report(report: Report) -> Text {
 
 fn describe_entry(entry: Entry) -> Text {
   Entry { form, output, input, claimed, measured, slip } = entry
-  "{entry_name(form, output, input)} is {number(claimed)}, but measures {measurement(measured)}: {describe_slip(slip)}"
+  var digits = usual_digits
+  while digits < 17 and number(claimed, digits) == number(measured.value, digits) { digits += 1 }
+  "{entry_name(form, output, input)} is {number(claimed, digits)}, but measures {measurement(measured, digits)}: {describe_slip(slip)}"
 }
 
 fn describe_slip(slip: Slip) -> Text {
@@ -74,13 +76,16 @@ fn coordinates(inputs: [Size]) -> Text {
 }
 
 // The error is only shown if it's large enough to matter to the digits that are.
-fn measurement(slope: Slope) -> Text {
-  is_sharp = slope.error <= 1e-7 * slope.value.abs() or (slope.value == 0.0 and slope.error < 1e-7)
-  if is_sharp { return number(slope.value) }
-  "{number(slope.value)} ± {number(slope.error, 2)}"
+fn measurement(slope: Slope, digits: Int = usual_digits) -> Text {
+  unit = 10.0.powi(-digits)
+  is_sharp = slope.error <= unit * slope.value.abs() or (slope.value == 0.0 and slope.error < unit)
+  if is_sharp { return number(slope.value, digits) }
+  "{number(slope.value, digits)} ± {number(slope.error, 2)}"
 }
 
-fn number(x: F64, significant: Int = 7) -> Text {
+const usual_digits = 7
+
+fn number(x: F64, significant: Int = usual_digits) -> Text {
   (digits, exponent) = x.abs().decimal_digits() else return "{x}"
   dropped = max("{digits}".size - significant, 0)
   unit = 10.pow(dropped)
