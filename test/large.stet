@@ -59,7 +59,8 @@ fn check_ring(size: Size, shift: Int, forward_halved: Size?, transposed_halved: 
   )
 }
 
-// Each of these checks takes about a second. Comparing every entry with every other takes minutes.
+// Each of these checks takes a few seconds at most. Comparing every entry with every other takes
+// minutes.
 fn verify_quick<E>(name: Str, entries: Size, run: fn() -> Report fails E) {
   started = Clock.monotonic()
   report = run()
@@ -110,4 +111,18 @@ fn main() {
     size,
     () => check_fit(size, i => F64(i + 1), i => F64(i).sqrt() + 0.1),
   )
+
+  verify_quick(
+    "a column of equals",
+    size,
+    () => check_fit(size, i => F64(i % 3), i => F64((i + 1) % 3)),
+  )
+  verify_quick(
+    "two halves swapped",
+    size,
+    () => check_fit(size, i => F64(i), i => F64((i + size / 2) % size)),
+  )
+  verify_quick("wrong at every point", size, () => {
+    check_gradient(x => x[0] * x[0], x => [x[0]], List.filled_by(size, i => [F64(i + 1)]))
+  })
 }

@@ -106,3 +106,21 @@ test "at any tolerance, a guess changes the entry, and the two numbers that are 
   words = "{found}".lines()[1].words().list()
   expect words[3].trim_chars(",") != words[6].trim_chars(":")
 }
+
+test "a swap or a shared factor is found in a long column" {
+  size = 3000
+  reversed = check_forward(
+    x => List.filled_by(size, i => F64(i + 1) * x[0]),
+    (_, v) => List.filled_by(size, i => F64(size - i) * v[0]),
+    [[0.3]],
+  )
+  expect slips_in(reversed) == List.filled_by(size, i => Slip.swapped_with(size - 1 - i, 0))
+
+  scaled = check_forward(
+    x => List.filled_by(size, i => 1.37 * F64(i + 1).sqrt() * x[0]),
+    (_, v) => List.filled_by(size, i => F64(i + 1).sqrt() * v[0]),
+    [[0.3]],
+  )
+  expect slips_in(scaled)
+    .all(slip => slip is :missing_factor(factor) and factor.is_near(1.37, 1e-8))
+}
