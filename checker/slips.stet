@@ -24,29 +24,62 @@ pub fn suggest_slips(edit reports: [PointReport], points: [List<F64>]) {
     }
   }
 
+  histories = Map.of_pairs(by_place.map((place, entries) => (place, sample_of(entries))))
   for index, edit report in reports {
-    rows = report.entries.group_by(entry => (entry.form, entry.output))
-    columns = report.entries.group_by(entry => (entry.form, entry.input))
+    rows = lines_of(report.entries, entry => entry.output)
+    columns = lines_of(report.entries, entry => entry.input)
+    places = Map.of(report.entries, entry => ((entry.form, entry.output, entry.input), entry))
     report.set_slips(entry => {
       Entry { form, output, input, .. } = entry
       likely_slip(entry, Evidence {
         row: rows.get((form, output)) else panic("an entry is in its own row"),
         column: columns.get((form, input)) else panic("an entry is in its own column"),
-        mirror: rows.get((form, input))?.first_where(other => other.input == output),
-        history: by_place.get((form, output, input)) else panic("an entry is in its own place"),
+        mirror: places.get((form, input, output)),
+        history: histories.get((form, output, input)) else panic("an entry is in its own place"),
         point: points[index],
       })
     })
   }
 }
 
-// The other wrong entries of the same form that bear on one. The lists include that entry too.
+// The other wrong entries of the same form that bear on one. They may include that entry too.
 data Evidence {
-  row: [Entry],
-  column: [Entry],
+  row: read Line,
+  column: read Line,
   mirror: Entry?,    // The entry with its two indices exchanged.
-  history: [Entry],  // The same entry at every point.
+  history: [Entry],  // A sample of the same entry at every point.
   point: [F64],
+}
+
+// One probe can find a whole column wrong, so comparing every pair would dwarf the check itself.
+const most_compared = 100
+
+// The wrong entries of a row or a column. Those whose claims are finite are sorted by them.
+data Line { sample: List<Entry>, by_claim: List<Entry> }
+
+fn lines_of(entries: [Entry], index_of: fn(Entry) -> Size) -> Map<(Form, Size), Line> {
+  var lines = Map<(Form, Size), Line>()
+  for key, line in entries.group_by(entry => (entry.form, index_of(entry))) {
+    by_claim = line.filter(entry => entry.claimed.is_finite()).sorted_by(entry => entry.claimed)
+    lines[key] = Line { sample: sample_of(line), by_claim }
+  }
+
+  lines
+}
+
+// Entries that are spread evenly through the list, or all of a short one.
+fn sample_of(entries: [Entry]) -> List<Entry> {
+  size = min(entries.size, most_compared)
+  List.filled_by(size, i => entries[i * entries.size / size])
+}
+
+// Only an entry that claims this one's slope can have changed places with it.
+fn Line.partner_of(self, entry: Entry) -> Entry? {
+  first = @by_claim.partition_point(other => {
+    other.claimed < entry.measured.value and not admits(entry.measured, other.claimed)
+  })
+
+  @by_claim[first..].first_items(most_compared).first_where(other => are_swapped(entry, other))
 }
 
 // Any difference could be called an omitted term, so that's the guess when nothing else fits.
@@ -69,8 +102,7 @@ fn likely_slip(entry: Entry, evidence: Evidence) -> Slip {
 
 fn swap_partner(entry: Entry, evidence: Evidence) -> Entry? {
   if evidence.mirror is some(other) and are_swapped(entry, other) { return other }
-  if evidence.row.first_where(other => are_swapped(entry, other)) is some(other) { return other }
-  evidence.column.first_where(other => are_swapped(entry, other))
+  evidence.row.partner_of(entry) else evidence.column.partner_of(entry)
 }
 
 fn are_swapped(a: Entry, b: Entry) -> Bool {
@@ -97,7 +129,7 @@ fn factor_slip(entry: Entry, evidence: Evidence) -> Slip? {
   }
 
   // A step of the chain rule that's left out scales a whole row or column.
-  is_shared = [evidence.row, evidence.column].any(line => {
+  is_shared = [evidence.row.sample[..], evidence.column.sample[..]].any(line => {
     line.any(other => is_tested_by(entry, other) and meet(ratio_of(other), ratio))
   })
 
