@@ -182,7 +182,15 @@ pub fn search_ridges<E>(
 
     parts = group.apart(inputs)
     if group.is_two_sided() or parts.size == 1 { continue }
-    probes = try_all(edit report, site, [group][..] + parts, outputs, ask) else return
+    var probes = List<Probe>()
+    for direction in [group][..] + parts {
+      invariant not is_kink_seen()
+
+      found = probe_forward(site, direction, outputs, ask)
+      if kink_in(found) is some(kink) { return report.mark_nonsmooth(kink) }
+      probes.push(found)
+    }
+
     compare_with_parts(edit report, site, group, probes[0].trials, probes[1..])
     if report.kink is not none { return }
   }
