@@ -41,6 +41,9 @@ pub fn check<E>(
   points: [List<F64>],
   options: Options = Options {},
 ) -> Report fails E | BadInput | WrongSize {
+  // The transposed form is always checked.
+  claim before run.run(_, _, has_transposed) { has_transposed }
+
   run.run(points, options, has_transposed: true, (call, x, vector) => match call {
     :function => function(x)
     :forward => forward(x, vector)
