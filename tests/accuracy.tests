@@ -240,3 +240,20 @@ test "each form is blamed just if it's off by more than the tolerance" {
   expect forms.has(:forward) == (forward_share.abs() > 1.0)
   expect forms.has(:transposed) == (transposed_share.abs() > 1.0)
 }
+
+test "a little noise on the tread of a stair doesn't get a correct derivative blamed" {
+  seed = each(23152, 86878, 173407, 184464, 199541)
+  var rng = random.new(seed)
+  formula = random_formula(smooth, edit rng)
+  point = random_point(formula.inputs, edit rng)
+  options = Options { bounds: random_bounds(point, edit rng), seed }
+  found = check(
+    x => formula.values(x).map(value => value * (1.0 + 1e-8 * (2.0 * rng.float() - 1.0))),
+    (x, v) => formula.forward(x, v),
+    (x, w) => formula.transposed(x, w),
+    [point],
+    options,
+  )
+
+  expect found.verdict() is :agrees | :inconclusive
+}
