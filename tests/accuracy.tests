@@ -257,3 +257,18 @@ test "a little noise on the tread of a stair doesn't get a correct derivative bl
 
   expect found.verdict() is :agrees | :inconclusive
 }
+
+test "a slope that's rounded to stairs isn't blamed, at any noise, on a bound or off it" {
+  for seed in 0..3000 {
+    var rng = random.new(seed)
+    (at, noise) = (10.0.pow(-8.0 + 4.0 * rng.float()), 10.0.pow(-13.0 + 7.0 * rng.float()))
+    found = check_gradient(
+      x => (1.0 + x[0] * x[0]).ln() * (1.0 + noise * rng.float()),
+      x => [2.0 * x[0] / (1.0 + x[0] * x[0])],
+      [[at]],
+      Options { bounds: [if seed % 2 == 0 { Bounds { low: at } } else { Bounds {} }] },
+    )
+
+    expect found.verdict() is :agrees | :inconclusive
+  }
+}
