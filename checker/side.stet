@@ -110,10 +110,11 @@ const longest_step_weight = 1.0 / (45.0 * 64.0)
 const steepest_fall = 2000.0
 
 // Curvature makes the roughness fall by 256 at each level, or by 1024 if its leading term is zero.
+// It takes three such falls, since the edge of a stair can make two, down to the noise on its
+// tread.
 fn Side.is_curvature(self, level: Int) -> Bool {
   level + 1 < @changes.size
-    and @falls_smoothly(level)
-    and (level == first_level or @falls_smoothly(level - 1))
+    and every earlier in max(level - 2, first_level)..=level { @falls_smoothly(earlier) }
 }
 
 fn Side.falls_smoothly(self, level: Int) -> Bool {
