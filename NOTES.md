@@ -4,6 +4,8 @@
 - **What does the evaluation budget count?** Every call of the user's code counts as one, whether of the function or of a derivative, and one budget covers all the points. That keeps within the budget under any other reading too.
 - **Does a kink in one output excuse the others?** The spec marks the *point* as nonsmooth, so nothing at that point is blamed, even an entry that the kink doesn't touch.
 - **What about a point on a bound,** where only one of the two slopes can be measured? The derivative is held to the slope on the inside.
+- **Along which directions do the two one-sided slopes count?** Those that are probed: a random one for each group, and those that halving leads to. So `max(min(x, y), 0)` at the origin, whose kink only shows if x and y move the same way, is blamed for a claim of (1, 0) with about 4 seeds in 10. A median at a tie has no such direction at all. The entry does differ from that coordinate's own slope. More directions would catch more such points, at about 45 calls each, but never all.
+- **If the budget runs out, should confirmed entries be withheld?** They're kept. So a point can be blamed although more calls would have found a slight kink there, in another coordinate. Withholding them would close that exception to rule 3, but a check that's cut short would then name nothing at that point.
 
 ## Rules that must always hold
 1. My code is never called outside the bounds that I declared.
@@ -14,17 +16,20 @@
 6. I'm never told that my derivative agrees when the check couldn't tell, or didn't finish.
 
 ## Other rules
-- Points are checked in order, so an early one can use up the budget. Entries that were confirmed before then are kept.
+- Points are checked in order, so an early one can use up the budget. Entries that were confirmed before then are kept, except by the last halving. With `one_by_one` none is kept until every coordinate has been probed.
 - No entry is reported until every group of coordinates at that point has been probed once for kinks. A kink that's found later withdraws the point's entries.
-- A jump, an infinite slope, and slopes on the bounds that don't add up all count as nonsmooth. So may a kink that's too near the point to be told from one at it.
+- A jump, an infinite slope, and slopes on the bounds that don't add up all count as nonsmooth. So may a kink that's too near the point to be told from one at it. Slopes on the bounds are only added up where a claim would be blamed, so a tie there may also agree.
+- A coordinate that's within about 1e-11 of its own size from a bound has only its inside slope measured. Zero has both, unless it's on the bound.
 - A coordinate whose two bounds are equal is left out, in both forms. If none can move, the point is inconclusive.
 - A point at which any output isn't finite is inconclusive. A value that isn't finite at a step only leaves that step out.
-- A claimed entry that's NaN or infinite is wrong, wherever a slope can be measured.
+- A claimed entry that's NaN or infinite is wrong, wherever a slope can be measured. A form that multiplies it by zero makes its neighbors NaN too, and they're reported with it.
+- A claim that could account for the noise at the shortest steps is a doubt, since the function may just be too fast for them.
 - A difference of less than a millionth of `absolute_tolerance` is never blamed.
-- A form that isn't linear in its vector is a doubt and not an entry, since no one entry can be confirmed. That includes one that's right for a unit vector and NaN for others.
+- A form that isn't linear in its vector is a doubt and not an entry, since no one entry can be confirmed. That includes one that overwrites a sum, or that's right for a unit vector and NaN for others.
 - A group of coordinates that's off by more than its parts account for is a doubt, even if each part is within the tolerance.
 - `one_by_one` still probes each group once, since some kinks only show when several coordinates move.
 - An entry that's wrong in both forms is reported once for each.
 - If a wrong sign and a swap both fit, the guess is the sign.
+- A guess compares an entry with at most 100 others in its row, in its column and at other points. No guess is made from a difference of under a billionth of the slope.
 - Points may have different numbers of coordinates, if there are no bounds.
 - A gradient of the wrong length is a `WrongSize` whose `call` is `transposed`.

@@ -49,7 +49,7 @@ The functions may be closures, and a failure of theirs is passed on to you. A ch
 | `budget` | no limit | The most calls of all your functions, over all the points |
 | `tolerance` | 1e-5 | The relative error that an entry may have. Try 1e-2 for a function that's noisy or uses single precision |
 | `absolute_tolerance` | 1e-6 | A slope that counts as zero where the function can't show better. Lower it if your slopes are smaller than this |
-| `one_by_one` | false | Probes each coordinate alone, even if its group matches, and compares the two forms entry by entry |
+| `one_by_one` | false | Probes each coordinate alone, even if its group matches, and compares the two forms entry by entry. It holds the whole Jacobian, at about 55 bytes an entry |
 | `seed` | 0 | Chooses the random directions |
 
 ## The report
@@ -71,12 +71,15 @@ A slip is a guess: a wrong sign, a missing factor, swapped indices, an omitted o
 2. It halves a group that doesn't match, until single coordinates are left.
 3. It tests that w · J v equals Jᵀ w · v, and halves w and v if not. A probe of that coordinate then decides which form is wrong.
 
-A correct derivative takes about 20 to 60 evaluations for each point, however many coordinates it has. One slip among 200,000 coordinates takes about 1,300. If nearly everything is wrong or too noisy to pass, expect up to about 140 for each coordinate, so set a budget if the function is slow.
+A correct derivative takes about 20 to 60 evaluations for each point, however many coordinates it has. Tiny coordinates take more, if an output is tiny too: about 120 at 1e-20, and 1,000 at 1e-300. One slip among 200,000 coordinates takes about 1,300. If nearly everything is wrong or too noisy to pass, expect up to about 140 for each coordinate, so set a budget if the function is slow.
 
 ## What it can't see
-- In a group, a slip or a kink can hide if it changes an output's slope by less than the error of the measurement. That's typically a billionth of the group's slope, and at worst about the tolerance. `one_by_one` doesn't have this gap.
-- It only sees the values that your function returns. Rounding that makes stairs higher than 1e-4 (of the output, if that's over 1) is taken to be meant, so a derivative that ignores those stairs may be blamed. So may one that depends on a feature that rounding erases, or on a flat spot narrower than about 1e-7. Among 100,000 random formulas that could round to single precision, six correct derivatives were blamed. Among 300,000 in double precision, none was. Random noise of that size can mislead it too: with 1e-4 of it in every value, 10 of 40,000 were blamed at the default tolerance, and with 1e-8 none was.
-- A kink that only shows when several coordinates move together is missed if they're in different groups. Coordinates that are tiny, or on or near a bound, are grouped apart from the rest. And if the budget runs out before a slight kink is found, the entries that were confirmed by then are still reported.
+- In a group, a slip or a kink can hide if it changes an output's slope by less than the error of the measurement. That's typically a billionth of the group's slope, and at worst about the tolerance. Each coordinate moves in proportion to its size, so one of 1e13 can hide one of 1. `one_by_one` doesn't have this gap.
+- A term that isn't linear in the vector can hide if it's within the tolerance of the sum that it's part of. `one_by_one` finds such a term in the forward form, if it doesn't scale.
+- A slope that's too slight to measure is passed as zero if it's under `tolerance` times the steepest slope nearby, so a slip can hide at the bottom of a very stiff valley.
+- The shortest step is about 1e-14 of a coordinate's size, or of 1 if it's zero. Detail that's narrower than about 1e-8 of that size may be taken for rounding, and then a derivative that omits it is passed. Below about 1e-11, a derivative that includes it may be blamed. For zero in very small units, declare bounds of that scale.
+- It only sees the values that your function returns. Rounding that makes stairs higher than 1e-4 (of the output, if that's over 1) is taken to be meant, so a derivative that ignores those stairs may be blamed. So may one that depends on a feature that rounding erases, or on a flat spot narrower than about 1e-7. Among 100,000 random formulas that could round to single precision, six correct derivatives were blamed. Among 300,000 in double precision, none was. Random noise of that size can mislead it too: with 1e-4 of it in every value, 6 of 40,000 were blamed at the default tolerance, and with 1e-8, none of 400,000.
+- A kink that only shows when several coordinates move together is missed if they're in different groups, or if it needs them to move in a way that the random direction doesn't. An entry may then be blamed for differing from its own coordinate's slope. Coordinates that are tiny, or on or near a bound, are grouped apart from the rest. And if the budget runs out before a slight kink is found, the entries that were confirmed by then are still reported.
 - On a bound only the inside slope exists, and the derivative is held to it. So `abs` at a lower bound of 0 should claim 1, and not 0.
 
 ## What's proved, and what's only tested
@@ -87,7 +90,7 @@ A *probe* steps along one direction, and judges the slopes that were claimed for
 - **Kinks.** Two measured one-sided slopes that clearly differ, by more than the tolerances, are judged to be a kink whatever was claimed. A probe's findings are those judgments, and only a match can come from less than all of its steps. If any probe finds a kink, the point is marked nonsmooth and has no entries, even if the budget then runs out. Measuring the two slopes is only tested, and so is noticing a jump, an infinite slope or slopes on the bounds that don't add up.
 - **Entries.** Each reported entry was found wrong, with that very claim and measurement, by a probe at that point which moved no other coordinate. Adding the guesses changes nothing else in the report. That the claim is what your derivative returned is only tested.
 - **A spent budget.** A point that the budget cut short has the doubt `out_of_budget`, so it doesn't agree.
-- **What `agrees` means.** A point only agrees if, for each output and each coordinate that has room to move, a probe that moved this coordinate passed the forward form. With two forms, their comparison also ran to its end, and each of its probes passed. That it picks every entry in which the forms differ is only tested, as are the tests of linearity and of a group against its parts.
+- **What `agrees` means.** A point only agrees if, for each output and each coordinate that has room to move, a probe that moved this coordinate passed the forward form. When a probe may pass a claim is only tested. With two forms, their comparison also ran to its end, and each of its probes passed. That it picks every entry in which the forms differ is only tested, as are the tests of linearity and of a group against its parts.
 - **The overall verdict** is `agrees` exactly when some point is smooth, and no smooth point has an entry or a doubt.
 
 The first two rest on proved.stet, which follows every call from `check`, `check_forward` and `check_gradient` to your functions. The next four meet in the claims of `check_point` in checker/run.stet, and `run` is proved to put its findings in the report. Those four are about checks that return a report: it isn't proved that a check ends, or that it never panics. Indexes are checked at run time.
