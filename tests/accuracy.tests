@@ -272,3 +272,7 @@ test "a slope that's rounded to stairs isn't blamed, at any noise, on a bound or
     expect found.verdict() is :agrees | :inconclusive
   }
 }
+
+test "an output that's all rounding doesn't make a smooth point nonsmooth" {
+  expect random_case(-55102784, smooth).report().verdict() is :agrees | :inconclusive
+}
