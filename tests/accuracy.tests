@@ -276,3 +276,12 @@ test "a slope that's rounded to stairs isn't blamed, at any noise, on a bound or
 test "an output that's all rounding doesn't make a smooth point nonsmooth" {
   expect random_case(-55102784, smooth).report().verdict() is :agrees | :inconclusive
 }
+
+test "no leftover from a subtraction excuses a slip in another output" {
+  for seed in 0..3000 {
+    var rng = random.new(seed)
+    leftover = rng.normal() * 10.0.powi(-rng.between(10, 20))
+    found = check_forward(x => [x[0] - (x[0] - leftover), x[0]], (_, v) => [0.0, -v[0]], [[0.0]])
+    expect found.points[0].entries.map(entry => Int(entry.output)) == [1]
+  }
+}
