@@ -24,7 +24,7 @@
 - A point at which any output isn't finite is inconclusive. A value that isn't finite at a step only leaves that step out.
 - A claimed entry that's NaN or infinite is wrong, wherever a slope can be measured. A form that multiplies it by zero makes its neighbors NaN too, and they're reported with it.
 - A claim that could account for the noise at the shortest steps is a doubt, since the function may just be too fast for them.
-- A difference of less than a millionth of `absolute_tolerance` is never blamed.
+- A difference of less than a millionth of `absolute_tolerance` is never blamed. Between two one-sided slopes it's a doubt, and not a kink.
 - A form that isn't linear in its vector is a doubt and not an entry, since no one entry can be confirmed. That includes one that overwrites a sum, or that's right for a unit vector and NaN for others.
 - A group of coordinates that's off by more than its parts account for is a doubt, even if each part is within the tolerance.
 - `one_by_one` still probes each group once, since some kinks only show when several coordinates move.

@@ -29,12 +29,12 @@ pub fn judge(ladder: Ladder, claimed: F64, tolerance: Tolerance) -> Finding {
   (as_detail, as_rounding) = (ladder.measure(), ladder.measure(ladder.hidden_noise()))
   margins = margins_for(ladder, as_rounding, tolerance)
   prove if as_detail is :split(left, right) and is_past_tolerance(left, right, tolerance) {
-    gap(left, right) > margins.allowance(left.value)
+    margins.is_kink(left, right)
   } by {
     if as_detail is :split(left, right) {
       smaller_sum(
         gap(left, right),
-        margins.slack,
+        max(margins.slack, margins.least_blame),
         tolerance.absolute,
         (tolerance.relative + claim_rounding) * left.value.abs(),
       )
@@ -101,7 +101,7 @@ data Margins { relative: F64, slack: F64, resolution: F64, least_blame: F64 }
 
 fn margins_for(ladder: Ladder, reading: Reading, tolerance: Tolerance) -> Margins {
   claim identical(result.relative, tolerance.relative)
-  claim tolerance.absolute.is_nan() or result.slack <= tolerance.absolute
+  claim tolerance.absolute.is_nan() or max(result.slack, result.least_blame) <= tolerance.absolute
 
   Tolerance { relative, absolute } = tolerance
   swing = ladder.swing()
@@ -117,25 +117,30 @@ fn margins_for(ladder: Ladder, reading: Reading, tolerance: Tolerance) -> Margin
 
   // Far enough below that, a factor such as 1 + tanh(-18) can be all rounding and yet look smooth.
   // It can't be told from very small units, so it's neither blamed nor passed.
-  Margins { relative, slack, resolution: absolute + relative * swing, least_blame: 1e-6 * absolute }
+  least_blame = absolute.min_ignoring_nan(1e-6 * absolute)
+  Margins { relative, slack, resolution: absolute + relative * swing, least_blame }
 }
 
 fn Margins.allowance(self, slope: F64) -> F64 {
   @slack + (@relative + claim_rounding) * slope.abs()
 }
 
+// Slopes that are too slight to blame may be all rounding, so they can't excuse the point either.
+fn Margins.is_kink(self, left: Slope, right: Slope) -> Bool {
+  gap(left, right) > max(@slack, @least_blame) + (@relative + claim_rounding) * left.value.abs()
+}
+
 fn compare(reading: Reading, claimed: F64, margins: Margins) -> Finding {
   // Two slopes that are further apart than the tolerance are a kink, whatever was claimed.
   claim (result is :nonsmooth(_))
-    == (reading is :split(left, right) and gap(left, right) > margins.allowance(left.value))
+    == (reading is :split(left, right) and margins.is_kink(left, right))
 
   match reading {
     :unknown => :unsure(none)
     :slope(slope) => compare_slope(slope, claimed, margins)
     :split(left, right) => {
-      if gap(left, right) > margins.allowance(left.value) {
-        return :nonsmooth(:corner(left.value, right.value))
-      }
+      if margins.is_kink(left, right) { return :nonsmooth(:corner(left.value, right.value)) }
+      if gap(left, right) > margins.allowance(left.value) { return :unsure(hull(left, right)) }
 
       finding = compare_slope(hull(left, right), claimed, margins)
       if finding is :matches(slope) { :close(slope) } else { finding }
