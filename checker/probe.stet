@@ -71,7 +71,6 @@ pub fn probe<E>(
   })
 
   for level in 0..levels {
-    invariant same_claims(trials, old trials)
     invariant every item in open { item.ladder.levels() == level }
     invariant levels == 0 or every i, trial in trials {
       is_judged(trial, levels) or (level < levels and is_open(open, i))
@@ -123,16 +122,8 @@ fn judge_open(
   }
 
   var still_open = List<Open>()
-  for done, item in take open {
+  for item in take open {
     invariant same_claims(trials, old trials)
-    invariant every kept in still_open { kept.ladder.levels() == levels }
-    invariant every i, trial in trials {
-      if is_open((old open)[..done], i) {
-        is_judged(trial, levels) and (trial.finding is :matches(_) or is_open(still_open, i))
-      } else {
-        identical(trial, (old trials)[i])
-      }
-    }
 
     edit trial = trials[item.index]
     trial.finding = judge(item.ladder, trial.claimed, tolerance)

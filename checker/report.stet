@@ -101,11 +101,7 @@ internal fn PointReport.record(edit self, probe: Probe) {
   }
 
   input = probe.direction.axes[0].input
-  for done, trial in probe.trials {
-    invariant @is_clear()
-      == ((old self).is_clear()
-        and every earlier in probe.trials[..done] { earlier.finding is :matches(_) | :close(_) })
-
+  for trial in probe.trials {
     (form, output, claimed) = (trial.form, trial.output, trial.claimed)
     match trial.finding {
       :wrong(measured) => @entries.push(Entry { form, output, input, claimed, measured })

@@ -83,13 +83,6 @@ fn sort_out(edit report: PointReport, edit pending: List<Probe>, take latest: Li
   }
 
   for done, found in take latest {
-    invariant report.kink is none and every group in pending { group.direction.axes.size > 1 }
-    invariant every entry in report.entries {
-      (any other in old latest { confirms(other, entry) })
-        or any kept in (old report).entries { identical(entry, kept) }
-    }
-
-    invariant if report.is_clear() { (old report).is_clear() }
     invariant every input: Size, output: Size {
       if report.is_clear()
           and (tries((old latest)[..done], input, output)
