@@ -103,9 +103,11 @@ fn check_point<E>(
   has_transposed: Bool,
   user: fn(Call, [F64], [F64]) -> List<F64> fails E,
 ) -> PointReport {
-  // A point that the budget cut short always has a doubt that says so.
+  // A point that the budget cut short always has a doubt that says so, and is never blamed.
   claim if succeeds and (meter.has_run_out or examine_through failed _) {
     result.doubts.has(:out_of_budget)
+      and result.entries.is_empty()
+      and result.verdict() == if result.kink is none { :inconclusive } else { :nonsmooth }
   }
 
   // A kink that any probe finds marks the point, even if the budget then runs out.
