@@ -5,19 +5,20 @@
 - **Does a kink in one output excuse the others?** The spec marks the *point* as nonsmooth, so nothing at that point is blamed, even an entry that the kink doesn't touch.
 - **What about a point on a bound,** where only one of the two slopes can be measured? The derivative is held to the slope on the inside.
 - **Along which directions do the two one-sided slopes count?** Those that are probed: a random one for each group, and those that halving leads to. So `max(min(x, y), 0)` at the origin, whose kink only shows if x and y move the same way, is blamed for a claim of (1, 0) with about 4 seeds in 10. A median at a tie has no such direction at all. The entry does differ from that coordinate's own slope. More directions would catch more such points, at about 45 calls each, but never all.
-- **If the budget runs out, should confirmed entries be withheld?** They're kept. So a point can be blamed although more calls would have found a slight kink there, in another coordinate. Withholding them would close that exception to rule 3, but a check that's cut short would then name nothing at that point.
 
 ## Rules that must always hold
 1. My code is never called outside the bounds that I declared.
 2. My code is never called more often than my budget allows.
 3. A point where the two one-sided slopes clearly disagree is marked nonsmooth, and my derivative isn't blamed there.
-4. Each entry that's reported was confirmed by moving that coordinate alone.
+4. Each entry or suspect that's reported was confirmed by moving that coordinate alone.
 5. A correct derivative isn't blamed for curvature or for rounding noise.
 6. I'm never told that my derivative agrees when the check couldn't tell, or didn't finish.
+7. A point whose check wasn't finished is never blamed. So a budget never gets an entry blamed that a check with no limit wouldn't blame.
 
 ## Other rules
-- Points are checked in order, so an early one can use up the budget. Entries that were confirmed before then are kept, except by the last halving. With `one_by_one` none is kept until every coordinate has been probed.
-- No entry is reported until every group of coordinates at that point has been probed once for kinks. A kink that's found later withdraws the point's entries.
+- Points are checked in order, so an early one can use up the budget. Entries that were confirmed at that point become suspects, except those of the last halving. With `one_by_one` there's no suspect until every coordinate has been probed.
+- Suspects and entries count alike as evidence for each other's guesses.
+- No entry or suspect is reported until every group of coordinates at that point has been probed once for kinks. A kink that's found later withdraws the point's entries.
 - A jump, an infinite slope, and slopes on the bounds that don't add up all count as nonsmooth. So may a kink that's too near the point to be told from one at it. Slopes on the bounds are only added up where a claim would be blamed, so a tie there may also agree.
 - A coordinate that's within about 1e-11 of its own size from a bound has only its inside slope measured. Zero has both, unless it's on the bound.
 - A coordinate whose two bounds are equal is left out, in both forms. If none can move, the point is inconclusive.

@@ -62,6 +62,8 @@ Each of `report.points` has a `verdict()`:
 | `nonsmooth` | `kink` says where. Nothing is blamed at this point |
 | `inconclusive` | `doubts` says why, such as noise or a spent budget |
 
+A point that the budget cut short is never `wrong`, since more calls might have found a kink. It's `nonsmooth` if one was found. Otherwise it's `inconclusive`, and each entry that was confirmed by then is a doubt, `:suspect(entry)`. The point's `suspects()` lists them, and they're printed as entries are, with `suspect: ` in front.
+
 `report.verdict()` is `wrong` if any point is, and otherwise `inconclusive` if any point is. It's `agrees` if at least one point agrees and the rest are nonsmooth. So test for `:agrees`, and not for the absence of entries.
 
 A slip is a guess: a wrong sign, a missing factor, swapped indices, an omitted or extra term, or a value that isn't finite. At one point a factor and a term can look alike, so give two or more points, with numbers that aren't round.
@@ -79,7 +81,7 @@ A correct derivative takes about 20 to 60 evaluations for each point, however ma
 - A slope that's too slight to measure is passed as zero if it's under `tolerance` times the steepest slope nearby, so a slip can hide at the bottom of a very stiff valley.
 - The shortest step is about 1e-14 of a coordinate's size, or of 1 if it's zero. Detail that's narrower than about 1e-8 of that size may be taken for rounding, and then a derivative that omits it is passed. Below about 1e-11, a derivative that includes it may be blamed. For zero in very small units, declare bounds of that scale.
 - It only sees the values that your function returns. Rounding that makes stairs higher than 1e-4 (of the output, if that's over 1) is taken to be meant, so a derivative that ignores those stairs may be blamed. So may one that depends on a feature that rounding erases, or on a flat spot narrower than about 1e-7. Among 100,000 random formulas that could round to single precision, six correct derivatives were blamed. Among 300,000 in double precision, none was. Random noise of that size can mislead it too: with 1e-4 of it in every value, 6 of 40,000 were blamed at the default tolerance, and with 1e-8, none of 400,000.
-- A kink that only shows when several coordinates move together is missed if they're in different groups, or if it needs them to move in a way that the random direction doesn't. An entry may then be blamed for differing from its own coordinate's slope. Coordinates that are tiny, or on or near a bound, are grouped apart from the rest. And if the budget runs out before a slight kink is found, the entries that were confirmed by then are still reported.
+- A kink that only shows when several coordinates move together is missed if they're in different groups, or if it needs them to move in a way that the random direction doesn't. An entry may then be blamed for differing from its own coordinate's slope. Coordinates that are tiny, or on or near a bound, are grouped apart from the rest.
 - On a bound only the inside slope exists, and the derivative is held to it. So `abs` at a lower bound of 0 should claim 1, and not 0.
 
 ## What's proved, and what's only tested
@@ -89,7 +91,7 @@ A *probe* steps along one direction, and judges the slopes that were claimed for
 - **Budget.** Your code is never called more often than your budget allows. `evaluations` is within the budget, and is never less than the number of those calls. That it's exactly that number is only tested.
 - **Kinks.** Two measured one-sided slopes that clearly differ, by more than the tolerances, are judged to be a kink whatever was claimed. A probe's findings are those judgments, and only a match can come from less than all of its steps. If any probe finds a kink, the point is marked nonsmooth and has no entries, even if the budget then runs out. Measuring the two slopes is only tested, and so is noticing a jump, an infinite slope or slopes on the bounds that don't add up.
 - **Entries.** Each reported entry was found wrong, with that very claim and measurement, by a probe at that point which moved no other coordinate. Adding the guesses changes nothing else in the report. That the claim is what your derivative returned is only tested.
-- **A spent budget.** A point that the budget cut short has the doubt `out_of_budget`, so it doesn't agree.
+- **A spent budget.** A point that the budget cut short has the doubt `out_of_budget` and no entries. It's nonsmooth if it has a kink, and otherwise inconclusive. That the points before it are found just as they would be with no limit is only tested.
 - **What `agrees` means.** A point only agrees if, for each output and each coordinate that has room to move, a probe that moved this coordinate passed the forward form. When a probe may pass a claim is only tested. With two forms, their comparison also ran to its end, and each of its probes passed. That it picks every entry in which the forms differ is only tested, as are the tests of linearity and of a group against its parts.
 - **The overall verdict** is `agrees` exactly when some point is smooth, and no smooth point has an entry or a doubt.
 

@@ -59,15 +59,16 @@ test "a nonsmooth point isn't blamed, even for a real slip, and the other points
   expect found.points.map(places) == [[], [(1, 1)]]
 }
 
-test "a budget that runs out keeps what was confirmed, and is never taken for a pass" {
+test "a budget that runs out leaves what was confirmed as suspects, and is never taken for a pass" {
   points = [ramp(8), ramp(8)]
   flipped = [0, 1, 2, 3, 4, 5, 6, 7]
   short = check_forward(squares, (x, v) => squares_forward(x, v, flipped), points, Options {
     budget: 400,
   })
 
-  expect short.points.map(point => point.verdict()) == [:wrong, :inconclusive]
-  expect short.points.all(point => point.doubts == [:out_of_budget]) and short.evaluations == 400
+  expect short.points.map(point => point.verdict()) == [:inconclusive, :inconclusive]
+  expect short.points[0].doubts is [:suspect(_), :suspect(_), :out_of_budget]
+  expect short.points[1].doubts == [:out_of_budget] and short.evaluations == 400
 
   spent = check_forward(curve, curve_forward, [[1.0, 2.0, 3.0]], Options { budget: each(0, 1, 9) })
   expect spent.verdict() == :inconclusive

@@ -24,6 +24,8 @@ pub data Unmeasured { form: Form, output: Size, input: Size, claimed: F64, measu
 // A reason why the check couldn't finish its job at a point.
 pub type Doubt =
   | out_of_budget
+  // An entry that was confirmed before the budget ran out. More calls might have found a kink.
+  | suspect(Entry)
   | not_finite(Size)  // This output has no finite value at the point itself.
   | no_room           // The bounds let no coordinate move.
   | unmeasured(Unmeasured)
@@ -62,6 +64,11 @@ pub fn PointReport.verdict(self) -> Verdict {
   if @kink is not none { return :nonsmooth }
   if not @entries.is_empty() { return :wrong }
   if @doubts.is_empty() { :agrees } else { :inconclusive }
+}
+
+// What would have been the entries, at a point that the budget cut short.
+pub fn PointReport.suspects(self) -> List<Entry> {
+  @doubts.filter_map(doubt => if doubt is :suspect(entry) { entry } else { none })
 }
 
 // The worst of the points' verdicts, except that nonsmooth points are left out if there are others.
@@ -138,18 +145,35 @@ internal spec fn adds_only_confirmed(now: PointReport, was: PointReport) -> Bool
 // Whether two reports differ in nothing but their guesses.
 internal spec fn same_findings(a: PointReport, b: PointReport) -> Bool {
   identical(a.kink, b.kink)
-    and identical(a.doubts, b.doubts)
     and a.entries.size == b.entries.size
-    and every i, entry in a.entries { identical(entry, Entry { ..b.entries[i], slip: entry.slip }) }
+    and (every i, entry in a.entries { same_entry(entry, b.entries[i]) })
+    and a.doubts.size == b.doubts.size
+    and every i, doubt in a.doubts { same_doubt(doubt, b.doubts[i]) }
+}
+
+spec fn same_entry(a: Entry, b: Entry) -> Bool { identical(a, Entry { ..b, slip: a.slip }) }
+
+spec fn same_doubt(a: Doubt, b: Doubt) -> Bool {
+  if a is :suspect(one) and b is :suspect(other) { same_entry(one, other) } else { identical(a, b) }
 }
 
 internal fn PointReport.set_slips(edit self, guess: fn(Entry) -> Slip) {
   claim same_findings(self, old self)
 
   for edit entry in @entries { entry.slip = guess(entry) }
+  for edit doubt in @doubts {
+    if edit doubt is :suspect(entry) { entry.slip = guess(entry) }
+  }
 }
 
 internal fn PointReport.doubt(edit self, take doubt: Doubt) { @doubts.push(doubt) }
+
+// Ends a point that the budget cut short. Its entries become suspects.
+internal fn PointReport.cut_short(edit self) {
+  @doubts = @entries.map(entry => Doubt.suspect(entry)) + @doubts
+  @doubts.push(:out_of_budget)
+  @entries.clear()
+}
 
 // Withdraws whatever else was found at the point.
 internal fn PointReport.mark_nonsmooth(edit self, take kink: Kink) { self = PointReport { kink } }

@@ -141,7 +141,7 @@ fn check_point<E>(
   }
 
   // The gate is asked as well, so that a helper that caught its failure couldn't hide it.
-  if is_cut_short or meter.has_run_out { report.doubt(:out_of_budget) }
+  if is_cut_short or meter.has_run_out { report.cut_short() }
   report
 }
 

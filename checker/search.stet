@@ -7,7 +7,7 @@ import ./probe { Probe, Trial, is_kink_seen, is_passed, probe }
 import ./report { Kink, PointReport, adds_only_confirmed, confirms }
 import ./site { Ask, Site }
 
-// Findings go straight into the report, so that they're kept if the budget runs out.
+// Findings go straight into the report, so that they're not lost if the budget runs out.
 pub fn search_forward<E>(
   edit report: PointReport,
   site: Site,
@@ -49,7 +49,7 @@ pub fn search_forward<E>(
 
     sort_out(edit report, edit pending, latest)
 
-    // Going deep first confirms some entries early, even if there's no budget to find them all.
+    // Going deep first finds some suspects, even if there's no budget to finish the point.
     parent = pending.pop() else return
     outputs = suspects(parent)
     latest = try_all(edit report, site, parent.direction.halves(), outputs, ask) else return

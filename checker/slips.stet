@@ -19,16 +19,17 @@ pub fn suggest_slips(edit reports: [PointReport], points: [List<F64>]) {
 
   var by_place = Map<(Form, Size, Size), List<Entry>>()
   for report in reports {
-    for entry in report.entries {
+    for entry in confirmed_in(report) {
       by_place.get_or_insert((entry.form, entry.output, entry.input), []).push(entry)
     }
   }
 
   histories = Map.of_pairs(by_place.map((place, entries) => (place, sample_of(entries))))
   for index, edit report in reports {
-    rows = lines_of(report.entries, entry => entry.output)
-    columns = lines_of(report.entries, entry => entry.input)
-    places = Map.of(report.entries, entry => ((entry.form, entry.output, entry.input), entry))
+    confirmed = confirmed_in(report)
+    rows = lines_of(confirmed, entry => entry.output)
+    columns = lines_of(confirmed, entry => entry.input)
+    places = Map.of(confirmed, entry => ((entry.form, entry.output, entry.input), entry))
     report.set_slips(entry => {
       Entry { form, output, input, .. } = entry
       likely_slip(entry, Evidence {
@@ -41,6 +42,9 @@ pub fn suggest_slips(edit reports: [PointReport], points: [List<F64>]) {
     })
   }
 }
+
+// A suspect was measured just as an entry was, so it gets a guess, and is evidence for others.
+fn confirmed_in(report: PointReport) -> List<Entry> { report.entries + report.suspects() }
 
 // The other wrong entries of the same form that bear on one. They may include that entry too.
 data Evidence {

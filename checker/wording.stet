@@ -9,17 +9,21 @@ pub fn describe_report(report: Report) -> Text {
   for index, point in report.points {
     lines.push("point {index}: {point.verdict()}")
     if point.kink is some(kink) { lines.push("  {describe_kink(kink)}") }
-    for entry in point.entries.sorted_by(entry => (Int(entry.form), entry.output, entry.input)) {
-      lines.push("  {describe_entry(entry)}")
+    for entry in in_order(point.entries) { lines.push("  {describe_entry(entry)}") }
+    for entry in in_order(point.suspects()) { lines.push("  {describe_doubt(:suspect(entry))}") }
+    for doubt in point.doubts {
+      if doubt is not :suspect(_) { lines.push("  {describe_doubt(doubt)}") }
     }
-
-    for doubt in point.doubts { lines.push("  {describe_doubt(doubt)}") }
   }
 
   lines.push(
     "verdict: {report.verdict()}, after {Int(report.evaluations).with_noun("evaluation", "evaluations")}"
   )
   lines.join("\n")
+}
+
+fn in_order(entries: [Entry]) -> List<Entry> {
+  entries.sorted_by(entry => (Int(entry.form), entry.output, entry.input))
 }
 
 fn describe_entry(entry: Entry) -> Text {
@@ -55,6 +59,7 @@ fn describe_kink(kink: Kink) -> Text {
 fn describe_doubt(doubt: Doubt) -> Text {
   match doubt {
     :out_of_budget => "the budget ran out before this point was finished"
+    :suspect(entry) => "suspect: {describe_entry(entry)}"
     :not_finite(output) => "f[{output}] isn't finite at the point"
     :no_room => "the bounds let no coordinate move"
     :unmeasured(entry) => {

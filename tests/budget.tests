@@ -18,6 +18,7 @@ test "no budget turns a slight kink into blame" {
   for budget in 0..=400 {
     found = slight_kink(Options { budget })
     expect found.verdict() != :wrong and found.points[0].entries.is_empty()
+    if found.verdict() == :nonsmooth { expect found.points[0].suspects().is_empty() }
   }
 }
 
@@ -56,4 +57,52 @@ test "under any budget, a point has the entries that it has with no limit, or is
       }
     }
   }
+}
+
+const eight: List<F64> = [0.3, 0.7, 1.1, 1.3, 0.9, 0.4, 1.7, 1.9]
+
+fn negated_squares(points: [List<F64>], options: Options = Options {}) -> Report {
+  check_gradient(x => x.sum(t => t * t), x => x.map(t => -2.0 * t), points, options)
+}
+
+test "a budget that's one call short turns the entries into suspects, printed in the same order" {
+  full = negated_squares([eight])
+  expect full.verdict() == :wrong and full.points[0].entries.size == 8
+  expect negated_squares([eight], Options { budget: full.evaluations }) == full
+
+  short = negated_squares([eight], Options { budget: full.evaluations - 1 })
+  expect short.points[0].entries.is_empty() and short.points[0].suspects() == full.points[0].entries
+  expect "{short}" == """
+    point 0: inconclusive
+      suspect: forward df[0]/dx[0] is -0.6, but measures 0.6: wrong sign?
+      suspect: forward df[0]/dx[1] is -1.4, but measures 1.4: wrong sign?
+      suspect: forward df[0]/dx[2] is -2.2, but measures 2.2: wrong sign?
+      suspect: forward df[0]/dx[3] is -2.6, but measures 2.6: wrong sign?
+      suspect: forward df[0]/dx[4] is -1.8, but measures 1.8: wrong sign?
+      suspect: forward df[0]/dx[5] is -0.8, but measures 0.8: wrong sign?
+      suspect: forward df[0]/dx[6] is -3.4, but measures 3.4: wrong sign?
+      suspect: forward df[0]/dx[7] is -3.8, but measures 3.8: wrong sign?
+      the budget ran out before this point was finished
+    verdict: inconclusive, after {full.evaluations - 1} evaluations
+    """
+}
+
+test "a point that was finished keeps its entries when the next is cut short" {
+  alone = negated_squares([eight])
+  found = negated_squares([eight, eight], Options { budget: alone.evaluations + 100 })
+  expect found.points[0].entries == alone.points[0].entries and found.points[0].doubts.is_empty()
+  expect found.points.map(point => point.verdict()) == [:wrong, :inconclusive]
+  expect found.verdict() == :wrong
+}
+
+// It takes two points to tell this factor from a term.
+fn odd_factor(options: Options) -> Report {
+  check_gradient(x => (1.37 * x[0]).sin(), x => [(1.37 * x[0]).cos()], [[0.3], [0.9]], options)
+}
+
+test "a suspect and an entry are evidence for each other's guesses" {
+  full = odd_factor(Options {})
+  short = odd_factor(Options { budget: full.evaluations - 1 })
+  expect full.points.all(point => point.entries is [entry] and entry.slip is :missing_factor(_))
+  expect short.points[0] == full.points[0] and short.points[1].suspects() == full.points[1].entries
 }

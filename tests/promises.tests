@@ -97,11 +97,12 @@ test "extreme points and bounds are kept to as well" {
   expect found.verdict() is :wrong | :inconclusive
 }
 
-test "each entry's coordinate was moved alone, by the step that's reported" {
+test "each entry's or suspect's coordinate was moved alone, by the step that's reported" {
   var rng = random.new(each(0..60))
   formula = random_formula(Operation.all, edit rng)
   point = random_point(formula.inputs, edit rng)
-  for entry in watched_check(formula, [point], Options {}).points[0].entries {
+  found = watched_check(formula, [point], each(Options {}, Options { budget: 250 })).points[0]
+  for entry in found.entries + found.suspects() {
     var alone = copy point
     alone[entry.input] += entry.measured.step
     expect Spy.saw.calls.any(call => call.args.is_function and call.args.position == alone)
@@ -126,7 +127,9 @@ test "wherever the budget runs out, a slip isn't passed" {
   formula = Formula { inputs: 3, steps: [], outputs: [0, 2] }
   found = watched_check(formula, [[1.0, 2.0, 3.0]], Options { budget: each(0..200) })
   expect found.verdict() is :wrong | :inconclusive
-  expect found.points[0].entries.all(entry => (entry.output, entry.input) == (0, 0))
+  expect (found.points[0].entries + found.points[0].suspects()).all(
+    entry => (entry.output, entry.input) == (0, 0)
+  )
 }
 
 test "a budget that's one call short is never taken for a pass, and one that's enough changes nothing" {
