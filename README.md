@@ -60,7 +60,7 @@ Each of `report.points` has a `verdict()`:
 | `agrees` | Every probe matched, and was sharp enough to tell |
 | `wrong` | `entries` lists each wrong entry's `form`, `output`, `input`, `claimed` value, `measured` slope and likely `slip`. If `doubts` isn't empty, there may be more |
 | `nonsmooth` | `kink` says where. Nothing is blamed at this point |
-| `inconclusive` | `doubts` says why, such as noise or a spent budget |
+| `inconclusive` | `doubts` says why, such as noise, an overflow or a spent budget |
 
 A point that the budget cut short is never `wrong`, since more calls might have found a kink. It's `nonsmooth` if one was found. Otherwise it's `inconclusive`, and each entry that was confirmed by then is a doubt, `:suspect(entry)`. The point's `suspects()` lists them, and they're printed as entries are, with `suspect: ` in front.
 

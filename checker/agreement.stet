@@ -3,16 +3,27 @@
 import random { Rng }
 import ./direction { Axis, Direction, random_size }
 import ./judge { claim_rounding }
+import ./report { Doubt }
 import ./site { Ask, Site }
 
 // The rows and columns in which the two forms differ by more than rounding. `is_gross` says that
-// the two products differed by more than the tolerance.
-pub data Mismatch { outputs: List<Size>, inputs: List<Size>, is_gross: Bool }
+// the two products differed by more than the tolerance, and `may_overflow` that just the transposed
+// one wasn't finite.
+pub data Mismatch {
+  outputs: List<Size>,
+  inputs: List<Size>,
+  is_gross: Bool,
+  may_overflow: Bool = false,
+}
 
 // Halves w to find the rows, and v to find the columns. If the forms agree, it takes two calls.
 pub fn find_mismatch<E>(site: Site, axes: [Axis], edit rng: Rng, ask: Ask<E>) -> Mismatch {
-  v = site.weights_of(axes)
-  pushed = site.forward(v, ask)
+  var v = site.weights_of(axes), pushed = site.forward(v, ask)
+  if not pushed.all(slope => slope.is_finite()) and is_long(axes) {
+    v = site.weights_of(axes.map(axis => shortened(axis, axes.size)))
+    pushed = site.forward(v, ask)
+  }
+
   w = pushed.map(slope => output_weight(slope, site.tolerance.absolute, edit rng))
   pulled = site.transposed(w, ask)
 
@@ -34,19 +45,57 @@ pub fn find_mismatch<E>(site: Site, axes: [Axis], edit rng: Rng, ask: Ask<E>) ->
   // all rounding, which the two forms needn't share.
   is_gross =
     imbalance(w, pushed, v, pulled, least_size: 1.0) > max(site.tolerance.relative, claim_rounding)
-  Mismatch { outputs, inputs, is_gross }
+  may_overflow = dot(w, pushed).1.is_finite() and not dot(v, pulled).1.is_finite()
+  Mismatch { outputs, inputs, is_gross, may_overflow }
+}
+
+// A linear form that's finite for each unit vector can't overflow for `count` weights of this size,
+// even if they're doubled.
+fn safe_weight(count: Size) -> F64 { 0.5 / F64(count) }
+
+fn is_long(axes: [Axis]) -> Bool { axes.any(axis => axis.reach > safe_weight(axes.size)) }
+
+fn shortened(axis: Axis, count: Size) -> Axis {
+  Axis { ..axis, weight: axis.weight / axis.reach * min(axis.reach, safe_weight(count)) }
+}
+
+// How a test of linearity failed. A number that isn't finite may only have overflowed, so the test
+// is made again with a vector that's too short for that.
+type Failure = differs | not_finite
+
+fn failure_of(a: F64, b: F64) -> Failure {
+  if a.is_finite() and b.is_finite() { :differs } else { :not_finite }
+}
+
+// Tests that the forward form is linear, in all but the `spoiled` outputs.
+pub fn doubt_forward<E>(site: Site, parts: [Direction], spoiled: Set<Size>, ask: Ask<E>) -> Doubt? {
+  var failures = find_nonlinear(site, parts, ask).filter((output, _) => not spoiled.has(output))
+  axes = parts.flat_map(part => part.axes)
+  if failures.any((_, failure) => failure == :not_finite) and is_long(axes) {
+    short = parts.map(part => Direction { axes: part.axes.map(axis => shortened(axis, axes.size)) })
+    again = find_nonlinear(site, short, ask)
+    failures.retain((output, failure) => failure == :differs or again.has(output))
+    if failures.is_empty() { return :overflow }
+  }
+
+  :not_linear(try failures.keys().first())
 }
 
 // Returns the outputs for which the forward form doesn't scale with its vector, or doesn't add up
 // over the `parts` that were probed separately. A lone coordinate is only probed along its unit
 // vector, so a form that forgot to multiply by v, or that overwrites a sum, would pass that probe.
-pub fn find_nonlinear<E>(site: Site, parts: [Direction], ask: Ask<E>) -> List<Size> {
-  var found = Set<Size>(), sums = List.filled(site.values.size, Sum {})
+fn find_nonlinear<E>(site: Site, parts: [Direction], ask: Ask<E>) -> Map<Size, Failure> {
+  var found = Map<Size, Failure>(), sums = List.filled(site.values.size, Sum {})
   for part in parts {
     v = site.weights_of(part.axes)
-    (once, scaled) = (site.forward(v, ask), site.forward(v.map(x => test_scale * x), ask))
+    once = site.forward(v, ask)
+    scale = test_scale(once)
+    scaled = site.forward(v.map(x => scale * x), ask).map(slope => slope / scale)
     for output, slope in once {
-      if not is_scaled(slope, scaled[output], site.tolerance.relative) { found.add(output) }
+      if not is_same(slope, scaled[output], site.tolerance.relative) {
+        note(edit found, output, failure_of(slope, scaled[output]))
+      }
+
       sums[output].add(slope)
     }
   }
@@ -57,22 +106,39 @@ pub fn find_nonlinear<E>(site: Site, parts: [Direction], ask: Ask<E>) -> List<Si
     // A part's slope can be all rounding, if its own terms cancel.
     slack = site.tolerance.absolute * v.sum(weight => weight.abs())
     for output, slope in site.forward(v, ask) {
-      if sums[output].rules_out(slope, site.tolerance.relative, slack) { found.add(output) }
+      if slope.is_nan() or sums[output].rules_out(slope, site.tolerance.relative, slack) {
+        note(edit found, output, failure_of(slope, sums[output].total))
+      }
     }
   }
 
-  found.keys()
+  found
+}
+
+// An overflow in one test doesn't excuse a difference in another.
+fn note(edit found: Map<Size, Failure>, output: Size, failure: Failure) {
+  if found.get(output) != :differs { found[output] = failure }
 }
 
 // The same tests for the transposed form, whose entries are only read at unit vectors too.
-pub fn is_transposed_linear<E>(site: Site, axes: [Axis], edit rng: Rng, ask: Ask<E>) -> Bool {
+pub fn doubt_transposed<E>(site: Site, axes: [Axis], edit rng: Rng, ask: Ask<E>) -> Doubt? {
   var w = List<F64>()
   for _ in site.values { w.push(random_size(edit rng) / 2.0) }
-  (once, scaled) = (site.transposed(w, ask), site.transposed(w.map(x => test_scale * x), ask))
-  if not axes.all(
-    axis => is_scaled(once[axis.input], scaled[axis.input], site.tolerance.relative)
-  ) {
-    return false
+  failure = try test_transposed(site, axes, w, ask)
+  is_overflow = failure == :not_finite
+    and w.size > 1
+    and test_transposed(site, axes, w.map(weight => weight / F64(w.size)), ask) is none
+  if is_overflow { :overflow } else { :forms_disagree }
+}
+
+fn test_transposed<E>(site: Site, axes: [Axis], w: [F64], ask: Ask<E>) -> Failure? {
+  once = site.transposed(w, ask)
+  scale = test_scale(once)
+  scaled = site.transposed(w.map(x => scale * x), ask).map(slope => slope / scale)
+  for axis in axes {
+    if not is_same(once[axis.input], scaled[axis.input], site.tolerance.relative) {
+      return failure_of(once[axis.input], scaled[axis.input])
+    }
   }
 
   // The outputs are split by each bit of their index in turn, so that any two are parted once.
@@ -85,16 +151,16 @@ pub fn is_transposed_linear<E>(site: Site, axes: [Axis], edit rng: Rng, ask: Ask
       for input, slope in site.transposed(half, ask) { sums[input].add(slope) }
     }
 
-    if axes.any(
-      axis => sums[axis.input].rules_out(once[axis.input], site.tolerance.relative, slack)
-    ) {
-      return false
+    for axis in axes {
+      if sums[axis.input].rules_out(once[axis.input], site.tolerance.relative, slack) {
+        return failure_of(once[axis.input], sums[axis.input].total)
+      }
     }
 
     bit *= 2
   }
 
-  true
+  none
 }
 
 // A total, and the size of its terms.
@@ -110,13 +176,16 @@ fn Sum.rules_out(self, total: F64, tolerance: F64, slack: F64) -> Bool {
   @size.is_finite() and not total.is_near(@total, (tolerance + claim_rounding) * @size + slack)
 }
 
-// Doubling is exact, so a linear form gives the same digits however much it cancels.
-const test_scale = -2.0
+// Doubling is exact, so a linear form gives the same digits however much it cancels. So is
+// halving, which is for slopes that would overflow.
+fn test_scale(slopes: [F64]) -> F64 {
+  if slopes.any(slope => slope.is_finite() and not (2.0 * slope).is_finite()) { -0.5 } else { -2.0 }
+}
 
 // It's false for a NaN, which shows nothing. Two slopes that overflowed only need the right signs.
-fn is_scaled(once: F64, scaled: F64, tolerance: F64) -> Bool {
-  if not once.is_finite() { return scaled / test_scale == once }
-  once.is_near(scaled / test_scale, tolerance * once.abs() + F64.smallest_normal())
+fn is_same(once: F64, again: F64, tolerance: F64) -> Bool {
+  if not once.is_finite() { return again == once }
+  once.is_near(again, tolerance * once.abs() + F64.smallest_normal())
 }
 
 // Each output is weighed against its own slope, or the large ones would drown the small.

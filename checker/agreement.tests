@@ -40,7 +40,9 @@ test "halving finds the row and the column of a difference" {
   var other = sample(64, 128)
   other[40][77] = each(0.0, 5.0, F64.nan())
   (found, calls) = compare(sample(64, 128), other)
-  expect found == Mismatch { outputs: [40], inputs: [77], is_gross: true } and calls == 30
+  may_overflow = other[40][77].is_nan()
+  expect found == Mismatch { outputs: [40], inputs: [77], is_gross: true, may_overflow }
+  expect calls == 30
 }
 
 test "two entries that have changed places don't cancel out" {

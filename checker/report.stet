@@ -33,6 +33,7 @@ pub type Doubt =
   | unexplained(Size, List<Size>)
   | not_linear(Size)  // This output of the forward form isn't linear in the direction.
   | forms_disagree    // They do for random vectors, but in no entry, so one of them isn't linear.
+  | overflow          // A form's result was too large for an F64, so a test of it showed nothing.
 
 // From best to worst.
 pub type Verdict = agrees | nonsmooth | inconclusive | wrong
@@ -69,6 +70,10 @@ pub fn PointReport.verdict(self) -> Verdict {
 // What would have been the entries, at a point that the budget cut short.
 pub fn PointReport.suspects(self) -> List<Entry> {
   @doubts.filter_map(doubt => if doubt is :suspect(entry) { entry } else { none })
+}
+
+internal fn PointReport.unmeasured(self) -> List<Unmeasured> {
+  @doubts.filter_map(doubt => if doubt is :unmeasured(entry) { entry } else { none })
 }
 
 // The worst of the points' verdicts, except that nonsmooth points are left out if there are others.
@@ -166,7 +171,11 @@ internal fn PointReport.set_slips(edit self, guess: fn(Entry) -> Slip) {
   }
 }
 
-internal fn PointReport.doubt(edit self, take doubt: Doubt) { @doubts.push(doubt) }
+// Several tests can meet the same overflow, but it's only mentioned once.
+internal fn PointReport.doubt(edit self, take doubt: Doubt) {
+  if doubt is :overflow and @doubts.any(other => other is :overflow) { return }
+  @doubts.push(doubt)
+}
 
 // Ends a point that the budget cut short. Its entries become suspects.
 internal fn PointReport.cut_short(edit self) {

@@ -1,6 +1,6 @@
 // Runs a whole check: it tests what it was given, and then examines each point in turn.
 import random { Rng }
-import ./agreement { find_nonlinear }
+import ./agreement { doubt_forward }
 import ./direction { can_move, group_axes }
 import ./gate { Bounds, Call, Gate, OutOfBudget, first_outside, is_within }
 import ./judge { Tolerance }
@@ -214,13 +214,14 @@ fn examine<E>(
   axes = groups.flat_map(group => group.axes)
 
   // An entry that isn't finite spoils its whole output, and has been reported already.
-  spoiled =
+  var spoiled =
     Set.of(report.entries.filter(entry => not entry.claimed.is_finite()).map(entry => entry.output))
+  unmeasured = report.unmeasured().filter(entry => not entry.claimed.is_finite())
+  spoiled.extend(unmeasured.map(entry => entry.output))
+  if unmeasured.any(entry => not entry.claimed.is_nan()) { report.doubt(:overflow) }
+
   parts = if options.one_by_one { groups.flat_map(group => group.singles()) } else { copy groups }
-  if find_nonlinear(site, parts, ask).first_where(output => not spoiled.has(output))
-      is some(output) {
-    report.doubt(:not_linear(output))
-  }
+  if doubt_forward(site, parts, spoiled, ask) is some(doubt) { report.doubt(doubt) }
 
   if has_transposed {
     searched = blamed_inputs(report)

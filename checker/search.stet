@@ -213,7 +213,10 @@ fn compare_with_parts(
     }
 
     if is_wrong and not is_explained(whole.claimed, slope, shares, site.tolerance) {
-      report.doubt(:unexplained(whole.output, group.inputs()))
+      // Finite entries can overflow once they're weighted and added up, and inf - inf is NaN.
+      is_overflow =
+        whole.claimed.abs() == F64.infinity() or not shares.sum(share => share.claimed).is_finite()
+      report.doubt(if is_overflow { :overflow } else { :unexplained(whole.output, group.inputs()) })
     }
   }
 }
@@ -242,7 +245,7 @@ fn ridge_in(slope: Slope, shares: [Share], tolerance: Tolerance) -> Break? {
   }
 
   is_tolerated = slope.value.is_near(total.value, tolerance.relative * slope.value.abs())
-  if clearly_differ(slope, total) and not is_tolerated {
+  if total.value.is_finite() and clearly_differ(slope, total) and not is_tolerated {
     :ridge(slope.value, total.value)
   } else {
     none

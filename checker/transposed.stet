@@ -2,7 +2,7 @@
 // shares the forward form's verdict, and where they don't, a probe of that coordinate decides
 // between them.
 import random { Rng }
-import ./agreement { find_mismatch, is_transposed_linear }
+import ./agreement { find_mismatch, doubt_transposed }
 import ./direction { Axis, Direction }
 import ./probe { Trial, is_kink_seen, probe }
 import ./report { PointReport, adds_only_confirmed }
@@ -64,7 +64,16 @@ pub fn search_transposed<E>(
     }
   }
 
-  if mismatch.is_gross and not has_disagreement { report.doubt(:forms_disagree) }
+  if mismatch.is_gross and not has_disagreement {
+    report.doubt(
+      if mismatch.may_overflow {
+        doubt_transposed(site, axes, edit rng, ask) else :overflow
+      } else {
+        :forms_disagree
+      }
+    )
+  }
+
   for axis in axes {
     invariant not is_kink_seen() and report.kink is none
     invariant adds_only_confirmed(report, old report)
@@ -81,8 +90,8 @@ pub fn search_transposed<E>(
     mismatch.is_gross or not mismatch.outputs.is_empty() or not mismatch.inputs.is_empty()
   if has_differed
       and report.verdict() == :agrees
-      and not is_transposed_linear(site, axes, edit rng, ask) {
-    report.doubt(:forms_disagree)
+      and doubt_transposed(site, axes, edit rng, ask) is some(doubt) {
+    report.doubt(doubt)
   }
 }
 
@@ -107,10 +116,7 @@ fn forward_entries<E>(
 // The entries of the forward form that the report already speaks of.
 fn judged_places(report: PointReport) -> Set<Place> {
   var places = Set.of(report.entries.map(entry => (entry.output, entry.input)))
-  for doubt in report.doubts {
-    if doubt is :unmeasured(entry) { places.add((entry.output, entry.input)) }
-  }
-
+  places.extend(report.unmeasured().map(entry => (entry.output, entry.input)))
   places
 }
 

@@ -70,6 +70,7 @@ fn describe_doubt(doubt: Doubt) -> Text {
     :unexplained(output, inputs) => "f[{output}] doesn't match along {coordinates(inputs)} together, though it does along each part of them"
     :not_linear(output) => "output {output} of the forward form isn't linear in the direction"
     :forms_disagree => "the two forms disagree, but in no one entry, so one of them isn't linear"
+    :overflow => "the numbers overflow, so the derivative couldn't be checked in every direction"
   }
 }
 
