@@ -14,12 +14,16 @@
 5. A correct derivative isn't blamed for curvature or for rounding noise.
 6. I'm never told that my derivative agrees when the check couldn't tell, or didn't finish.
 7. A point whose check wasn't finished is never blamed. So a budget never gets an entry blamed that a check with no limit wouldn't blame.
+8. A slip at a smooth point is reported, and isn't excused as nonsmooth.
 
 ## Other rules
 - Points are checked in order, so an early one can use up the budget. Entries that were confirmed at that point become suspects, except those of the last halving. With `one_by_one` there's no suspect until every coordinate has been probed.
 - Suspects and entries count alike as evidence for each other's guesses.
 - No entry or suspect is reported until every group of coordinates at that point has been probed once for kinks. A kink that's found later withdraws the point's entries.
-- A jump, an infinite slope, and slopes on the bounds that don't add up all count as nonsmooth. So may a kink that's too near the point to be told from one at it. Slopes on the bounds are only added up where a claim would be blamed, so a tie there may also agree.
+- A jump and an infinite slope count as nonsmooth. So may a kink that's too near the point to be told from one at it.
+- Where an entry would be blamed, and a group's measured slope clearly differs from the sum of its parts' slopes, the point is nonsmooth. On the bounds, it's enough that the group's own claim is wrong. A tie at which nothing would be blamed may agree, or be inconclusive.
+- A gap in that sum that's past both tolerances, and a millionth of its terms, excuses any entry. A slighter one only excuses an entry of the same output that's off by at most 100 times as much, since it may be rounding.
+- Slopes are added up from the probes that the search makes anyway, so a correct derivative pays nothing for it. An entry that only the comparison of the two forms led to costs a few more probes.
 - A coordinate that's within about 1e-11 of its own size from a bound has only its inside slope measured. Zero has both, unless it's on the bound.
 - A coordinate whose two bounds are equal is left out, in both forms. If none can move, the point is inconclusive.
 - A point at which any output isn't finite is inconclusive. A value that isn't finite at a step only leaves that step out.

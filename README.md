@@ -70,7 +70,7 @@ A slip is a guess: a wrong sign, a missing factor, swapped indices, an omitted o
 
 ## How it works
 1. It moves many coordinates at once, in a random direction, by steps that shrink by four each time. On each side it extrapolates the slope, and takes the step where curvature and the measured noise together give the least error.
-2. It halves a group that doesn't match, until single coordinates are left.
+2. It halves a group that doesn't match, until single coordinates are left. If an entry would be blamed, but a group's slope isn't the sum of its parts' slopes, as for a median at a tie, the point is nonsmooth.
 3. It tests that w · J v equals Jᵀ w · v, and halves w and v if not. A probe of that coordinate then decides which form is wrong.
 
 A correct derivative takes about 20 to 60 evaluations for each point, however many coordinates it has. Tiny coordinates take more, if an output is tiny too: about 120 at 1e-20, and 1,000 at 1e-300. One slip among 200,000 coordinates takes about 1,300. If nearly everything is wrong or too noisy to pass, expect up to about 140 for each coordinate, so set a budget if the function is slow.
@@ -82,6 +82,7 @@ A correct derivative takes about 20 to 60 evaluations for each point, however ma
 - The shortest step is about 1e-14 of a coordinate's size, or of 1 if it's zero. Detail that's narrower than about 1e-8 of that size may be taken for rounding, and then a derivative that omits it is passed. Below about 1e-11, a derivative that includes it may be blamed. For zero in very small units, declare bounds of that scale.
 - It only sees the values that your function returns. Rounding that makes stairs higher than 1e-4 (of the output, if that's over 1) is taken to be meant, so a derivative that ignores those stairs may be blamed. So may one that depends on a feature that rounding erases, or on a flat spot narrower than about 1e-7. Among 100,000 random formulas that could round to single precision, six correct derivatives were blamed. Among 300,000 in double precision, none was. Random noise of that size can mislead it too: with 1e-4 of it in every value, 6 of 40,000 were blamed at the default tolerance, and with 1e-8, none of 400,000.
 - A kink that only shows when several coordinates move together is missed if they're in different groups, or if it needs them to move in a way that the random direction doesn't. An entry may then be blamed for differing from its own coordinate's slope. Coordinates that are tiny, or on or near a bound, are grouped apart from the rest.
+- A tie is only seen if the slopes that don't add up are sharp, whether their roughness is read as rounding or as detail. So a median that's rounded to single precision, and then added to terms that aren't, is blamed at about half of its ties. The other way round, detail under 1e-8 or stairs over 1e-4 can look like a tie, and excuse a slip.
 - On a bound only the inside slope exists, and the derivative is held to it. So `abs` at a lower bound of 0 should claim 1, and not 0.
 
 ## What's proved, and what's only tested
@@ -89,7 +90,7 @@ A *probe* steps along one direction, and judges the slopes that were claimed for
 
 - **Bounds.** Your code is only reached through one gate, which never passes on a position that's outside your bounds or isn't finite. That the few lines between the gate and your function leave the position as it is, is only tested.
 - **Budget.** Your code is never called more often than your budget allows. `evaluations` is within the budget, and is never less than the number of those calls. That it's exactly that number is only tested.
-- **Kinks.** Two measured one-sided slopes that clearly differ, by more than the tolerances, are judged to be a kink whatever was claimed. A probe's findings are those judgments, and only a match can come from less than all of its steps. If any probe finds a kink, the point is marked nonsmooth and has no entries, even if the budget then runs out. Measuring the two slopes is only tested, and so is noticing a jump, an infinite slope or slopes on the bounds that don't add up.
+- **Kinks.** Two measured one-sided slopes that clearly differ, by more than the tolerances, are judged to be a kink whatever was claimed. A probe's findings are those judgments, and only a match can come from less than all of its steps. If any probe finds a kink, the point is marked nonsmooth and has no entries, even if the budget then runs out. Measuring the two slopes is only tested, and so is noticing a jump, an infinite slope or slopes that don't add up.
 - **Entries.** Each reported entry was found wrong, with that very claim and measurement, by a probe at that point which moved no other coordinate. Adding the guesses changes nothing else in the report. That the claim is what your derivative returned is only tested.
 - **A spent budget.** A point that the budget cut short has the doubt `out_of_budget` and no entries. It's nonsmooth if it has a kink, and otherwise inconclusive. That the points before it are found just as they would be with no limit is only tested.
 - **What `agrees` means.** A point only agrees if, for each output and each coordinate that has room to move, a probe that moved this coordinate passed the forward form. When a probe may pass a claim is only tested. With two forms, their comparison also ran to its end, and each of its probes passed. That it picks every entry in which the forms differ is only tested, as are the tests of linearity and of a group against its parts.

@@ -103,11 +103,14 @@ pub fn Direction.singles(self) -> List<Direction> {
   @axes.map(axis => Direction { axes: [axis] })
 }
 
-// Each of these inputs alone, and then the rest together.
-pub fn Direction.apart(self, inputs: Set<Size>) -> List<Direction> {
-  var parts = @singles().filter(single => inputs.has(single.axes[0].input))
-  rest = @axes.filter(axis => not inputs.has(axis.input))
-  if not rest.is_empty() { parts.push(Direction { axes: rest }) }
+// A part for each input in `alone`, one for those in `together`, and one for the rest.
+pub fn Direction.apart(self, alone: Set<Size>, together: Set<Size>) -> List<Direction> {
+  var parts = @axes.filter(axis => alone.has(axis.input)).map(axis => Direction { axes: [axis] })
+  others = @axes.filter(axis => not alone.has(axis.input))
+  for _, axes in others.group_by(axis => together.has(axis.input)) {
+    parts.push(Direction { axes })
+  }
+
   parts
 }
 

@@ -6,7 +6,7 @@ pub data Tolerance { relative: F64, absolute: F64 }
 pub type Break =
   | corner(F64, F64)  // The left slope and the right slope.
   | runaway           // A jump or an infinite slope.
-  | ridge(F64, F64)   // On the bounds: a group's slope, and what its halves' slopes add up to.
+  | ridge(F64, F64)   // A group's slope, and what its parts' slopes add up to.
 
 pub type Finding =
   | matches(Slope)  // The claim is as near as can be measured, and that's within the tolerance.

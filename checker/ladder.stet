@@ -70,6 +70,22 @@ pub fn Ladder.measure(self, least_noise: F64 = 0.0) -> Reading {
   reading
 }
 
+// One slope that holds whether the roughness is fine detail or rounding. The flat tread of a stair
+// is no detail.
+pub fn Ladder.firm_slope(self) -> Slope? {
+  (as_detail, as_rounding) = (try @measure().cover(), try @measure(@hidden_noise()).cover())
+  is_tread = @ends_flat() and as_detail.value.abs() <= as_detail.error
+  if is_tread { as_rounding } else { hull(as_detail, as_rounding) }
+}
+
+fn Reading.cover(self) -> Slope? {
+  match self {
+    :slope(slope) => slope
+    :split(left, right) => hull(left, right)
+    :unknown => none
+  }
+}
+
 // Takes in the slopes from the next shorter step. The sharpest reading is kept, but a shorter step
 // that contradicts a longer one has found a feature that the longer stepped over, so it wins.
 fn Reading.refined(self, left: Slope?, right: Slope?) -> Reading {

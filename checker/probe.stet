@@ -1,7 +1,7 @@
 // Steps along one direction, with shorter and shorter steps, and judges the slopes claimed for it.
 import ./direction { Direction }
 import ./judge { Finding, Tolerance, is_settled, judge }
-import ./ladder { Ladder, fewest_levels }
+import ./ladder { Ladder, Slope, fewest_levels }
 import ./side { Side }
 import ./site { Ask, Site }
 
@@ -12,7 +12,17 @@ pub type Form = forward | transposed
 pub data Trial { form: Form, output: Size, claimed: F64, finding: Finding = :unsure(none) }
 
 // Only `probe` can make one, so its findings always come from steps along its own direction.
-pub type Probe { pub readonly direction: Direction, pub readonly trials: List<Trial> }
+pub type Probe {
+  pub readonly direction: Direction,
+  pub readonly trials: List<Trial>,
+  firm_slopes: Map<Size, Slope?>,  // For each output whose steps can be read in two ways.
+}
+
+// A finding has whichever reading suits its claim, so the findings of two probes may not add up
+// even at a smooth point. These slopes do.
+pub fn Probe.firm_slope(self, trial: Trial) -> Slope? {
+  @firm_slopes.get(trial.output) else trial.finding.slope()
+}
 
 pub spec fn Probe.shows_kink(self) -> Bool {
   any trial in @trials { trial.finding is :nonsmooth(_) }
@@ -70,6 +80,7 @@ pub fn probe<E>(
     Open { index, ladder: empty_ladder(site.values[trials[index].output], top_step) }
   })
 
+  var firm_slopes = Map<Size, Slope?>()
   for level in 0..levels {
     invariant every item in open { item.ladder.levels() == level }
     invariant levels == 0 or every i, trial in trials {
@@ -82,10 +93,22 @@ pub fn probe<E>(
     right = site.values_at(direction.moved(site.point, step), ask)
     add_level(edit open, trials, left, right)
     if level + 1 < levels and not is_checkpoint(level + 1) { continue }
-    open = judge_open(edit trials, open, level + 1, tolerance, is_two_sided, shortest_step)
+    open = judge_open(
+      edit trials,
+      edit firm_slopes,
+      open,
+      level + 1,
+      tolerance,
+      is_two_sided,
+      shortest_step,
+    )
   }
 
-  Probe { direction, trials }
+  for item in open {
+    firm_slopes[trials[item.index].output] = item.ladder.firm_slope()
+  }
+
+  Probe { direction, trials, firm_slopes }
 }
 
 fn add_level(edit open: [Open], trials: [Trial], left: List<F64>?, right: List<F64>?) {
@@ -103,6 +126,7 @@ fn add_level(edit open: [Open], trials: [Trial], left: List<F64>?, right: List<F
 // Judges each open trial from its `levels` steps, and returns those that need more.
 fn judge_open(
   edit trials: [Trial],
+  edit firm_slopes: Map<Size, Slope?>,
   take open: List<Open>,
   levels: Int,
   tolerance: Tolerance,
@@ -128,7 +152,12 @@ fn judge_open(
     edit trial = trials[item.index]
     trial.finding = judge(item.ladder, trial.claimed, tolerance)
     is_done = trial.finding is :matches(slope) and is_settled(item.ladder, slope, shortest_step)
-    if not is_done or (is_two_sided and not has_both_sides(item.ladder)) { still_open.push(item) }
+    if not is_done or (is_two_sided and not has_both_sides(item.ladder)) {
+      still_open.push(item)
+    } else if item.ladder.ends_flat() and item.ladder.hidden_noise() > 0.0 {
+      // This match was only settled because the steps ran out of digits.
+      firm_slopes[trial.output] = item.ladder.firm_slope()
+    }
   }
 
   still_open

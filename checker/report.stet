@@ -2,6 +2,7 @@
 import ./judge { Break }
 import ./ladder { Slope }
 import ./probe { Form, Probe }
+import ./ridge { Ridge }
 import ./slips { Slip }
 import ./wording { describe_report }
 
@@ -13,6 +14,10 @@ pub data Entry {
   claimed: F64,
   measured: Slope,
   slip: Slip = :unclear,
+}
+
+fn Entry.is_excused_by(self, ridge: Ridge) -> Bool {
+  ridge.excuses(@output, @claimed - @measured.value)
 }
 
 // Where the function has no derivative. Moving `inputs` shows it in `output`.
@@ -42,9 +47,18 @@ pub type PointReport {
   pub readonly entries: List<Entry> = [],
   pub readonly doubts: List<Doubt> = [],
   pub readonly kink: Kink? = none,
+  // The widest so far. It becomes the kink as soon as an entry that it excuses would be blamed.
+  ridge: Ridge? = none,
 }
   // Nothing is blamed on the derivative at a nonsmooth point.
   claim @kink is none or @entries.is_empty()
+
+  // Nor is an entry blamed where slopes that don't add up excuse it, whichever was found first.
+  claim if @ridge is some(ridge) {
+    every entry in @entries { not entry.is_excused_by(ridge) }
+  }
+
+PointReport is Equal
 
 // `points` is in the order of the test points. `evaluations` counts every call of the user's code.
 pub data Report { points: List<PointReport>, evaluations: Size }
@@ -94,8 +108,6 @@ internal fn PointReport.record(edit self, probe: Probe) {
   require probe.direction.is_single(), @kink is none
   proved require probe.direction.is_single(), @kink is none
 
-  claim @kink is none
-
   // Anything but a match, or a difference within the tolerance, leaves an entry or a doubt.
   claim @is_clear()
     == ((old self).is_clear()
@@ -116,7 +128,14 @@ internal fn PointReport.record(edit self, probe: Probe) {
   for trial in probe.trials {
     (form, output, claimed) = (trial.form, trial.output, trial.claimed)
     match trial.finding {
-      :wrong(measured) => @entries.push(Entry { form, output, input, claimed, measured })
+      :wrong(measured) => {
+        entry = Entry { form, output, input, claimed, measured }
+        if @ridge is some(ridge) and entry.is_excused_by(ridge) {
+          return @mark_nonsmooth(ridge.kink)
+        }
+
+        @entries.push(entry)
+      }
       :unsure(measured) =>
         @doubts.push(:unmeasured(Unmeasured { form, output, input, claimed, measured }))
       :matches(_) | :close(_) => {}
@@ -182,6 +201,12 @@ internal fn PointReport.cut_short(edit self) {
   @doubts = @entries.map(entry => Doubt.suspect(entry)) + @doubts
   @doubts.push(:out_of_budget)
   @entries.clear()
+}
+
+// Marks the point if the ridge excuses an entry, and otherwise keeps it for those that are to come.
+internal fn PointReport.note_ridge(edit self, take ridge: Ridge) {
+  if @entries.any(entry => entry.is_excused_by(ridge)) { return @mark_nonsmooth(ridge.kink) }
+  if ridge.width > (@ridge?.width else 0.0) { @ridge = ridge }
 }
 
 // Withdraws whatever else was found at the point.

@@ -9,7 +9,7 @@ import ./report { PointReport, Report, is_confirmed, same_findings }
 import ./search { search_forward, search_ridges }
 import ./site { Ask, Site }
 import ./slips { suggest_slips }
-import ./transposed { search_transposed }
+import ./transposed { blamed_places, search_transposed }
 
 pub type Margin = F64 where 0.0 <= it <= F64.max_value()
 
@@ -224,14 +224,11 @@ fn examine<E>(
   if doubt_forward(site, parts, spoiled, ask) is some(doubt) { report.doubt(doubt) }
 
   if has_transposed {
-    searched = blamed_inputs(report)
+    searched = blamed_places(report)
     search_transposed(edit report, site, axes, options.one_by_one, edit rng, ask)
-    search_ridges(edit report, site, groups, blamed_inputs(report).difference(searched), ask)
+    unsearched = report.entries.filter(entry => not searched.has((entry.output, entry.input)))
+    search_ridges(edit report, site, groups, unsearched, ask)
   }
-}
-
-fn blamed_inputs(report: PointReport) -> Set<Size> {
-  Set.of(report.entries.map(entry => entry.input))
 }
 
 // Whether a probe has passed the forward form for each output, by each coordinate that can move.

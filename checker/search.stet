@@ -1,10 +1,11 @@
 // Finds the wrong entries of the forward derivative. It probes many coordinates at once, and halves
 // any group that doesn't match until single coordinates are left.
 import ./direction { Direction, covers }
-import ./judge { Break, Finding, Tolerance }
-import ./ladder { Slope, clearly_differ }
+import ./judge { Finding, Tolerance }
+import ./ladder { Slope }
 import ./probe { Probe, Trial, is_kink_seen, is_passed, probe }
-import ./report { Kink, PointReport, adds_only_confirmed, confirms }
+import ./report { Entry, Kink, PointReport, adds_only_confirmed, confirms }
+import ./ridge { widest_ridge }
 import ./site { Ask, Site }
 
 // Findings go straight into the report, so that they're not lost if the budget runs out.
@@ -48,18 +49,13 @@ pub fn search_forward<E>(
     invariant every group in pending { group.direction.axes.size > 1 }
 
     sort_out(edit report, edit pending, latest)
+    if report.kink is not none { return }
 
     // Going deep first finds some suspects, even if there's no budget to finish the point.
     parent = pending.pop() else return
     outputs = suspects(parent)
     latest = try_all(edit report, site, parent.direction.halves(), outputs, ask) else return
-    compare_with_parts(
-      edit report,
-      site,
-      parent.direction,
-      parent.trials.filter(is_suspect),
-      latest,
-    )
+    compare_with_parts(edit report, site, parent, parent.trials.filter(is_suspect), latest)
     if report.kink is not none { return }
   }
 }
@@ -68,7 +64,7 @@ pub fn search_forward<E>(
 fn sort_out(edit report: PointReport, edit pending: List<Probe>, take latest: List<Probe>) {
   proved require report.kink is none, every group in pending { group.direction.axes.size > 1 }
 
-  claim report.kink is none and every group in pending { group.direction.axes.size > 1 }
+  claim every group in pending { group.direction.axes.size > 1 }
   claim every entry in report.entries {
     (any found in latest { confirms(found, entry) })
       or any kept in (old report).entries { identical(entry, kept) }
@@ -94,6 +90,7 @@ fn sort_out(edit report: PointReport, edit pending: List<Probe>, take latest: Li
 
     if found.direction.is_single() {
       report.record(found)
+      if report.kink is not none { return }
     } else if not suspects(found).is_empty() {
       pending.push(found)
     }
@@ -145,7 +142,7 @@ fn try_singly<E>(
     }
 
     parts = try try_all(edit report, site, group.direction.singles(), site.outputs(), ask)
-    compare_with_parts(edit report, site, group.direction, group.trials, parts)
+    compare_with_parts(edit report, site, group, group.trials, parts)
     if report.kink is not none { return none }
     probes.append(parts)
   }
@@ -153,13 +150,13 @@ fn try_singly<E>(
   probes
 }
 
-// Marks the point if the slopes of these inputs don't add up with the rest of a group on the
-// bounds. It's for inputs that were probed alone though their group matched, as it can at a tie.
+// Adds up the slopes of the groups that hold these entries' inputs. It's for entries that were
+// probed alone though their group matched, as it can at a tie.
 pub fn search_ridges<E>(
   edit report: PointReport,
   site: Site,
   groups: [Direction],
-  inputs: Set<Size>,
+  entries: [Entry],
   ask: Ask<E>,
 ) {
   claim if is_kink_seen() { report.kink is not none }
@@ -168,13 +165,18 @@ pub fn search_ridges<E>(
   claim if report.is_clear() { (old report).is_clear() }
 
   if report.kink is not none { return }
-  outputs = Set.of(report.entries.map(entry => entry.output)).keys()
+  outputs = Set.of(entries.map(entry => entry.output)).keys()
+
+  // Where only the transposed form is blamed, the slopes are those of the forward form, and add up
+  // as its entries do. So one probe serves for all such inputs.
+  alone = Set.of(entries.filter(entry => entry.form == :forward).map(entry => entry.input))
+  together = Set.of(entries.map(entry => entry.input))
   for group in groups {
     invariant not is_kink_seen() and report.kink is none and adds_nothing(report, old report)
     invariant if report.is_clear() { (old report).is_clear() }
 
-    parts = group.apart(inputs)
-    if group.is_two_sided() or parts.size == 1 { continue }
+    parts = group.apart(alone, together)
+    if parts.size == 1 { continue }
     var probes = List<Probe>()
     for direction in [group][..] + parts {
       invariant not is_kink_seen()
@@ -184,7 +186,8 @@ pub fn search_ridges<E>(
       probes.push(found)
     }
 
-    compare_with_parts(edit report, site, group, probes[0].trials, probes[1..])
+    ridge = widest_ridge(probes[0], probes[0].trials, probes[1..], site.tolerance) else continue
+    report.note_ridge(ridge)
     if report.kink is not none { return }
   }
 }
@@ -194,30 +197,40 @@ pub fn search_ridges<E>(
 fn compare_with_parts(
   edit report: PointReport,
   site: Site,
-  group: Direction,
+  group: Probe,
   trials: [Trial],
   parts: [Probe],
 ) {
   claim adds_nothing(report, old report)
   claim if report.is_clear() { (old report).is_clear() }
 
-  for index, whole in trials {
-    slope = whole.finding.slope() else continue
-    shares = shares_of(parts, index) else continue
-    is_wrong = whole.finding is :wrong(_)
-    if not is_wrong and not shares.any(share => share.finding is :wrong(_)) { continue }
-
+  direction = group.direction
+  if widest_ridge(group, trials, parts, site.tolerance) is some(ridge) {
     // On the bounds there's no second side to show a kink, as for a norm at the origin of x >= 0.
-    if not group.is_two_sided() and ridge_in(slope, shares, site.tolerance) is some(shape) {
-      return report.mark_nonsmooth(Kink { output: whole.output, inputs: group.inputs(), shape })
+    // So there it's enough that the group's own claim would be blamed.
+    least = direction.least_component()
+    if not direction.is_two_sided() and trials.any(whole => {
+      whole.finding is :wrong(slope)
+        and ridge.excuses(whole.output, (whole.claimed - slope.value) / least)
+    }) {
+      return report.mark_nonsmooth(ridge.kink)
     }
 
-    if is_wrong and not is_explained(whole.claimed, slope, shares, site.tolerance) {
-      // Finite entries can overflow once they're weighted and added up, and inf - inf is NaN.
-      is_overflow =
-        whole.claimed.abs() == F64.infinity() or not shares.sum(share => share.claimed).is_finite()
-      report.doubt(if is_overflow { :overflow } else { :unexplained(whole.output, group.inputs()) })
-    }
+    report.note_ridge(ridge)
+    if report.kink is not none { return }
+  }
+
+  for index, whole in trials {
+    :wrong(slope) = whole.finding else continue
+    shares = shares_of(parts, index) else continue
+    if is_explained(whole.claimed, slope, shares, site.tolerance) { continue }
+
+    // Finite entries can overflow once they're weighted and added up, and inf - inf is NaN.
+    is_overflow =
+      whole.claimed.abs() == F64.infinity() or not shares.sum(share => share.claimed).is_finite()
+    report.doubt(
+      if is_overflow { :overflow } else { :unexplained(whole.output, direction.inputs()) }
+    )
   }
 }
 
@@ -235,21 +248,6 @@ fn shares_of(parts: [Probe], index: Size) -> List<Share>? {
   }
 
   shares
-}
-
-fn ridge_in(slope: Slope, shares: [Share], tolerance: Tolerance) -> Break? {
-  total = Slope {
-    ..slope,
-    value: shares.sum(share => share.measured.value),
-    error: shares.sum(share => share.measured.error),
-  }
-
-  is_tolerated = slope.value.is_near(total.value, tolerance.relative * slope.value.abs())
-  if total.value.is_finite() and clearly_differ(slope, total) and not is_tolerated {
-    :ridge(slope.value, total.value)
-  } else {
-    none
-  }
 }
 
 // Whether the parts account for a group whose claim is wrong. They can do that without being wrong

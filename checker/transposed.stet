@@ -12,6 +12,10 @@ import ./site { Ask, Site }
 // An output and an input.
 type Place = (Size, Size)
 
+pub fn blamed_places(report: PointReport) -> Set<(Size, Size)> {
+  Set.of(report.entries.map(entry => (entry.output, entry.input)))
+}
+
 pub fn search_transposed<E>(
   edit report: PointReport,
   site: Site,
@@ -27,7 +31,7 @@ pub fn search_transposed<E>(
   claim if report.is_clear() { (old report).is_clear() and has_every_probe_passed() }
 
   mismatch = find_mismatch(site, axes, edit rng, ask)
-  blamed = Set.of(report.entries.map(entry => (entry.output, entry.input)))
+  blamed = blamed_places(report)
   var outputs = Set.of(mismatch.outputs), inputs = Set.of(mismatch.inputs)
   for (output, input) in blamed {
     outputs.add(output)
@@ -83,6 +87,7 @@ pub fn search_transposed<E>(
     found = probe(site, Direction { axes: [axis] }, column, ask)
     if kink_in(found) is some(kink) { return report.mark_nonsmooth(kink) }
     report.record(found)
+    if report.kink is not none { return }
   }
 
   // Every entry passed, so the forms should only have differed by rounding or within the tolerance.
@@ -115,7 +120,7 @@ fn forward_entries<E>(
 
 // The entries of the forward form that the report already speaks of.
 fn judged_places(report: PointReport) -> Set<Place> {
-  var places = Set.of(report.entries.map(entry => (entry.output, entry.input)))
+  var places = blamed_places(report)
   places.extend(report.unmeasured().map(entry => (entry.output, entry.input)))
   places
 }

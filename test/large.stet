@@ -59,6 +59,24 @@ fn check_ring(size: Size, shift: Int, forward_halved: Size?, transposed_halved: 
   )
 }
 
+// The search stops at the first entry that a tie excuses.
+fn verify_flat_filter(size: Size) {
+  report = check(
+    x => List.filled_by(
+      size - 2,
+      i => max(min(x[i], x[i + 1]), min(max(x[i], x[i + 1]), x[i + 2])),
+    ),
+    (_, v) => copy v[1..size - 1],
+    (_, w) => [0.0][..] + w + [0.0],
+    [List.filled(size, 1.0)],
+  )
+
+  Console.print("median filter: {report.verdict()}, after {report.evaluations} evaluations")
+  if report.verdict() != :nonsmooth or report.evaluations > 1500 {
+    fail Unexpected { name: "median filter" }
+  }
+}
+
 fn main() {
   size = 200_000
   (point, minimum) = (start(size), List.filled(size, 1.0))
@@ -74,8 +92,23 @@ fn main() {
     [777],
     1500,
   )
+  verify_flat_filter(20_000)
   verify("ring", check_ring(size, 1, none, none), [], 60)
   verify("a factor in each form", check_ring(size, 1, 123, 876), [123, 876], 1600)
+
+  // No coordinate is probed a second time to see whether the slopes add up. Column 0 has one
+  // entry that isn't zero, and the others have two.
+  verify(
+    "a negated adjoint",
+    check(
+      ring,
+      (x, v) => ring_derivative(x, v, 1, none),
+      (x, w) => ring_derivative(x, w, -1, none).map(slope => -slope),
+      [start(1000)],
+    ),
+    List.filled_by(1999, i => (i + 1) / 2),
+    55_000,
+  )
 
   // Each column has two wrong entries in each form.
   verify(
