@@ -124,11 +124,16 @@ fn note(edit found: Map<Size, Failure>, output: Size, failure: Failure) {
 pub fn doubt_transposed<E>(site: Site, axes: [Axis], edit rng: Rng, ask: Ask<E>) -> Doubt? {
   var w = List<F64>()
   for _ in site.values { w.push(random_size(edit rng) / 2.0) }
-  failure = try test_transposed(site, axes, w, ask)
-  is_overflow = failure == :not_finite
-    and w.size > 1
-    and test_transposed(site, axes, w.map(weight => weight / F64(w.size)), ask) is none
-  if is_overflow { :overflow } else { :forms_disagree }
+
+  // The second vector is too short to overflow.
+  var doubt: Doubt? = none
+  for divisor in [1.0, F64(w.size)] {
+    failure = test_transposed(site, axes, w.map(weight => weight / divisor), ask) else return doubt
+    if failure == :differs or w.size == 1 { break }
+    doubt = :overflow
+  }
+
+  :forms_disagree
 }
 
 fn test_transposed<E>(site: Site, axes: [Axis], w: [F64], ask: Ask<E>) -> Failure? {

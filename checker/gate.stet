@@ -1,4 +1,4 @@
-// The only way to the user's code. The rest of the checker is never given the user's functions, but
+// The only way to the user's code. The searches are never given the user's functions, but
 // only a closure that goes through a Gate, so it can't overstep the bounds or the budget.
 
 // The values that one coordinate may take, including both ends.

@@ -1,7 +1,7 @@
 // Runs a whole check: it tests what it was given, and then examines each point in turn.
 import random { Rng }
 import ./agreement { doubt_forward }
-import ./direction { can_move, group_axes }
+import ./direction { Direction, can_move, group_axes }
 import ./gate { Bounds, Call, Gate, OutOfBudget, first_outside, is_within }
 import ./judge { Tolerance }
 import ./probe { is_kink_seen, is_passed }
@@ -104,7 +104,7 @@ fn check_point<E>(
   user: fn(Call, [F64], [F64]) -> List<F64> fails E,
 ) -> PointReport {
   // A point that the budget cut short always has a doubt that says so, and is never blamed.
-  claim if succeeds and (meter.has_run_out or examine_through failed _) {
+  claim if succeeds and (meter.has_run_out or examine failed _) {
     result.doubts.has(:out_of_budget)
       and result.entries.is_empty()
       and result.verdict() == if result.kink is none { :inconclusive } else { :nonsmooth }
@@ -128,7 +128,7 @@ fn check_point<E>(
   }
 
   var report = PointReport(), is_cut_short = false
-  examine_through(
+  examine(
     edit meter,
     edit report,
     index,
@@ -145,9 +145,15 @@ fn check_point<E>(
   report
 }
 
-// The proof of these claims follows `meter` through every loop of the search, and only finishes if
-// the function has no others. So claims about the report go on `check_point` or `examine`.
-fn examine_through<E>(
+fn validate(points: [List<F64>], bounds: [Bounds]) {
+  if points.is_empty() { fail BadInput.no_points }
+  for index, point in points {
+    if not bounds.is_empty() and point.size != bounds.size { fail BadInput.bounds_size(index) }
+    if first_outside(point, bounds) is some(input) { fail BadInput.outside(index, input) }
+  }
+}
+
+fn examine<E>(
   edit meter: Gate,
   edit report: PointReport,
   index: Size,
@@ -158,45 +164,13 @@ fn examine_through<E>(
 ) {
   proved require report.kink is none and report.entries.is_empty()
 
-  claim meter.spent == old meter.spent + gate.call_user.calls.size
-    and meter.budget == old meter.budget
-  claim before gate.call_user(_, position, _, _) { is_within(position, old meter.bounds) }
-  claim before gate.call_user {
-    old meter.spent + gate.call_user.calls.size < old meter.budget
-  }
-
-  claim identical(meter.bounds, old meter.bounds)
-
-  examine(edit report, index, point, options, has_transposed, (call, at, vector) => {
-    meter.call(call, at, vector, user)
-  })
-}
-
-fn validate(points: [List<F64>], bounds: [Bounds]) {
-  if points.is_empty() { fail BadInput.no_points }
-  for index, point in points {
-    if not bounds.is_empty() and point.size != bounds.size { fail BadInput.bounds_size(index) }
-    if first_outside(point, bounds) is some(input) { fail BadInput.outside(index, input) }
-  }
-}
-
-fn examine<E>(
-  edit report: PointReport,
-  index: Size,
-  point: [F64],
-  options: Options,
-  has_transposed: Bool,
-  ask: Ask<E>,
-) {
-  proved require report.kink is none and report.entries.is_empty()
-
   claim if is_kink_seen() { report.kink is not none }
   claim every entry in report.entries { is_confirmed(entry) }
   claim before probe.probe(site) { identical(site.point, point) }
   claim if succeeds and report.is_clear() { is_all_passed(point, options.bounds) }
   claim if succeeds and report.is_clear() and has_transposed { search_transposed returned _ }
 
-  values = ask(:function, point, []) else panic("the point was found to be in bounds")
+  values = meter.call(:function, point, [], user) else panic("the point was found to be in bounds")
   if values.is_empty() { fail BadInput.no_outputs(index) }
   if values.find_where(value => not value.is_finite()) is some(output) {
     return report.doubt(:not_finite(output))
@@ -208,8 +182,90 @@ fn examine<E>(
 
   tolerance = Tolerance { relative: options.tolerance, absolute: options.absolute_tolerance }
   site = Site { point, values, tolerance }
-  search_forward(edit report, site, groups, options.one_by_one, ask)
+  search_through(edit meter, edit report, site, groups, options.one_by_one, user)
   if report.kink is not none { return }
+  test_forms_through(
+    edit meter,
+    edit report,
+    site,
+    groups,
+    options.one_by_one,
+    has_transposed,
+    edit rng,
+    user,
+  )
+}
+
+// The proof of these claims follows `meter` through every loop that it's passed to, and only
+// finishes if there aren't too many and the function has no other claims. So the work at a point is
+// done in two halves, and claims about the report go on `check_point` or `examine`.
+fn search_through<E>(
+  edit meter: Gate,
+  edit report: PointReport,
+  site: Site,
+  groups: [Direction],
+  one_by_one: Bool,
+  user: fn(Call, [F64], [F64]) -> List<F64> fails E,
+) {
+  proved require report.kink is none
+
+  claim meter.spent == old meter.spent + gate.call_user.calls.size
+    and meter.budget == old meter.budget
+  claim before gate.call_user(_, position, _, _) { is_within(position, old meter.bounds) }
+  claim before gate.call_user {
+    old meter.spent + gate.call_user.calls.size < old meter.budget
+  }
+
+  claim identical(meter.bounds, old meter.bounds)
+
+  search_forward(edit report, site, groups, one_by_one, (call, at, vector) => {
+    meter.call(call, at, vector, user)
+  })
+}
+
+fn test_forms_through<E>(
+  edit meter: Gate,
+  edit report: PointReport,
+  site: Site,
+  groups: [Direction],
+  one_by_one: Bool,
+  has_transposed: Bool,
+  edit rng: Rng,
+  user: fn(Call, [F64], [F64]) -> List<F64> fails E,
+) {
+  proved require report.kink is none
+
+  claim meter.spent == old meter.spent + gate.call_user.calls.size
+    and meter.budget == old meter.budget
+  claim before gate.call_user(_, position, _, _) { is_within(position, old meter.bounds) }
+  claim before gate.call_user {
+    old meter.spent + gate.call_user.calls.size < old meter.budget
+  }
+
+  claim identical(meter.bounds, old meter.bounds)
+
+  test_forms(
+    edit report,
+    site,
+    groups,
+    one_by_one,
+    has_transposed,
+    edit rng,
+    (call, at, vector) => { meter.call(call, at, vector, user) },
+  )
+}
+
+// Tests that the forward form is linear, and then checks the transposed form against it.
+fn test_forms<E>(
+  edit report: PointReport,
+  site: Site,
+  groups: [Direction],
+  one_by_one: Bool,
+  has_transposed: Bool,
+  edit rng: Rng,
+  ask: Ask<E>,
+) {
+  proved require report.kink is none
 
   axes = groups.flat_map(group => group.axes)
 
@@ -220,12 +276,12 @@ fn examine<E>(
   spoiled.extend(unmeasured.map(entry => entry.output))
   if unmeasured.any(entry => not entry.claimed.is_nan()) { report.doubt(:overflow) }
 
-  parts = if options.one_by_one { groups.flat_map(group => group.singles()) } else { copy groups }
+  parts = if one_by_one { groups.flat_map(group => group.singles()) } else { copy groups }
   if doubt_forward(site, parts, spoiled, ask) is some(doubt) { report.doubt(doubt) }
 
   if has_transposed {
     searched = blamed_places(report)
-    search_transposed(edit report, site, axes, options.one_by_one, edit rng, ask)
+    search_transposed(edit report, site, axes, one_by_one, edit rng, ask)
     unsearched = report.entries.filter(entry => not searched.has((entry.output, entry.input)))
     search_ridges(edit report, site, groups, unsearched, ask)
   }

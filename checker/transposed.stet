@@ -68,16 +68,8 @@ pub fn search_transposed<E>(
     }
   }
 
-  if mismatch.is_gross and not has_disagreement {
-    report.doubt(
-      if mismatch.may_overflow {
-        doubt_transposed(site, axes, edit rng, ask) else :overflow
-      } else {
-        :forms_disagree
-      }
-    )
-  }
-
+  is_unexplained = mismatch.is_gross and not has_disagreement
+  if is_unexplained and not mismatch.may_overflow { report.doubt(:forms_disagree) }
   for axis in axes {
     invariant not is_kink_seen() and report.kink is none
     invariant adds_only_confirmed(report, old report)
@@ -90,13 +82,16 @@ pub fn search_transposed<E>(
     if report.kink is not none { return }
   }
 
-  // Every entry passed, so the forms should only have differed by rounding or within the tolerance.
+  // If every entry passed, the forms should only have differed by rounding or within the tolerance.
+  // And a product that wasn't finite only overflowed if the form is linear.
   has_differed =
     mismatch.is_gross or not mismatch.outputs.is_empty() or not mismatch.inputs.is_empty()
-  if has_differed
-      and report.verdict() == :agrees
-      and doubt_transposed(site, axes, edit rng, ask) is some(doubt) {
+  has_overflowed = is_unexplained and mismatch.may_overflow
+  if not has_overflowed and not (has_differed and report.verdict() == :agrees) { return }
+  if doubt_transposed(site, axes, edit rng, ask) is some(doubt) {
     report.doubt(doubt)
+  } else if has_overflowed {
+    report.doubt(:overflow)
   }
 }
 
