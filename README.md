@@ -91,8 +91,8 @@ A *probe* steps along one direction, and judges the slopes that were claimed for
 - **Bounds.** Your code is only reached through one gate, which never passes on a position that's outside your bounds or isn't finite. That the few lines between the gate and your function leave the position as it is, is only tested.
 - **Budget.** Your code is never called more often than your budget allows. `evaluations` is within the budget, and is never less than the number of those calls. That it's exactly that number is only tested.
 - **Kinks.** Two measured one-sided slopes that clearly differ, by more than the tolerances, are judged to be a kink whatever was claimed. A probe's findings are those judgments, and only a match can come from less than all of its steps. If any probe finds a kink, the point is marked nonsmooth and has no entries, even if the budget then runs out. Measuring the two slopes is only tested, and so is noticing a jump, an infinite slope or slopes that don't add up.
-- **Entries.** Each reported entry was found wrong, with that very claim and measurement, by a probe at that point which moved no other coordinate. Adding the guesses changes nothing else in the report. That the claim is what your derivative returned is only tested.
-- **A spent budget.** A point that the budget cut short has the doubt `out_of_budget` and no entries. It's nonsmooth if it has a kink, and otherwise inconclusive. That the points before it are found just as they would be with no limit is only tested.
+- **Entries.** Each reported entry or suspect was found wrong, with that very claim and measurement, by a probe at that point which moved no other coordinate. Adding the guesses changes nothing else in the report. That the claim is what your derivative returned is only tested.
+- **A spent budget.** A point that the budget cut short has the doubt `out_of_budget` and no entries. It's nonsmooth if it has a kink, and otherwise inconclusive. No other point has suspects, and nor does a nonsmooth one. That the points before it are found just as they would be with no limit is only tested.
 - **What `agrees` means.** A point only agrees if, for each output and each coordinate that has room to move, a probe that moved this coordinate passed the forward form. When a probe may pass a claim is only tested. With two forms, their comparison also ran to its end, and each of its probes passed. That it picks every entry in which the forms differ is only tested, as are the tests of linearity and of a group against its parts.
 - **The overall verdict** is `agrees` exactly when some point is smooth, and no smooth point has an entry or a doubt.
 

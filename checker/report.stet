@@ -73,6 +73,10 @@ internal spec fn PointReport.is_clear(self) -> Bool {
   @kink is none and @entries.is_empty() and @doubts.is_empty()
 }
 
+internal spec fn PointReport.has_no_suspects(self) -> Bool {
+  every doubt in @doubts { doubt is not :suspect(_) }
+}
+
 pub fn PointReport.verdict(self) -> Verdict {
   claim (result == :agrees) == @is_clear()
 
@@ -107,6 +111,8 @@ pub fn Report.verdict(self) -> Verdict {
 internal fn PointReport.record(edit self, probe: Probe) {
   require probe.direction.is_single(), @kink is none
   proved require probe.direction.is_single(), @kink is none
+
+  claim adds_no_suspect(self, old self)
 
   // Anything but a match, or a difference within the tolerance, leaves an entry or a doubt.
   claim @is_clear()
@@ -161,9 +167,13 @@ internal spec fn is_confirmed(entry: Entry) -> Bool {
 }
 
 internal spec fn adds_only_confirmed(now: PointReport, was: PointReport) -> Bool {
-  every entry in now.entries {
+  adds_no_suspect(now, was) and every entry in now.entries {
     is_confirmed(entry) or any kept in was.entries { identical(entry, kept) }
   }
+}
+
+internal spec fn adds_no_suspect(now: PointReport, was: PointReport) -> Bool {
+  now.has_no_suspects() or not was.has_no_suspects()
 }
 
 // Whether two reports differ in nothing but their guesses.
@@ -198,6 +208,9 @@ internal fn PointReport.doubt(edit self, take doubt: Doubt) {
 
 // Ends a point that the budget cut short. Its entries become suspects.
 internal fn PointReport.cut_short(edit self) {
+  // No entry is lost, and none is changed.
+  claim every i, entry in old @entries { identical(@doubts[i], :suspect(entry)) }
+
   @doubts = @entries.map(entry => Doubt.suspect(entry)) + @doubts
   @doubts.push(:out_of_budget)
   @entries.clear()

@@ -110,12 +110,20 @@ fn check_point<E>(
       and result.verdict() == if result.kink is none { :inconclusive } else { :nonsmooth }
   }
 
+  // Only such a point has suspects, and only if it has no kink.
+  claim if succeeds and not result.has_no_suspects() {
+    (meter.has_run_out or examine failed _) and result.kink is none
+  }
+
   // A kink that any probe finds marks the point, even if the budget then runs out.
   claim if succeeds and is_kink_seen() { result.kink is not none }
 
-  // Each entry was confirmed by a probe of its coordinate alone, and every probe is at this point.
+  // Each entry or suspect was confirmed by a probe of its coordinate alone, and every probe is at
+  // this point.
   claim if succeeds {
-    every entry in result.entries { is_confirmed(entry) }
+    (every entry in result.entries { is_confirmed(entry) }) and every doubt in result.doubts {
+      if doubt is :suspect(entry) { is_confirmed(entry) }
+    }
   }
 
   claim before probe.probe(site) { identical(site.point, point) }
@@ -162,10 +170,11 @@ fn examine<E>(
   has_transposed: Bool,
   user: fn(Call, [F64], [F64]) -> List<F64> fails E,
 ) {
-  proved require report.kink is none and report.entries.is_empty()
+  proved require report.is_clear()
 
   claim if is_kink_seen() { report.kink is not none }
   claim every entry in report.entries { is_confirmed(entry) }
+  claim report.has_no_suspects()
   claim before probe.probe(site) { identical(site.point, point) }
   claim if succeeds and report.is_clear() { is_all_passed(point, options.bounds) }
   claim if succeeds and report.is_clear() and has_transposed { search_transposed returned _ }

@@ -4,7 +4,7 @@ import ./direction { Direction, covers }
 import ./judge { Finding, Tolerance }
 import ./ladder { Slope }
 import ./probe { Probe, Trial, is_kink_seen, is_passed, probe }
-import ./report { Entry, Kink, PointReport, adds_only_confirmed, confirms }
+import ./report { Entry, Kink, PointReport, adds_no_suspect, adds_only_confirmed, confirms }
 import ./ridge { widest_ridge }
 import ./site { Ask, Site }
 
@@ -65,6 +65,7 @@ fn sort_out(edit report: PointReport, edit pending: List<Probe>, take latest: Li
   proved require report.kink is none, every group in pending { group.direction.axes.size > 1 }
 
   claim every group in pending { group.direction.axes.size > 1 }
+  claim adds_no_suspect(report, old report)
   claim every entry in report.entries {
     (any found in latest { confirms(found, entry) })
       or any kept in (old report).entries { identical(entry, kept) }
@@ -316,7 +317,7 @@ fn locate_kink<E>(
   kink: Kink,
   ask: Ask<E>,
 ) {
-  claim report.kink is not none
+  claim report.kink is not none and report.has_no_suspects()
 
   report.mark_nonsmooth(kink)
   var untried = direction.halves()
@@ -360,7 +361,7 @@ pub fn kink_in(found: Probe) -> Kink? {
 }
 
 spec fn adds_nothing(now: PointReport, was: PointReport) -> Bool {
-  now.kink is not none or identical(now.entries, was.entries)
+  adds_no_suspect(now, was) and (now.kink is not none or identical(now.entries, was.entries))
 }
 
 spec fn is_among(found: Probe, probes: [Probe]) -> Bool {
