@@ -1,10 +1,8 @@
 # Notes
 
 ## Open questions about the spec
-- **What does the evaluation budget count?** Every call of the user's code counts as one, whether of the function or of a derivative, and one budget covers all the points. That keeps within the budget under any other reading too.
-- **Does a kink in one output excuse the others?** The spec marks the *point* as nonsmooth, so nothing at that point is blamed, even an entry that the kink doesn't touch.
-- **What about a point on a bound,** where only one of the two slopes can be measured? The derivative is held to the slope on the inside.
-- **Along which directions do the two one-sided slopes count?** Those that are probed: a random one for each group, and those that halving leads to. So `max(min(x, y), 0)` at the origin, whose kink only shows if x and y move the same way, is blamed for a claim of (1, 0) with about 4 seeds in 10. A median at a tie has no such direction at all. The entry does differ from that coordinate's own slope. More directions would catch more such points, at about 45 calls each, but never all.
+- **May an overflow cost a correct derivative more calls?** Where a form's result isn't finite, only asking again can tell an overflow from a form that isn't linear. So such a point takes a few calls more, or two more for each coordinate with `one_by_one`. No other correct derivative does.
+- **Which comes first where a tie and narrow detail look alike?** A median that's rounded to single precision and added to unrounded terms looks like a smooth function with narrow detail. Rule 8 comes first, so such a tie can still be blamed.
 
 ## Rules that must always hold
 1. My code is never called outside the bounds that I declared.
@@ -17,6 +15,10 @@
 8. A slip at a smooth point is reported, and isn't excused as nonsmooth.
 
 ## Other rules
+- One budget counts every call of my code, whether of the function or of a derivative, over all the points.
+- A kink excuses the whole point, even an entry that it doesn't touch.
+- On a bound, the derivative is held to the inside slope.
+- Kinks only count along the directions that are probed. No directions are added to look for more.
 - Points are checked in order, so an early one can use up the budget. Entries that were confirmed at that point become suspects, except those of the last halving. With `one_by_one` there's no suspect until every coordinate has been probed.
 - Suspects and entries count alike as evidence for each other's guesses.
 - No entry or suspect is reported until every group of coordinates at that point has been probed once for kinks. A kink that's found later withdraws the point's entries.

@@ -80,8 +80,9 @@ A correct derivative takes about 20 to 60 evaluations for each point, however ma
 - A term that isn't linear in the vector can hide if it's within the tolerance of the sum that it's part of. `one_by_one` finds such a term in the forward form, if it doesn't scale.
 - A slope that's too slight to measure is passed as zero if it's under `tolerance` times the steepest slope nearby, so a slip can hide at the bottom of a very stiff valley.
 - The shortest step is about 1e-14 of a coordinate's size, or of 1 if it's zero. Detail that's narrower than about 1e-8 of that size may be taken for rounding, and then a derivative that omits it is passed. Below about 1e-11, a derivative that includes it may be blamed. For zero in very small units, declare bounds of that scale.
+- A tiny ripple that's too fast for the steps can be taken for rounding, and then its exact derivative is blamed.
 - It only sees the values that your function returns. Rounding that makes stairs higher than 1e-4 (of the output, if that's over 1) is taken to be meant, so a derivative that ignores those stairs may be blamed. So may one that depends on a feature that rounding erases, or on a flat spot narrower than about 1e-7. Among 100,000 random formulas that could round to single precision, six correct derivatives were blamed. Among 300,000 in double precision, none was. Random noise of that size can mislead it too: with 1e-4 of it in every value, 6 of 40,000 were blamed at the default tolerance, and with 1e-8, none of 400,000.
-- A kink that only shows when several coordinates move together is missed if they're in different groups, or if it needs them to move in a way that the random direction doesn't. An entry may then be blamed for differing from its own coordinate's slope. Coordinates that are tiny, or on or near a bound, are grouped apart from the rest.
+- A kink that only shows when several coordinates move together is missed if they're in different groups, or if it needs them to move in a way that the random direction doesn't. An entry may then be blamed for differing from its own coordinate's slope, as it can be for `max(min(x, y), 0)` at the origin. Coordinates that are tiny, or on or near a bound, are grouped apart from the rest.
 - A tie is only seen if the slopes that don't add up are sharp, whether their roughness is read as rounding or as detail. So a median that's rounded to single precision, and then added to terms that aren't, is blamed at about half of its ties. The other way round, detail under 1e-8 or stairs over 1e-4 can look like a tie, and excuse a slip.
 - On a bound only the inside slope exists, and the derivative is held to it. So `abs` at a lower bound of 0 should claim 1, and not 0.
 

@@ -51,7 +51,7 @@ pub fn search_forward<E>(
     sort_out(edit report, edit pending, latest)
     if report.kink is not none { return }
 
-    // Going deep first finds some suspects, even if there's no budget to finish the point.
+    // Going deep first confirms some entries early, even if there's no budget to find them all.
     parent = pending.pop() else return
     outputs = suspects(parent)
     latest = try_all(edit report, site, parent.direction.halves(), outputs, ask) else return

@@ -2,7 +2,7 @@
 // shares the forward form's verdict, and where they don't, a probe of that coordinate decides
 // between them.
 import random { Rng }
-import ./agreement { find_mismatch, doubt_transposed }
+import ./agreement { doubt_transposed, find_mismatch }
 import ./direction { Axis, Direction }
 import ./probe { Trial, is_kink_seen, probe }
 import ./report { PointReport, adds_only_confirmed }
