@@ -69,6 +69,8 @@ fn failure_of(a: F64, b: F64) -> Failure {
 
 // Tests that the forward form is linear, in all but the `spoiled` outputs.
 pub fn doubt_forward<E>(site: Site, parts: [Direction], spoiled: Set<Size>, ask: Ask<E>) -> Doubt? {
+  claim if succeeds and result is some(doubt) { doubt is :not_linear(_) | :overflow }
+
   var failures = find_nonlinear(site, parts, ask).filter((output, _) => not spoiled.has(output))
   axes = parts.flat_map(part => part.axes)
   if failures.any((_, failure) => failure == :not_finite) and is_long(axes) {
@@ -122,6 +124,8 @@ fn note(edit found: Map<Size, Failure>, output: Size, failure: Failure) {
 
 // The same tests for the transposed form, whose entries are only read at unit vectors too.
 pub fn doubt_transposed<E>(site: Site, axes: [Axis], edit rng: Rng, ask: Ask<E>) -> Doubt? {
+  claim if succeeds and result is some(found) { found is :forms_disagree | :overflow }
+
   var w = List<F64>()
   for _ in site.values { w.push(random_size(edit rng) / 2.0) }
 

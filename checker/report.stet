@@ -202,6 +202,9 @@ internal fn PointReport.set_slips(edit self, guess: fn(Entry) -> Slip) {
 
 // Several tests can meet the same overflow, but it's only mentioned once.
 internal fn PointReport.doubt(edit self, take doubt: Doubt) {
+  claim if doubt is not :suspect(_) { adds_no_suspect(self, old self) }
+  claim not @doubts.is_empty()
+
   if doubt is :overflow and @doubts.any(other => other is :overflow) { return }
   @doubts.push(doubt)
 }

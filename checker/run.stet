@@ -5,7 +5,7 @@ import ./direction { Direction, can_move, group_axes }
 import ./gate { Bounds, Call, Gate, OutOfBudget, first_outside, is_within }
 import ./judge { Tolerance }
 import ./probe { is_kink_seen, is_passed }
-import ./report { PointReport, Report, is_confirmed, same_findings }
+import ./report { PointReport, Report, adds_only_confirmed, is_confirmed, same_findings }
 import ./search { search_forward, search_ridges }
 import ./site { Ask, Site }
 import ./slips { suggest_slips }
@@ -275,6 +275,11 @@ fn test_forms<E>(
   ask: Ask<E>,
 ) {
   proved require report.kink is none
+
+  claim if is_kink_seen() { report.kink is not none }
+  claim adds_only_confirmed(report, old report)
+  claim if report.is_clear() { (old report).is_clear() }
+  claim if succeeds and report.is_clear() and has_transposed { search_transposed returned _ }
 
   axes = groups.flat_map(group => group.axes)
 
