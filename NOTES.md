@@ -1,8 +1,7 @@
 # Notes
 
 ## Open questions about the spec
-- **May an overflow cost a correct derivative more calls?** Where a form's result isn't finite, only asking again can tell an overflow from a form that isn't linear. So such a point takes a few calls more, or two more for each coordinate with `one_by_one`. No other correct derivative does.
-- **Which comes first where a tie and narrow detail look alike?** A median that's rounded to single precision and added to unrounded terms looks like a smooth function with narrow detail. Rule 8 comes first, so such a tie can still be blamed.
+- **Does one probe have to move a whole block?** Coordinates that are tiny, or on or near a bound, can't share their steps with the rest. So a block that has such coordinates is moved in a few probes, one for each group, and a cause has to fit every one of them.
 
 ## Rules that must always hold
 1. My code is never called outside the bounds that I declared.
@@ -12,7 +11,9 @@
 5. A correct derivative isn't blamed for curvature or for rounding noise.
 6. I'm never told that my derivative agrees when the check couldn't tell, or didn't finish.
 7. A point whose check wasn't finished is never blamed. So a budget never gets an entry blamed that a check with no limit wouldn't blame.
-8. A slip at a smooth point is reported, and isn't excused as nonsmooth.
+8. A slip at a smooth point is reported, and isn't excused as nonsmooth. This comes first where a tie and narrow detail look alike, so a median that's rounded to single precision and added to unrounded terms can still be blamed.
+9. A cause is never given on the evidence of a few entries alone. It also fitted a probe of the whole pair.
+10. A pair never agrees because the search stopped early, whether in it or in another pair.
 
 ## Other rules
 - One budget counts every call of my code, whether of the function or of a derivative, over all the points.
@@ -33,7 +34,7 @@
 - A claim that could account for the noise at the shortest steps is a doubt, since the function may just be too fast for them.
 - A difference of less than a millionth of `absolute_tolerance` is never blamed. Between two one-sided slopes it's a doubt, and not a kink.
 - A form that isn't linear in its vector is a doubt and not an entry, since no one entry can be confirmed. That includes one that overwrites a sum, or that's right for a unit vector and NaN for others.
-- An overflow is never called a form that isn't linear. Where a form's result isn't finite, it's asked again with a vector that's too short to overflow, which takes a few more calls. If it's linear there, the most that's said is the doubt `overflow`, once for the point. An infinite claim whose slope can't be measured gets that doubt too.
+- An overflow is never called a form that isn't linear. Where a form's result isn't finite, it's asked again with a vector that's too short to overflow, which may cost a correct derivative a few more calls, or two more for each coordinate with `one_by_one`. If it's linear there, the most that's said is the doubt `overflow`, once for the point. An infinite claim whose slope can't be measured gets that doubt too.
 - A group of coordinates that's off by more than its parts account for is a doubt, even if each part is within the tolerance.
 - `one_by_one` still probes each group once, since some kinks only show when several coordinates move.
 - An entry that's wrong in both forms is reported once for each.
@@ -41,3 +42,12 @@
 - A guess compares an entry with at most 100 others in its row, in its column and at other points. No guess is made from a difference of under a billionth of the slope.
 - Points may have different numbers of coordinates, if there are no bounds.
 - A gradient of the wrong length is a `WrongSize` whose `call` is `transposed`.
+- Naming blocks or setting a limit costs a correct derivative that agrees no more calls.
+- Input blocks have to add up at every point, and output blocks at every point that the budget reaches.
+- A pair's verdict is about those of its coordinates that can move, and so is its cause.
+- An entry that can't be measured touches its own pair, and one of the forward form touches the transposed pair too, since that's checked against it. A group that's off touches the pairs of its output and its inputs, and a form that isn't linear touches those of its output, in both forms. Any other doubt touches every pair.
+- An entry beyond the limit isn't reported, even as a suspect. If it was measured anyway, it can still rule out a cause, or be excused by a tie.
+- A limit of 1 never gives a cause, since that takes two reported entries.
+- A cause has to fit as nearly as the slopes can be measured, and not just within the tolerance. None is given if they're too rough to show it to about 1%. A factor is never 0.
+- Where one form's pair reaches the limit, the other form's is held to the function itself, and not to that form.
+- A pair that has no entry is still tested for linearity when other pairs are wrong, so naming blocks can bring out a doubt that wouldn't be mentioned otherwise.
