@@ -3,6 +3,7 @@
 pub module
 
 import ./checker/agreement
+import ./checker/blocks
 import ./checker/gate
 import ./checker/judge
 import ./checker/ladder
@@ -15,6 +16,7 @@ import ./checker/slips
 pub type Options = run.Options
 pub type Margin = run.Margin
 pub type Bounds = gate.Bounds
+pub type Block = blocks.Block
 
 pub type Report = report.Report
 pub type PointReport = report.PointReport

@@ -1,4 +1,5 @@
 // What a check found.
+import ./blocks { Layout }
 import ./judge { Break }
 import ./ladder { Slope }
 import ./probe { Form, Probe }
@@ -47,6 +48,7 @@ pub type PointReport {
   pub readonly entries: List<Entry> = [],
   pub readonly doubts: List<Doubt> = [],
   pub readonly kink: Kink? = none,
+  internal readonly layout: Layout,
   // The widest so far. It becomes the kink as soon as an entry that it excuses would be blamed.
   ridge: Ridge? = none,
 }
@@ -67,7 +69,7 @@ Report is Shown {
   fn text(self) -> Text { describe_report(self) }
 }
 
-internal fn PointReport.new() -> PointReport { PointReport {} }
+internal fn PointReport.new(layout: Layout) -> PointReport { PointReport { layout } }
 
 internal spec fn PointReport.is_clear(self) -> Bool {
   @kink is none and @entries.is_empty() and @doubts.is_empty()
@@ -179,6 +181,7 @@ internal spec fn adds_no_suspect(now: PointReport, was: PointReport) -> Bool {
 // Whether two reports differ in nothing but their guesses.
 internal spec fn same_findings(a: PointReport, b: PointReport) -> Bool {
   identical(a.kink, b.kink)
+    and identical(a.layout, b.layout)
     and a.entries.size == b.entries.size
     and (every i, entry in a.entries { same_entry(entry, b.entries[i]) })
     and a.doubts.size == b.doubts.size
@@ -226,4 +229,6 @@ internal fn PointReport.note_ridge(edit self, take ridge: Ridge) {
 }
 
 // Withdraws whatever else was found at the point.
-internal fn PointReport.mark_nonsmooth(edit self, take kink: Kink) { self = PointReport { kink } }
+internal fn PointReport.mark_nonsmooth(edit self, take kink: Kink) {
+  self = PointReport { kink, layout: @layout }
+}

@@ -1,6 +1,7 @@
 // Runs a whole check: it tests what it was given, and then examines each point in turn.
 import random { Rng }
 import ./agreement { doubt_forward }
+import ./blocks { Block, Blocks, Layout }
 import ./direction { Direction, can_move, group_axes }
 import ./gate { Bounds, Call, Gate, OutOfBudget, first_outside, is_within }
 import ./judge { Tolerance }
@@ -26,6 +27,10 @@ pub data Options {
   one_by_one: Bool = false,
   // Chooses the random directions. The same seed gives the same report.
   seed: Int = 0,
+  // Divides the coordinates into consecutive blocks. If there are none, they're all `x`.
+  inputs: List<Block> = [],
+  // The same for the outputs, which are otherwise `f`.
+  outputs: List<Block> = [],
 }
 
 // A check that can't be made as it was asked for. Points and coordinates are counted from 0.
@@ -34,6 +39,11 @@ pub type BadInput =
   | no_outputs(Size)     // The function returned an empty list at this point.
   | bounds_size(Size)    // This point doesn't have as many coordinates as there are bounds.
   | outside(Size, Size)  // At this point, this coordinate is out of bounds or isn't finite.
+  | empty_name
+  | repeated_name(Text)
+  | empty_block(Text)
+  | inputs_size(Size)   // The input blocks don't add up to this point's coordinates.
+  | outputs_size(Size)  // The output blocks don't add up to the function's outputs at this point.
 
 BadInput is Shown {
   fn text(self) -> Text {
@@ -42,6 +52,11 @@ BadInput is Shown {
       :no_outputs(point) => "the function has no outputs at point {point}"
       :bounds_size(point) => "point {point} doesn't have one coordinate for each of the bounds"
       :outside(point, input) => "x[{input}] of point {point} is out of bounds or isn't finite"
+      :empty_name => "a block has an empty name"
+      :repeated_name(name) => "two blocks in one list are named {name}"
+      :empty_block(name) => "the block {name} has a size of 0"
+      :inputs_size(point) => "the input blocks don't add up to the coordinates of point {point}"
+      :outputs_size(point) => "the output blocks don't add up to the outputs at point {point}"
     }
   }
 }
@@ -79,6 +94,7 @@ pub fn run<E>(
   }
 
   validate(points, options.bounds)
+  layout = layout_for(points, options)
 
   var meter = Gate(options.bounds, options.budget), reports = List<PointReport>()
   for index, point in points {
@@ -88,7 +104,7 @@ pub fn run<E>(
       done < index and identical(reports[done], found)
     }
 
-    reports.push(check_point(edit meter, index, point, options, has_transposed, user))
+    reports.push(check_point(edit meter, index, point, options, layout, has_transposed, user))
   }
 
   suggest_slips(edit reports, points)
@@ -100,6 +116,7 @@ fn check_point<E>(
   index: Size,
   point: [F64],
   options: Options,
+  layout: Layout,
   has_transposed: Bool,
   user: fn(Call, [F64], [F64]) -> List<F64> fails E,
 ) -> PointReport {
@@ -135,7 +152,7 @@ fn check_point<E>(
     search_transposed returned _
   }
 
-  var report = PointReport(), is_cut_short = false
+  var report = PointReport(layout), is_cut_short = false
   examine(
     edit meter,
     edit report,
@@ -161,6 +178,27 @@ fn validate(points: [List<F64>], bounds: [Bounds]) {
   }
 }
 
+fn layout_for(points: [List<F64>], options: Options) -> Layout {
+  validate_blocks(options.inputs)
+  validate_blocks(options.outputs)
+  inputs = Blocks.of(options.inputs) else fail BadInput.inputs_size(0)
+  outputs = Blocks.of(options.outputs) else fail BadInput.outputs_size(0)
+  if points.find_where(point => not inputs.add_up_to(point.size)) is some(index) {
+    fail BadInput.inputs_size(index)
+  }
+
+  Layout { inputs, outputs }
+}
+
+fn validate_blocks(blocks: [Block]) {
+  var names = Set<Text>()
+  for block in blocks {
+    if block.name.is_empty() { fail BadInput.empty_name }
+    if not names.add(block.name) { fail BadInput.repeated_name(block.name) }
+    if block.size == 0 { fail BadInput.empty_block(block.name) }
+  }
+}
+
 fn examine<E>(
   edit meter: Gate,
   edit report: PointReport,
@@ -181,6 +219,7 @@ fn examine<E>(
 
   values = meter.call(:function, point, [], user) else panic("the point was found to be in bounds")
   if values.is_empty() { fail BadInput.no_outputs(index) }
+  if not report.layout.outputs.add_up_to(values.size) { fail BadInput.outputs_size(index) }
   if values.find_where(value => not value.is_finite()) is some(output) {
     return report.doubt(:not_finite(output))
   }

@@ -1,18 +1,22 @@
 // Puts a report into words.
+import ./blocks { Layout }
 import ./ladder { Slope }
-import ./probe { Form }
 import ./report { Doubt, Entry, Kink, Report }
 import ./slips { Slip }
 
 pub fn describe_report(report: Report) -> Text {
   var lines = List<Text>()
   for index, point in report.points {
+    layout = point.layout
     lines.push("point {index}: {point.verdict()}")
-    if point.kink is some(kink) { lines.push("  {describe_kink(kink)}") }
-    for entry in in_order(point.entries) { lines.push("  {describe_entry(entry)}") }
-    for entry in in_order(point.suspects()) { lines.push("  {describe_doubt(:suspect(entry))}") }
+    if point.kink is some(kink) { lines.push("  {describe_kink(kink, layout)}") }
+    for entry in in_order(point.entries) { lines.push("  {describe_entry(entry, layout)}") }
+    for entry in in_order(point.suspects()) {
+      lines.push("  {describe_doubt(:suspect(entry), layout)}")
+    }
+
     for doubt in point.doubts {
-      if doubt is not :suspect(_) { lines.push("  {describe_doubt(doubt)}") }
+      if doubt is not :suspect(_) { lines.push("  {describe_doubt(doubt, layout)}") }
     }
   }
 
@@ -26,19 +30,19 @@ fn in_order(entries: [Entry]) -> List<Entry> {
   entries.sorted_by(entry => (Int(entry.form), entry.output, entry.input))
 }
 
-fn describe_entry(entry: Entry) -> Text {
+fn describe_entry(entry: Entry, layout: Layout) -> Text {
   Entry { form, output, input, claimed, measured, slip } = entry
   var digits = usual_digits
   while digits < 17 and number(claimed, digits) == number(measured.value, digits) { digits += 1 }
-  "{entry_name(form, output, input)} is {number(claimed, digits)}, but measures {measurement(measured, digits)}: {describe_slip(slip)}"
+  "{form} {entry_name(output, input, layout)} is {number(claimed, digits)}, but measures {measurement(measured, digits)}: {describe_slip(slip, layout)}"
 }
 
-fn describe_slip(slip: Slip) -> Text {
+fn describe_slip(slip: Slip, layout: Layout) -> Text {
   match slip {
     :wrong_sign => "wrong sign?"
     :missing_factor(factor) => "missing a factor of {number(factor)}?"
-    :missing_input(input) => "missing a factor of x[{input}]?"
-    :swapped_with(output, input) => "swapped with df[{output}]/dx[{input}]?"
+    :missing_input(input) => "missing a factor of {layout.input_label(input)}?"
+    :swapped_with(output, input) => "swapped with {entry_name(output, input, layout)}?"
     :omitted_term(term) => "omitted a term worth {number(term)}?"
     :extra_term => "a term that doesn't belong?"
     :not_finite => "a division by zero or an overflow?"
@@ -46,38 +50,44 @@ fn describe_slip(slip: Slip) -> Text {
   }
 }
 
-fn describe_kink(kink: Kink) -> Text {
+fn describe_kink(kink: Kink, layout: Layout) -> Text {
   shape = match kink.shape {
     :corner(left, right) => "has slope {number(left)} on one side and {number(right)} on the other"
     :runaway => "has a jump or an infinite slope"
     :ridge(whole, parts) => "has slope {number(whole)}, but its parts add up to {number(parts)}"
   }
 
-  "along {coordinates(kink.inputs)}, f[{kink.output}] {shape}"
+  "along {coordinates(kink.inputs, layout)}, {layout.output_label(kink.output)} {shape}"
 }
 
-fn describe_doubt(doubt: Doubt) -> Text {
+fn describe_doubt(doubt: Doubt, layout: Layout) -> Text {
   match doubt {
     :out_of_budget => "the budget ran out before this point was finished"
-    :suspect(entry) => "suspect: {describe_entry(entry)}"
-    :not_finite(output) => "f[{output}] isn't finite at the point"
+    :suspect(entry) => "suspect: {describe_entry(entry, layout)}"
+    :not_finite(output) => "{layout.output_label(output)} isn't finite at the point"
     :no_room => "the bounds let no coordinate move"
     :unmeasured(entry) => {
-      start = "{entry_name(entry.form, entry.output, entry.input)} is {number(entry.claimed)}"
+      name = entry_name(entry.output, entry.input, layout)
+      start = "{entry.form} {name} is {number(entry.claimed)}"
       slope = entry.measured else return "{start}, and can't be measured"
       "{start}, and measures {measurement(slope)}, which settles nothing at these tolerances"
     }
-    :unexplained(output, inputs) => "f[{output}] doesn't match along {coordinates(inputs)} together, though it does along each part of them"
-    :not_linear(output) => "output {output} of the forward form isn't linear in the direction"
+    :unexplained(output, inputs) => "{layout.output_label(output)} doesn't match along {coordinates(inputs, layout)} together, though it does along each part of them"
+    :not_linear(output) => {
+      name = if layout.has_pairs() { layout.output_label(output) } else { "{output}" }
+      "output {name} of the forward form isn't linear in the direction"
+    }
     :forms_disagree => "the two forms disagree, but in no one entry, so one of them isn't linear"
     :overflow => "the numbers overflow, so the derivative couldn't be checked in every direction"
   }
 }
 
-fn entry_name(form: Form, output: Size, input: Size) -> Text { "{form} df[{output}]/dx[{input}]" }
+fn entry_name(output: Size, input: Size, layout: Layout) -> Text {
+  "d{layout.output_label(output)}/d{layout.input_label(input)}"
+}
 
-fn coordinates(inputs: [Size]) -> Text {
-  named = inputs.first_items(4).map(input => "x[{input}]").join(", ")
+fn coordinates(inputs: [Size], layout: Layout) -> Text {
+  named = inputs.first_items(4).map(input => layout.input_label(input)).join(", ")
   if inputs.size > 4 { "{named} and {inputs.size - 4} more" } else { named }
 }
 

@@ -1,4 +1,5 @@
 import derivcheck { Options, check_gradient }
+import ./blocks { Blocks }
 
 test number {
   0.1 + 0.2, 7   => "0.3"
@@ -27,7 +28,8 @@ test "a report says why a point is inconclusive" {
 
 test "a kink in many coordinates names the first few" {
   kink = Kink { output: 2, inputs: [1, 2, 3, 5, 8, 13], shape: :runaway }
-  expect describe_kink(kink)
+  unnamed = Blocks.of([]) else panic("no blocks aren't too long")
+  expect describe_kink(kink, Layout { inputs: unnamed, outputs: unnamed })
     == "along x[1], x[2], x[3], x[5] and 2 more, f[2] has a jump or an infinite slope"
 }
 

@@ -1,0 +1,49 @@
+// Divides the coordinates and the outputs into named blocks.
+
+// The next `size` coordinates or outputs, such as one array of weights.
+pub data Block { name: Text, size: Size }
+
+// Consecutive blocks, numbered from 0. If none are declared, there's one, of any size.
+pub type Blocks { names: List<Text> = [], ends: List<Size> = [] }
+
+Blocks is Equal
+
+// Returns none if no list could be as long as they are together.
+pub fn Blocks.of(blocks: [Block]) -> Blocks? {
+  var ends = List<Size>(), end: Size = 0
+  for block in blocks {
+    end = try Size.of(end + block.size)
+    ends.push(end)
+  }
+
+  Blocks { names: blocks.map(block => block.name), ends }
+}
+
+pub fn Blocks.are_named(self) -> Bool { not @names.is_empty() }
+
+pub fn Blocks.add_up_to(self, size: Size) -> Bool { not @are_named() or @ends.last() == size }
+
+// The number of the block that holds a coordinate or an output.
+pub fn Blocks.holding(self, index: Size) -> Size { @ends.partition_point(end => end <= index) }
+
+fn Blocks.start(self, block: Size) -> Size {
+  if block == 0 { 0 } else { @ends[block - 1] }
+}
+
+fn Blocks.name(self, block: Size, unnamed: Str) -> Text {
+  if @are_named() { @names[block] } else { unnamed }
+}
+
+fn Blocks.label(self, index: Size, unnamed: Str) -> Text {
+  block = @holding(index)
+  "{@name(block, unnamed)}[{index - @start(block)}]"
+}
+
+pub data Layout { inputs: Blocks, outputs: Blocks }
+
+pub fn Layout.has_pairs(self) -> Bool { @inputs.are_named() or @outputs.are_named() }
+
+// A block's name and the index within it, as in `w[3]`.
+pub fn Layout.input_label(self, input: Size) -> Text { @inputs.label(input, "x") }
+
+pub fn Layout.output_label(self, output: Size) -> Text { @outputs.label(output, "f") }
