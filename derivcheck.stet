@@ -7,6 +7,7 @@ import ./checker/blocks
 import ./checker/gate
 import ./checker/judge
 import ./checker/ladder
+import ./checker/pairs
 import ./checker/probe
 import ./checker/report
 import ./checker/run
@@ -21,6 +22,7 @@ pub type Block = blocks.Block
 pub type Report = report.Report
 pub type PointReport = report.PointReport
 pub type Verdict = report.Verdict
+pub type Pair = pairs.Pair
 pub type Entry = report.Entry
 pub type Form = probe.Form
 pub type Slip = slips.Slip

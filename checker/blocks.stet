@@ -26,6 +26,15 @@ pub fn Blocks.add_up_to(self, size: Size) -> Bool { not @are_named() or @ends.la
 // The number of the block that holds a coordinate or an output.
 pub fn Blocks.holding(self, index: Size) -> Size { @ends.partition_point(end => end <= index) }
 
+// The blocks that hold any of these, each once.
+pub fn Blocks.holding_any(self, indices: [Size]) -> List<Size> {
+  Set.of(indices.map(index => @holding(index))).into_list()
+}
+
+pub fn Blocks.numbers(self) -> List<Size> {
+  List.filled_by(max(@names.size, 1), block => Size(block))
+}
+
 fn Blocks.start(self, block: Size) -> Size {
   if block == 0 { 0 } else { @ends[block - 1] }
 }
@@ -39,11 +48,18 @@ fn Blocks.label(self, index: Size, unnamed: Str) -> Text {
   "{@name(block, unnamed)}[{index - @start(block)}]"
 }
 
+const unnamed_input = "x"
+const unnamed_output = "f"
+
 pub data Layout { inputs: Blocks, outputs: Blocks }
 
 pub fn Layout.has_pairs(self) -> Bool { @inputs.are_named() or @outputs.are_named() }
 
-// A block's name and the index within it, as in `w[3]`.
-pub fn Layout.input_label(self, input: Size) -> Text { @inputs.label(input, "x") }
+pub fn Layout.input_name(self, block: Size) -> Text { @inputs.name(block, unnamed_input) }
 
-pub fn Layout.output_label(self, output: Size) -> Text { @outputs.label(output, "f") }
+pub fn Layout.output_name(self, block: Size) -> Text { @outputs.name(block, unnamed_output) }
+
+// A block's name and the index within it, as in `w[3]`.
+pub fn Layout.input_label(self, input: Size) -> Text { @inputs.label(input, unnamed_input) }
+
+pub fn Layout.output_label(self, output: Size) -> Text { @outputs.label(output, unnamed_output) }

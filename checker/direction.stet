@@ -43,7 +43,7 @@ fn axis_for(input: Size, x: F64, bounds: Bounds, edit rng: Rng) -> Axis? {
   claim if has_room(x, bounds) { result is not none }
   claim if result is some(axis) { axis.input == input }
 
-  (low, high) = (max(bounds.low, -F64.max_value()), min(bounds.high, F64.max_value()))
+  Bounds { low, high } = finite_part(bounds)
   if low == high { return none }
   (below, above) = (x - low, high - x)
   reach = min(max(x.abs(), 1.0) / 8.0, max(below, above))
@@ -67,6 +67,18 @@ fn axis_for(input: Size, x: F64, bounds: Bounds, edit rng: Rng) -> Axis? {
     depth: exponent(reach) - exponent(shortest_step),
     delay: if near_room > 0.0 { max(exponent(reach) - exponent(near_room), 0) } else { none },
   }
+}
+
+fn finite_part(bounds: Bounds) -> Bounds {
+  Bounds { low: max(bounds.low, -F64.max_value()), high: min(bounds.high, F64.max_value()) }
+}
+
+// Which of `size` coordinates have room to move.
+pub fn movable_inputs(size: Size, bounds: [Bounds]) -> List<Size> {
+  List.filled_by(size, input => Size(input)).filter(input => {
+    Bounds { low, high } = finite_part(bounds_of(bounds, input))
+    low != high
+  })
 }
 
 // A weight that's never so small that it hides its entry.

@@ -2,6 +2,7 @@
 import ./blocks { Layout }
 import ./judge { Break }
 import ./ladder { Slope }
+import ./pairs { Pair, PairId, pair_of, touched_by }
 import ./probe { Form, Probe }
 import ./ridge { Ridge }
 import ./slips { Slip }
@@ -48,7 +49,11 @@ pub type PointReport {
   pub readonly entries: List<Entry> = [],
   pub readonly doubts: List<Doubt> = [],
   pub readonly kink: Kink? = none,
+  // Those that have a verdict, in order of form, output block and input block.
+  pub readonly pairs: List<Pair> = [],
   internal readonly layout: Layout,
+  counts: Map<PairId, Int> = Map(),  // How many entries were found in each pair that has any.
+  doubted: Set<PairId> = Set(),
   // The widest so far. It becomes the kink as soon as an entry that it excuses would be blamed.
   ridge: Ridge? = none,
 }
@@ -90,6 +95,13 @@ pub fn PointReport.verdict(self) -> Verdict {
 // What would have been the entries, at a point that the budget cut short.
 pub fn PointReport.suspects(self) -> List<Entry> {
   @doubts.filter_map(doubt => if doubt is :suspect(entry) { entry } else { none })
+}
+
+// Finds a pair by the names of its blocks. Returns none if it has no verdict at this point.
+pub fn PointReport.pair(self, form: Form, outputs: Str, inputs: Str) -> read Pair? {
+  @pairs.first_where(
+    pair => pair.form == form and pair.outputs == outputs and pair.inputs == inputs
+  )
 }
 
 internal fn PointReport.unmeasured(self) -> List<Unmeasured> {
@@ -143,9 +155,10 @@ internal fn PointReport.record(edit self, probe: Probe) {
         }
 
         @entries.push(entry)
+        @counts.increment(pair_of(@layout, form, output, input))
       }
       :unsure(measured) =>
-        @doubts.push(:unmeasured(Unmeasured { form, output, input, claimed, measured }))
+        @doubt(:unmeasured(Unmeasured { form, output, input, claimed, measured }))
       :matches(_) | :close(_) => {}
       :nonsmooth(_) => panic("a kink is marked before its probe is recorded")
     }
@@ -182,6 +195,7 @@ internal spec fn adds_no_suspect(now: PointReport, was: PointReport) -> Bool {
 internal spec fn same_findings(a: PointReport, b: PointReport) -> Bool {
   identical(a.kink, b.kink)
     and identical(a.layout, b.layout)
+    and identical(a.pairs, b.pairs)
     and a.entries.size == b.entries.size
     and (every i, entry in a.entries { same_entry(entry, b.entries[i]) })
     and a.doubts.size == b.doubts.size
@@ -209,7 +223,25 @@ internal fn PointReport.doubt(edit self, take doubt: Doubt) {
   claim not @doubts.is_empty()
 
   if doubt is :overflow and @doubts.any(other => other is :overflow) { return }
+  @doubted.extend(touched_by(doubt, @layout))
   @doubts.push(doubt)
+}
+
+// Gives these pairs their verdicts, at a point that was finished.
+internal fn PointReport.judge_pairs(edit self, ids: [PairId]) {
+  if @kink is none { @pairs = ids.map(id => @judged(id)) }
+}
+
+fn PointReport.judged(self, id: PairId) -> Pair {
+  (count, is_doubted) = (@counts.get(id) else 0, @doubted.has(id))
+  Pair {
+    form: id.form,
+    outputs: @layout.output_name(id.output_block),
+    inputs: @layout.input_name(id.input_block),
+    verdict: if count > 0 { :wrong } else if is_doubted { :inconclusive } else { :agrees },
+    count,
+    may_have_more: is_doubted,
+  }
 }
 
 // Ends a point that the budget cut short. Its entries become suspects.

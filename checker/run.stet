@@ -2,10 +2,11 @@
 import random { Rng }
 import ./agreement { doubt_forward }
 import ./blocks { Block, Blocks, Layout }
-import ./direction { Direction, can_move, group_axes }
+import ./direction { Direction, can_move, group_axes, movable_inputs }
 import ./gate { Bounds, Call, Gate, OutOfBudget, first_outside, is_within }
 import ./judge { Tolerance }
-import ./probe { is_kink_seen, is_passed }
+import ./pairs { PairId, pairs_among }
+import ./probe { Form, is_kink_seen, is_passed }
 import ./report { PointReport, Report, adds_only_confirmed, is_confirmed, same_findings }
 import ./search { search_forward, search_ridges }
 import ./site { Ask, Site }
@@ -166,8 +167,24 @@ fn check_point<E>(
   }
 
   // The gate is asked as well, so that a helper that caught its failure couldn't hide it.
-  if is_cut_short or meter.has_run_out { report.cut_short() }
+  if is_cut_short or meter.has_run_out {
+    report.cut_short()
+  } else if layout.has_pairs() {
+    report.judge_pairs(movable_pairs(layout, point, options.bounds, has_transposed))
+  }
+
   report
+}
+
+fn movable_pairs(
+  layout: Layout,
+  point: [F64],
+  bounds: [Bounds],
+  has_transposed: Bool,
+) -> List<PairId> {
+  forms = Form.all.filter(form => form == :forward or has_transposed)
+  input_blocks = layout.inputs.holding_any(movable_inputs(point.size, bounds))
+  pairs_among(forms, layout.outputs.numbers(), input_blocks)
 }
 
 fn validate(points: [List<F64>], bounds: [Bounds]) {

@@ -1,6 +1,7 @@
 // Puts a report into words.
 import ./blocks { Layout }
 import ./ladder { Slope }
+import ./pairs { Pair }
 import ./report { Doubt, Entry, Kink, Report }
 import ./slips { Slip }
 
@@ -10,6 +11,10 @@ pub fn describe_report(report: Report) -> Text {
     layout = point.layout
     lines.push("point {index}: {point.verdict()}")
     if point.kink is some(kink) { lines.push("  {describe_kink(kink, layout)}") }
+    for pair in point.pairs {
+      if pair.verdict != :agrees { lines.push("  {describe_pair(pair)}") }
+    }
+
     for entry in in_order(point.entries) { lines.push("  {describe_entry(entry, layout)}") }
     for entry in in_order(point.suspects()) {
       lines.push("  {describe_doubt(:suspect(entry), layout)}")
@@ -28,6 +33,13 @@ pub fn describe_report(report: Report) -> Text {
 
 fn in_order(entries: [Entry]) -> List<Entry> {
   entries.sorted_by(entry => (Int(entry.form), entry.output, entry.input))
+}
+
+fn describe_pair(pair: Pair) -> Text {
+  start = "{pair.form} d{pair.outputs}/d{pair.inputs} is {pair.verdict}"
+  if pair.verdict != :wrong { return start }
+  at_least = if pair.may_have_more { "at least " } else { "" }
+  "{start} in {at_least}{Int(pair.count).with_noun("entry", "entries")}"
 }
 
 fn describe_entry(entry: Entry, layout: Layout) -> Text {

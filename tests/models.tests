@@ -1,5 +1,5 @@
 // Small models with named blocks, whose derivatives the tests spoil in different ways.
-import derivcheck { Block, Options, Report, check, check_gradient }
+import derivcheck { Block, Form, Options, Report, check, check_gradient }
 
 pub fn block(name: Str, size: Size) -> Block { Block { name, size } }
 
@@ -29,6 +29,50 @@ pub fn loss_gradient(x: [F64], claimed: fn(Int, F64) -> F64) -> List<F64> {
 
 pub fn check_loss(options: Options, claimed: fn(Int, F64) -> F64) -> Report {
   check_gradient(loss, x => loss_gradient(x, claimed), [weights_and_bias], options)
+}
+
+pub fn pair_lines(found: Report) -> List<Text> {
+  lines_of(found).filter(line => {
+    line.words().get(1) is some(name) and name.contains("/") and not name.contains("[")
+  })
+}
+
+// Both forms of u = (p[0] q[0], p[1] q[1]) and v = (sin(p[0]) + q[1], sin(p[1]) + q[0]). `claimed`
+// is given each entry's form, output, input and exact slope.
+pub fn check_uv(options: Options, claimed: readonly fn(Form, Int, Int, F64) -> F64) -> Report {
+  check(
+    x => [x[0] * x[2], x[1] * x[3], x[0].sin() + x[3], x[1].sin() + x[2]],
+    (x, v) => List.filled_by(4, o => weighted(v, i => claimed(:forward, o, i, uv_slope(x, o, i)))),
+    (x, w) => List.filled_by(
+      4,
+      i => weighted(w, o => claimed(:transposed, o, i, uv_slope(x, o, i))),
+    ),
+    [[0.3, 0.7, 1.1, 1.9]],
+    Options {
+      ..options,
+      inputs: [block("p", 2), block("q", 2)],
+      outputs: [block("u", 2), block("v", 2)],
+    },
+  )
+}
+
+fn uv_slope(x: [F64], output: Int, input: Int) -> F64 {
+  [
+    [x[2], 0.0, x[0], 0.0],
+    [0.0, x[3], 0.0, x[1]],
+    [x[0].cos(), 0.0, 0.0, 1.0],
+    [0.0, x[1].cos(), 1.0, 0.0],
+  ][output][input]
+}
+
+// As in sparse code, a weight of zero leaves its term out, even a NaN.
+pub fn weighted(weights: [F64], term: fn(Int) -> F64) -> F64 {
+  var sum = 0.0
+  for i, weight in weights {
+    if weight != 0.0 { sum += weight * term(i) }
+  }
+
+  sum
 }
 
 pub data Called {}

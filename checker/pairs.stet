@@ -1,0 +1,50 @@
+// A pair is an output block and an input block, in one form. Each gets its own verdict at a point.
+import ./blocks { Layout }
+import ./probe { Form }
+import ./report { Doubt, Verdict }
+
+// The blocks are given by their numbers.
+pub data PairId { form: Form, output_block: Size, input_block: Size }
+
+// `outputs` and `inputs` are the names of its blocks. Its verdict is never `nonsmooth`.
+pub data Pair {
+  form: Form,
+  outputs: Text,
+  inputs: Text,
+  verdict: Verdict,
+  count: Size,          // How many of the point's entries are in it.
+  may_have_more: Bool,  // A doubt could touch it.
+}
+
+pub fn pair_of(layout: Layout, form: Form, output: Size, input: Size) -> PairId {
+  PairId {
+    form,
+    output_block: layout.outputs.holding(output),
+    input_block: layout.inputs.holding(input),
+  }
+}
+
+// In order of form, output block and input block.
+pub fn pairs_among(forms: [Form], output_blocks: [Size], input_blocks: [Size]) -> List<PairId> {
+  forms.flat_map(form => output_blocks.flat_map(output_block => {
+    input_blocks.map(input_block => PairId { form, output_block, input_block })
+  }))
+}
+
+// The transposed form is checked against the forward form, so it shares that form's doubts.
+pub fn touched_by(doubt: Doubt, layout: Layout) -> List<PairId> {
+  (outputs, inputs) = (layout.outputs, layout.inputs)
+  match doubt {
+    :unmeasured(entry) => {
+      transposed = pair_of(layout, :transposed, entry.output, entry.input)
+      [pair_of(layout, entry.form, entry.output, entry.input), transposed]
+    }
+    :unexplained(output, group) =>
+      pairs_among(Form.all, [outputs.holding(output)], inputs.holding_any(group))
+    :not_linear(output) => pairs_among(Form.all, [outputs.holding(output)], inputs.numbers())
+
+    // Nothing is probed at a point where one output isn't finite.
+    :not_finite(_) | :no_room | :out_of_budget | :suspect(_) | :forms_disagree | :overflow =>
+      pairs_among(Form.all, outputs.numbers(), inputs.numbers())
+  }
+}
