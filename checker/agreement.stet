@@ -67,11 +67,16 @@ fn failure_of(a: F64, b: F64) -> Failure {
   if a.is_finite() and b.is_finite() { :differs } else { :not_finite }
 }
 
-// Tests that the forward form is linear, in all but the `spoiled` outputs.
-pub fn doubt_forward<E>(site: Site, parts: [Direction], spoiled: Set<Size>, ask: Ask<E>) -> Doubt? {
+// Tests that the forward form is linear, in the outputs that `is_tested` picks.
+pub fn doubt_forward<E>(
+  site: Site,
+  parts: [Direction],
+  is_tested: fn(Size) -> Bool,
+  ask: Ask<E>,
+) -> Doubt? {
   claim if succeeds and result is some(doubt) { doubt is :not_linear(_) | :overflow }
 
-  var failures = find_nonlinear(site, parts, ask).filter((output, _) => not spoiled.has(output))
+  var failures = find_nonlinear(site, parts, ask).filter((output, _) => is_tested(output))
   axes = parts.flat_map(part => part.axes)
   if failures.any((_, failure) => failure == :not_finite) and is_long(axes) {
     short = parts.map(part => Direction { axes: part.axes.map(axis => shortened(axis, axes.size)) })
@@ -123,17 +128,23 @@ fn note(edit found: Map<Size, Failure>, output: Size, failure: Failure) {
 }
 
 // The same tests for the transposed form, whose entries are only read at unit vectors too.
-pub fn doubt_transposed<E>(site: Site, axes: [Axis], edit rng: Rng, ask: Ask<E>) -> Doubt? {
+pub fn doubt_transposed<E>(
+  site: Site,
+  outputs: [Size],
+  axes: [Axis],
+  edit rng: Rng,
+  ask: Ask<E>,
+) -> Doubt? {
   claim if succeeds and result is some(found) { found is :forms_disagree | :overflow }
 
-  var w = List<F64>()
-  for _ in site.values { w.push(random_size(edit rng) / 2.0) }
+  var w = List.filled(site.values.size, 0.0)
+  for output in outputs { w[output] = random_size(edit rng) / 2.0 }
 
   // The second vector is too short to overflow.
   var doubt: Doubt? = none
-  for divisor in [1.0, F64(w.size)] {
+  for divisor in [1.0, F64(outputs.size)] {
     failure = test_transposed(site, axes, w.map(weight => weight / divisor), ask) else return doubt
-    if failure == :differs or w.size == 1 { break }
+    if failure == :differs or outputs.size == 1 { break }
     doubt = :overflow
   }
 

@@ -35,6 +35,12 @@ pub fn Blocks.numbers(self) -> List<Size> {
   List.filled_by(max(@names.size, 1), block => Size(block))
 }
 
+// The indices in a block, where all the blocks together have `total`.
+pub fn Blocks.members(self, block: Size, total: Size) -> List<Size> {
+  (start, end) = (@start(block), if @are_named() { @ends[block] } else { total })
+  List.filled_by(end - start, offset => Size(start + offset))
+}
+
 fn Blocks.start(self, block: Size) -> Size {
   if block == 0 { 0 } else { @ends[block - 1] }
 }

@@ -115,6 +115,12 @@ pub fn Direction.singles(self) -> List<Direction> {
   @axes.map(axis => Direction { axes: [axis] })
 }
 
+// The part that moves just the inputs which are kept, if there are any.
+pub fn Direction.only(self, is_kept: fn(Size) -> Bool) -> Direction? {
+  axes = @axes.filter(axis => is_kept(axis.input))
+  if axes.is_empty() { none } else { Direction { axes } }
+}
+
 // A part for each input in `alone`, one for those in `together`, and one for the rest.
 pub fn Direction.apart(self, alone: Set<Size>, together: Set<Size>) -> List<Direction> {
   var parts = @axes.filter(axis => alone.has(axis.input)).map(axis => Direction { axes: [axis] })

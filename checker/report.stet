@@ -104,6 +104,9 @@ pub fn PointReport.pair(self, form: Form, outputs: Str, inputs: Str) -> read Pai
   )
 }
 
+// Whether the pair has an entry, or a doubt could touch it.
+internal fn PointReport.faults(self, id: PairId) -> Bool { @counts.has(id) or @doubted.has(id) }
+
 internal fn PointReport.unmeasured(self) -> List<Unmeasured> {
   @doubts.filter_map(doubt => if doubt is :unmeasured(entry) { entry } else { none })
 }
@@ -217,12 +220,12 @@ internal fn PointReport.set_slips(edit self, guess: fn(Entry) -> Slip) {
   }
 }
 
-// Several tests can meet the same overflow, but it's only mentioned once.
+// Several tests can meet the same overflow or disagreement, but it's only mentioned once.
 internal fn PointReport.doubt(edit self, take doubt: Doubt) {
   claim if doubt is not :suspect(_) { adds_no_suspect(self, old self) }
   claim not @doubts.is_empty()
 
-  if doubt is :overflow and @doubts.any(other => other is :overflow) { return }
+  if doubt is :overflow | :forms_disagree and @doubts.has(doubt) { return }
   @doubted.extend(touched_by(doubt, @layout))
   @doubts.push(doubt)
 }

@@ -5,6 +5,7 @@ import ./blocks { Block, Blocks, Layout }
 import ./direction { Direction, can_move, group_axes, movable_inputs }
 import ./gate { Bounds, Call, Gate, OutOfBudget, first_outside, is_within }
 import ./judge { Tolerance }
+import ./linearity { retest_linearity }
 import ./pairs { PairId, pairs_among }
 import ./probe { Form, is_kink_seen, is_passed }
 import ./report { PointReport, Report, adds_only_confirmed, is_confirmed, same_findings }
@@ -259,6 +260,10 @@ fn examine<E>(
     edit rng,
     user,
   )
+
+  if not report.layout.has_pairs() or report.verdict() is :agrees | :nonsmooth { return }
+  parts = linear_parts(groups, options.one_by_one)
+  retest_through(edit meter, edit report, site, parts, has_transposed, edit rng, user)
 }
 
 // The proof of these claims follows `meter` through every loop that it's passed to, and only
@@ -320,6 +325,29 @@ fn test_forms_through<E>(
   )
 }
 
+fn retest_through<E>(
+  edit meter: Gate,
+  edit report: PointReport,
+  site: Site,
+  parts: [Direction],
+  has_transposed: Bool,
+  edit rng: Rng,
+  user: fn(Call, [F64], [F64]) -> List<F64> fails E,
+) {
+  claim meter.spent == old meter.spent + gate.call_user.calls.size
+    and meter.budget == old meter.budget
+  claim before gate.call_user(_, position, _, _) { is_within(position, old meter.bounds) }
+  claim before gate.call_user {
+    old meter.spent + gate.call_user.calls.size < old meter.budget
+  }
+
+  claim identical(meter.bounds, old meter.bounds)
+
+  retest_linearity(edit report, site, parts, has_transposed, edit rng, (call, at, vector) => {
+    meter.call(call, at, vector, user)
+  })
+}
+
 // Tests that the forward form is linear, and then checks the transposed form against it.
 fn test_forms<E>(
   edit report: PointReport,
@@ -346,8 +374,10 @@ fn test_forms<E>(
   spoiled.extend(unmeasured.map(entry => entry.output))
   if unmeasured.any(entry => not entry.claimed.is_nan()) { report.doubt(:overflow) }
 
-  parts = if one_by_one { groups.flat_map(group => group.singles()) } else { copy groups }
-  if doubt_forward(site, parts, spoiled, ask) is some(doubt) { report.doubt(doubt) }
+  parts = linear_parts(groups, one_by_one)
+  if doubt_forward(site, parts, output => not spoiled.has(output), ask) is some(doubt) {
+    report.doubt(doubt)
+  }
 
   if has_transposed {
     searched = blamed_places(report)
@@ -355,6 +385,11 @@ fn test_forms<E>(
     unsearched = report.entries.filter(entry => not searched.has((entry.output, entry.input)))
     search_ridges(edit report, site, groups, unsearched, ask)
   }
+}
+
+// The directions that the forward form has to add up over.
+fn linear_parts(groups: [Direction], one_by_one: Bool) -> List<Direction> {
+  if one_by_one { groups.flat_map(group => group.singles()) } else { copy groups }
 }
 
 // Whether a probe has passed the forward form for each output, by each coordinate that can move.

@@ -88,7 +88,7 @@ pub fn search_transposed<E>(
     mismatch.is_gross or not mismatch.outputs.is_empty() or not mismatch.inputs.is_empty()
   has_overflowed = is_unexplained and mismatch.may_overflow
   if not has_overflowed and not (has_differed and report.verdict() == :agrees) { return }
-  if doubt_transposed(site, axes, edit rng, ask) is some(doubt) {
+  if doubt_transposed(site, site.outputs(), axes, edit rng, ask) is some(doubt) {
     report.doubt(doubt)
   } else if has_overflowed {
     report.doubt(:overflow)

@@ -1,7 +1,7 @@
 // Looks at the verdict that each pair of blocks gets.
 import derivcheck { Bounds, Options, Report, Verdict, check, check_forward, check_gradient }
 import ./models {
-  block, check_loss, check_uv, lines_of, loss, loss_blocks, loss_gradient, pair_lines,
+  block, check_loss, check_uv, lines_of, loss, loss_blocks, loss_gradient, pair_lines, weighted,
   weights_and_bias,
 }
 
@@ -99,4 +99,51 @@ test "a form that isn't linear leaves the pairs of that output in doubt" {
   )
 
   expect pair_lines(found) == ["forward dv/dp is inconclusive", "forward dv/dq is inconclusive"]
+}
+
+test "so does a second output that isn't linear, though only the first is needed for the point" {
+  // A lone coordinate is only probed along its unit vector.
+  found = check_forward(
+    x => [x[0], x[0], x[0]],
+    (_, v) => [v[0] * v[0], v[0], v[0].abs()],
+    [[1.0]],
+    Options {
+      outputs: [block("u", 1), block("v", 1), block("w", 1)],
+      one_by_one: each(false, true),
+    },
+  )
+
+  expect verdicts(found) == [:inconclusive, :agrees, :inconclusive]
+  expect found.points[0].doubts == [:not_linear(0), :not_linear(2)]
+}
+
+test "a NaN entry doesn't keep the other pairs of its output from being tested for linearity" {
+  is_linear = each(true, false)
+  found = check_forward(
+    x => [x[0] + x[1]],
+    (_, v) => [weighted(v[..1], _ => F64.nan()) + if is_linear { v[1] } else { v[1] * v[1] }],
+    [[1.0, 2.0]],
+    Options { inputs: [block("a", 1), block("b", 1)] },
+  )
+
+  expect verdicts(found) == [:wrong, if is_linear { :agrees } else { :inconclusive }]
+}
+
+test "nor does a slip keep the rest of the transposed form from it" {
+  (is_linear, slip) = (each(true, false), each(-1.0, F64.nan()))
+  found = check(
+    x => [x[0], 2.0 * x[0], x[1]],
+    (_, v) => [v[0], 2.0 * v[0], v[1]],
+    (_, w) => {
+      // The second term overwrites the first.
+      first = if is_linear or w[1] == 0.0 { w[0] + 2.0 * w[1] } else { 2.0 * w[1] }
+      [first, weighted(w[2..], _ => slip)]
+    },
+    [[1.0, 2.0]],
+    Options { inputs: [block("a", 1), block("b", 1)], outputs: [block("u", 1), block("v", 2)] },
+  )
+
+  expect found.points[0].pair(:transposed, "v", "b")?.verdict == :wrong
+  expect found.points[0].pair(:transposed, "u", "a")?.verdict
+    == if is_linear { :agrees } else { :inconclusive }
 }
