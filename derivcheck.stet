@@ -4,6 +4,7 @@ pub module
 
 import ./checker/agreement
 import ./checker/blocks
+import ./checker/causes
 import ./checker/gate
 import ./checker/judge
 import ./checker/ladder
@@ -23,6 +24,7 @@ pub type Report = report.Report
 pub type PointReport = report.PointReport
 pub type Verdict = report.Verdict
 pub type Pair = pairs.Pair
+pub type Cause = causes.Cause
 pub type Entry = report.Entry
 pub type Form = probe.Form
 pub type Slip = slips.Slip

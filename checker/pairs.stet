@@ -1,7 +1,10 @@
 // A pair is an output block and an input block, in one form. Each gets its own verdict at a point.
 import ./blocks { Layout }
+import ./causes { Cause }
+import ./direction { Direction }
 import ./probe { Form }
 import ./report { Doubt, Verdict }
+import ./site { Site }
 
 // The blocks are given by their numbers.
 pub data PairId { form: Form, output_block: Size, input_block: Size }
@@ -14,6 +17,7 @@ pub data Pair {
   verdict: Verdict,
   count: Size,          // How many of the point's entries are in it.
   may_have_more: Bool,  // A doubt could touch it.
+  cause: Cause?,        // One slip that fits all of it.
 }
 
 pub fn pair_of(layout: Layout, form: Form, output: Size, input: Size) -> PairId {
@@ -22,6 +26,15 @@ pub fn pair_of(layout: Layout, form: Form, output: Size, input: Size) -> PairId 
     output_block: layout.outputs.holding(output),
     input_block: layout.inputs.holding(input),
   }
+}
+
+// The part of each group that's in the pair's input block.
+pub fn PairId.parts_of(self, groups: [Direction], layout: Layout) -> List<Direction> {
+  groups.filter_map(group => group.only(input => layout.inputs.holding(input) == @input_block))
+}
+
+pub fn PairId.outputs_of(self, site: Site, layout: Layout) -> List<Size> {
+  layout.outputs.members(@output_block, site.values.size)
 }
 
 // In order of form, output block and input block.

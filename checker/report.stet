@@ -1,5 +1,6 @@
 // What a check found.
 import ./blocks { Layout }
+import ./causes { Cause }
 import ./judge { Break }
 import ./ladder { Slope }
 import ./pairs { Pair, PairId, pair_of, touched_by }
@@ -54,6 +55,7 @@ pub type PointReport {
   internal readonly layout: Layout,
   counts: Map<PairId, Int> = Map(),  // How many entries were found in each pair that has any.
   doubted: Set<PairId> = Set(),
+  causes: Map<PairId, Cause> = Map(),
   // The widest so far. It becomes the kink as soon as an entry that it excuses would be blamed.
   ridge: Ridge? = none,
 }
@@ -230,6 +232,8 @@ internal fn PointReport.doubt(edit self, take doubt: Doubt) {
   @doubts.push(doubt)
 }
 
+internal fn PointReport.explain(edit self, id: PairId, cause: Cause) { @causes[id] = cause }
+
 // Gives these pairs their verdicts, at a point that was finished.
 internal fn PointReport.judge_pairs(edit self, ids: [PairId]) {
   if @kink is none { @pairs = ids.map(id => @judged(id)) }
@@ -244,6 +248,7 @@ fn PointReport.judged(self, id: PairId) -> Pair {
     verdict: if count > 0 { :wrong } else if is_doubted { :inconclusive } else { :agrees },
     count,
     may_have_more: is_doubted,
+    cause: @causes.get(id),
   }
 }
 

@@ -2,6 +2,7 @@
 import random { Rng }
 import ./agreement { doubt_forward }
 import ./blocks { Block, Blocks, Layout }
+import ./causes { find_causes }
 import ./direction { Direction, can_move, group_axes, movable_inputs }
 import ./gate { Bounds, Call, Gate, OutOfBudget, first_outside, is_within }
 import ./judge { Tolerance }
@@ -264,6 +265,7 @@ fn examine<E>(
   if not report.layout.has_pairs() or report.verdict() is :agrees | :nonsmooth { return }
   parts = linear_parts(groups, options.one_by_one)
   retest_through(edit meter, edit report, site, parts, has_transposed, edit rng, user)
+  find_causes_through(edit meter, edit report, site, groups, edit rng, user)
 }
 
 // The proof of these claims follows `meter` through every loop that it's passed to, and only
@@ -344,6 +346,28 @@ fn retest_through<E>(
   claim identical(meter.bounds, old meter.bounds)
 
   retest_linearity(edit report, site, parts, has_transposed, edit rng, (call, at, vector) => {
+    meter.call(call, at, vector, user)
+  })
+}
+
+fn find_causes_through<E>(
+  edit meter: Gate,
+  edit report: PointReport,
+  site: Site,
+  groups: [Direction],
+  edit rng: Rng,
+  user: fn(Call, [F64], [F64]) -> List<F64> fails E,
+) {
+  claim meter.spent == old meter.spent + gate.call_user.calls.size
+    and meter.budget == old meter.budget
+  claim before gate.call_user(_, position, _, _) { is_within(position, old meter.bounds) }
+  claim before gate.call_user {
+    old meter.spent + gate.call_user.calls.size < old meter.budget
+  }
+
+  claim identical(meter.bounds, old meter.bounds)
+
+  find_causes(edit report, site, groups, edit rng, (call, at, vector) => {
     meter.call(call, at, vector, user)
   })
 }

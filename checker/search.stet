@@ -265,7 +265,7 @@ fn is_explained(claimed: F64, slope: Slope, shares: [Share], tolerance: Toleranc
 }
 
 // Probes each direction, or marks the point and returns none at the first kink.
-fn try_all<E>(
+pub fn try_all<E>(
   edit report: PointReport,
   site: Site,
   directions: [Direction],

@@ -143,7 +143,7 @@ fn factor_slip(entry: Entry, evidence: Evidence) -> Slip? {
 const familiar_constants = [pi, tau, 180.0 / pi, 2.0.sqrt(), 2.0.ln(), 10.0.ln()]
 
 // Returns the ratio exactly, if it or its reciprocal is a whole number or a common constant.
-fn familiar_factor(ratio: Slope) -> F64? {
+pub fn familiar_factor(ratio: Slope) -> F64? {
   size = ratio.value.abs()
   whole = max(size, 1.0 / size).round()
 
@@ -159,7 +159,7 @@ fn familiar_factor(ratio: Slope) -> F64? {
 }
 
 // Allows for rounding in the claimed entries.
-const guess_margin = 1e-9
+pub const guess_margin = 1e-9
 
 fn admits(slope: Slope, x: F64) -> Bool {
   x.is_near(slope.value, slope.error + guess_margin * slope.value.abs())

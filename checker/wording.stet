@@ -1,5 +1,6 @@
 // Puts a report into words.
 import ./blocks { Layout }
+import ./causes { Cause }
 import ./ladder { Slope }
 import ./pairs { Pair }
 import ./report { Doubt, Entry, Kink, Report }
@@ -38,8 +39,18 @@ fn in_order(entries: [Entry]) -> List<Entry> {
 fn describe_pair(pair: Pair) -> Text {
   start = "{pair.form} d{pair.outputs}/d{pair.inputs} is {pair.verdict}"
   if pair.verdict != :wrong { return start }
+  if pair.cause is some(cause) { return "{start} throughout: {describe_cause(cause, pair)}" }
   at_least = if pair.may_have_more { "at least " } else { "" }
   "{start} in {at_least}{Int(pair.count).with_noun("entry", "entries")}"
+}
+
+fn describe_cause(cause: Cause, pair: Pair) -> Text {
+  match cause {
+    :never_filled_in => "never filled in?"
+    :wrong_sign => "wrong sign?"
+    :missing_factor(factor) => "missing a factor of {number(factor)}?"
+    :omitted_multiple(multiple) => "omitted a term worth {number(multiple)} times {pair.inputs}?"
+  }
 }
 
 fn describe_entry(entry: Entry, layout: Layout) -> Text {

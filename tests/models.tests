@@ -75,6 +75,32 @@ pub fn weighted(weights: [F64], term: fn(Int) -> F64) -> F64 {
   sum
 }
 
+// A model of `size` cells, whose output i is x[i]³ + sin(x[i + 1]), around a ring. `claimed` is
+// given each form, and the output, the input and the exact slope of each entry that isn't zero.
+pub fn check_ring(
+  size: Size,
+  options: Options,
+  claimed: readonly fn(Form, Int, Int, F64) -> F64,
+) -> Report {
+  check(
+    x => List.filled_by(size, i => x[i].powi(3) + x[(i + 1) % size].sin()),
+    (x, v) => List.filled_by(size, i => {
+      next = (i + 1) % size
+      weighted([v[i], v[next]], k => {
+        claimed(:forward, i, [i, next][k], [3.0 * x[i] * x[i], x[next].cos()][k])
+      })
+    }),
+    (x, w) => List.filled_by(size, i => {
+      last = (i + size - 1) % size
+      weighted([w[i], w[last]], k => {
+        claimed(:transposed, [i, last][k], i, [3.0 * x[i] * x[i], x[i].cos()][k])
+      })
+    }),
+    [List.filled_by(size, i => 0.3 + F64(i) / F64(size))],
+    options,
+  )
+}
+
 pub data Called {}
 
 // Checks a function that has one output, and that fails if it's called more than `allowed` times.

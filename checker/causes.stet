@@ -1,0 +1,149 @@
+// Looks for one slip behind all the entries of a pair. The entries suggest it, and a probe of the
+// whole input block has to bear it out.
+import random { Rng }
+import ./agreement { dot }
+import ./direction { Direction }
+import ./fit { Expected, transposed_misfits }
+import ./judge { Tolerance }
+import ./ladder { Slope }
+import ./pairs { PairId, pair_of }
+import ./probe { Form, Probe, Trial }
+import ./report { Entry, PointReport }
+import ./search { try_all }
+import ./site { Ask, Site }
+import ./slips { familiar_factor, guess_margin }
+
+pub type Cause =
+  | never_filled_in  // Every claim is zero.
+  | wrong_sign
+  | missing_factor(F64)    // Each entry would be right if it were multiplied by this.
+  | omitted_multiple(F64)  // Each would be right if this times its own coordinate were added.
+
+// A cause that fits the entries, and how far its number may be off.
+data Guess { cause: Cause, error: F64 = 0.0 }
+
+// A pattern only counts if it's measured to this part of its size.
+const roughest = 1e-2
+
+pub fn find_causes<E>(
+  edit report: PointReport,
+  site: Site,
+  groups: [Direction],
+  edit rng: Rng,
+  ask: Ask<E>,
+) {
+  layout = copy report.layout
+  by_pair = report.entries.group_by(entry => pair_of(layout, entry.form, entry.output, entry.input))
+  for id, entries in by_pair {
+    if entries.size < 2 { continue }
+    guesses = guesses_for(entries, site.point)
+    if guesses.is_empty() { continue }
+
+    // Each group keeps its own steps, since those of another could pass right over its slopes.
+    parts = id.parts_of(groups, layout)
+    probes = try_all(edit report, site, parts, id.outputs_of(site, layout), ask) else return
+    if first_fit(guesses, id.form, probes, site, edit rng, ask) is some(cause) {
+      report.explain(id, cause)
+    }
+  }
+}
+
+// The causes that fit all these entries, in the order in which they're to be tried.
+fn guesses_for(entries: [Entry], point: [F64]) -> List<Guess> {
+  var guesses = List<Guess>()
+  if not entries.all(entry => entry.claimed.is_finite()) { return guesses }
+  if entries.all(entry => entry.claimed == 0.0) { guesses.push(Guess { cause: :never_filled_in }) }
+
+  if common_ratio(entries, entry => (entry.measured.value, entry.claimed)) is some(factor) {
+    if factor.value.is_near(-1.0, factor.error) {
+      guesses.push(Guess { cause: :wrong_sign })
+    } else if factor.error <= roughest * (factor.value - 1.0).abs() {
+      guesses.push(Guess { cause: :missing_factor(tidied(factor)), error: factor.error })
+    }
+  }
+
+  if common_ratio(entries, entry => (entry.measured.value - entry.claimed, point[entry.input]))
+      is some(multiple) {
+    guesses.push(Guess { cause: :omitted_multiple(tidied(multiple)), error: multiple.error })
+  }
+
+  guesses
+}
+
+fn tidied(ratio: Slope) -> F64 { familiar_factor(ratio) else ratio.value }
+
+// The one number that each entry's fraction could be, if it's clearly not zero. A numerator has the
+// error of the entry's measurement, and a denominator is exact.
+fn common_ratio(entries: [Entry], fraction: fn(Entry) -> (F64, F64)) -> Slope? {
+  var low = -F64.infinity(), high = F64.infinity()
+  for entry in entries {
+    (above, below) = fraction(entry)
+    error = entry.measured.error + guess_margin * max(entry.measured.value.abs(), above.abs())
+    if below != 0.0 {
+      low = max(low, above / below - error / below.abs())
+      high = min(high, above / below + error / below.abs())
+    } else if above.abs() > error {
+      return none
+    }
+  }
+
+  (value, error) = ((low + high) / 2.0, (high - low) / 2.0)
+  is_clear = value.is_finite() and 0.0 <= error < roughest * value.abs()
+  if is_clear { Slope { value, error, step: 0.0 } } else { none }
+}
+
+fn first_fit<E>(
+  guesses: [Guess],
+  form: Form,
+  probes: [Probe],
+  site: Site,
+  edit rng: Rng,
+  ask: Ask<E>,
+) -> Cause? {
+  for guess in guesses {
+    if probes.all(found => fits(guess, form, found, site, edit rng, ask)) { return guess.cause }
+  }
+
+  none
+}
+
+// Whether the form claims what the guess says it would, for every output of a probe. The probe's
+// own claims are those of the forward form.
+fn fits<E>(guess: Guess, form: Form, found: Probe, site: Site, edit rng: Rng, ask: Ask<E>) -> Bool {
+  direction = found.direction
+  (moved, _) = dot(direction.vector(site.point.size), site.point)
+  absolute = site.tolerance.absolute * direction.least_component()
+  expected = found.trials.map(trial => {
+    expected_of(guess, trial, moved, Tolerance { ..site.tolerance, absolute })
+  })
+
+  match form {
+    :forward => every i, trial in found.trials { expected[i].is_met_by(trial.claimed) }
+    :transposed => transposed_misfits(site, direction, expected, 1, edit rng, ask).is_empty()
+  }
+}
+
+// `moved` is the product of the probe's direction and the point.
+fn expected_of(guess: Guess, trial: Trial, moved: F64, tolerance: Tolerance) -> Expected {
+  output = trial.output
+  (factor, term) = match guess.cause {
+    :never_filled_in => return Expected { output, value: 0.0, error: 0.0, leeway: 1.0 }
+    :wrong_sign => (-1.0, 0.0)
+    :missing_factor(factor) => (factor, 0.0)
+    :omitted_multiple(multiple) => (1.0, multiple * moved)
+  }
+
+  // The slope is `factor` times the claim, plus `term`.
+  slope = trial.finding.slope() else return Expected.unknown(output)
+  value = (slope.value - term) / factor
+  (basis, pattern) = if guess.cause is :omitted_multiple(_) {
+    (moved, term.abs())
+  } else {
+    (value, min(slope.value.abs(), (slope.value - value).abs()))
+  }
+
+  rounding = guess_margin * max(slope.value.abs(), term.abs())
+  error = slope.error + guess.error * basis.abs() + rounding
+  leeway = roughest * pattern + tolerance.relative * slope.value.abs() + tolerance.absolute
+  Expected { output, value, error: error / factor.abs(), leeway: leeway / factor.abs() }
+}
