@@ -57,9 +57,16 @@ fn Blocks.label(self, index: Size, unnamed: Str) -> Text {
 const unnamed_input = "x"
 const unnamed_output = "f"
 
-pub data Layout { inputs: Blocks, outputs: Blocks }
+pub type Limit = Size where it >= 1
 
-pub fn Layout.has_pairs(self) -> Bool { @inputs.are_named() or @outputs.are_named() }
+// `limit` is the most entries to report for each pair of an output block and an input block.
+pub data Layout { inputs: Blocks, outputs: Blocks, limit: Limit? = none }
+
+pub fn Layout.has_pairs(self) -> Bool {
+  @inputs.are_named() or @outputs.are_named() or @limit is not none
+}
+
+pub fn Layout.reaches_limit(self, count: Int) -> Bool { @limit is some(limit) and count >= limit }
 
 pub fn Layout.input_name(self, block: Size) -> Text { @inputs.name(block, unnamed_input) }
 

@@ -35,7 +35,7 @@ pub fn find_causes<E>(
   layout = copy report.layout
   by_pair = report.entries.group_by(entry => pair_of(layout, entry.form, entry.output, entry.input))
   for id, entries in by_pair {
-    if entries.size < 2 { continue }
+    if entries.size < 2 or layout.limit == 1 { continue }
     guesses = guesses_for(entries, site.point)
     if guesses.is_empty() { continue }
 

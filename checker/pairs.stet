@@ -16,7 +16,7 @@ pub data Pair {
   inputs: Text,
   verdict: Verdict,
   count: Size,          // How many of the point's entries are in it.
-  may_have_more: Bool,  // A doubt could touch it.
+  may_have_more: Bool,  // It reached the limit, or a doubt could touch it.
   cause: Cause?,        // One slip that fits all of it.
 }
 

@@ -109,6 +109,10 @@ pub fn PointReport.pair(self, form: Form, outputs: Str, inputs: Str) -> read Pai
 // Whether the pair has an entry, or a doubt could touch it.
 internal fn PointReport.faults(self, id: PairId) -> Bool { @counts.has(id) or @doubted.has(id) }
 
+internal fn PointReport.is_full(self, id: PairId) -> Bool {
+  @counts.get(id) is some(count) and @layout.reaches_limit(count)
+}
+
 internal fn PointReport.unmeasured(self) -> List<Unmeasured> {
   @doubts.filter_map(doubt => if doubt is :unmeasured(entry) { entry } else { none })
 }
@@ -234,6 +238,22 @@ internal fn PointReport.doubt(edit self, take doubt: Doubt) {
 
 internal fn PointReport.explain(edit self, id: PairId, cause: Cause) { @causes[id] = cause }
 
+// Drops the entries that are beyond the limit. Until then a tie can excuse them, as it would with
+// no limit, and they can rule out a cause.
+internal fn PointReport.keep_to_limit(edit self) {
+  limit = @layout.limit else return
+  var kept = List<Entry>(), counts = Map<PairId, Int>()
+  for entry in @entries {
+    id = pair_of(@layout, entry.form, entry.output, entry.input)
+    if (counts.get(id) else 0) < limit {
+      kept.push(entry)
+      counts.increment(id)
+    }
+  }
+
+  (@entries, @counts) = (kept, counts)
+}
+
 // Gives these pairs their verdicts, at a point that was finished.
 internal fn PointReport.judge_pairs(edit self, ids: [PairId]) {
   if @kink is none { @pairs = ids.map(id => @judged(id)) }
@@ -247,7 +267,7 @@ fn PointReport.judged(self, id: PairId) -> Pair {
     inputs: @layout.input_name(id.input_block),
     verdict: if count > 0 { :wrong } else if is_doubted { :inconclusive } else { :agrees },
     count,
-    may_have_more: is_doubted,
+    may_have_more: is_doubted or @is_full(id),
     cause: @causes.get(id),
   }
 }

@@ -1,7 +1,7 @@
 // Runs a whole check: it tests what it was given, and then examines each point in turn.
 import random { Rng }
 import ./agreement { doubt_forward }
-import ./blocks { Block, Blocks, Layout }
+import ./blocks { Block, Blocks, Layout, Limit }
 import ./causes { find_causes }
 import ./direction { Direction, can_move, group_axes, movable_inputs }
 import ./gate { Bounds, Call, Gate, OutOfBudget, first_outside, is_within }
@@ -34,6 +34,8 @@ pub data Options {
   inputs: List<Block> = [],
   // The same for the outputs, which are otherwise `f`.
   outputs: List<Block> = [],
+  // The most entries to report at a point, for each pair of an output block and an input block.
+  entries_per_pair: Size? = none,
 }
 
 // A check that can't be made as it was asked for. Points and coordinates are counted from 0.
@@ -47,6 +49,7 @@ pub type BadInput =
   | empty_block(Text)
   | inputs_size(Size)   // The input blocks don't add up to this point's coordinates.
   | outputs_size(Size)  // The output blocks don't add up to the function's outputs at this point.
+  | zero_limit          // `entries_per_pair` is 0.
 
 BadInput is Shown {
   fn text(self) -> Text {
@@ -60,6 +63,7 @@ BadInput is Shown {
       :empty_block(name) => "the block {name} has a size of 0"
       :inputs_size(point) => "the input blocks don't add up to the coordinates of point {point}"
       :outputs_size(point) => "the output blocks don't add up to the outputs at point {point}"
+      :zero_limit => "`entries_per_pair` has to be at least 1"
     }
   }
 }
@@ -168,6 +172,8 @@ fn check_point<E>(
     is_cut_short = true
   }
 
+  report.keep_to_limit()
+
   // The gate is asked as well, so that a helper that caught its failure couldn't hide it.
   if is_cut_short or meter.has_run_out {
     report.cut_short()
@@ -206,7 +212,8 @@ fn layout_for(points: [List<F64>], options: Options) -> Layout {
     fail BadInput.inputs_size(index)
   }
 
-  Layout { inputs, outputs }
+  limit = options.entries_per_pair.map(limit => Limit.of(limit) else fail BadInput.zero_limit)
+  Layout { inputs, outputs, limit }
 }
 
 fn validate_blocks(blocks: [Block]) {

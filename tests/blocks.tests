@@ -97,3 +97,7 @@ test "an input and an output may share a name" {
   options = Options { inputs: [block("x", 5)], outputs: [block("x", 1)] }
   expect check_loss(options, (_, slope) => slope).verdict() == :agrees
 }
+
+test "a limit of 0 is refused before anything is called" {
+  expect refusal_of(0, [weights_and_bias], Options { entries_per_pair: 0 }) == :zero_limit
+}

@@ -14,22 +14,30 @@ test "one slip in all the weights is named, and the bias agrees" {
     (0.0, 0.0, "never filled in?"),
   )
 
-  found = check_loss(Options { ..loss_blocks(), seed: each(0..20) }, (i, slope) => {
-    if i < 4 { factor * slope + term * weights_and_bias[i] } else { slope }
-  })
+  (limit, count) = each((Size.of(2), 2), (none, 4))
+  found = check_loss(
+    Options { ..loss_blocks(), entries_per_pair: limit, seed: each(0..20) },
+    (i, slope) => {
+      if i < 4 { factor * slope + term * weights_and_bias[i] } else { slope }
+    },
+  )
 
   expect pair_lines(found) == ["forward dloss/dw is wrong throughout: {cause}"]
-  expect found.points[0].entries.size == 4
+  expect found.points[0].entries.size == count
   expect found.points[0].pairs.map(pair => (pair.verdict, Int(pair.count)))
-    == [(:wrong, 4), (:agrees, 0)]
+    == [(:wrong, count), (:agrees, 0)]
 }
 
 test "a slip in three of the four weights has no cause" {
-  found = check_loss(Options { ..loss_blocks(), seed: each(0..100) }, (i, slope) => {
-    if i < 3 { -slope } else { slope }
-  })
+  (limit, count) = each((Size.of(2), "at least 2"), (none, "3"))
+  found = check_loss(
+    Options { ..loss_blocks(), entries_per_pair: limit, seed: each(0..100) },
+    (i, slope) => {
+      if i < 3 { -slope } else { slope }
+    },
+  )
 
-  expect pair_lines(found) == ["forward dloss/dw is wrong in 3 entries"]
+  expect pair_lines(found) == ["forward dloss/dw is wrong in {count} entries"]
 }
 
 test "a wrong sign in one transposed pair is named, and the other seven agree" {
