@@ -1,8 +1,9 @@
 // Tests the forward form, J v, against the transposed form, Jᵀ w, without calling the function. If
 // both have the same J, then w · J v equals Jᵀ w · v for any v and w.
 import random { Rng }
+import ./blocks { Limit }
 import ./direction { Axis, Direction, random_size }
-import ./judge { claim_rounding }
+import ./judge { Tolerance, claim_rounding }
 import ./report { Doubt }
 import ./site { Ask, Site }
 
@@ -16,29 +17,49 @@ pub data Mismatch {
   may_overflow: Bool = false,
 }
 
-// Halves w to find the rows, and v to find the columns. If the forms agree, it takes two calls.
-pub fn find_mismatch<E>(site: Site, axes: [Axis], edit rng: Rng, ask: Ask<E>) -> Mismatch {
+// Halves w to find the rows, and v to find the columns. If the forms agree, it takes two calls. It
+// returns none once more than `limit` rows or columns are plainly off.
+pub fn find_mismatch<E>(
+  site: Site,
+  tested: [Size],
+  axes: [Axis],
+  limit: Limit?,
+  edit rng: Rng,
+  ask: Ask<E>,
+) -> Mismatch? {
   var v = site.weights_of(axes), pushed = site.forward(v, ask)
   if not pushed.all(slope => slope.is_finite()) and is_long(axes) {
     v = site.weights_of(axes.map(axis => shortened(axis, axes.size)))
     pushed = site.forward(v, ask)
   }
 
-  w = pushed.map(slope => output_weight(slope, site.tolerance.absolute, edit rng))
+  var w = List.filled(pushed.size, 0.0)
+  for output in tested {
+    w[output] = output_weight(pushed[output], site.tolerance.absolute, edit rng)
+  }
+
   pulled = site.transposed(w, ask)
 
   if imbalance(w, pushed, v, pulled) <= claim_rounding {
     return Mismatch { outputs: [], inputs: [], is_gross: false }
   }
 
-  outputs = failing_alone(site.outputs(), group => {
+  // Two correct forms may differ by the absolute tolerance in an entry, and by rounding in each
+  // row.
+  Tolerance { relative, absolute } = site.tolerance
+  (longest, rounding) =
+    (v.map(weight => weight.abs()).max() else 0.0, claim_rounding * F64(tested.size))
+  outputs = try failing_alone(tested, limit, group => {
     part = keep_only(w, group)
-    imbalance(part, pushed, v, site.transposed(part, ask)) > claim_rounding
+    slack = absolute * w[group[0]].abs() * longest + rounding
+    difference(part, pushed, v, site.transposed(part, ask), relative, slack)
   })
 
-  inputs = failing_alone(axes.map(axis => axis.input), group => {
+  weight = outputs.sum(output => w[output].abs())
+  inputs = try failing_alone(axes.map(axis => axis.input), limit, group => {
     part = keep_only(v, group)
-    imbalance(w, site.forward(part, ask), part, pulled) > claim_rounding
+    slack = absolute * weight * v[group[0]].abs() + rounding
+    difference(w, site.forward(part, ask), part, pulled, relative, slack)
   })
 
   // The weights bring each output's term to about 1, unless its slope is negligible. Then it may be
@@ -61,22 +82,23 @@ fn shortened(axis: Axis, count: Size) -> Axis {
 
 // How a test of linearity failed. A number that isn't finite may only have overflowed, so the test
 // is made again with a vector that's too short for that.
-type Failure = differs | not_finite
+pub type Failure = differs | not_finite
 
 fn failure_of(a: F64, b: F64) -> Failure {
   if a.is_finite() and b.is_finite() { :differs } else { :not_finite }
 }
 
-// Tests that the forward form is linear, in the outputs that `is_tested` picks.
+// Tests that the forward form is linear, as far as `counts` says that a failure in an output does.
 pub fn doubt_forward<E>(
   site: Site,
   parts: [Direction],
-  is_tested: fn(Size) -> Bool,
+  counts: fn(Size, Failure) -> Bool,
   ask: Ask<E>,
 ) -> Doubt? {
   claim if succeeds and result is some(doubt) { doubt is :not_linear(_) | :overflow }
 
-  var failures = find_nonlinear(site, parts, ask).filter((output, _) => is_tested(output))
+  var failures =
+    find_nonlinear(site, parts, ask).filter((output, failure) => counts(output, failure))
   axes = parts.flat_map(part => part.axes)
   if failures.any((_, failure) => failure == :not_finite) and is_long(axes) {
     short = parts.map(part => Direction { axes: part.axes.map(axis => shortened(axis, axes.size)) })
@@ -223,6 +245,24 @@ fn imbalance(w: [F64], pushed: [F64], v: [F64], pulled: [F64], least_size: F64 =
   if size == 0.0 { 0.0 } else { (forward - backward).abs() / size }
 }
 
+// A plain difference in one row or column is more than two correct forms can have. So a correct
+// derivative is never given up on, and takes the same calls with a limit as without.
+type Difference = rounding | slight | plain
+
+fn difference(
+  w: [F64],
+  pushed: [F64],
+  v: [F64],
+  pulled: [F64],
+  relative: F64,
+  slack: F64,
+) -> Difference {
+  share = imbalance(w, pushed, v, pulled)
+  if not (share > claim_rounding) { return :rounding }
+  size = dot(w, pushed).1 + dot(v, pulled).1
+  if size.is_finite() and share <= 2.0 * (relative + slack / size) { :slight } else { :plain }
+}
+
 // Returns the product and the size of its terms. A weight of zero leaves its term out, even a NaN.
 pub fn dot(weights: [F64], slopes: [F64]) -> (F64, F64) {
   var sum = 0.0, size = 0.0
@@ -235,12 +275,20 @@ pub fn dot(weights: [F64], slopes: [F64]) -> (F64, F64) {
   (sum, size)
 }
 
-// Halves each group that fails, and returns the items that fail by themselves.
-fn failing_alone<E>(items: [Size], is_failing: fn([Size]) -> Bool fails E) -> List<Size> {
-  var found = List<Size>(), pending: List<(Int, Int)> = [(0, items.size)]
+// Halves each group that differs, and returns the items that differ by themselves, or none if more
+// than `limit` of them do so plainly.
+fn failing_alone<E>(
+  items: [Size],
+  limit: Limit?,
+  difference_in: fn([Size]) -> Difference fails E,
+) -> List<Size>? {
+  var found = List<Size>(), plain = 0, pending: List<(Int, Int)> = [(0, items.size)]
   while pending.pop() is some((start, end)) {
-    if not is_failing(items[start..end]) { continue }
+    how = difference_in(items[start..end])
+    if how == :rounding { continue }
     if end - start == 1 {
+      if how == :plain { plain += 1 }
+      if limit is some(most) and plain > most { return none }
       found.push(items[start])
     } else {
       middle = (start + end) / 2

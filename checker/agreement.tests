@@ -12,7 +12,9 @@ fn compare(forward: Matrix, transposed: Matrix) -> (Mismatch, Int) {
   site = Site { point, values: List.filled(forward.size, 0.0), tolerance }
   found = find_mismatch(
     site,
+    site.outputs(),
     group_axes(point, [], edit rng)[0].axes,
+    none,
     edit rng,
     (call, _, vector) => {
       calls += 1
@@ -22,7 +24,7 @@ fn compare(forward: Matrix, transposed: Matrix) -> (Mismatch, Int) {
         List.filled_by(point.size, input => dot(vector, transposed.map(row => row[input])).0)
       }
     },
-  )
+  ) else panic("there's no limit")
 
   (found, calls)
 }

@@ -31,9 +31,9 @@ pub fn Blocks.holding_any(self, indices: [Size]) -> List<Size> {
   Set.of(indices.map(index => @holding(index))).into_list()
 }
 
-pub fn Blocks.numbers(self) -> List<Size> {
-  List.filled_by(max(@names.size, 1), block => Size(block))
-}
+pub fn Blocks.count(self) -> Size { max(@names.size, 1) }
+
+pub fn Blocks.numbers(self) -> List<Size> { List.filled_by(@count(), block => Size(block)) }
 
 // The indices in a block, where all the blocks together have `total`.
 pub fn Blocks.members(self, block: Size, total: Size) -> List<Size> {

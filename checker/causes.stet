@@ -41,7 +41,8 @@ pub fn find_causes<E>(
 
     // Each group keeps its own steps, since those of another could pass right over its slopes.
     parts = id.parts_of(groups, layout)
-    probes = try_all(edit report, site, parts, id.outputs_of(site, layout), ask) else return
+    probes =
+      try_all(edit report, site, :forward, parts, id.outputs_of(site, layout), ask) else return
     if first_fit(guesses, id.form, probes, site, edit rng, ask) is some(cause) {
       report.explain(id, cause)
     }

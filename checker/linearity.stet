@@ -1,6 +1,4 @@
-// The tests of linearity leave out what has been blamed, and stop at the first doubt. That's enough
-// for a point's verdict, but not for a pair's. So at a point that doesn't agree, these test the
-// pairs that would agree, apart from the rest.
+// Tests that the forms are linear, since their entries are only read at unit vectors.
 import random { Rng }
 import ./agreement { doubt_forward, doubt_transposed }
 import ./direction { Axis, Direction }
@@ -8,7 +6,28 @@ import ./pairs { PairId }
 import ./report { PointReport, adds_only_confirmed }
 import ./site { Ask, Site }
 
-// `parts` are the directions that the forward form was tested along.
+// The forward form has to add up over `parts`.
+pub fn test_linearity<E>(edit report: PointReport, site: Site, parts: [Direction], ask: Ask<E>) {
+  // An entry that isn't finite spoils its whole output, and has been reported already.
+  var spoiled =
+    Set.of(report.entries.filter(entry => not entry.claimed.is_finite()).map(entry => entry.output))
+  unmeasured = report.unmeasured().filter(entry => not entry.claimed.is_finite())
+  spoiled.extend(unmeasured.map(entry => entry.output))
+  if unmeasured.any(entry => not entry.claimed.is_nan()) { report.doubt(:overflow) }
+
+  // A pair that has reached the limit may have more of those, which weren't looked for.
+  unfinished = Set.of(report.full_pairs().map(id => id.output_block))
+  found = doubt_forward(site, parts, (output, failure) => {
+    is_unfinished = unfinished.has(report.layout.outputs.holding(output))
+    not spoiled.has(output) and not (failure == :not_finite and is_unfinished)
+  }, ask)
+
+  if found is some(doubt) { report.doubt(doubt) }
+}
+
+// The first tests leave out what has been blamed, and stop at the first doubt. That's enough for a
+// point's verdict, but not for a pair's. So this tests the pairs that would agree, apart from the
+// rest.
 pub fn retest_linearity<E>(
   edit report: PointReport,
   site: Site,
@@ -36,7 +55,7 @@ fn retest_forward<E>(edit report: PointReport, site: Site, parts: [Direction], a
 
     if clear.size == all.size and not has_stopped { continue }
     kept = parts.filter_map(part => part.only(input => clear.has(layout.inputs.holding(input))))
-    if doubt_forward(site, kept, output => layout.outputs.holding(output) == output_block, ask)
+    if doubt_forward(site, kept, (output, _) => layout.outputs.holding(output) == output_block, ask)
         is some(doubt) {
       report.doubt(doubt)
     }

@@ -28,6 +28,11 @@ pub fn pair_of(layout: Layout, form: Form, output: Size, input: Size) -> PairId 
   }
 }
 
+// The same two blocks, in the other form.
+pub fn PairId.twin(self) -> PairId {
+  PairId { ..self, form: if @form == :forward { :transposed } else { :forward } }
+}
+
 // The part of each group that's in the pair's input block.
 pub fn PairId.parts_of(self, groups: [Direction], layout: Layout) -> List<Direction> {
   groups.filter_map(group => group.only(input => layout.inputs.holding(input) == @input_block))

@@ -113,6 +113,10 @@ internal fn PointReport.is_full(self, id: PairId) -> Bool {
   @counts.get(id) is some(count) and @layout.reaches_limit(count)
 }
 
+internal fn PointReport.full_pairs(self) -> List<PairId> {
+  @counts.keys().filter(id => @is_full(id))
+}
+
 internal fn PointReport.unmeasured(self) -> List<Unmeasured> {
   @doubts.filter_map(doubt => if doubt is :unmeasured(entry) { entry } else { none })
 }

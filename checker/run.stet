@@ -1,18 +1,20 @@
 // Runs a whole check: it tests what it was given, and then examines each point in turn.
 import random { Rng }
-import ./agreement { doubt_forward }
 import ./blocks { Block, Blocks, Layout, Limit }
-import ./causes { find_causes }
 import ./direction { Direction, can_move, group_axes, movable_inputs }
 import ./gate { Bounds, Call, Gate, OutOfBudget, first_outside, is_within }
 import ./judge { Tolerance }
-import ./linearity { retest_linearity }
 import ./pairs { PairId, pairs_among }
 import ./probe { Form, is_kink_seen, is_passed }
-import ./report { PointReport, Report, adds_only_confirmed, is_confirmed, same_findings }
-import ./search { search_forward, search_ridges }
-import ./site { Ask, Site }
+import ./regions { Region }
+import ./report { PointReport, Report, is_confirmed, same_findings }
+import ./search { search_groups }
+import ./site { Site }
 import ./slips { suggest_slips }
+import ./stages {
+  compare_forms_through, find_causes_through, retest_through, search_alone_through,
+  search_ridges_through, search_through, test_linearity_through,
+}
 import ./transposed { blamed_places, search_transposed }
 
 pub type Margin = F64 where 0.0 <= it <= F64.max_value()
@@ -256,176 +258,90 @@ fn examine<E>(
 
   tolerance = Tolerance { relative: options.tolerance, absolute: options.absolute_tolerance }
   site = Site { point, values, tolerance }
-  search_through(edit meter, edit report, site, groups, options.one_by_one, user)
+  search_through(edit meter, edit report, site, groups, site.outputs(), options.one_by_one, user)
   if report.kink is not none { return }
-  test_forms_through(
-    edit meter,
-    edit report,
-    site,
-    groups,
-    options.one_by_one,
-    has_transposed,
-    edit rng,
-    user,
-  )
+
+  parts = if options.one_by_one { groups.flat_map(group => group.singles()) } else { copy groups }
+  test_linearity_through(edit meter, edit report, site, parts, user)
+  if has_transposed {
+    examine_transposed(edit meter, edit report, site, groups, options.one_by_one, edit rng, user)
+  }
 
   if not report.layout.has_pairs() or report.verdict() is :agrees | :nonsmooth { return }
-  parts = linear_parts(groups, options.one_by_one)
   retest_through(edit meter, edit report, site, parts, has_transposed, edit rng, user)
   find_causes_through(edit meter, edit report, site, groups, edit rng, user)
 }
 
-// The proof of these claims follows `meter` through every loop that it's passed to, and only
-// finishes if there aren't too many and the function has no other claims. So the work at a point is
-// done in two halves, and claims about the report go on `check_point` or `examine`.
-fn search_through<E>(
+// Checks the transposed form against the forward form. Under a limit, a pair in which one form is
+// too far off for that has the other held to the function itself.
+fn examine_transposed<E>(
   edit meter: Gate,
   edit report: PointReport,
   site: Site,
   groups: [Direction],
   one_by_one: Bool,
-  user: fn(Call, [F64], [F64]) -> List<F64> fails E,
-) {
-  proved require report.kink is none
-
-  claim meter.spent == old meter.spent + gate.call_user.calls.size
-    and meter.budget == old meter.budget
-  claim before gate.call_user(_, position, _, _) { is_within(position, old meter.bounds) }
-  claim before gate.call_user {
-    old meter.spent + gate.call_user.calls.size < old meter.budget
-  }
-
-  claim identical(meter.bounds, old meter.bounds)
-
-  search_forward(edit report, site, groups, one_by_one, (call, at, vector) => {
-    meter.call(call, at, vector, user)
-  })
-}
-
-fn test_forms_through<E>(
-  edit meter: Gate,
-  edit report: PointReport,
-  site: Site,
-  groups: [Direction],
-  one_by_one: Bool,
-  has_transposed: Bool,
   edit rng: Rng,
   user: fn(Call, [F64], [F64]) -> List<F64> fails E,
 ) {
-  proved require report.kink is none
-
-  claim meter.spent == old meter.spent + gate.call_user.calls.size
-    and meter.budget == old meter.budget
-  claim before gate.call_user(_, position, _, _) { is_within(position, old meter.bounds) }
-  claim before gate.call_user {
-    old meter.spent + gate.call_user.calls.size < old meter.budget
-  }
-
-  claim identical(meter.bounds, old meter.bounds)
-
-  test_forms(
+  (axes, whole) = (groups.flat_map(group => group.axes), Region.whole(report.layout))
+  searched = blamed_places(report)
+  limit = if one_by_one { none } else { report.layout.limit }
+  given_up = compare_forms_through(
+    edit meter,
     edit report,
     site,
-    groups,
+    axes,
+    [whole],
     one_by_one,
-    has_transposed,
+    limit,
     edit rng,
-    (call, at, vector) => { meter.call(call, at, vector, user) },
+    user,
   )
-}
 
-fn retest_through<E>(
-  edit meter: Gate,
-  edit report: PointReport,
-  site: Site,
-  parts: [Direction],
-  has_transposed: Bool,
-  edit rng: Rng,
-  user: fn(Call, [F64], [F64]) -> List<F64> fails E,
-) {
-  claim meter.spent == old meter.spent + gate.call_user.calls.size
-    and meter.budget == old meter.budget
-  claim before gate.call_user(_, position, _, _) { is_within(position, old meter.bounds) }
-  claim before gate.call_user {
-    old meter.spent + gate.call_user.calls.size < old meter.budget
+  if limit is some(most) {
+    unsettled = given_up.filter_map(region => region.only_pair(:transposed))
+    for id in unsettled {
+      if report.kink is not none { return }
+      search_alone_through(edit meter, edit report, site, groups, id, most, edit rng, user)
+    }
+
+    // What made the forms differ may be too slight for a group's probe, or may not be linear.
+    rest = if report.verdict() == :agrees and not given_up.is_empty() {
+      [whole][..]
+    } else {
+      unsettled
+        .filter(id => not report.is_full(id) and not report.is_full(id.twin()))
+        .map(id => Region.of(id))
+    }
+
+    _ = compare_forms_through(
+      edit meter,
+      edit report,
+      site,
+      axes,
+      rest,
+      one_by_one,
+      none,
+      edit rng,
+      user,
+    )
+
+    // The comparison could have shown a forward slip that a steeper block had hidden.
+    for id in report.full_pairs() {
+      if report.kink is not none { return }
+      if id.form == :forward or report.faults(id.twin()) { continue }
+      (parts, outputs) = (id.parts_of(groups, report.layout), id.outputs_of(site, report.layout))
+      search_through(edit meter, edit report, site, parts, outputs, one_by_one, user)
+    }
   }
 
-  claim identical(meter.bounds, old meter.bounds)
-
-  retest_linearity(edit report, site, parts, has_transposed, edit rng, (call, at, vector) => {
-    meter.call(call, at, vector, user)
-  })
-}
-
-fn find_causes_through<E>(
-  edit meter: Gate,
-  edit report: PointReport,
-  site: Site,
-  groups: [Direction],
-  edit rng: Rng,
-  user: fn(Call, [F64], [F64]) -> List<F64> fails E,
-) {
-  claim meter.spent == old meter.spent + gate.call_user.calls.size
-    and meter.budget == old meter.budget
-  claim before gate.call_user(_, position, _, _) { is_within(position, old meter.bounds) }
-  claim before gate.call_user {
-    old meter.spent + gate.call_user.calls.size < old meter.budget
-  }
-
-  claim identical(meter.bounds, old meter.bounds)
-
-  find_causes(edit report, site, groups, edit rng, (call, at, vector) => {
-    meter.call(call, at, vector, user)
-  })
-}
-
-// Tests that the forward form is linear, and then checks the transposed form against it.
-fn test_forms<E>(
-  edit report: PointReport,
-  site: Site,
-  groups: [Direction],
-  one_by_one: Bool,
-  has_transposed: Bool,
-  edit rng: Rng,
-  ask: Ask<E>,
-) {
-  proved require report.kink is none
-
-  claim if is_kink_seen() { report.kink is not none }
-  claim adds_only_confirmed(report, old report)
-  claim if report.is_clear() { (old report).is_clear() }
-  claim if succeeds and report.is_clear() and has_transposed { search_transposed returned _ }
-
-  axes = groups.flat_map(group => group.axes)
-
-  // An entry that isn't finite spoils its whole output, and has been reported already.
-  var spoiled =
-    Set.of(report.entries.filter(entry => not entry.claimed.is_finite()).map(entry => entry.output))
-  unmeasured = report.unmeasured().filter(entry => not entry.claimed.is_finite())
-  spoiled.extend(unmeasured.map(entry => entry.output))
-  if unmeasured.any(entry => not entry.claimed.is_nan()) { report.doubt(:overflow) }
-
-  parts = linear_parts(groups, one_by_one)
-  if doubt_forward(site, parts, output => not spoiled.has(output), ask) is some(doubt) {
-    report.doubt(doubt)
-  }
-
-  if has_transposed {
-    searched = blamed_places(report)
-    search_transposed(edit report, site, axes, one_by_one, edit rng, ask)
-    unsearched = report.entries.filter(entry => not searched.has((entry.output, entry.input)))
-    search_ridges(edit report, site, groups, unsearched, ask)
-  }
-}
-
-// The directions that the forward form has to add up over.
-fn linear_parts(groups: [Direction], one_by_one: Bool) -> List<Direction> {
-  if one_by_one { groups.flat_map(group => group.singles()) } else { copy groups }
+  unsearched = report.entries.filter(entry => not searched.has((entry.output, entry.input)))
+  search_ridges_through(edit meter, edit report, site, groups, unsearched, user)
 }
 
 // Whether a probe has passed the forward form for each output, by each coordinate that can move.
 spec fn is_all_passed(point: [F64], bounds: [Bounds]) -> Bool {
-  any search_forward(_, site) returned _ {
+  any search_groups(_, site) returned _ {
     every input, x in point {
       every output in 0..site.values.size {
         if can_move(x, bounds, input) { is_passed(input, output) }

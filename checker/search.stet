@@ -1,18 +1,37 @@
-// Finds the wrong entries of the forward derivative. It probes many coordinates at once, and halves
+// Finds the wrong entries of a derivative. It probes many coordinates at once, and halves
 // any group that doesn't match until single coordinates are left.
 import ./direction { Direction, covers }
 import ./judge { Finding, Tolerance }
 import ./ladder { Slope }
-import ./probe { Probe, Trial, is_kink_seen, is_passed, probe }
+import ./pairs { pairs_among }
+import ./probe { Form, Probe, Trial, is_kink_seen, is_passed, probe }
 import ./report { Entry, Kink, PointReport, adds_no_suspect, adds_only_confirmed, confirms }
 import ./ridge { widest_ridge }
 import ./site { Ask, Site }
 
+// What a search tests: the forward form, or some rows of the transposed form. A row has an input
+// and a claim for each entry that isn't zero.
+pub type Claims = forward | rows(Map<Size, List<(Size, F64)>>)
+
+pub fn Claims.rows_of<E>(site: Site, outputs: [Size], ask: Ask<E>) -> Claims {
+  var rows = Map<Size, List<(Size, F64)>>()
+  for output in outputs {
+    edit row = rows.get_or_insert(output, [])
+    for input, claimed in site.row(output, ask) {
+      if claimed != 0.0 { row.push((input, claimed)) }
+    }
+  }
+
+  :rows(rows)
+}
+
 // Findings go straight into the report, so that they're not lost if the budget runs out.
-pub fn search_forward<E>(
+pub fn search_groups<E>(
   edit report: PointReport,
   site: Site,
+  claims: Claims,
   groups: [Direction],
+  outputs: [Size],
   one_by_one: Bool,
   ask: Ask<E>,
 ) {
@@ -29,7 +48,7 @@ pub fn search_forward<E>(
   }
 
   var pending = List<Probe>()
-  var latest = try_all(edit report, site, groups, site.outputs(), ask) else return
+  var latest = try_all(edit report, site, claims, groups, outputs, ask) else return
   if one_by_one {
     latest = try_singly(edit report, site, latest, ask) else return
   }
@@ -53,11 +72,25 @@ pub fn search_forward<E>(
 
     // Going deep first confirms some entries early, even if there's no budget to find them all.
     parent = pending.pop() else return
-    outputs = suspects(parent)
-    latest = try_all(edit report, site, parent.direction.halves(), outputs, ask) else return
+    if is_past_limit(report, claims.form(), parent) {
+      latest = []
+      continue
+    }
+
+    latest = try_all(edit report, site, claims, parent.direction.halves(), suspects(parent), ask)
+      else return
     compare_with_parts(edit report, site, parent, parent.trials.filter(is_suspect), latest)
     if report.kink is not none { return }
   }
+}
+
+// Whether every pair in which the group could have a wrong entry has all the entries that it needs.
+fn is_past_limit(report: PointReport, form: Form, group: Probe) -> Bool {
+  layout = report.layout
+  if layout.limit is none { return false }
+  input_blocks = layout.inputs.holding_any(group.direction.inputs())
+  pairs_among([form], layout.outputs.holding_any(suspects(group)), input_blocks)
+    .all(id => report.is_full(id))
 }
 
 // Records what the lone coordinates showed, and keeps the groups that need halving.
@@ -142,7 +175,7 @@ fn try_singly<E>(
       continue
     }
 
-    parts = try try_all(edit report, site, group.direction.singles(), site.outputs(), ask)
+    parts = try try_all(edit report, site, :forward, group.direction.singles(), site.outputs(), ask)
     compare_with_parts(edit report, site, group, group.trials, parts)
     if report.kink is not none { return none }
     probes.append(parts)
@@ -268,6 +301,7 @@ fn is_explained(claimed: F64, slope: Slope, shares: [Share], tolerance: Toleranc
 pub fn try_all<E>(
   edit report: PointReport,
   site: Site,
+  claims: Claims,
   directions: [Direction],
   outputs: [Size],
   ask: Ask<E>,
@@ -297,7 +331,7 @@ pub fn try_all<E>(
       if covers(directions[..done], input) and outputs.has(output) { tries(probes, input, output) }
     }
 
-    found = probe_forward(site, direction, outputs, ask)
+    found = probe(site, direction, claims.trials(site, direction, outputs, ask), ask)
     if kink_in(found) is some(kink) {
       locate_kink(edit report, site, direction, kink, ask)
       return none
@@ -329,13 +363,33 @@ fn locate_kink<E>(
 }
 
 fn probe_forward<E>(site: Site, direction: Direction, outputs: [Size], ask: Ask<E>) -> Probe {
-  claims = site.forward(direction.vector(site.point.size), ask)
-  probe(
-    site,
-    direction,
-    outputs.map(output => Trial { form: :forward, output, claimed: claims[output] }),
-    ask,
-  )
+  probe(site, direction, Claims.forward.trials(site, direction, outputs, ask), ask)
+}
+
+fn Claims.form(self) -> Form {
+  if self is :forward { :forward } else { :transposed }
+}
+
+fn Claims.trials<E>(
+  self,
+  site: Site,
+  direction: Direction,
+  outputs: [Size],
+  ask: Ask<E>,
+) -> List<Trial> {
+  v = direction.vector(site.point.size)
+  match self {
+    :forward => {
+      slopes = site.forward(v, ask)
+      outputs.map(output => Trial { form: :forward, output, claimed: slopes[output] })
+    }
+    :rows(rows) => outputs.map(output => {
+      // A coordinate that doesn't move is left out, even if its claim is NaN.
+      claimed =
+        rows[output].sum(((input, entry)) => if v[input] == 0.0 { 0.0 } else { v[input] * entry })
+      Trial { form: :transposed, output, claimed }
+    })
+  }
 }
 
 // A group is halved even for a difference that's within the tolerance, since a small entry can be

@@ -36,6 +36,20 @@ pub fn Site.transposed<E>(self, vector: [F64], ask: Ask<E>) -> List<F64> {
   )
 }
 
+// The transposed form's entries for one output.
+pub fn Site.row<E>(self, output: Size, ask: Ask<E>) -> List<F64> {
+  @transposed(unit_vector(@values.size, output), ask)
+}
+
+// The forward form's entries for one input.
+pub fn Site.column<E>(self, input: Size, ask: Ask<E>) -> List<F64> {
+  @forward(unit_vector(@point.size, input), ask)
+}
+
+fn unit_vector(size: Size, index: Size) -> List<F64> {
+  List.filled_by(size, i => if i == index { 1.0 } else { 0.0 })
+}
+
 pub fn Site.outputs(self) -> List<Size> {
   claim every output: Size { result.has(output) == (output < @values.size) }
 

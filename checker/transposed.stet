@@ -3,8 +3,11 @@
 // between them.
 import random { Rng }
 import ./agreement { doubt_transposed, find_mismatch }
+import ./blocks { Limit }
 import ./direction { Axis, Direction }
-import ./probe { Trial, is_kink_seen, probe }
+import ./pairs { pair_of }
+import ./probe { Form, Trial, is_kink_seen, probe }
+import ./regions { Region }
 import ./report { PointReport, adds_only_confirmed }
 import ./search { kink_in }
 import ./site { Ask, Site }
@@ -16,22 +19,32 @@ pub fn blamed_places(report: PointReport) -> Set<(Size, Size)> {
   Set.of(report.entries.map(entry => (entry.output, entry.input)))
 }
 
+// `axes` are the region's. It gives up, and returns false with nothing recorded, if the `limit` may
+// have stopped the forward form's search there, or if the forms differ in too many places.
 pub fn search_transposed<E>(
   edit report: PointReport,
   site: Site,
+  region: Region,
   axes: [Axis],
   one_by_one: Bool,
+  limit: Limit?,
   edit rng: Rng,
   ask: Ask<E>,
-) {
+) -> Bool {
   proved require report.kink is none
 
   claim if is_kink_seen() { report.kink is not none }
   claim adds_only_confirmed(report, old report)
   claim if report.is_clear() { (old report).is_clear() and has_every_probe_passed() }
 
-  mismatch = find_mismatch(site, axes, edit rng, ask)
+  if limit is not none and report.full_pairs().any(id => id.form == :forward and region.has(id)) {
+    return false
+  }
+
+  tested = region.outputs_of(site, report.layout)
+  mismatch = find_mismatch(site, tested, axes, limit, edit rng, ask) else return false
   blamed = blamed_places(report)
+    .filter(((output, input)) => region.has(pair_of(report.layout, :forward, output, input)))
   var outputs = Set.of(mismatch.outputs), inputs = Set.of(mismatch.inputs)
   for (output, input) in blamed {
     outputs.add(output)
@@ -40,7 +53,7 @@ pub fn search_transposed<E>(
 
   // The products add up all the entries, so a slight one can hide there as it can in a group.
   if one_by_one {
-    outputs.extend(site.outputs())
+    outputs.extend(tested)
     inputs.extend(axes.map(axis => axis.input))
   }
 
@@ -52,7 +65,7 @@ pub fn search_transposed<E>(
   margin = site.tolerance.relative / 100.0
   var trials = Map<Size, List<Trial>>(), has_disagreement = false
   for output in outputs {
-    row = site.transposed(unit_vector(site.values.size, output), ask)
+    row = site.row(output, ask)
     for input in inputs {
       place = (output, input)
       (claimed, other) = (row[input], forward.get(place) else 0.0)
@@ -60,10 +73,13 @@ pub fn search_transposed<E>(
       if is_same and not blamed.has(place) { continue }
       has_disagreement = has_disagreement or not is_same
 
-      edit column = trials.get_or_insert(input, [])
-      column.push(Trial { form: :transposed, output, claimed })
-      if not judged.has(place) {
-        column.push(Trial { form: :forward, output, claimed: other })
+      for trial in [
+        Trial { form: :transposed, output, claimed },
+        Trial { form: :forward, output, claimed: other },
+      ] {
+        if not judged.has((trial.form, output, input)) {
+          trials.get_or_insert(input, []).push(trial)
+        }
       }
     }
   }
@@ -76,10 +92,15 @@ pub fn search_transposed<E>(
     invariant if report.is_clear() { (old report).is_clear() and has_every_probe_passed() }
 
     column = trials.get(axis.input) else continue
+    if column.all(
+      trial => report.is_full(pair_of(report.layout, :transposed, trial.output, axis.input))
+    ) {
+      continue
+    }
+
     found = probe(site, Direction { axes: [axis] }, column, ask)
-    if kink_in(found) is some(kink) { return report.mark_nonsmooth(kink) }
-    report.record(found)
-    if report.kink is not none { return }
+    if kink_in(found) is some(kink) { report.mark_nonsmooth(kink) } else { report.record(found) }
+    if report.kink is not none { return true }
   }
 
   // If every entry passed, the forms should only have differed by rounding or within the tolerance.
@@ -87,12 +108,14 @@ pub fn search_transposed<E>(
   has_differed =
     mismatch.is_gross or not mismatch.outputs.is_empty() or not mismatch.inputs.is_empty()
   has_overflowed = is_unexplained and mismatch.may_overflow
-  if not has_overflowed and not (has_differed and report.verdict() == :agrees) { return }
-  if doubt_transposed(site, site.outputs(), axes, edit rng, ask) is some(doubt) {
+  if not has_overflowed and not (has_differed and report.verdict() == :agrees) { return true }
+  if doubt_transposed(site, tested, axes, edit rng, ask) is some(doubt) {
     report.doubt(doubt)
   } else if has_overflowed {
     report.doubt(:overflow)
   }
+
+  true
 }
 
 // Zeros are left out, since a large Jacobian is mostly those.
@@ -104,7 +127,7 @@ fn forward_entries<E>(
 ) -> Map<Place, F64> {
   var entries = Map<Place, F64>()
   for input in inputs {
-    column = site.forward(unit_vector(site.point.size, input), ask)
+    column = site.column(input, ask)
     for output in outputs {
       if column[output] != 0.0 { entries[(output, input)] = column[output] }
     }
@@ -113,15 +136,11 @@ fn forward_entries<E>(
   entries
 }
 
-// The entries of the forward form that the report already speaks of.
-fn judged_places(report: PointReport) -> Set<Place> {
-  var places = blamed_places(report)
-  places.extend(report.unmeasured().map(entry => (entry.output, entry.input)))
+// The entries that the report already speaks of.
+fn judged_places(report: PointReport) -> Set<(Form, Size, Size)> {
+  var places = Set.of(report.entries.map(entry => (entry.form, entry.output, entry.input)))
+  places.extend(report.unmeasured().map(entry => (entry.form, entry.output, entry.input)))
   places
-}
-
-fn unit_vector(size: Size, index: Size) -> List<F64> {
-  List.filled_by(size, i => if i == index { 1.0 } else { 0.0 })
 }
 
 spec fn has_every_probe_passed() -> Bool {

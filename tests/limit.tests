@@ -1,7 +1,8 @@
 // Limits the entries of each pair.
-import derivcheck { Options, Report, check, check_forward, check_gradient }
+import derivcheck { Form, Options, Report, check, check_forward, check_gradient }
 import ./models {
-  block, check_loss, lines_of, loss, loss_blocks, loss_gradient, pair_lines, weights_and_bias,
+  block, check_loss, check_ring, check_uv, lines_of, loss, loss_blocks, loss_gradient, pair_lines,
+  weighted, weights_and_bias,
 }
 
 fn limited(limit: Size) -> Options { Options { ..loss_blocks(), entries_per_pair: limit } }
@@ -83,4 +84,96 @@ test "a median filter is nonsmooth on a flat signal, even with a limit of 1" {
 
   expect found.verdict() == :nonsmooth
   expect found.points[0].entries.is_empty() and found.points[0].pairs.is_empty()
+}
+
+test "a slip throughout 19,000 coordinates doesn't hide one among the next 1,000" {
+  found = check_gradient(
+    x => x.sum(t => t * t),
+    x => List.filled_by(
+      x.size,
+      i => x[i] * if i < 19_000 { -2.0 } else if i == 19_617 { 1.0 } else { 2.0 },
+    ),
+    [List.filled_by(20_000, i => 1.0 + F64(i) / 20_000.0)],
+    Options { inputs: [block("a", 19_000), block("b", 1000)], entries_per_pair: 3 },
+  )
+
+  lines = lines_of(found)
+  expect found.evaluations <= 6000 and lines.size == 6
+  expect lines[..2]
+    == ["forward df/da is wrong throughout: wrong sign?", "forward df/db is wrong in 1 entry"]
+  expect lines[2..5].all(line => line.starts_with("forward df[0]/da["))
+  expect lines[5] == "forward df[0]/db[617] is 1.98085, but measures 3.9617: missing a factor of 2?"
+}
+
+test "the calls don't grow with the wrong entries, whichever forms have them" {
+  forms: List<Form> = each([Form.forward][..], [Form.transposed][..], Form.all[..])
+  factor = each(-1.0, 0.0, 1.001, F64.nan())
+  found = check_ring(1000, Options { entries_per_pair: 2 }, (form, _, _, slope) => {
+    if forms.has(form) { factor * slope } else { slope }
+  })
+
+  expect found.evaluations < 1200 * forms.size and found.points[0].doubts.is_empty()
+  for pair in found.points[0].pairs {
+    expect pair.verdict == if forms.has(pair.form) { :wrong } else { :agrees }
+    expect (pair.cause is not none) == (forms.has(pair.form) and not factor.is_nan())
+  }
+}
+
+test "nor do they for a slight term that's omitted from a long gradient" {
+  found = check(
+    x => [x.sum(w => w.sin() + 0.0005 * w * w)],
+    (x, v) => [weighted(v, i => x[i].cos() + 0.001 * x[i])],
+    (x, w) => x.map(t => w[0] * t.cos()),
+    [List.filled_by(5000, i => 0.3 + F64(i) / 5000.0)],
+    Options { inputs: [block("w", 5000)], entries_per_pair: 2 },
+  )
+
+  expect found.evaluations < 1500
+  expect pair_lines(found)
+    == ["transposed df/dw is wrong throughout: omitted a term worth 0.001 times w?"]
+}
+
+test "a slip that both forms share isn't passed where the forward search had stopped" {
+  shared_slip = each(0..12)
+  found = check_ring(12, Options { entries_per_pair: 2 }, (form, output, input, slope) => {
+    if form == :forward or (output, input) == (shared_slip, shared_slip) { -slope } else { slope }
+  })
+
+  expect pair_lines(found)
+    == ["forward df/dx is wrong throughout: wrong sign?", "transposed df/dx is wrong in 1 entry"]
+}
+
+test "a transposed pair that reaches the limit doesn't stop the search in the others" {
+  found = check_uv(Options { entries_per_pair: 1 }, (form, output, input, slope) => {
+    if form == :transposed and (output < 2 or (output, input) == (3, 2)) { -slope } else { slope }
+  })
+
+  expect pair_lines(found)
+    == ["du/dp", "du/dq", "dv/dq"].map(name => { "transposed {name} is wrong in at least 1 entry" })
+}
+
+test "nor does it leave a forward slip hidden behind a steeper block" {
+  found = check(
+    x => [1e10 * x[0] + x[1..].sum()],
+    (_, v) => [1e10 * v[0] + v[1..].sum() + 0.1 * v[3]],
+    (_, w) => List.filled_by(7, i => if i == 0 { 1e10 * w[0] } else { -w[0] }),
+    [List.filled(7, 0.0)],
+    Options { inputs: [block("a", 1), block("b", 6)], entries_per_pair: 2 },
+  )
+
+  expect found.points[0].pair(:forward, "f", "b")?.count == 1
+}
+
+test "a transposed form that isn't linear isn't passed under a limit" {
+  // Each output overwrites what the others added.
+  found = check(
+    x => List.filled(6, x.sum()),
+    (_, v) => List.filled(6, v.sum()),
+    (_, w) => List.filled(6, w.last_where(weight => weight != 0.0) else 0.0),
+    [List.filled(6, 1.0)],
+    Options { outputs: List.filled_by(each(0, 6), i => block("u{i}", 1)), entries_per_pair: 1 },
+  )
+
+  expect found.points[0].doubts == [:forms_disagree]
+  expect found.points[0].pairs.all(pair => pair.verdict == :inconclusive)
 }

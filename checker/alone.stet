@@ -1,0 +1,53 @@
+// Holds a pair to the function itself, where the other form is too far off to be compared with it.
+import random { Rng }
+import ./blocks { Limit }
+import ./direction { Direction }
+import ./fit { Expected, transposed_misfits }
+import ./judge { claim_rounding }
+import ./pairs { PairId }
+import ./probe { Probe }
+import ./report { PointReport }
+import ./search { Claims, search_groups, try_all }
+import ./site { Ask, Site }
+
+// Finds a few outputs whose claims don't fit the block's slopes, and searches just their rows. If
+// that doesn't fill the pair, it goes on to twice as many.
+pub fn search_transposed_alone<E>(
+  edit report: PointReport,
+  site: Site,
+  groups: [Direction],
+  id: PairId,
+  limit: Limit,
+  edit rng: Rng,
+  ask: Ask<E>,
+) {
+  (parts, outputs) = (id.parts_of(groups, report.layout), id.outputs_of(site, report.layout))
+  probes = try_all(edit report, site, :forward, parts, outputs, ask) else return
+  for found in probes {
+    var untested = measured_by(found, site), most = Int(limit)
+    while not untested.is_empty() and not report.is_full(id) {
+      misfits = transposed_misfits(site, found.direction, untested, most, edit rng, ask)
+      last = misfits.last() else break
+      claims = Claims.rows_of(site, misfits, ask)
+      search_groups(edit report, site, claims, [found.direction], misfits, one_by_one: false, ask)
+      if report.kink is not none { return }
+      if misfits.size < most { break }
+      untested.retain(item => item.output > last)
+      most *= 2
+    }
+  }
+}
+
+// What a correct form would claim along the probe's direction.
+fn measured_by(found: Probe, site: Site) -> List<Expected> {
+  absolute = site.tolerance.absolute * found.direction.least_component()
+  found.trials.map(trial => {
+    slope = trial.finding.slope() else return Expected.unknown(trial.output)
+    Expected {
+      output: trial.output,
+      value: slope.value,
+      error: slope.error + claim_rounding * slope.value.abs(),
+      leeway: site.tolerance.relative * slope.value.abs() + absolute,
+    }
+  })
+}
