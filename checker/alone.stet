@@ -24,12 +24,13 @@ pub fn search_transposed_alone<E>(
   (parts, outputs) = (id.parts_of(groups, report.layout), id.outputs_of(site, report.layout))
   probes = try_all(edit report, site, :forward, parts, outputs, ask) else return
   for found in probes {
+    part = [found.direction]
     var untested = measured_by(found, site), most = Int(limit)
     while not untested.is_empty() and not report.is_full(id) {
       misfits = transposed_misfits(site, found.direction, untested, most, edit rng, ask)
       last = misfits.last() else break
       claims = Claims.rows_of(site, misfits, ask)
-      search_groups(edit report, site, claims, [found.direction], misfits, one_by_one: false, ask)
+      search_groups(edit report, site, claims, part, misfits, one_by_one: false, ask)
       if report.kink is not none { return }
       if misfits.size < most { break }
       untested.retain(item => item.output > last)

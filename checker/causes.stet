@@ -76,10 +76,11 @@ fn tidied(ratio: Slope) -> F64 { familiar_factor(ratio) else ratio.value }
 // The one number that each entry's fraction could be, if it's clearly not zero. A numerator has the
 // error of the entry's measurement, and a denominator is exact.
 fn common_ratio(entries: [Entry], fraction: fn(Entry) -> (F64, F64)) -> Slope? {
-  var low = -F64.infinity(), high = F64.infinity()
+  var low = -F64.infinity(), high = F64.infinity(), witnesses = 0
   for entry in entries {
     (above, below) = fraction(entry)
     error = entry.measured.error + guess_margin * max(entry.measured.value.abs(), above.abs())
+    if above.abs() > error { witnesses += 1 }
     if below != 0.0 {
       low = max(low, above / below - error / below.abs())
       high = min(high, above / below + error / below.abs())
@@ -89,7 +90,9 @@ fn common_ratio(entries: [Entry], fraction: fn(Entry) -> (F64, F64)) -> Slope? {
   }
 
   (value, error) = ((low + high) / 2.0, (high - low) / 2.0)
-  is_clear = value.is_finite() and 0.0 <= error < roughest * value.abs()
+
+  // A numerator that could be zero fits any number that's small enough.
+  is_clear = witnesses >= 2 and value.is_finite() and 0.0 <= error < roughest * value.abs()
   if is_clear { Slope { value, error, step: 0.0 } } else { none }
 }
 

@@ -1,5 +1,5 @@
 // Spoils whole pairs, and parts of them, and looks at the cause that's given.
-import derivcheck { Bounds, Form, Options, check, check_gradient }
+import derivcheck { Bounds, Form, Options, check, check_forward, check_gradient }
 import random
 import ./models {
   block, check_loss, check_ring, check_uv, lines_of, loss_blocks, pair_lines, weighted,
@@ -162,4 +162,12 @@ test "a cause is given just where it holds of every entry" {
   }
 
   expect pair_lines(found) == ["{spoiled} df/dw is wrong {cause}"]
+}
+
+test "a slope that's too slight to measure doesn't bear out another entry's tiny factor" {
+  found = check_forward(x => [1e-100 * x[0], 1.0], (_, v) => [v[0], 3.0 * v[0]], [[1.0]], Options {
+    inputs: [block("w", 1)],
+  })
+
+  expect pair_lines(found) == ["forward df/dw is wrong in 2 entries"]
 }
