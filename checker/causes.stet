@@ -19,8 +19,9 @@ pub type Cause =
   | missing_factor(F64)    // Each entry would be right if it were multiplied by this.
   | omitted_multiple(F64)  // Each would be right if this times its own coordinate were added.
 
-// A cause that fits the entries, and how far its number may be off.
-data Guess { cause: Cause, error: F64 = 0.0 }
+// A cause that fits the entries, how far its number may be off, and what those entries are off by
+// on average.
+data Guess { cause: Cause, error: F64 = 0.0, off_by: F64 }
 
 // A pattern only counts if it's measured to this part of its size.
 const roughest = 1e-2
@@ -53,19 +54,26 @@ pub fn find_causes<E>(
 fn guesses_for(entries: [Entry], point: [F64]) -> List<Guess> {
   var guesses = List<Guess>()
   if not entries.all(entry => entry.claimed.is_finite()) { return guesses }
-  if entries.all(entry => entry.claimed == 0.0) { guesses.push(Guess { cause: :never_filled_in }) }
+  off_by = entries.sum(entry => (entry.measured.value - entry.claimed).abs()) / F64(entries.size)
+  if entries.all(entry => entry.claimed == 0.0) {
+    guesses.push(Guess { cause: :never_filled_in, off_by })
+  }
 
   if common_ratio(entries, entry => (entry.measured.value, entry.claimed)) is some(factor) {
     if factor.value.is_near(-1.0, factor.error) {
-      guesses.push(Guess { cause: :wrong_sign })
+      guesses.push(Guess { cause: :wrong_sign, off_by })
     } else if factor.error <= roughest * (factor.value - 1.0).abs() {
-      guesses.push(Guess { cause: :missing_factor(tidied(factor)), error: factor.error })
+      guesses.push(Guess { cause: :missing_factor(tidied(factor)), error: factor.error, off_by })
     }
   }
 
   if common_ratio(entries, entry => (entry.measured.value - entry.claimed, point[entry.input]))
       is some(multiple) {
-    guesses.push(Guess { cause: :omitted_multiple(tidied(multiple)), error: multiple.error })
+    guesses.push(Guess {
+      cause: :omitted_multiple(tidied(multiple)),
+      error: multiple.error,
+      off_by,
+    })
   }
 
   guesses
@@ -116,10 +124,8 @@ fn first_fit<E>(
 fn fits<E>(guess: Guess, form: Form, found: Probe, site: Site, edit rng: Rng, ask: Ask<E>) -> Bool {
   direction = found.direction
   (moved, _) = dot(direction.vector(site.point.size), site.point)
-  absolute = site.tolerance.absolute * direction.least_component()
-  expected = found.trials.map(trial => {
-    expected_of(guess, trial, moved, Tolerance { ..site.tolerance, absolute })
-  })
+  least = direction.least_component()
+  expected = found.trials.map(trial => expected_of(guess, trial, moved, least, site.tolerance))
 
   match form {
     :forward => every i, trial in found.trials { expected[i].is_met_by(trial.claimed) }
@@ -127,8 +133,15 @@ fn fits<E>(guess: Guess, form: Form, found: Probe, site: Site, edit rng: Rng, as
   }
 }
 
-// `moved` is the product of the probe's direction and the point.
-fn expected_of(guess: Guess, trial: Trial, moved: F64, tolerance: Tolerance) -> Expected {
+// `moved` is the product of the probe's direction and the point, and `least` is that direction's
+// least component.
+fn expected_of(
+  guess: Guess,
+  trial: Trial,
+  moved: F64,
+  least: F64,
+  tolerance: Tolerance,
+) -> Expected {
   output = trial.output
   (factor, term) = match guess.cause {
     :never_filled_in => return Expected { output, value: 0.0, error: 0.0, leeway: 1.0 }
@@ -148,6 +161,9 @@ fn expected_of(guess: Guess, trial: Trial, moved: F64, tolerance: Tolerance) -> 
 
   rounding = guess_margin * max(slope.value.abs(), term.abs())
   error = slope.error + guess.error * basis.abs() + rounding
-  leeway = roughest * pattern + tolerance.relative * slope.value.abs() + tolerance.absolute
+  usual = roughest * pattern + tolerance.relative * slope.value.abs() + tolerance.absolute * least
+
+  // Among many outputs, some slopes cancel by chance. It's enough that one entry would stand out.
+  leeway = if error < guess.off_by * least / 10.0 { max(usual, error) } else { usual }
   Expected { output, value, error: error / factor.abs(), leeway: leeway / factor.abs() }
 }

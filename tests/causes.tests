@@ -127,6 +127,21 @@ test "single precision doesn't hide a cause, or invent one" {
   expect (found.points[0].pairs[0].cause == :wrong_sign) == (spared < 0)
 }
 
+test "nor does it hide one where some of many outputs hardly move along the probe" {
+  (spoiled, seed) = (each(Form.all), each(0..5))
+  gains = List.filled_by(400, o => F64(o).sin())
+  signs = Form.all.map(form => if form == spoiled { -1.0 } else { 1.0 })
+  found = check(
+    x => gains.map(gain => F64(F32(1.0 + x[0] + 3.0 * gain * x[1]))),
+    (_, v) => gains.map(gain => signs[0] * (v[0] + 3.0 * gain * v[1])),
+    (_, w) => [signs[1] * w.sum(), signs[1] * weighted(w, o => 3.0 * gains[o])],
+    [[0.3, 0.7]],
+    Options { inputs: [block("w", 2)], tolerance: 1e-2, seed },
+  )
+
+  expect found.points[0].pair(spoiled, "f", "w")?.cause == :wrong_sign
+}
+
 // The same slip is made in all of a random dense Jacobian, or in all but one of its entries.
 test "a cause is given just where it holds of every entry" {
   var rng = random.new(each(0..150))
