@@ -28,6 +28,8 @@ pub fn Blocks.holding(self, index: Size) -> Size { @ends.partition_point(end => 
 
 // The blocks that hold any of these, each once.
 pub fn Blocks.holding_any(self, indices: [Size]) -> List<Size> {
+  claim every index in indices { result.has(@holding(index)) }
+
   Set.of(indices.map(index => @holding(index))).into_list()
 }
 

@@ -2,13 +2,13 @@
 // whole input block has to bear it out.
 import random { Rng }
 import ./agreement { dot }
-import ./direction { Direction }
+import ./direction { Direction, covers }
 import ./fit { Expected, transposed_misfits }
 import ./judge { Tolerance }
 import ./ladder { Slope }
 import ./pairs { PairId, pair_of }
-import ./probe { Form, Probe, Trial }
-import ./report { Entry, PointReport }
+import ./probe { Form, Probe, Trial, is_kink_seen }
+import ./report { Entry, PointReport, adds_only_confirmed }
 import ./search { try_all }
 import ./site { Ask, Site }
 import ./slips { familiar_factor, guess_margin }
@@ -33,9 +33,23 @@ pub fn find_causes<E>(
   edit rng: Rng,
   ask: Ask<E>,
 ) {
+  claim if is_kink_seen() { report.kink is not none }
+  claim adds_only_confirmed(report, old report)
+
+  // A cause is never given on the evidence of the entries alone.
+  claim before PointReport.explain(_, id, cause) {
+    every input: Size {
+      if covers(groups, input) and (old report).layout.inputs.holding(input) == id.input_block {
+        is_borne_out(cause, id.form, input, id.outputs_of(site, (old report).layout))
+      }
+    }
+  }
+
   layout = copy report.layout
   by_pair = report.entries.group_by(entry => pair_of(layout, entry.form, entry.output, entry.input))
   for id, entries in by_pair {
+    invariant not is_kink_seen() and adds_only_confirmed(report, old report)
+
     if entries.size < 2 or layout.limit == 1 { continue }
     guesses = guesses_for(entries, site.point)
     if guesses.is_empty() { continue }
@@ -112,6 +126,10 @@ fn first_fit<E>(
   edit rng: Rng,
   ask: Ask<E>,
 ) -> Cause? {
+  claim if succeeds and result is some(cause) {
+    every found in probes { has_fitted(cause, form, found) }
+  }
+
   for guess in guesses {
     if probes.all(found => fits(guess, form, found, site, edit rng, ask)) { return guess.cause }
   }
@@ -166,4 +184,21 @@ fn expected_of(
   // Among many outputs, some slopes cancel by chance. It's enough that one entry would stand out.
   leeway = if error < guess.off_by * least / 10.0 { max(usual, error) } else { usual }
   Expected { output, value, error: error / factor.abs(), leeway: leeway / factor.abs() }
+}
+
+spec fn has_fitted(cause: Cause, form: Form, found: Probe) -> Bool {
+  any fits(guess, tried_form, tried) returned does_fit {
+    does_fit and identical(guess.cause, cause) and tried_form == form and identical(tried, found)
+  }
+}
+
+// Whether, for each of these outputs, the cause fitted a probe of it that moved this input.
+spec fn is_borne_out(cause: Cause, form: Form, input: Size, outputs: [Size]) -> Bool {
+  every output in outputs {
+    any probe.probe returned found {
+      has_fitted(cause, form, found)
+        and found.direction.has(input)
+        and any trial in found.trials { trial.output == output }
+    }
+  }
 }

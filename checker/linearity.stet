@@ -8,6 +8,8 @@ import ./site { Ask, Site }
 
 // The forward form has to add up over `parts`.
 pub fn test_linearity<E>(edit report: PointReport, site: Site, parts: [Direction], ask: Ask<E>) {
+  claim adds_only_confirmed(report, old report)
+
   // An entry that isn't finite spoils its whole output, and has been reported already.
   var spoiled =
     Set.of(report.entries.filter(entry => not entry.claimed.is_finite()).map(entry => entry.output))
@@ -36,6 +38,8 @@ pub fn retest_linearity<E>(
   edit rng: Rng,
   ask: Ask<E>,
 ) {
+  claim adds_only_confirmed(report, old report)
+
   retest_forward(edit report, site, parts, ask)
   if has_transposed {
     retest_transposed(edit report, site, parts.flat_map(part => part.axes), edit rng, ask)

@@ -81,17 +81,39 @@ pub fn compare_forms<E>(
   edit rng: Rng,
   ask: Ask<E>,
 ) -> List<Region> {
+  claim if is_kink_seen() { report.kink is not none }
+  claim adds_only_confirmed(report, old report)
+  claim if succeeds and limit is none { result.is_empty() }
+  claim if succeeds and result.is_empty() and report.kink is none {
+    every region in regions { is_compared(region) }
+  }
+
   var pending = copy regions, given_up = List<Region>()
   while report.kink is none and pending.pop() is some(region) {
+    invariant (report.kink is not none or not is_kink_seen())
+      and adds_only_confirmed(report, old report)
+    invariant limit is not none or given_up.is_empty()
+    invariant not given_up.is_empty() or every first in regions {
+      is_compared(first) or any other in pending { identical(other, first) }
+    }
+
     region_axes = region.axes_among(axes, report.layout)
-    if region_axes.is_empty() { continue }
     if search_transposed(edit report, site, region, region_axes, one_by_one, limit, edit rng, ask) {
       continue
     }
 
     given_up.push(region)
-    pending.extend(region.halves())
+    pending.extend(
+      region.halves().filter(half => not half.axes_among(axes, report.layout).is_empty())
+    )
   }
 
   given_up
+}
+
+// Whether the comparison of the two forms ran to its end, over all of this region at once.
+pub spec fn is_compared(region: Region) -> Bool {
+  any search_transposed(_, _, compared) returned is_finished {
+    is_finished and identical(compared, region)
+  }
 }

@@ -55,6 +55,7 @@ pub type PointReport {
   internal readonly layout: Layout,
   counts: Map<PairId, Int> = Map(),  // How many entries were found in each pair that has any.
   doubted: Set<PairId> = Set(),
+  is_all_doubted: Bool = false,
   causes: Map<PairId, Cause> = Map(),
   // The widest so far. It becomes the kink as soon as an entry that it excuses would be blamed.
   ridge: Ridge? = none,
@@ -65,6 +66,16 @@ pub type PointReport {
   // Nor is an entry blamed where slopes that don't add up excuse it, whichever was found first.
   claim if @ridge is some(ridge) {
     every entry in @entries { not entry.is_excused_by(ridge) }
+  }
+
+  // Nor does any pair have a verdict there.
+  claim @kink is none or @pairs.is_empty()
+
+  // A pair is only faulted for something that the point shows.
+  claim every id: PairId {
+    if @counts.has(id) or @doubted.has(id) or @is_all_doubted {
+      not @entries.is_empty() or not @doubts.is_empty()
+    }
   }
 
 PointReport is Equal
@@ -107,7 +118,9 @@ pub fn PointReport.pair(self, form: Form, outputs: Str, inputs: Str) -> read Pai
 }
 
 // Whether the pair has an entry, or a doubt could touch it.
-internal fn PointReport.faults(self, id: PairId) -> Bool { @counts.has(id) or @doubted.has(id) }
+internal fn PointReport.faults(self, id: PairId) -> Bool { @counts.has(id) or @is_doubted(id) }
+
+fn PointReport.is_doubted(self, id: PairId) -> Bool { @is_all_doubted or @doubted.has(id) }
 
 internal fn PointReport.is_full(self, id: PairId) -> Bool {
   @counts.get(id) is some(count) and @layout.reaches_limit(count)
@@ -139,7 +152,13 @@ internal fn PointReport.record(edit self, probe: Probe) {
   require probe.direction.is_single(), @kink is none
   proved require probe.direction.is_single(), @kink is none
 
-  claim adds_no_suspect(self, old self)
+  claim only_adds(self, old self)
+
+  // Anything but a match, or a difference within the tolerance, faults its pair.
+  claim @kink is not none or every trial in probe.trials {
+    trial.finding is :matches(_) | :close(_)
+      or @faults(pair_of(@layout, trial.form, trial.output, probe.direction.axes[0].input))
+  }
 
   // Anything but a match, or a difference within the tolerance, leaves an entry or a doubt.
   claim @is_clear()
@@ -195,13 +214,22 @@ internal spec fn is_confirmed(entry: Entry) -> Bool {
 }
 
 internal spec fn adds_only_confirmed(now: PointReport, was: PointReport) -> Bool {
-  adds_no_suspect(now, was) and every entry in now.entries {
+  only_adds(now, was) and every entry in now.entries {
     is_confirmed(entry) or any kept in was.entries { identical(entry, kept) }
   }
 }
 
-internal spec fn adds_no_suspect(now: PointReport, was: PointReport) -> Bool {
-  now.has_no_suspects() or not was.has_no_suspects()
+// Whether `now` has no new suspects, and still has every fault of `was`, unless a kink excuses
+// them.
+internal spec fn only_adds(now: PointReport, was: PointReport) -> Bool {
+  (now.has_no_suspects() or not was.has_no_suspects())
+    and identical(now.layout, was.layout)
+    and (now.pairs.is_empty() or not was.pairs.is_empty())
+    and (was.is_clear() or not now.is_clear())
+    and (now.kink is not none
+      or (was.kink is none and every id: PairId {
+        if was.faults(id) { now.faults(id) }
+      }))
 }
 
 // Whether two reports differ in nothing but their guesses.
@@ -232,11 +260,23 @@ internal fn PointReport.set_slips(edit self, guess: fn(Entry) -> Slip) {
 
 // Several tests can meet the same overflow or disagreement, but it's only mentioned once.
 internal fn PointReport.doubt(edit self, take doubt: Doubt) {
-  claim if doubt is not :suspect(_) { adds_no_suspect(self, old self) }
+  claim if doubt is not :suspect(_) { only_adds(self, old self) }
+  claim if doubt is :unmeasured(entry) {
+    @faults(pair_of(@layout, entry.form, entry.output, entry.input))
+  }
+
   claim not @doubts.is_empty()
+  claim if doubt is :not_finite(_) | :no_room {
+    every id: PairId { @faults(id) }
+  }
 
   if doubt is :overflow | :forms_disagree and @doubts.has(doubt) { return }
-  @doubted.extend(touched_by(doubt, @layout))
+  if touched_by(doubt, @layout) is some(ids) {
+    @doubted.extend(ids)
+  } else {
+    @is_all_doubted = true
+  }
+
   @doubts.push(doubt)
 }
 
@@ -245,9 +285,28 @@ internal fn PointReport.explain(edit self, id: PairId, cause: Cause) { @causes[i
 // Drops the entries that are beyond the limit. Until then a tie can excuse them, as it would with
 // no limit, and they can rule out a cause.
 internal fn PointReport.keep_to_limit(edit self) {
+  claim identical(self, PointReport { ..old self, entries: @entries })
+  claim @entries.is_empty() == (old @entries).is_empty()
+  claim every entry in @entries {
+    any found in old @entries { identical(entry, found) }
+  }
+
+  // Each pair keeps as many as it may.
+  claim every id: PairId {
+    if @layout.limit is some(most) {
+      count_in(@entries, @layout, id) == min(count_in(old @entries, @layout, id), most)
+    }
+  }
+
   limit = @layout.limit else return
   var kept = List<Entry>(), counts = Map<PairId, Int>()
-  for entry in @entries {
+  for done, entry in @entries {
+    invariant (done == 0) == kept.is_empty() and (done > 0 or counts.is_empty())
+    invariant every other: PairId {
+      count_in(kept, @layout, other) == (counts.get(other) else 0)
+        and (counts.get(other) else 0) == min(count_in(@entries[..done], @layout, other), limit)
+    }
+
     id = pair_of(@layout, entry.form, entry.output, entry.input)
     if (counts.get(id) else 0) < limit {
       kept.push(entry)
@@ -255,23 +314,33 @@ internal fn PointReport.keep_to_limit(edit self) {
     }
   }
 
-  (@entries, @counts) = (kept, counts)
+  @entries = kept
+}
+
+spec fn count_in(entries: [Entry], layout: Layout, id: PairId) -> Int {
+  entries.count(entry => pair_of(layout, entry.form, entry.output, entry.input) == id)
 }
 
 // Gives these pairs their verdicts, at a point that was finished.
 internal fn PointReport.judge_pairs(edit self, ids: [PairId]) {
+  claim identical(self, PointReport { ..old self, pairs: @pairs })
+  claim @kink is not none
+    or every pair in @pairs { (pair.verdict == :agrees) == not @faults(pair.id()) }
+
   if @kink is none { @pairs = ids.map(id => @judged(id)) }
 }
 
 fn PointReport.judged(self, id: PairId) -> Pair {
-  (count, is_doubted) = (@counts.get(id) else 0, @doubted.has(id))
+  found = @counts.get(id) else 0
   Pair {
     form: id.form,
     outputs: @layout.output_name(id.output_block),
     inputs: @layout.input_name(id.input_block),
-    verdict: if count > 0 { :wrong } else if is_doubted { :inconclusive } else { :agrees },
-    count,
-    may_have_more: is_doubted or @is_full(id),
+    output_block: id.output_block,
+    input_block: id.input_block,
+    verdict: if found > 0 { :wrong } else if @faults(id) { :inconclusive } else { :agrees },
+    count: min(found, @layout.limit else found),
+    may_have_more: @is_doubted(id) or @is_full(id),
     cause: @causes.get(id),
   }
 }

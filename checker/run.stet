@@ -4,18 +4,18 @@ import ./blocks { Block, Blocks, Layout, Limit }
 import ./direction { Direction, can_move, group_axes, movable_inputs }
 import ./gate { Bounds, Call, Gate, OutOfBudget, first_outside, is_within }
 import ./judge { Tolerance }
-import ./pairs { PairId, pairs_among }
+import ./pairs { PairId, pair_of, pairs_among }
 import ./probe { Form, is_kink_seen, is_passed }
-import ./regions { Region }
-import ./report { PointReport, Report, is_confirmed, same_findings }
-import ./search { search_groups }
+import ./regions { Region, is_compared }
+import ./report { PointReport, Report, adds_only_confirmed, is_confirmed, same_findings }
+import ./search { is_faulted, search_groups }
 import ./site { Site }
 import ./slips { suggest_slips }
 import ./stages {
-  compare_forms_through, find_causes_through, retest_through, search_alone_through,
-  search_ridges_through, search_through, test_linearity_through,
+  compare_forms_through, find_causes_through, retest_through, search_forward_alone_through,
+  search_transposed_alone_through, search_ridges_through, search_through, test_linearity_through,
 }
-import ./transposed { blamed_places, search_transposed }
+import ./transposed { blamed_places }
 
 pub type Margin = F64 where 0.0 <= it <= F64.max_value()
 
@@ -133,6 +133,7 @@ fn check_point<E>(
   claim if succeeds and (meter.has_run_out or examine failed _) {
     result.doubts.has(:out_of_budget)
       and result.entries.is_empty()
+      and result.pairs.is_empty()
       and result.verdict() == if result.kink is none { :inconclusive } else { :nonsmooth }
   }
 
@@ -158,7 +159,16 @@ fn check_point<E>(
   // compared.
   claim if succeeds and result.verdict() == :agrees { is_all_passed(point, options.bounds) }
   claim if succeeds and result.verdict() == :agrees and has_transposed {
-    search_transposed returned _
+    is_compared(Region.whole(layout))
+  }
+
+  // The same goes for each pair of the forward form, however early the search stopped anywhere.
+  claim if succeeds {
+    every pair in result.pairs {
+      if pair.verdict == :agrees and pair.form == :forward {
+        is_pair_passed(pair.id(), layout, point, options.bounds)
+      }
+    }
   }
 
   var report = PointReport(layout), is_cut_short = false
@@ -236,14 +246,23 @@ fn examine<E>(
   has_transposed: Bool,
   user: fn(Call, [F64], [F64]) -> List<F64> fails E,
 ) {
-  proved require report.is_clear()
+  proved require report.is_clear(), report.pairs.is_empty()
 
   claim if is_kink_seen() { report.kink is not none }
   claim every entry in report.entries { is_confirmed(entry) }
-  claim report.has_no_suspects()
+  claim report.has_no_suspects() and report.pairs.is_empty()
+  claim identical(report.layout, (old report).layout)
+  claim every id: PairId {
+    if succeeds and id.form == :forward and report.kink is none and not report.faults(id) {
+      is_pair_passed(id, report.layout, point, options.bounds)
+    }
+  }
+
   claim before probe.probe(site) { identical(site.point, point) }
   claim if succeeds and report.is_clear() { is_all_passed(point, options.bounds) }
-  claim if succeeds and report.is_clear() and has_transposed { search_transposed returned _ }
+  claim if succeeds and report.is_clear() and has_transposed {
+    is_compared(Region.whole(report.layout))
+  }
 
   values = meter.call(:function, point, [], user) else panic("the point was found to be in bounds")
   if values.is_empty() { fail BadInput.no_outputs(index) }
@@ -258,8 +277,18 @@ fn examine<E>(
 
   tolerance = Tolerance { relative: options.tolerance, absolute: options.absolute_tolerance }
   site = Site { point, values, tolerance }
-  search_through(edit meter, edit report, site, groups, site.outputs(), options.one_by_one, user)
+  search_through(edit meter, edit report, site, groups, options.one_by_one, user)
   if report.kink is not none { return }
+
+  prove every input, x in point {
+    every output in 0..site.values.size {
+      if can_move(x, options.bounds, input) {
+        is_passed(input, output) or is_faulted(report, input, output)
+      }
+    }
+  }
+
+  prove if report.is_clear() { is_all_passed(point, options.bounds) }
 
   parts = if options.one_by_one { groups.flat_map(group => group.singles()) } else { copy groups }
   test_linearity_through(edit meter, edit report, site, parts, user)
@@ -283,6 +312,10 @@ fn examine_transposed<E>(
   edit rng: Rng,
   user: fn(Call, [F64], [F64]) -> List<F64> fails E,
 ) {
+  claim if is_kink_seen() { report.kink is not none }
+  claim adds_only_confirmed(report, old report)
+  claim if succeeds and report.is_clear() { is_compared(Region.whole(report.layout)) }
+
   (axes, whole) = (groups.flat_map(group => group.axes), Region.whole(report.layout))
   searched = blamed_places(report)
   limit = if one_by_one { none } else { report.layout.limit }
@@ -298,12 +331,20 @@ fn examine_transposed<E>(
     user,
   )
 
+  prove if given_up.is_empty() and report.kink is none { is_compared(whole) }
+
   if limit is some(most) {
     unsettled = given_up.filter_map(region => region.only_pair(:transposed))
-    for id in unsettled {
-      if report.kink is not none { return }
-      search_alone_through(edit meter, edit report, site, groups, id, most, edit rng, user)
-    }
+    search_transposed_alone_through(
+      edit meter,
+      edit report,
+      site,
+      groups,
+      unsettled,
+      most,
+      edit rng,
+      user,
+    )
 
     // What made the forms differ may be too slight for a group's probe, or may not be linear.
     rest = if report.verdict() == :agrees and not given_up.is_empty() {
@@ -326,13 +367,8 @@ fn examine_transposed<E>(
       user,
     )
 
-    // The comparison could have shown a forward slip that a steeper block had hidden.
-    for id in report.full_pairs() {
-      if report.kink is not none { return }
-      if id.form == :forward or report.faults(id.twin()) { continue }
-      (parts, outputs) = (id.parts_of(groups, report.layout), id.outputs_of(site, report.layout))
-      search_through(edit meter, edit report, site, parts, outputs, one_by_one, user)
-    }
+    prove if report.is_clear() { is_compared(whole) }
+    search_forward_alone_through(edit meter, edit report, site, groups, user)
   }
 
   unsearched = report.entries.filter(entry => not searched.has((entry.output, entry.input)))
@@ -345,6 +381,20 @@ spec fn is_all_passed(point: [F64], bounds: [Bounds]) -> Bool {
     every input, x in point {
       every output in 0..site.values.size {
         if can_move(x, bounds, input) { is_passed(input, output) }
+      }
+    }
+  }
+}
+
+// The same, for just the entries of one pair.
+spec fn is_pair_passed(id: PairId, layout: Layout, point: [F64], bounds: [Bounds]) -> Bool {
+  any search_groups(_, site) returned _ {
+    every input: Size, output: Size {
+      if input < point.size
+          and output < site.values.size
+          and can_move(point[input], bounds, input)
+          and pair_of(layout, :forward, output, input) == id {
+        is_passed(input, output)
       }
     }
   }

@@ -3,9 +3,9 @@
 import ./direction { Direction, covers }
 import ./judge { Finding, Tolerance }
 import ./ladder { Slope }
-import ./pairs { pairs_among }
+import ./pairs { pair_of, pairs_among }
 import ./probe { Form, Probe, Trial, is_kink_seen, is_passed, probe }
-import ./report { Entry, Kink, PointReport, adds_no_suspect, adds_only_confirmed, confirms }
+import ./report { Entry, Kink, PointReport, only_adds, adds_only_confirmed, confirms }
 import ./ridge { widest_ridge }
 import ./site { Ask, Site }
 
@@ -40,10 +40,15 @@ pub fn search_groups<E>(
   claim if is_kink_seen() { report.kink is not none }
   claim adds_only_confirmed(report, old report)
 
-  // If it reports nothing, then every entry in the groups' columns was passed by some probe.
+  // Every entry that it was given was passed by some probe, unless its pair is faulted. So no pair
+  // agrees because the search stopped early.
   claim every input: Size, output: Size {
-    if succeeds and report.is_clear() and covers(groups, input) and output < site.values.size {
-      is_passed(input, output)
+    if succeeds
+        and claims is :forward
+        and covers(groups, input)
+        and outputs.has(output)
+        and output < site.values.size {
+      is_passed(input, output) or is_faulted(report, input, output)
     }
   }
 
@@ -58,8 +63,12 @@ pub fn search_groups<E>(
     invariant adds_only_confirmed(report, old report)
     invariant every found in latest { found.was_made() }
     invariant every input: Size, output: Size {
-      if report.is_clear() and covers(groups, input) and output < site.values.size {
+      if claims is :forward
+          and covers(groups, input)
+          and outputs.has(output)
+          and output < site.values.size {
         is_passed(input, output)
+          or is_faulted(report, input, output)
           or tries(latest, input, output)
           or suspect_in(pending, input, output)
       }
@@ -86,6 +95,12 @@ pub fn search_groups<E>(
 
 // Whether every pair in which the group could have a wrong entry has all the entries that it needs.
 fn is_past_limit(report: PointReport, form: Form, group: Probe) -> Bool {
+  claim every input: Size, output: Size {
+    if result and form == :forward and suspect_in([group], input, output) {
+      is_faulted(report, input, output)
+    }
+  }
+
   layout = report.layout
   if layout.limit is none { return false }
   input_blocks = layout.inputs.holding_any(group.direction.inputs())
@@ -98,26 +113,26 @@ fn sort_out(edit report: PointReport, edit pending: List<Probe>, take latest: Li
   proved require report.kink is none, every group in pending { group.direction.axes.size > 1 }
 
   claim every group in pending { group.direction.axes.size > 1 }
-  claim adds_no_suspect(report, old report)
+  claim only_adds(report, old report)
   claim every entry in report.entries {
     (any found in latest { confirms(found, entry) })
       or any kept in (old report).entries { identical(entry, kept) }
   }
 
-  claim if report.is_clear() { (old report).is_clear() }
   claim every input: Size, output: Size {
-    if report.is_clear()
-        and (tries(latest, input, output) or suspect_in(old pending, input, output)) {
-      suspect_in(pending, input, output) or any found in latest { found.passes(input, output) }
+    if tries(latest, input, output) or suspect_in(old pending, input, output) {
+      is_faulted(report, input, output)
+        or suspect_in(pending, input, output)
+        or any found in latest { found.passes(input, output) }
     }
   }
 
   for done, found in take latest {
+    invariant only_adds(report, old report)
     invariant every input: Size, output: Size {
-      if report.is_clear()
-          and (tries((old latest)[..done], input, output)
-            or suspect_in(old pending, input, output)) {
-        suspect_in(pending, input, output)
+      if tries((old latest)[..done], input, output) or suspect_in(old pending, input, output) {
+        is_faulted(report, input, output)
+          or suspect_in(pending, input, output)
           or any other in old latest { other.passes(input, output) }
       }
     }
@@ -196,7 +211,6 @@ pub fn search_ridges<E>(
   claim if is_kink_seen() { report.kink is not none }
   claim adds_nothing(report, old report)
   claim if (old report).kink is not none { report.kink is not none }
-  claim if report.is_clear() { (old report).is_clear() }
 
   if report.kink is not none { return }
   outputs = Set.of(entries.map(entry => entry.output)).keys()
@@ -207,7 +221,6 @@ pub fn search_ridges<E>(
   together = Set.of(entries.map(entry => entry.input))
   for group in groups {
     invariant not is_kink_seen() and report.kink is none and adds_nothing(report, old report)
-    invariant if report.is_clear() { (old report).is_clear() }
 
     parts = group.apart(alone, together)
     if parts.size == 1 { continue }
@@ -236,7 +249,6 @@ fn compare_with_parts(
   parts: [Probe],
 ) {
   claim adds_nothing(report, old report)
-  claim if report.is_clear() { (old report).is_clear() }
 
   direction = group.direction
   if widest_ridge(group, trials, parts, site.tolerance) is some(ridge) {
@@ -313,9 +325,12 @@ pub fn try_all<E>(
   }
 
   claim if succeeds and result is none { report.kink is not none }
-  claim if report.is_clear() { (old report).is_clear() }
   claim every input: Size, output: Size {
-    if succeeds and result is some(probes) and covers(directions, input) and outputs.has(output) {
+    if succeeds
+        and claims is :forward
+        and result is some(probes)
+        and covers(directions, input)
+        and outputs.has(output) {
       tries(probes, input, output)
     }
   }
@@ -326,9 +341,10 @@ pub fn try_all<E>(
       and adds_nothing(report, old report)
       and identical(report.kink, (old report).kink)
     invariant every made in probes { made.was_made() }
-    invariant if report.is_clear() { (old report).is_clear() }
     invariant every input: Size, output: Size {
-      if covers(directions[..done], input) and outputs.has(output) { tries(probes, input, output) }
+      if claims is :forward and covers(directions[..done], input) and outputs.has(output) {
+        tries(probes, input, output)
+      }
     }
 
     found = probe(site, direction, claims.trials(site, direction, outputs, ask), ask)
@@ -351,7 +367,7 @@ fn locate_kink<E>(
   kink: Kink,
   ask: Ask<E>,
 ) {
-  claim report.kink is not none and report.has_no_suspects()
+  claim report.kink is not none and report.has_no_suspects() and only_adds(report, old report)
 
   report.mark_nonsmooth(kink)
   var untried = direction.halves()
@@ -414,8 +430,13 @@ pub fn kink_in(found: Probe) -> Kink? {
   none
 }
 
-spec fn adds_nothing(now: PointReport, was: PointReport) -> Bool {
-  adds_no_suspect(now, was) and (now.kink is not none or identical(now.entries, was.entries))
+// Whether this entry of the forward form is in a pair that won't be said to agree.
+pub spec fn is_faulted(report: PointReport, input: Size, output: Size) -> Bool {
+  report.kink is not none or report.faults(pair_of(report.layout, :forward, output, input))
+}
+
+pub spec fn adds_nothing(now: PointReport, was: PointReport) -> Bool {
+  only_adds(now, was) and (now.kink is not none or identical(now.entries, was.entries))
 }
 
 spec fn is_among(found: Probe, probes: [Probe]) -> Bool {

@@ -4,7 +4,7 @@
 // finishes if there aren't too many and the function has no other claims. So each stage has a
 // function of its own, and claims about the report go on the stage itself or on its caller.
 import random { Rng }
-import ./alone { search_transposed_alone }
+import ./alone { search_forward_alone, search_transposed_alone }
 import ./blocks { Limit }
 import ./causes { find_causes }
 import ./direction { Axis, Direction }
@@ -21,7 +21,6 @@ pub fn search_through<E>(
   edit report: PointReport,
   site: Site,
   groups: [Direction],
-  outputs: [Size],
   one_by_one: Bool,
   user: fn(Call, [F64], [F64]) -> List<F64> fails E,
 ) {
@@ -36,9 +35,15 @@ pub fn search_through<E>(
 
   claim identical(meter.bounds, old meter.bounds)
 
-  search_groups(edit report, site, :forward, groups, outputs, one_by_one, (call, at, vector) => {
-    meter.call(call, at, vector, user)
-  })
+  search_groups(
+    edit report,
+    site,
+    :forward,
+    groups,
+    site.outputs(),
+    one_by_one,
+    (call, at, vector) => { meter.call(call, at, vector, user) },
+  )
 }
 
 pub fn test_linearity_through<E>(
@@ -94,18 +99,16 @@ pub fn compare_forms_through<E>(
   )
 }
 
-pub fn search_alone_through<E>(
+pub fn search_transposed_alone_through<E>(
   edit meter: Gate,
   edit report: PointReport,
   site: Site,
   groups: [Direction],
-  id: PairId,
+  ids: [PairId],
   limit: Limit,
   edit rng: Rng,
   user: fn(Call, [F64], [F64]) -> List<F64> fails E,
 ) {
-  proved require report.kink is none
-
   claim meter.spent == old meter.spent + gate.call_user.calls.size
     and meter.budget == old meter.budget
   claim before gate.call_user(_, position, _, _) { is_within(position, old meter.bounds) }
@@ -115,7 +118,28 @@ pub fn search_alone_through<E>(
 
   claim identical(meter.bounds, old meter.bounds)
 
-  search_transposed_alone(edit report, site, groups, id, limit, edit rng, (call, at, vector) => {
+  search_transposed_alone(edit report, site, groups, ids, limit, edit rng, (call, at, vector) => {
+    meter.call(call, at, vector, user)
+  })
+}
+
+pub fn search_forward_alone_through<E>(
+  edit meter: Gate,
+  edit report: PointReport,
+  site: Site,
+  groups: [Direction],
+  user: fn(Call, [F64], [F64]) -> List<F64> fails E,
+) {
+  claim meter.spent == old meter.spent + gate.call_user.calls.size
+    and meter.budget == old meter.budget
+  claim before gate.call_user(_, position, _, _) { is_within(position, old meter.bounds) }
+  claim before gate.call_user {
+    old meter.spent + gate.call_user.calls.size < old meter.budget
+  }
+
+  claim identical(meter.bounds, old meter.bounds)
+
+  search_forward_alone(edit report, site, groups, (call, at, vector) => {
     meter.call(call, at, vector, user)
   })
 }

@@ -35,7 +35,8 @@ pub fn search_transposed<E>(
 
   claim if is_kink_seen() { report.kink is not none }
   claim adds_only_confirmed(report, old report)
-  claim if report.is_clear() { (old report).is_clear() and has_every_probe_passed() }
+  claim if report.is_clear() { has_every_probe_passed() }
+  claim if succeeds and limit is none { result }
 
   if limit is not none and report.full_pairs().any(id => id.form == :forward and region.has(id)) {
     return false
@@ -89,7 +90,7 @@ pub fn search_transposed<E>(
   for axis in axes {
     invariant not is_kink_seen() and report.kink is none
     invariant adds_only_confirmed(report, old report)
-    invariant if report.is_clear() { (old report).is_clear() and has_every_probe_passed() }
+    invariant if report.is_clear() { has_every_probe_passed() }
 
     column = trials.get(axis.input) else continue
     if column.all(
@@ -99,7 +100,12 @@ pub fn search_transposed<E>(
     }
 
     found = probe(site, Direction { axes: [axis] }, column, ask)
-    if kink_in(found) is some(kink) { report.mark_nonsmooth(kink) } else { report.record(found) }
+    if kink_in(found) is some(kink) {
+      report.mark_nonsmooth(kink)
+      return true
+    }
+
+    report.record(found)
     if report.kink is not none { return true }
   }
 
