@@ -181,8 +181,10 @@ fn expected_of(
   error = slope.error + guess.error * basis.abs() + rounding
   usual = roughest * pattern + tolerance.relative * slope.value.abs() + tolerance.absolute * least
 
-  // Among many outputs, some slopes cancel by chance. It's enough that one entry would stand out.
-  leeway = if error < guess.off_by * least / 10.0 { max(usual, error) } else { usual }
+  // A slope can cancel by chance, and a term is slight where the coordinates are tiny. Then it's
+  // enough that one entry would stand out, or that the probe was sharp enough to pass a claim.
+  is_sharp = error < guess.off_by * least / 4.0 or trial.finding is :matches(_) | :close(_)
+  leeway = if is_sharp { max(usual, error) } else { usual }
   Expected { output, value, error: error / factor.abs(), leeway: leeway / factor.abs() }
 }
 

@@ -1,5 +1,5 @@
 // Checks large problems, and fails unless just the planted slips are found, in few evaluations.
-import derivcheck { Report, check, check_gradient }
+import derivcheck { Block, Options, Report, check, check_gradient }
 
 fn start(size: Size) -> List<F64> { List.filled_by(size, i => 1.5 * F64(i).sin()) }
 
@@ -77,6 +77,53 @@ fn verify_flat_filter(size: Size) {
   }
 }
 
+// `line` is what should be said of the first pair that doesn't agree.
+fn verify_limited(name: Str, report: Report, line: Str, most_evaluations: Int) {
+  Console.print("{name}: {report.verdict()}, after {report.evaluations} evaluations")
+  is_named = "{report}".lines()[1].trim() == line
+  if not is_named
+      or not report.points[0].doubts.is_empty()
+      or report.evaluations > most_evaluations {
+    fail Unexpected { name }
+  }
+}
+
+fn verify_blocks(size: Size) {
+  options = Options {
+    inputs: [Block { name: "a", size: size - 1000 }, Block { name: "b", size: 1000 }],
+    entries_per_pair: 3,
+  }
+
+  ridge = check_gradient(
+    x => rosenbrock(x) + 0.25 * x[..size - 1000].sum(t => t * t),
+    x => rosenbrock_gradient(x, none),
+    [start(size)],
+    options,
+  )
+
+  verify_limited(
+    "an omitted ridge term",
+    ridge,
+    "forward df/da is wrong throughout: omitted a term worth 0.5 times a?",
+    3000,
+  )
+
+  negated = check(
+    ring,
+    (x, v) => ring_derivative(x, v, 1, none),
+    (x, w) => ring_derivative(x, w, -1, none).map(slope => -slope),
+    [start(size)],
+    options,
+  )
+
+  verify_limited(
+    "a negated adjoint, with a limit",
+    negated,
+    "transposed df/da is wrong throughout: wrong sign?",
+    4000,
+  )
+}
+
 fn main() {
   size = 200_000
   (point, minimum) = (start(size), List.filled(size, 1.0))
@@ -93,6 +140,7 @@ fn main() {
     1500,
   )
   verify_flat_filter(20_000)
+  verify_blocks(size)
   verify("ring", check_ring(size, 1, none, none), [], 60)
   verify("a factor in each form", check_ring(size, 1, 123, 876), [123, 876], 1600)
 
