@@ -12,6 +12,7 @@ import ./report { Entry, PointReport, adds_only_confirmed }
 import ./search { try_all }
 import ./site { Ask, Site }
 import ./slips { familiar_factor, guess_margin }
+import ./wording { rounded }
 
 pub type Cause =
   | never_filled_in  // Every claim is zero.
@@ -77,23 +78,29 @@ fn guesses_for(entries: [Entry], point: [F64]) -> List<Guess> {
     if factor.value.is_near(-1.0, factor.error) {
       guesses.push(Guess { cause: :wrong_sign, off_by })
     } else if factor.error <= roughest * (factor.value - 1.0).abs() {
-      guesses.push(Guess { cause: :missing_factor(tidied(factor)), error: factor.error, off_by })
+      (value, error) = tidied(factor)
+      guesses.push(Guess { cause: :missing_factor(value), error, off_by })
     }
   }
 
   if common_ratio(entries, entry => (entry.measured.value - entry.claimed, point[entry.input]))
       is some(multiple) {
-    guesses.push(Guess {
-      cause: :omitted_multiple(tidied(multiple)),
-      error: multiple.error,
-      off_by,
-    })
+    (value, error) = tidied(multiple)
+    guesses.push(Guess { cause: :omitted_multiple(value), error, off_by })
   }
 
   guesses
 }
 
-fn tidied(ratio: Slope) -> F64 { familiar_factor(ratio) else ratio.value }
+// Returns a familiar number that the ratio could be, or else the shortest, and how far off it may
+// be.
+fn tidied(ratio: Slope) -> (F64, F64) {
+  shortest = List
+    .filled_by(17, digits => rounded(ratio.value, digits + 1))
+    .first_where(x => x.is_near(ratio.value, ratio.error))
+  value = familiar_factor(ratio) else shortest else ratio.value
+  (value, ratio.error + (value - ratio.value).abs())
+}
 
 // The one number that each entry's fraction could be, if it's clearly not zero. A numerator has the
 // error of the entry's measurement, and a denominator is exact.

@@ -124,10 +124,12 @@ fn measurement(slope: Slope, digits: Int = usual_digits) -> Text {
 
 const usual_digits = 7
 
-fn number(x: F64, significant: Int = usual_digits) -> Text {
-  (digits, exponent) = x.abs().decimal_digits() else return "{x}"
+fn number(x: F64, significant: Int = usual_digits) -> Text { "{rounded(x, significant)}" }
+
+pub fn rounded(x: F64, significant: Int) -> F64 {
+  (digits, exponent) = x.abs().decimal_digits() else return x
   dropped = max("{digits}".size - significant, 0)
   unit = 10.pow(dropped)
-  rounded = F64.from_decimal((digits + unit / 2) / unit, exponent + dropped)
-  "{if x < 0.0 { -rounded } else { rounded }}"
+  size = F64.from_decimal((digits + unit / 2) / unit, exponent + dropped)
+  if x < 0.0 { -size } else { size }
 }

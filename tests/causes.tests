@@ -186,3 +186,14 @@ test "a slope that's too slight to measure doesn't bear out another entry's tiny
 
   expect pair_lines(found) == ["forward df/dw is wrong in 2 entries"]
 }
+
+test "a cause's number has no digits that weren't measured" {
+  found = check_gradient(
+    x => 1e4 + x.sum(w => w.sin() + 0.0015 * w * w),
+    x => x.map(w => w.cos()),
+    [weights_and_bias],
+    Options { inputs: [block("w", 5)] },
+  )
+
+  expect found.points[0].pairs[0].cause == :omitted_multiple(0.003)
+}
