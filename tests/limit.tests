@@ -1,5 +1,7 @@
 // Limits the entries of each pair.
 import derivcheck { Form, Options, Report, check, check_forward, check_gradient }
+import random
+import ./formulas { random_bounds, random_point }
 import ./models {
   block, check_loss, check_ring, check_uv, lines_of, loss, loss_blocks, loss_gradient, pair_lines,
   weighted, weights_and_bias,
@@ -176,4 +178,48 @@ test "a transposed form that isn't linear isn't passed under a limit" {
 
   expect found.points[0].doubts == [:forms_disagree]
   expect found.points[0].pairs.all(pair => pair.verdict == :inconclusive)
+}
+
+test "the example in README.md" {
+  found =
+    check_loss(limited(2), (i, slope) => if i < 4 { weights_and_bias[i].cos() } else { slope })
+  expect lines_of(found) == [
+    "forward dloss/dw is wrong throughout: omitted a term worth 0.1 times w?",
+    "forward dloss[0]/dw[2] is 0.4535961, but measures 0.5635961: omitted a term worth 0.11?",
+    "forward dloss[0]/dw[3] is -0.3232896, but measures -0.1332896: omitted a term worth 0.19?",
+  ]
+}
+
+port Spy {
+  saw(position: List<F64>)
+}
+
+test "the probes for a limit or a cause keep to the bounds and the budget" {
+  var rng = random.new(each(0..60))
+  point = random_point(5, edit rng)
+  signs = Form.all.map(_ => if rng.chance(0.7) { -1.0 } else { 1.0 })
+  options = Options {
+    bounds: random_bounds(point, edit rng),
+    budget: each(100_000, rng.below(1000)),
+    inputs: loss_blocks().inputs,
+    entries_per_pair: 2,
+  }
+
+  found = check(
+    x => watched(x, x.map(t => t.sin())),
+    (x, v) => watched(x, List.filled_by(5, i => signs[0] * x[i].cos() * v[i])),
+    (x, w) => watched(x, List.filled_by(5, i => signs[1] * x[i].cos() * w[i])),
+    [point],
+    options,
+  )
+
+  expect Spy.saw.calls.size == found.evaluations and found.evaluations <= options.budget
+  expect Spy.saw.calls.all(call => every i, x in call.args.position {
+    options.bounds[i].low <= x <= options.bounds[i].high
+  })
+}
+
+fn watched(position: [F64], take answer: List<F64>) -> List<F64> {
+  Spy.saw(copy position)
+  answer
 }
