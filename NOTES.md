@@ -2,6 +2,7 @@
 
 ## Open questions about the spec
 - **Does one probe have to move a whole block?** Coordinates that are tiny, or on or near a bound, can't share their steps with the rest. So a block that has such coordinates is moved in a few probes, one for each group, and a cause has to fit every one of them.
+- **May a pair agree while the same pair of the other form is at the limit?** Today it may, once it has passed probes of that block alone. Those can miss a slip beside a slope that's a billion times steeper in the same block, which a check with no limit would find by probing each wrong column. Calling it inconclusive would be safer, but then a correct form would never agree beside a broken one.
 
 ## Rules that must always hold
 1. My code is never called outside the bounds that I declared.
@@ -48,6 +49,8 @@
 - An entry that can't be measured touches its own pair, and one of the forward form touches the transposed pair too, since that's checked against it. A group that's off touches the pairs of its output and its inputs, and a form that isn't linear touches those of its output, in both forms. Any other doubt touches every pair.
 - An entry beyond the limit isn't reported, even as a suspect. If it was measured anyway, it can still rule out a cause, or be excused by a tie.
 - A limit of 1 never gives a cause, since that takes two reported entries.
-- A cause has to fit as nearly as the slopes can be measured, and not just within the tolerance. None is given if they're too rough to show it to about 1%. A factor is never 0.
+- A cause has to fit as nearly as the slopes can be measured, and not just within the tolerance. None is given if they're too rough to show it: its number has to be known to 1%, and two entries have to bear it out. A factor is never 0.
 - Where one form's pair reaches the limit, the other form's is held to the function itself, and not to that form.
 - A pair that has no entry is still tested for linearity when other pairs are wrong, so naming blocks can bring out a doubt that wouldn't be mentioned otherwise.
+- A cause's number is a familiar one if that fits, and otherwise has no more digits than were measured.
+- `BadInput.outside` gives a coordinate by its index in the whole point, even if it's in a named block.

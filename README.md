@@ -41,7 +41,7 @@ demo/main.stet is a longer example, with three slips and a kink.
 | `check_forward(f, forward, points, options)` | Only J v |
 | `check_gradient(f, gradient, points, options)` | One output, and its gradient. Its entries are reported as `forward df[0]` |
 
-The functions may be closures, and a failure of theirs is passed on to you. A check fails with `BadInput` if there are no points or one is out of bounds, and with `WrongSize` if a function returns a list of the wrong length.
+The functions may be closures, and a failure of theirs is passed on to you. A check fails with `BadInput` if there are no points, one is out of bounds, or the blocks or the limit below make no sense, and with `WrongSize` if a function returns a list of the wrong length.
 
 | Option | Default | Meaning |
 |-|-|-|
@@ -51,6 +51,8 @@ The functions may be closures, and a failure of theirs is passed on to you. A ch
 | `absolute_tolerance` | 1e-6 | A slope that counts as zero where the function can't show better. Lower it if your slopes are smaller than this |
 | `one_by_one` | false | Probes each coordinate alone, even if its group matches, and compares the two forms entry by entry. It holds the whole Jacobian, at about 55 bytes an entry |
 | `seed` | 0 | Chooses the random directions |
+| `inputs`, `outputs` | one block, `x` or `f` | A `Block { name, size }` for each run of coordinates or outputs. Names can't be empty or repeated in a list, and sizes have to be at least 1 and add up |
+| `entries_per_pair` | no limit | The most entries to report at a point for each pair of blocks, at least 1 |
 
 ## The report
 Each of `report.points` has a `verdict()`:
@@ -68,15 +70,51 @@ A point that the budget cut short is never `wrong`, since more calls might have 
 
 A slip is a guess: a wrong sign, a missing factor, swapped indices, an omitted or extra term, or a value that isn't finite. At one point a factor and a term can look alike, so give two or more points, with numbers that aren't round.
 
+## Blocks
+If your coordinates are really arrays, name them, and set a limit:
+
+```stet
+options = Options {
+  inputs: [Block { name: "w", size: 4 }, Block { name: "b", size: 1 }],
+  outputs: [Block { name: "loss", size: 1 }],
+  entries_per_pair: 2,
+}
+```
+```
+point 0: wrong
+  forward dloss/dw is wrong throughout: omitted a term worth 0.1 times w?
+  forward dloss[0]/dw[2] is 0.4535961, but measures 0.5635961: omitted a term worth 0.11?
+  forward dloss[0]/dw[3] is -0.3232896, but measures -0.1332896: omitted a term worth 0.19?
+```
+
+The report prints each index within its block. A program still reads indices into the whole point and the whole result.
+
+A *pair* is an output block and an input block, in one form. With any of those three options, a point's `pairs` has them in order of form, output block and input block, and `point.pair(:forward, "loss", "w")` finds one. Each that doesn't agree gets a line. There are none at a point that's nonsmooth or that the budget cut short, and none for an input block that can't move.
+
+| Field | Meaning |
+|-|-|
+| `form`, `outputs`, `inputs` | Its form, and the names of its blocks. `output_block` and `input_block` are their places in your lists |
+| `verdict` | `wrong` if it has an entry, `agrees` if all of it passed and no doubt could touch it, and otherwise `inconclusive` |
+| `count` | How many entries it has |
+| `may_have_more` | It reached the limit, or a doubt could touch it. The line then says "at least" |
+| `cause` | The first of `never_filled_in`, `wrong_sign`, `missing_factor(k)` and `omitted_multiple(k)` that fits it throughout, if any. In the last, each entry lacks k times its own coordinate |
+
+A cause has to fit two or more entries, and then a probe that moves the whole input block, for every output of the pair. So a limit of 1 gives none.
+
+The search leaves a pair that has reached the limit, and goes on with the others. The point still counts as finished, and a kink or a tie that any probe shows still excuses it. **One that only the skipped probes would show may be missed,** and then entries are blamed that would be excused with no limit. `one_by_one` probes every coordinate in any case.
+
 ## How it works
 1. It moves many coordinates at once, in a random direction, by steps that shrink by four each time. On each side it extrapolates the slope, and takes the step where curvature and the measured noise together give the least error.
 2. It halves a group that doesn't match, until single coordinates are left. If an entry would be blamed, but a group's slope isn't the sum of its parts' slopes, as for a median at a tie, the point is nonsmooth.
-3. It tests that w · J v equals Jᵀ w · v, and halves w and v if not. A probe of that coordinate then decides which form is wrong.
+3. It tests that w · J v equals Jᵀ w · v, and halves w and v if not. A probe of that coordinate then decides which form is wrong. Under a limit, where one form is wrong in too many places for that, the other is held to the measured slopes.
+4. For each pair whose entries share a pattern, it probes the whole input block to see whether the pattern holds.
 
-A correct derivative takes about 20 to 60 evaluations for each point, however many coordinates it has. Tiny coordinates take more, if an output is tiny too: about 120 at 1e-20, and 1,000 at 1e-300. One slip among 200,000 coordinates takes about 1,300. If nearly everything is wrong or too noisy to pass, expect up to about 140 for each coordinate, so set a budget if the function is slow.
+A correct derivative takes about 20 to 60 evaluations for each point, however many coordinates it has. Tiny coordinates take more, if an output is tiny too: about 120 at 1e-20, and 1,000 at 1e-300. One slip among 200,000 coordinates takes about 1,300. If nearly everything is wrong or too noisy to pass, expect up to about 140 for each coordinate, so set a budget if the function is slow. With a limit of 3, a slip throughout a block of 200,000 takes about 2,000. Entries that are in doubt, or off within the tolerance, don't count toward the limit, and cost as much as ever. A slip in the transposed form alone still takes about three calls for each output and coordinate, if it's under `absolute_tolerance` or hardly changes any row or column.
 
 ## What it can't see
 - In a group, a slip or a kink can hide if it changes an output's slope by less than the error of the measurement. That's typically a billionth of the group's slope, and at worst about the tolerance. Each coordinate moves in proportion to its size, so one of 1e13 can hide one of 1. `one_by_one` doesn't have this gap.
+- A cause's probe is such a group, so an entry that doesn't fit can hide there too. In a noisy function, that can be a few entries of a large block.
+- Where a pair reaches the limit in one form, the other form only has such probes of that block. Comparing the two would have seen slips about a thousand times slighter.
 - A term that isn't linear in the vector can hide if it's within the tolerance of the sum that it's part of. `one_by_one` finds such a term in the forward form, if it doesn't scale.
 - A slope that's too slight to measure is passed as zero if it's under `tolerance` times the steepest slope nearby, so a slip can hide at the bottom of a very stiff valley.
 - The shortest step is about 1e-14 of a coordinate's size, or of 1 if it's zero. Detail that's narrower than about 1e-8 of that size may be taken for rounding, and then a derivative that omits it is passed. Below about 1e-11, a derivative that includes it may be blamed. For zero in very small units, declare bounds of that scale.
@@ -91,12 +129,14 @@ A *probe* steps along one direction, and judges the slopes that were claimed for
 
 - **Bounds.** Your code is only reached through one gate, which never passes on a position that's outside your bounds or isn't finite. That the few lines between the gate and your function leave the position as it is, is only tested.
 - **Budget.** Your code is never called more often than your budget allows. `evaluations` is within the budget, and is never less than the number of those calls. That it's exactly that number is only tested.
-- **Kinks.** Two measured one-sided slopes that clearly differ, by more than the tolerances, are judged to be a kink whatever was claimed. A probe's findings are those judgments, and only a match can come from less than all of its steps. If any probe finds a kink, the point is marked nonsmooth and has no entries, even if the budget then runs out. Measuring the two slopes is only tested, and so is noticing a jump, an infinite slope or slopes that don't add up.
+- **Kinks.** Two measured one-sided slopes that clearly differ, by more than the tolerances, are judged to be a kink whatever was claimed. A probe's findings are those judgments, and only a match can come from less than all of its steps. If any probe finds a kink, the point is marked nonsmooth and has no entries or pairs, even if the budget then runs out. Measuring the two slopes is only tested, and so is noticing a jump, an infinite slope or slopes that don't add up.
 - **Entries.** Each reported entry or suspect was found wrong, with that very claim and measurement, by a probe at that point which moved no other coordinate. Adding the guesses changes nothing else in the report. That the claim is what your derivative returned is only tested.
-- **A spent budget.** A point that the budget cut short has the doubt `out_of_budget` and no entries. It's nonsmooth if it has a kink, and otherwise inconclusive. No other point has suspects, and nor does a nonsmooth one. That the points before it are found just as they would be with no limit is only tested.
+- **A spent budget.** A point that the budget cut short has the doubt `out_of_budget`, and no entries or pairs. It's nonsmooth if it has a kink, and otherwise inconclusive. No other point has suspects, and nor does a nonsmooth one. That the points before it are found just as they would be with no limit is only tested.
 - **What `agrees` means.** A point only agrees if, for each output and each coordinate that has room to move, a probe that moved this coordinate passed the forward form. When a probe may pass a claim is only tested. With two forms, their comparison also ran to its end, and each of its probes passed. That it picks every entry in which the forms differ is only tested, as are the tests of linearity and of a group against its parts.
+- **Pairs.** A forward pair only agrees if, for each of its outputs and each of its coordinates that has room to move, a probe that moved this coordinate passed the forward form, however early the search stopped in any pair. The verdicts of transposed pairs are only tested, and so are which block holds an index, which pairs a doubt touches, and the counts.
+- **Causes and the limit.** A cause is only recorded once it was judged to fit probes that between them moved each movable coordinate of the input block, for every output of the block. That judgment is only tested, as is copying the cause into its pair. Cutting a point's entries down to the limit leaves each pair as many as it may have, of those that were found. That the search finds that many, and what it costs, is only tested.
 - **The overall verdict** is `agrees` exactly when some point is smooth, and no smooth point has an entry or a doubt.
 
-The first two rest on proved.stet, which follows every call from `check`, `check_forward` and `check_gradient` to your functions. The next four meet in the claims of `check_point` in checker/run.stet, and `run` is proved to put its findings in the report. Those four are about checks that return a report: it isn't proved that a check ends, or that it never panics. Indexes are checked at run time.
+The first two rest on proved.stet, which follows every call from `check`, `check_forward` and `check_gradient` to your functions. The next five meet in the claims of `check_point` in checker/run.stet, and `run` is proved to put its findings in the report. Causes and the limit are claims of `find_causes` and `keep_to_limit`. All but the first two are about checks that return a report: it isn't proved that a check ends, or that it never panics. Indexes are checked at run time.
 
 The numerics are only tested: the error bounds, that a correct derivative isn't blamed, that a wrong one doesn't pass its probe, and the guesses. The tests compare it with the exact Jacobians of thousands of random formulas, with and without noise and planted slips. They also give it functions that return arbitrary numbers, and watch every call that it makes.
