@@ -27,6 +27,8 @@ pub fn find_mismatch<E>(
   edit rng: Rng,
   ask: Ask<E>,
 ) -> Mismatch? {
+  claim if succeeds and limit is none { result is not none }
+
   var v = site.weights_of(axes), pushed = site.forward(v, ask)
   if not pushed.all(slope => slope.is_finite()) and is_long(axes) {
     v = site.weights_of(axes.map(axis => shortened(axis, axes.size)))
@@ -282,6 +284,8 @@ fn failing_alone<E>(
   limit: Limit?,
   difference_in: fn([Size]) -> Difference fails E,
 ) -> List<Size>? {
+  claim if succeeds and limit is none { result is not none }
+
   var found = List<Size>(), plain = 0, pending: List<(Int, Int)> = [(0, items.size)]
   while pending.pop() is some((start, end)) {
     how = difference_in(items[start..end])
