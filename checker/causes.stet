@@ -56,10 +56,13 @@ pub fn find_causes<E>(
     if guesses.is_empty() { continue }
 
     // Each group keeps its own steps, since those of another could pass right over its slopes.
-    parts = id.parts_of(groups, layout)
-    probes =
-      try_all(edit report, site, :forward, parts, id.outputs_of(site, layout), ask) else return
+    (parts, outputs) = (id.parts_of(groups, layout), id.outputs_of(site, layout))
+    probes = try_all(edit report, site, :forward, parts, outputs, ask) else return
     if first_fit(guesses, id.form, probes, site, edit rng, ask) is some(cause) {
+      prove every input: Size {
+        if covers(parts, input) { is_borne_out(cause, id.form, input, outputs) }
+      }
+
       report.explain(id, cause)
     }
   }
@@ -204,10 +207,12 @@ spec fn has_fitted(cause: Cause, form: Form, found: Probe) -> Bool {
 // Whether, for each of these outputs, the cause fitted a probe of it that moved this input.
 spec fn is_borne_out(cause: Cause, form: Form, input: Size, outputs: [Size]) -> Bool {
   every output in outputs {
-    any probe.probe returned found {
-      has_fitted(cause, form, found)
-        and found.direction.has(input)
-        and any trial in found.trials { trial.output == output }
+    any fits(guess, tried_form, tried) returned does_fit {
+      does_fit
+        and identical(guess.cause, cause)
+        and tried_form == form
+        and tried.direction.has(input)
+        and any trial in tried.trials { trial.output == output }
     }
   }
 }

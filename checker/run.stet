@@ -190,6 +190,12 @@ fn check_point<E>(
   if is_cut_short or meter.has_run_out {
     report.cut_short()
   } else if layout.has_pairs() {
+    prove every id: PairId {
+      if id.form == :forward and report.kink is none and not report.faults(id) {
+        is_pair_passed(id, layout, point, options.bounds)
+      }
+    }
+
     report.judge_pairs(movable_pairs(layout, point, options.bounds, has_transposed))
   }
 
