@@ -1,8 +1,7 @@
 # Notes
 
 ## Open questions about the spec
-- **Does one probe have to move a whole block?** Coordinates that are tiny, or on or near a bound, can't share their steps with the rest. So a block that has such coordinates is moved in a few probes, one for each group, and a cause has to fit every one of them.
-- **May a pair agree while the same pair of the other form is at the limit?** Today it may, once it has passed probes of that block alone. Those can miss a slip beside a slope that's a billion times steeper in the same block, which a check with no limit would find by probing each wrong column. Calling it inconclusive would be safer, but then a correct form would never agree beside a broken one.
+- **How should a nudge move a coordinate whose bounds leave it less than half of that distance on both sides?** It can't both move that far and keep rule 1, and rule 1 comes first. Today it moves toward its farther bound, by between half of that room and all of it, so that it still leaves its kink and ties still come apart. One whose two bounds are equal stays where it is. The check could refuse such a nudge instead, but then one narrow coordinate would set the distance for all the rest.
 
 ## Rules that must always hold
 1. My code is never called outside the bounds that I declared.
@@ -15,6 +14,8 @@
 8. A slip at a smooth point is reported, and isn't excused as nonsmooth. This comes first where a tie and narrow detail look alike, so a median that's rounded to single precision and added to unrounded terms can still be blamed.
 9. A cause is never given on the evidence of a few entries alone. It also fitted a probe of the whole pair.
 10. A pair never agrees because the search stopped early, whether in it or in another pair.
+11. My own point stays nonsmooth when a nearby one is tried, and nothing that's found nearby is blamed on it.
+12. Without `nudge`, or where none of my points is nonsmooth, no point is added, and the option changes neither the report nor the calls.
 
 ## Other rules
 - One budget counts every call of my code, whether of the function or of a derivative, over all the points.
@@ -48,9 +49,16 @@
 - A pair's verdict is about those of its coordinates that can move, and so is its cause.
 - An entry that can't be measured touches its own pair, and one of the forward form touches the transposed pair too, since that's checked against it. A group that's off touches the pairs of its output and its inputs, and a form that isn't linear touches those of its output, in both forms. Any other doubt touches every pair.
 - An entry beyond the limit isn't reported, even as a suspect. If it was measured anyway, it can still rule out a cause, or be excused by a tie.
+- A block that has coordinates which are tiny, or on or near a bound, is moved in one probe for each group, since those can't share their steps with the rest. A cause has to fit every one of those probes.
+- A pair may agree while the same pair of the other form is at the limit, once it has passed probes of that block alone. Those can miss a slip beside a slope that's a billion times steeper in the same block.
 - A limit of 1 never gives a cause, since that takes two reported entries.
 - A cause has to fit as nearly as the slopes can be measured, and not just within the tolerance. None is given if they're too rough to show it: its number has to be known to 1%, and two entries have to bear it out. A factor is never 0.
 - Where one form's pair reaches the limit, the other form's is held to the function itself, and not to that form.
 - A pair that has no entry is still tested for linearity when other pairs are wrong, so naming blocks can bring out a doubt that wouldn't be mentioned otherwise.
 - A cause's number is a familiar one if that fits, and otherwise has no more digits than were measured.
 - `BadInput.outside` gives a coordinate by its index in the whole point, even if it's in a named block.
+- With `nudge`, each of my points that's nonsmooth gets one nearby point, and a nearby point never gets another. They're checked after all of mine, in the order of the points that they came from, and just as if I had added them to my list.
+- A nudge that would cross a bound, or overflow, goes the other way. If it fits neither way, the coordinate moves toward its farther bound, and still by at least half of the distance if there's room for that.
+- A nearby point that the budget doesn't reach is still reported. It's inconclusive, and so is the whole check, unless some point is wrong.
+- A nearby point isn't drawn again if the function isn't finite there. It's inconclusive, as any such point is.
+- A failure of my code at a nearby point fails the whole check. A `BadInput` there gives the number that the point would have had in the report.
