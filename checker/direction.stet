@@ -69,7 +69,7 @@ fn axis_for(input: Size, x: F64, bounds: Bounds, edit rng: Rng) -> Axis? {
   }
 }
 
-fn finite_part(bounds: Bounds) -> Bounds {
+pub fn finite_part(bounds: Bounds) -> Bounds {
   Bounds { low: max(bounds.low, -F64.max_value()), high: min(bounds.high, F64.max_value()) }
 }
 

@@ -1,0 +1,31 @@
+// Chooses a point near one that's on a kink.
+import random { Rng }
+import ./direction { finite_part, random_size }
+import ./gate { Bounds, bounds_of }
+
+pub type Distance = F64 where 0.0 < it <= F64.max_value()
+
+// Moves each coordinate up or down by between half of the distance and all of it, or by less where
+// its bounds have no room for that.
+pub fn nudged(point: [F64], bounds: [Bounds], distance: Distance, edit rng: Rng) -> List<F64> {
+  List.filled_by(point.size, input => {
+    nudged_coordinate(point[input], finite_part(bounds_of(bounds, input)), distance, edit rng)
+  })
+}
+
+fn nudged_coordinate(x: F64, bounds: Bounds, distance: Distance, edit rng: Rng) -> F64 {
+  Bounds { low, high } = bounds
+  step = random_size(edit rng) * if rng.chance(0.5) { distance } else { -distance }
+  if low <= x + step <= high { return x + step }
+  if low <= x - step <= high { return x - step }
+
+  // The amount is drawn again, since coordinates that stopped at a bound would still be tied.
+  (below, above) = (x - low, high - x)
+  room = max(below, above)
+  least = if room >= distance / 2.0 { distance / 2.0 } else { room / 2.0 }
+  amount = least + (room - least) * rng.float()
+  goes_up = if below == above { step > 0.0 } else { above > below }
+
+  // The room was rounded, so a move of nearly all of it can end just past the bound.
+  (if goes_up { x + amount } else { x - amount }).clamp(low, high)
+}
