@@ -22,6 +22,7 @@ pub type Block = blocks.Block
 
 pub type Report = report.Report
 pub type PointReport = report.PointReport
+pub type Near = report.Near
 pub type Verdict = report.Verdict
 pub type Pair = pairs.Pair
 pub type Cause = causes.Cause

@@ -43,6 +43,9 @@ pub type Doubt =
   | forms_disagree    // They do for random vectors, but in no entry, so one of them isn't linear.
   | overflow          // A form's result was too large for an F64, so a test of it showed nothing.
 
+// Where a point that `nudge` added is, and the number of the nonsmooth point that it's near.
+pub data Near { point: Size, coordinates: List<F64> }
+
 // From best to worst.
 pub type Verdict = agrees | nonsmooth | inconclusive | wrong
 
@@ -52,6 +55,7 @@ pub type PointReport {
   pub readonly kink: Kink? = none,
   // Those that have a verdict, in order of form, output block and input block.
   pub readonly pairs: List<Pair> = [],
+  pub readonly near: Near? = none,  // It's none at each of the test points.
   internal readonly layout: Layout,
   counts: Map<PairId, Int> = Map(),  // How many entries were found in each pair that has any.
   doubted: Set<PairId> = Set(),
@@ -80,7 +84,8 @@ pub type PointReport {
 
 PointReport is Equal
 
-// `points` is in the order of the test points. `evaluations` counts every call of the user's code.
+// `points` has the test points in order, and then those that are near them. `evaluations` counts
+// every call of the user's code.
 pub data Report { points: List<PointReport>, evaluations: Size }
 
 Report is Shown {
@@ -279,6 +284,8 @@ internal fn PointReport.doubt(edit self, take doubt: Doubt) {
 
   @doubts.push(doubt)
 }
+
+internal fn PointReport.set_near(edit self, take near: Near) { @near = near }
 
 internal fn PointReport.explain(edit self, id: PairId, cause: Cause) { @causes[id] = cause }
 

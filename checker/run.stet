@@ -4,10 +4,11 @@ import ./blocks { Block, Blocks, Layout, Limit }
 import ./direction { Direction, can_move, group_axes, movable_inputs }
 import ./gate { Bounds, Call, Gate, OutOfBudget, first_outside, is_within }
 import ./judge { Tolerance }
+import ./nudge { Distance, nudged }
 import ./pairs { PairId, pair_of, pairs_among }
 import ./probe { Form, is_kink_seen, is_passed }
 import ./regions { Region, is_compared }
-import ./report { PointReport, Report, adds_only_confirmed, is_confirmed, same_findings }
+import ./report { Near, PointReport, Report, adds_only_confirmed, is_confirmed, same_findings }
 import ./search { is_faulted, search_groups }
 import ./site { Site }
 import ./slips { suggest_slips }
@@ -38,6 +39,8 @@ pub data Options {
   outputs: List<Block> = [],
   // The most entries to report at a point, for each pair of an output block and an input block.
   entries_per_pair: Size? = none,
+  // Tries one more point near each that's nonsmooth, with each coordinate moved by up to this much.
+  nudge: F64? = none,
 }
 
 // A check that can't be made as it was asked for. Points and coordinates are counted from 0.
@@ -52,6 +55,7 @@ pub type BadInput =
   | inputs_size(Size)   // The input blocks don't add up to this point's coordinates.
   | outputs_size(Size)  // The output blocks don't add up to the function's outputs at this point.
   | zero_limit          // `entries_per_pair` is 0.
+  | bad_nudge           // `nudge` isn't a finite number above 0.
 
 BadInput is Shown {
   fn text(self) -> Text {
@@ -66,6 +70,7 @@ BadInput is Shown {
       :inputs_size(point) => "the input blocks don't add up to the coordinates of point {point}"
       :outputs_size(point) => "the output blocks don't add up to the outputs at point {point}"
       :zero_limit => "`entries_per_pair` has to be at least 1"
+      :bad_nudge => "`nudge` has to be a finite number above 0"
     }
   }
 }
@@ -104,6 +109,7 @@ pub fn run<E>(
 
   validate(points, options.bounds)
   layout = layout_for(points, options)
+  distance = options.nudge.map(nudge => Distance.of(nudge) else fail BadInput.bad_nudge)
 
   var meter = Gate(options.bounds, options.budget), reports = List<PointReport>()
   for index, point in points {
@@ -116,8 +122,35 @@ pub fn run<E>(
     reports.push(check_point(edit meter, index, point, options, layout, has_transposed, user))
   }
 
+  for near in take nearby_points(points, reports, distance, options) {
+    (index, point) = (reports.size, near.coordinates)
+    var found = check_point(edit meter, index, point, options, layout, has_transposed, user)
+    found.set_near(near)
+    reports.push(found)
+  }
+
   suggest_slips(edit reports, points)
   Report { points: reports, evaluations: meter.spent }
+}
+
+// One for each point that was found to be nonsmooth, if there's a distance.
+fn nearby_points(
+  points: [List<F64>],
+  reports: [PointReport],
+  distance: Distance?,
+  options: Options,
+) -> List<Near> {
+  most = distance else return []
+  var nearby = List<Near>()
+  for index, point in points {
+    if reports[index].verdict() != :nonsmooth { continue }
+
+    // The streams from 0 up choose the directions that each point is probed in.
+    var rng = random.stream(options.seed, -1 - index)
+    nearby.push(Near { point: index, coordinates: nudged(point, options.bounds, most, edit rng) })
+  }
+
+  nearby
 }
 
 fn check_point<E>(

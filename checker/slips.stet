@@ -14,6 +14,7 @@ pub type Slip =
   | not_finite
   | unclear  // The measurement is too rough to show a pattern.
 
+// `points` are the test points. A nearby point's report has its own coordinates.
 pub fn suggest_slips(edit reports: [PointReport], points: [List<F64>]) {
   claim every i, report in reports { same_findings(report, (old reports)[i]) }
 
@@ -30,6 +31,7 @@ pub fn suggest_slips(edit reports: [PointReport], points: [List<F64>]) {
     rows = lines_of(confirmed, entry => entry.output)
     columns = lines_of(confirmed, entry => entry.input)
     places = Map.of(confirmed, entry => ((entry.form, entry.output, entry.input), entry))
+    point = report.near?.coordinates else points[index]
     report.set_slips(entry => {
       Entry { form, output, input, .. } = entry
       likely_slip(entry, Evidence {
@@ -37,7 +39,7 @@ pub fn suggest_slips(edit reports: [PointReport], points: [List<F64>]) {
         column: columns.get((form, input)) else panic("an entry is in its own column"),
         mirror: places.get((form, input, output)),
         history: histories.get((form, output, input)) else panic("an entry is in its own place"),
-        point: points[index],
+        point,
       })
     })
   }

@@ -10,7 +10,8 @@ pub fn describe_report(report: Report) -> Text {
   var lines = List<Text>()
   for index, point in report.points {
     layout = point.layout
-    lines.push("point {index}: {point.verdict()}")
+    origin = if point.near is some(near) { ", near point {near.point}" } else { "" }
+    lines.push("point {index}{origin}: {point.verdict()}")
     if point.kink is some(kink) { lines.push("  {describe_kink(kink, layout)}") }
     for pair in point.pairs {
       if pair.verdict != :agrees { lines.push("  {describe_pair(pair)}") }
