@@ -77,6 +77,37 @@ fn verify_flat_filter(size: Size) {
   }
 }
 
+// Nine in ten of a lasso's weights are 0, and its gradient has one wrong sign.
+fn verify_lasso(size: Size) {
+  report = check_gradient(
+    x => rosenbrock(x) + 10.0 * x.sum(t => t.abs()),
+    x => {
+      var gradient = rosenbrock_gradient(x, 770)
+      for i, t in x { gradient[i] += 10.0 * t.sign() }
+      gradient
+    },
+    [List.filled_by(size, i => if i % 10 == 0 { 1.5 * F64(i).sin() } else { 0.0 })],
+    Options { nudge: 0.01 },
+  )
+
+  Console.print("a lasso: {report.verdict()}, after {report.evaluations} evaluations")
+  [mine, nearby] = report.points else fail Unexpected { name: "a lasso's points" }
+  at = nearby.near?.coordinates else fail Unexpected { name: "a lasso's nearby point" }
+
+  // A few small weights are nudged nearer to their kinks than any of the zeros ends up. That leaves
+  // only short steps, for which so large a sum is too rough.
+  is_explained = nearby.doubts.all(doubt => {
+    doubt is :unmeasured(entry) and at[entry.input].abs() < 0.005
+  })
+
+  if mine.verdict() != :nonsmooth
+      or nearby.entries.map(entry => entry.input) != [770]
+      or not is_explained
+      or report.evaluations > 5000 {
+    fail Unexpected { name: "a lasso" }
+  }
+}
+
 // `line` is what should be said of the first pair that doesn't agree.
 fn verify_limited(name: Str, report: Report, line: Str, most_evaluations: Int) {
   Console.print("{name}: {report.verdict()}, after {report.evaluations} evaluations")
@@ -140,6 +171,7 @@ fn main() {
     1500,
   )
   verify_flat_filter(20_000)
+  verify_lasso(size)
   verify_blocks(size)
   verify("ring", check_ring(size, 1, none, none), [], 60)
   verify("a factor in each form", check_ring(size, 1, 123, 876), [123, 876], 1600)

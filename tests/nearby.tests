@@ -1,5 +1,5 @@
 // With `nudge`, a point that's on a kink gets one that's near it.
-import derivcheck { BadInput, Near, Options, Report, check, check_gradient }
+import derivcheck { BadInput, Bounds, Near, Options, Report, check, check_gradient }
 import ./models { block, check_with_calls }
 
 const on_kink: List<F64> = [0.3, 0.7, 0.0]
@@ -138,4 +138,56 @@ test "a nearby point and one of mine are evidence for each other's guesses" {
   for point in found.points[1..=2] {
     expect point.entries is [entry] and entry.slip is :missing_factor(_)
   }
+}
+
+test "a point that's given twice gets two different nearby points" {
+  found = check_lasso([on_kink, on_kink], nudging)
+  expect near_of(found, 2).coordinates != near_of(found, 3).coordinates
+}
+
+test "a slip is found near a kink, however the bounds hem the point in" {
+  bounds = [
+    Bounds { low: 0.3, high: 0.3 },
+    Bounds { high: 0.7 },
+    Bounds { low: -0.001, high: 0.002 },
+  ]
+  found = check_lasso([on_kink], Options { ..nudging, bounds, seed: each(0..30) }, negated: [1])
+  expect headings(found) == ["point 0: nonsmooth", "point 1, near point 0: wrong"]
+  expect found.points[1].entries.map(entry => entry.input) == [1]
+  at = near_of(found, 1).coordinates
+  expect at[0] == 0.3 and 0.69 <= at[1] <= 0.695 and 0.001 <= at[2] <= 0.002
+}
+
+test "a nearby point that the budget doesn't finish is neither blamed nor passed" {
+  (points, negated) = ([on_kink, [0.3, 0.7, 0.5]], each(List<Int>(), [1]))
+  mine = check_lasso(points, Options {}, negated)
+  for budget in mine.evaluations..check_lasso(points, nudging, negated).evaluations {
+    found = check_lasso(points, Options { ..nudging, budget }, negated)
+    expect found.points[..2] == mine.points and found.points[2].doubts.has(:out_of_budget)
+    expect headings(found)[2..] == ["point 2, near point 0: inconclusive"]
+    expect found.verdict() == if negated.is_empty() { :inconclusive } else { :wrong }
+  }
+}
+
+test "a nearby point at which the function isn't finite is inconclusive, and isn't drawn again" {
+  found = check_gradient(
+    x => if x[0].abs() < 0.001 { x[0].abs() } else { F64.nan() },
+    x => [x[0].sign()],
+    [[0.0]],
+    nudging,
+  )
+
+  expect headings(found) == ["point 0: nonsmooth", "point 1, near point 0: inconclusive"]
+}
+
+test "a correct gradient isn't blamed near a kink, however small the nudge is" {
+  (at, options) = (each(0.0, 1.0), Options { nudge: 10.0.powi(-each(0..20)), seed: each(0..10) })
+  found = check_gradient(
+    x => x[0].sin() + (x[1] - at).abs(),
+    x => [x[0].cos(), (x[1] - at).sign()],
+    [[0.3, at]],
+    options,
+  )
+
+  expect found.points.size == 2 and found.verdict() != :wrong
 }

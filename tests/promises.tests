@@ -1,7 +1,7 @@
 // Watches every call that the checker makes, as the user's code would see it.
 import derivcheck { Bounds, Margin, Options, Report, check, check_forward, check_gradient }
-import random
-import ./formulas { Formula, Operation, random_bounds, random_formula, random_point }
+import random { Rng }
+import ./formulas { Formula, Operation, Step, random_bounds, random_formula, random_point, smooth }
 
 port Spy {
   saw(is_function: Bool, position: List<F64>)
@@ -244,4 +244,69 @@ test "no way of breaking a tie on the bounds is blamed, in either form" {
   )
 
   expect found.verdict() is :nonsmooth | :agrees
+}
+
+// A formula whose first output has a kink where one of its coordinates is 0, and three points. The
+// middle one is on that kink, and the others may be.
+fn kinked_problem(edit rng: Rng) -> (Formula, List<List<F64>>) {
+  var formula = random_formula(Operation.all, edit rng)
+  input = Size(rng.below(formula.inputs))
+  formula.outputs[0] = formula.inputs + formula.steps.size
+  formula.steps.push(Step { operation: :absolute, a: input, b: input, constant: 0.0 })
+  points = List.filled_by(3, index => {
+    var point = random_point(formula.inputs, edit rng)
+    if index == 1 or rng.chance(0.5) { point[input] = 0.0 }
+    point
+  })
+
+  (formula, points)
+}
+
+test "no nudge takes a call out of the bounds or over the budget" {
+  var rng = random.new(each(0..60))
+  (formula, points) = kinked_problem(edit rng)
+  options = Options {
+    bounds: random_bounds(points[1], edit rng),
+    budget: rng.below(1500),
+    nudge: each(1e-6, 0.01, 3.0, F64.max_value()),
+  }
+
+  found = watched_check(formula, [points[1], points[1]], options)
+  expect Spy.saw.calls.all(call => is_inside(call.args.position, options.bounds))
+  expect Spy.saw.calls.size == found.evaluations and found.evaluations <= options.budget
+}
+
+test "nearby points get the same calls and findings as if I had added them myself" {
+  var rng = random.new(each(0..40))
+  (formula, points) = kinked_problem(edit rng)
+  options = Options {
+    seed: rng.below(1000),
+    budget: each(1 << 56, rng.below(1500)),
+    entries_per_pair: if rng.chance(0.5) { 2 } else { none },
+  }
+
+  found = watched_check(formula, points, Options { ..options, nudge: 0.01 })
+  nearby = found.points.filter_map(point => point.near)
+  by_hand = watched_check(formula, points + nearby.map(near => near.coordinates), options)
+  calls = Spy.saw.calls.map(call => (call.args.is_function, call.args.position))
+  expect calls[..found.evaluations] == calls[found.evaluations..]
+
+  var expected = "{by_hand}"
+  for i, near in nearby {
+    expected = expected.replace("point {3 + i}:", "point {3 + i}, near point {near.point}:")
+  }
+
+  expect "{found}" == expected
+  expect nearby.map(near => Int(near.point))
+    == [0, 1, 2].filter(index => by_hand.points[index].verdict() == :nonsmooth)
+}
+
+test "where no point is nonsmooth, a nudge changes neither the report nor the calls" {
+  var rng = random.new(each(0..40))
+  formula = random_formula(smooth, edit rng)
+  points = List.filled_by(2, _ => List.filled_by(formula.inputs, _ => rng.normal()))
+  found = watched_check(formula, points, Options { nudge: 0.01 })
+  expect "{found}" == "{watched_check(formula, points, Options {})}"
+  calls = Spy.saw.calls.map(call => (call.args.is_function, call.args.position))
+  expect calls[..found.evaluations] == calls[found.evaluations..]
 }
