@@ -51,6 +51,10 @@ pub fn check<E>(
   // The transposed form is always checked.
   claim before run.run(_, _, has_transposed) { has_transposed }
 
+  // There's one gate, and it has the user's budget.
+  claim gate.Gate.new.calls.size <= 1
+  claim before gate.Gate.new(_, budget) { budget == options.budget }
+
   run.run(points, options, has_transposed: true, (call, x, vector) => match call {
     :function => function(x)
     :forward => forward(x, vector)
@@ -88,6 +92,10 @@ pub fn check_forward<E>(
   points: [List<F64>],
   options: Options = Options {},
 ) -> Report fails E | BadInput | WrongSize {
+  // There's one gate, and it has the user's budget.
+  claim gate.Gate.new.calls.size <= 1
+  claim before gate.Gate.new(_, budget) { budget == options.budget }
+
   run.run(points, options, has_transposed: false, (call, x, vector) => match call {
     :function => function(x)
     :forward => forward(x, vector)

@@ -1,19 +1,24 @@
 // Chooses a point near one that's on a kink.
 import random { Rng }
 import ./direction { finite_part, random_size }
-import ./gate { Bounds, bounds_of }
+import ./gate { Bounds, bounds_of, is_within }
 
 pub type Distance = F64 where 0.0 < it <= F64.max_value()
 
 // Moves each coordinate up or down by between half of the distance and all of it, or by less where
 // its bounds have no room for that.
 pub fn nudged(point: [F64], bounds: [Bounds], distance: Distance, edit rng: Rng) -> List<F64> {
+  claim result.size == point.size
+  claim if is_within(point, bounds) { is_within(result, bounds) }
+
   List.filled_by(point.size, input => {
     nudged_coordinate(point[input], finite_part(bounds_of(bounds, input)), distance, edit rng)
   })
 }
 
 fn nudged_coordinate(x: F64, bounds: Bounds, distance: Distance, edit rng: Rng) -> F64 {
+  claim if x.is_finite() and bounds.low <= x <= bounds.high { bounds.low <= result <= bounds.high }
+
   Bounds { low, high } = bounds
   step = random_size(edit rng) * if rng.chance(0.5) { distance } else { -distance }
   if low <= x + step <= high { return x + step }
@@ -21,9 +26,12 @@ fn nudged_coordinate(x: F64, bounds: Bounds, distance: Distance, edit rng: Rng) 
 
   // The amount is drawn again, since coordinates that stopped at a bound would still be tied.
   (below, above) = (x - low, high - x)
-  room = max(below, above)
+  room = min(max(below, above), distance)
   least = if room >= distance / 2.0 { distance / 2.0 } else { room / 2.0 }
   amount = least + (room - least) * rng.float()
+  prove if x.is_finite() and low <= x <= high { room.is_finite() and room >= 0.0 }
+  prove if room.is_finite() and room >= 0.0 { 0.0 <= least <= room }
+  prove if room.is_finite() and 0.0 <= least <= room { not amount.is_nan() }
   goes_up = if below == above { step > 0.0 } else { above > below }
 
   // The room was rounded, so a move of nearly all of it can end just past the bound.

@@ -242,6 +242,7 @@ internal spec fn same_findings(a: PointReport, b: PointReport) -> Bool {
   identical(a.kink, b.kink)
     and identical(a.layout, b.layout)
     and identical(a.pairs, b.pairs)
+    and identical(a.near, b.near)
     and a.entries.size == b.entries.size
     and (every i, entry in a.entries { same_entry(entry, b.entries[i]) })
     and a.doubts.size == b.doubts.size
@@ -285,7 +286,7 @@ internal fn PointReport.doubt(edit self, take doubt: Doubt) {
   @doubts.push(doubt)
 }
 
-internal fn PointReport.set_near(edit self, take near: Near) { @near = near }
+internal fn PointReport.set_near(edit self, take near: Near?) { @near = near }
 
 internal fn PointReport.explain(edit self, id: PairId, cause: Cause) { @causes[id] = cause }
 

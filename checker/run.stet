@@ -89,48 +89,127 @@ pub fn run<E>(
   claim if succeeds { result.evaluations == gate.call_user.calls.size }
   claim if succeeds { result.evaluations <= options.budget }
 
-  // There's one gate, it has the user's budget, and there's no way round it.
-  claim Gate.new.calls.size <= 1
-  claim before Gate.new(_, budget) { budget == options.budget }
+  // There's no way round the gate.
   claim never uses gate.call_user except [Gate.call, user]
 
-  // Each point is checked once, in order, and only the guesses are added to what was found there.
-  claim before check_point(_, index, point) {
-    index == check_point.calls.size and index < points.size and identical(point, points[index])
-  }
-
+  // The report holds what was found at these points, with these options.
   claim if succeeds {
-    result.points.size == points.size
-      and check_point.calls.size == points.size
-      and every check_point(_, index) returned found {
-        index < points.size and same_findings(result.points[index], found)
-      }
+    check_points.calls.size == 1
+      and last check_points(_, given, distance, chosen) returned found
+      and identical(result.points, found)
+      and identical(given, points)
+      and identical(chosen, options)
+      and not points.is_empty()
+      and (distance is none) == (options.nudge is none)
   }
 
   validate(points, options.bounds)
   layout = layout_for(points, options)
   distance = options.nudge.map(nudge => Distance.of(nudge) else fail BadInput.bad_nudge)
 
-  var meter = Gate(options.bounds, options.budget), reports = List<PointReport>()
-  for index, point in points {
-    invariant meter.spent == gate.call_user.calls.size and meter.budget == options.budget
-    invariant reports.size == index and check_point.calls.size == index
-    invariant every check_point(_, done) returned found {
-      done < index and identical(reports[done], found)
-    }
+  var meter = Gate(options.bounds, options.budget)
+  reports = check_points(edit meter, points, distance, options, layout, has_transposed, user)
+  Report { points: reports, evaluations: meter.spent }
+}
 
-    reports.push(check_point(edit meter, index, point, options, layout, has_transposed, user))
+// Checks the test points, and then those that a nudge adds.
+fn check_points<E>(
+  edit meter: Gate,
+  points: [List<F64>],
+  distance: Distance?,
+  options: Options,
+  layout: Layout,
+  has_transposed: Bool,
+  user: fn(Call, [F64], [F64]) -> List<F64> fails E,
+) -> List<PointReport> {
+  // Each point is checked once, in order, and only the guesses are added to what was found there.
+  claim before check_point(_, index, point, origin) {
+    index == check_point.calls.size
+      and (origin is none) == (index < points.size)
+      and (index >= points.size or identical(point, points[index]))
   }
 
-  for near in take nearby_points(points, reports, distance, options) {
-    (index, point) = (reports.size, near.coordinates)
-    var found = check_point(edit meter, index, point, options, layout, has_transposed, user)
-    found.set_near(near)
-    reports.push(found)
+  claim if succeeds {
+    result.size >= points.size
+      and check_point.calls.size == result.size
+      and every check_point(_, index) returned found {
+        index < result.size and same_findings(result[index], found)
+      }
+  }
+
+  // With a nudge, each test point that's nonsmooth gets one nearby point. Nothing else is added.
+  claim if succeeds and not points.is_empty() {
+    any nearby_points returned added {
+      are_nearby_points(added, result, points.size, distance is not none)
+        and result.size == points.size + added.size
+        and are_in_order(result, points.size, added)
+    }
+  }
+
+  var reports = List<PointReport>(), nearby = List<Near>()
+  while reports.size < points.size + nearby.size {
+    invariant check_point.calls.size == reports.size <= points.size + nearby.size
+    invariant every check_point(_, done) returned found {
+      done < reports.size and identical(reports[done], found)
+    }
+
+    invariant if reports.size < points.size or points.is_empty() {
+      nearby.is_empty()
+    } else {
+      are_nearby_points(nearby, reports, points.size, distance is not none)
+        and any nearby_points returned added { identical(added, nearby) }
+    }
+
+    invariant are_in_order(reports, points.size, nearby)
+
+    index = reports.size
+    (point, origin): ([F64], Size?) = if index < points.size {
+      (points[index], none)
+    } else {
+      near = nearby[index - points.size]
+      (near.coordinates, near.point)
+    }
+
+    reports.push(
+      check_point(edit meter, index, point, origin, options, layout, has_transposed, user)
+    )
+
+    if reports.size == points.size { nearby = nearby_points(points, reports, distance, options) }
   }
 
   suggest_slips(edit reports, points)
-  Report { points: reports, evaluations: meter.spent }
+  reports
+}
+
+// Whether there's just one for each of the first `count` reports that's nonsmooth, in order, or
+// none at all if there's no nudge.
+spec fn are_nearby_points(
+  nearby: [Near],
+  reports: [PointReport],
+  count: Int,
+  has_nudge: Bool,
+) -> Bool {
+  opaque
+
+  count <= reports.size
+    and (every near in nearby {
+      has_nudge and near.point < count and reports[near.point].kink is not none
+    })
+    and (every i in 1..nearby.size { nearby[i - 1].point < nearby[i].point })
+    and every i in 0..count {
+      if has_nudge and reports[i].kink is not none {
+        any near in nearby { near.point == i }
+      }
+    }
+}
+
+// Whether the reports so far are those of `count` test points, and then of these nearby points.
+spec fn are_in_order(reports: [PointReport], count: Int, nearby: [Near]) -> Bool {
+  opaque
+
+  reports.size <= count + nearby.size and every i, found in reports {
+    if i < count { found.near is none } else { identical(found.near, nearby[i - count]) }
+  }
 }
 
 // One for each point that was found to be nonsmooth, if there's a distance.
@@ -140,6 +219,10 @@ fn nearby_points(
   distance: Distance?,
   options: Options,
 ) -> List<Near> {
+  proved require reports.size == points.size
+
+  claim are_nearby_points(result, reports, points.size, distance is not none)
+
   most = distance else return []
   var nearby = List<Near>()
   for index, point in points {
@@ -153,10 +236,12 @@ fn nearby_points(
   nearby
 }
 
+// `origin` is the test point that this one is near, if a nudge added it.
 fn check_point<E>(
   edit meter: Gate,
   index: Size,
   point: [F64],
+  origin: Size?,
   options: Options,
   layout: Layout,
   has_transposed: Bool,
@@ -204,6 +289,15 @@ fn check_point<E>(
     }
   }
 
+  // A nearby point is reported with the very coordinates that were probed.
+  claim if succeeds {
+    if result.near is some(near) {
+      origin == near.point and identical(near.coordinates, point)
+    } else {
+      origin is none
+    }
+  }
+
   var report = PointReport(layout), is_cut_short = false
   examine(
     edit meter,
@@ -232,6 +326,7 @@ fn check_point<E>(
     report.judge_pairs(movable_pairs(layout, point, options.bounds, has_transposed))
   }
 
+  report.set_near(origin.map(number => Near { point: number, coordinates: point }))
   report
 }
 
@@ -247,6 +342,8 @@ fn movable_pairs(
 }
 
 fn validate(points: [List<F64>], bounds: [Bounds]) {
+  claim if succeeds { not points.is_empty() }
+
   if points.is_empty() { fail BadInput.no_points }
   for index, point in points {
     if not bounds.is_empty() and point.size != bounds.size { fail BadInput.bounds_size(index) }
