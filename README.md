@@ -41,7 +41,7 @@ demo/main.stet is a longer example, with three slips and a kink.
 | `check_forward(f, forward, points, options)` | Only J v |
 | `check_gradient(f, gradient, points, options)` | One output, and its gradient. Its entries are reported as `forward df[0]` |
 
-The functions may be closures, and a failure of theirs is passed on to you. A check fails with `BadInput` if there are no points, one is out of bounds, or the blocks or the limit below make no sense, and with `WrongSize` if a function returns a list of the wrong length.
+The functions may be closures, and a failure of theirs is passed on to you. A check fails with `BadInput` if there are no points, one is out of bounds, or the blocks, the limit or the nudge below make no sense, and with `WrongSize` if a function returns a list of the wrong length.
 
 | Option | Default | Meaning |
 |-|-|-|
@@ -50,9 +50,10 @@ The functions may be closures, and a failure of theirs is passed on to you. A ch
 | `tolerance` | 1e-5 | The relative error that an entry may have. Try 1e-2 for a function that's noisy or uses single precision |
 | `absolute_tolerance` | 1e-6 | A slope that counts as zero where the function can't show better. Lower it if your slopes are smaller than this |
 | `one_by_one` | false | Probes each coordinate alone, even if its group matches, and compares the two forms entry by entry. It holds the whole Jacobian, at about 55 bytes an entry |
-| `seed` | 0 | Chooses the random directions |
+| `seed` | 0 | Chooses the random directions, and the nearby points |
 | `inputs`, `outputs` | one block, `x` or `f` | A `Block { name, size }` for each run of coordinates or outputs. Names can't be empty or repeated in a list, and sizes have to be at least 1 and add up |
 | `entries_per_pair` | no limit | The most entries to report at a point for each pair of blocks, at least 1 |
+| `nudge` | none | A finite distance above 0. Each of your points that's nonsmooth gets a nearby point, at most this far away in each coordinate |
 
 ## The report
 Each of `report.points` has a `verdict()`:
@@ -69,6 +70,23 @@ A point that the budget cut short is never `wrong`, since more calls might have 
 `report.verdict()` is `wrong` if any point is, and otherwise `inconclusive` if any point is. It's `agrees` if at least one point agrees and the rest are nonsmooth. So test for `:agrees`, and not for the absence of entries.
 
 A slip is a guess: a wrong sign, a missing factor, swapped indices, an omitted or extra term, or a value that isn't finite. At one point a factor and a term can look alike, so give two or more points, with numbers that aren't round.
+
+## Points on a kink
+One kink excuses the whole point. If your points have zeros or ties, as a lasso's solution does, set a `nudge` such as `Options { nudge: 0.01 }`:
+
+```
+point 0: nonsmooth
+  along x[2], f[0] has slope -1 on one side and 1 on the other
+point 1, near point 0: agrees
+```
+
+Each of your points that's nonsmooth gets one nearby point. Every coordinate is moved up or down by between half of the nudge and all of it, and each direction and amount is drawn separately. The nearby points are checked after yours, from the same budget, and follow them in `report.points`. Each counts toward the guesses and the overall verdict as any point does. If it's nonsmooth too, there's no further try.
+
+A nearby point's `near` holds its `coordinates`, and the number of the `point` that it's near. At your own points, `near` is none.
+
+The bounds come first. A move that would cross one goes the other way, a coordinate with too little room on both sides moves by less, and one whose bounds are equal stays where it is.
+
+Choose a nudge that's at least about 1e-4 of your coordinates' size, or of 1 at zero. A much smaller one often leaves the nearby point nonsmooth or inconclusive. So can a coordinate that was about a nudge away from a kink, and is moved toward it.
 
 ## Blocks
 If your coordinates are really arrays, name them, and set a limit:
@@ -135,8 +153,9 @@ A *probe* steps along one direction, and judges the slopes that were claimed for
 - **What `agrees` means.** A point only agrees if, for each output and each coordinate that has room to move, a probe that moved this coordinate passed the forward form. When a probe may pass a claim is only tested. With two forms, their comparison also ran to its end, and each of its probes passed. That it picks every entry in which the forms differ is only tested, as are the tests of linearity and of a group against its parts.
 - **Pairs.** A forward pair only agrees if, for each of its outputs and each of its coordinates that has room to move, a probe that moved this coordinate passed the forward form, however early the search stopped in any pair. The verdicts of transposed pairs are only tested, and so are which block holds an index, which pairs a doubt touches, and the counts.
 - **Causes and the limit.** A cause is only recorded once it was judged to fit probes that between them moved each movable coordinate of the input block, for every output of the block. That judgment is only tested, as is copying the cause into its pair. Cutting a point's entries down to the limit leaves each pair as many as it may have, of those that were found. That the search finds that many, and what it costs, is only tested.
+- **Nearby points.** Your points are checked first, and each keeps what was found there. With a nudge, they're followed by exactly one nearby point for each that's nonsmooth, in order, and without one, by none. A nearby point is reported with the coordinates that were probed, and everything above holds for it too. Nudging a point keeps it within the bounds. That the nearby point is its own point's nudge, how far and which way each coordinate moves, and that the option otherwise changes no call, are only tested.
 - **The overall verdict** is `agrees` exactly when some point is smooth, and no smooth point has an entry or a doubt.
 
-The first two rest on proved.stet, which follows every call from `check`, `check_forward` and `check_gradient` to your functions. The next five meet in the claims of `check_point` in checker/run.stet, and `run` is proved to put its findings in the report. Causes and the limit are claims of `find_causes` and `keep_to_limit`. All but the first two are about checks that return a report: it isn't proved that a check ends, or that it never panics. Indexes are checked at run time.
+The first two rest on proved.stet, which follows every call from `check`, `check_forward` and `check_gradient` to your functions. The next five meet in the claims of `check_point` in checker/run.stet, and `check_points` and `run` are proved to put its findings in the report. Causes and the limit are claims of `find_causes` and `keep_to_limit`, and nearby points of `check_points`, `check_point` and `nudged`. All but the first two are about checks that return a report: it isn't proved that a check ends, or that it never panics. Indexes are checked at run time.
 
 The numerics are only tested: the error bounds, that a correct derivative isn't blamed, that a wrong one doesn't pass its probe, and the guesses. The tests compare it with the exact Jacobians of thousands of random formulas, with and without noise and planted slips. They also give it functions that return arbitrary numbers, and watch every call that it makes.
