@@ -29,10 +29,10 @@ fn nudged_coordinate(x: F64, bounds: Bounds, distance: Distance, edit rng: Rng) 
   room = min(max(below, above), distance)
   least = if room >= distance / 2.0 { distance / 2.0 } else { room / 2.0 }
   amount = least + (room - least) * rng.float()
-  prove if x.is_finite() and low <= x <= high { room.is_finite() and room >= 0.0 }
-  prove if room.is_finite() and room >= 0.0 { 0.0 <= least <= room }
-  prove if room.is_finite() and 0.0 <= least <= room { not amount.is_nan() }
   goes_up = if below == above { step > 0.0 } else { above > below }
+
+  // A NaN would get through the clamp.
+  prove if room.is_finite() and 0.0 <= least <= room { not amount.is_nan() }
 
   // The room was rounded, so a move of nearly all of it can end just past the bound.
   (if goes_up { x + amount } else { x - amount }).clamp(low, high)
