@@ -145,17 +145,21 @@ A correct derivative takes about 20 to 60 evaluations for each point, however ma
 ## What's proved, and what's only tested
 A *probe* steps along one direction, and judges the slopes that were claimed for it. These are proved, for any points and options, and whatever your functions return:
 
-- **Bounds.** Your code is only reached through one gate, which never passes on a position that's outside your bounds or isn't finite. That the few lines between the gate and your function leave the position as it is, is only tested.
+- **Bounds.** Your code is only reached through one gate, which never passes on a position that's outside your bounds or isn't finite. The few lines between the gate and your function are only tested.
 - **Budget.** Your code is never called more often than your budget allows. `evaluations` is within the budget, and is never less than the number of those calls. That it's exactly that number is only tested.
-- **Kinks.** Two measured one-sided slopes that clearly differ, by more than the tolerances, are judged to be a kink whatever was claimed. A probe's findings are those judgments, and only a match can come from less than all of its steps. If any probe finds a kink, the point is marked nonsmooth and has no entries or pairs, even if the budget then runs out. Measuring the two slopes is only tested, and so is noticing a jump, an infinite slope or slopes that don't add up.
+- **Kinks.** If a probe measures two one-sided slopes that clearly differ, by more than the tolerances, the point is marked nonsmooth. It then has no entries or pairs, even if the budget runs out. A probe only stops before its shortest step if the claim has matched, so it can miss a narrow kink. Measuring the slopes is only tested, and so is noticing a jump, an infinite slope or slopes that don't add up.
 - **Entries.** Each reported entry or suspect was found wrong, with that very claim and measurement, by a probe at that point which moved no other coordinate. Adding the guesses changes nothing else in the report. That the claim is what your derivative returned is only tested.
-- **A spent budget.** A point that the budget cut short has the doubt `out_of_budget`, and no entries or pairs. It's nonsmooth if it has a kink, and otherwise inconclusive. No other point has suspects, and nor does a nonsmooth one. That the points before it are found just as they would be with no limit is only tested.
-- **What `agrees` means.** A point only agrees if, for each output and each coordinate that has room to move, a probe that moved this coordinate passed the forward form. When a probe may pass a claim is only tested. With two forms, their comparison also ran to its end, and each of its probes passed. That it picks every entry in which the forms differ is only tested, as are the tests of linearity and of a group against its parts.
-- **Pairs.** A forward pair only agrees if, for each of its outputs and each of its coordinates that has room to move, a probe that moved this coordinate passed the forward form, however early the search stopped in any pair. The verdicts of transposed pairs are only tested, and so are which block holds an index, which pairs a doubt touches, and the counts.
-- **Causes and the limit.** A cause is only recorded once it was judged to fit probes that between them moved each movable coordinate of the input block, for every output of the block. That judgment is only tested, as is copying the cause into its pair. Cutting a point's entries down to the limit leaves each pair as many as it may have, of those that were found. That the search finds that many, and what it costs, is only tested.
-- **Nearby points.** Your points are checked first, and each keeps what was found there. With a nudge, they're followed by exactly one nearby point for each that's nonsmooth, in order, and without one, by none. A nearby point is reported with the coordinates that were probed, and everything above holds for it too. Nudging a point keeps it within the bounds. That the nearby point is its own point's nudge, how far and which way each coordinate moves, and that the option otherwise changes no call, are only tested.
-- **The overall verdict** is `agrees` exactly when some point is smooth, and no smooth point has an entry or a doubt.
+- **A spent budget.** A point that the budget cut short has the doubt `out_of_budget`, and no entries or pairs. It's nonsmooth if a kink was found, and otherwise inconclusive. Only such an inconclusive point can have suspects. That the budget changes nothing at earlier points is only tested.
+- **What `agrees` means.** A point only agrees if the forward form passed a probe of every coordinate that can move, for every output. One probe may cover many coordinates. If the two forms are compared, that also ran to its end, and each of its probes passed. These are only tested: that it finds every entry in which the forms differ, the tests of linearity, and the test of a group against its parts.
+- **Pairs.** A forward pair only agrees if each of its entries passed a probe in that same way, however early the search stopped in any pair. The verdicts of transposed pairs are only tested, and so are which block holds an index, which pairs a doubt touches, and the counts.
+- **Causes.** A cause is only recorded once it was judged to fit probes of the whole pair. That judgment is only tested, as is copying the cause into the report.
+- **The limit.** The step that applies the limit leaves each pair as many entries as it may have, of those that were found. That every point goes through that step, that the search finds that many, and what it costs, are only tested.
+- **Nearby points.** Your points are checked first, and each keeps what was found there. With a nudge, they're followed by exactly one nearby point for each that's marked nonsmooth, in order, and without one, by none. A nearby point is reported with the coordinates that were probed, and everything above holds for it too. Nudging a point keeps it within the bounds. These are only tested: that it's made from the point that it's said to be near, how far and which way each coordinate moves, and that the option otherwise changes no call.
+- **The overall verdict** leaves out the points that are marked nonsmooth. It's `agrees` exactly when there's some other point, and none of the others has an entry or a doubt.
 
-The first two rest on proved.stet, which follows every call from `check`, `check_forward` and `check_gradient` to your functions. The next five meet in the claims of `check_point` in checker/run.stet, and `check_points` and `run` are proved to put its findings in the report. Causes and the limit are claims of `find_causes` and `keep_to_limit`, and nearby points of `check_points`, `check_point` and `nudged`. All but the first two are about checks that return a report: it isn't proved that a check ends, or that it never panics. Indexes are checked at run time.
+The first two rules are proved all the way from `check`, `check_forward` and `check_gradient` to your functions, in proved.stet. The rest are proved of the checker's inner steps, mostly in checker/run.stet, and have two gaps in common:
 
-The numerics are only tested: the error bounds, that a correct derivative isn't blamed, that a wrong one doesn't pass its probe, and the guesses. The tests compare it with the exact Jacobians of thousands of random formulas, with and without noise and planted slips. They also give it functions that return arbitrary numbers, and watch every call that it makes.
+- It's only tested that those steps are handed the right settings: your tolerances, blocks and limit, which coordinates can move, and whether there's a transposed form to compare.
+- They're about checks that return a report. It isn't proved that a check ends, or that it never panics.
+
+The numerics are only tested: the error bounds, that a correct derivative isn't blamed, that a wrong one doesn't pass its probe, that a smooth point isn't marked nonsmooth, and the guesses. REVIEWS.md has cases where they go wrong. The tests use the exact Jacobians of thousands of random formulas, with and without noise and planted slips. They also give the checker functions that return arbitrary numbers, and watch every call that it makes.
