@@ -1,7 +1,7 @@
 # Notes
 
 ## Open questions about the spec
-- **How should a nudge move a coordinate whose bounds leave it less than half of that distance on both sides?** It can't both move that far and keep rule 1, and rule 1 comes first. Today it moves toward its farther bound, by between half of that room and all of it, so that it still leaves its kink and ties still come apart. One whose two bounds are equal stays where it is. The check could refuse such a nudge instead, but then one narrow coordinate would set the distance for all the rest.
+None.
 
 ## Rules that must always hold
 1. My code is never called outside the bounds that I declared.
@@ -59,6 +59,7 @@
 - `BadInput.outside` gives a coordinate by its index in the whole point, even if it's in a named block.
 - With `nudge`, each of my points that's nonsmooth gets one nearby point, and a nearby point never gets another. They're checked after all of mine, in the order of the points that they came from, and just as if I had added them to my list.
 - A nudge that would cross a bound, or overflow, goes the other way. If it fits neither way, the coordinate moves toward its farther bound, and still by at least half of the distance if there's room for that.
+- A coordinate with too little room for a nudge moves toward its farther bound, by between half of that room and all of it, and stays put if its bounds are equal. The owner has settled this.
 - A nearby point that the budget doesn't reach is still reported. It's inconclusive, and so is the whole check, unless some point is wrong.
 - A nearby point isn't drawn again if the function isn't finite there. It's inconclusive, as any such point is.
 - A failure of my code at a nearby point fails the whole check. A `BadInput` there gives the number that the point would have had in the report.
