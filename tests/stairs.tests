@@ -1,0 +1,65 @@
+// Rounding makes stairs. They mustn't hide a kink or a jump at the point, or be taken for one.
+import derivcheck { Options, check_forward, check_gradient }
+import random
+import ./shapes { Rounding, single, size_between }
+
+const loose = Options { tolerance: 1e-2 }
+
+test "a kink, an infinite slope and a jump are nonsmooth, whatever is claimed" {
+  (claimed, seed) = (each(-1.0, 0.0, 1.0, 5.0), each(0..100))
+  found = [
+    check_gradient(x => x[0].abs(), _ => [claimed], [[0.0]], Options { seed }),
+    check_gradient(x => x[0].cbrt(), _ => [claimed], [[0.0]], Options { seed }),
+    check_gradient(
+      x => x[0] + if x[0] >= 1.0 { 0.001 } else { 0.0 },
+      _ => [claimed],
+      [[1.0]],
+      Options { seed },
+    ),
+    check_gradient(x => single((single(x[0]) - 1.0).abs()), _ => [claimed], [[1.0]], Options {
+      ..loose,
+      seed,
+    }),
+  ]
+
+  expect found.all(report => report.verdict() == :nonsmooth)
+}
+
+test "a rounded sine agrees with its derivative" {
+  (rounding, seed) = (each(Rounding.to_single, :to_six_decimals), each(0..100))
+  found = check_gradient(
+    x => rounding.apply((if rounding == :to_single { single(x[0]) } else { x[0] }).sin()),
+    x => [x[0].cos()],
+    [[0.7]],
+    Options { ..loose, seed },
+  )
+
+  expect found.verdict() == :agrees
+}
+
+test "a rounded kink is nonsmooth, beside terms that aren't rounded, and under a limit" {
+  (rounding, trend, leak) = (each(Rounding.all), each(0.0, 1.0), each(-1.0, 0.0))
+  var rng = random.new(each(0..40))
+  point = List.filled_by(rng.between(1, 8), _ => 0.5 + rng.float())
+  last = point.size - 1
+  found = check_forward(
+    x => List.filled_by(x.size, i => {
+      t = rounding.apply(x[i]) - rounding.apply(if i == last { point[i] } else { 0.0 })
+      rounding.apply(max(t, leak * t)) + trend * x[i].sin()
+    }),
+    (_, v) => v.map(weight => 5.0 * weight),
+    [point],
+    Options { ..loose, entries_per_pair: 1 },
+  )
+
+  expect found.verdict() == :nonsmooth
+}
+
+test "a jump that's the only one is nonsmooth, even if it's as low as a stair" {
+  var rng = random.new(each(0..200))
+  (at, height) = (rng.normal(), size_between(-6.0, -3.0, edit rng))
+  found =
+    check_gradient(x => x[0].sin() + if x[0] >= at { height } else { 0.0 }, _ => [5.0], [[at]])
+
+  expect found.verdict() == :nonsmooth
+}
