@@ -1,5 +1,5 @@
 // Spoils one sum in a matrix product, in ways that leave it right for every unit vector.
-import derivcheck { Bounds, Options, Verdict, check, check_forward }
+import derivcheck { Bounds, Options, Report, Verdict, check, check_forward }
 import random
 
 type Fault = overwrites | keeps_largest | squares_weight | drops_sign
@@ -60,5 +60,45 @@ test "a form that's only right for unit vectors isn't passed, and a linear one i
 
     expected: Verdict = if planted is none { :agrees } else { :inconclusive }
     expect (forward.verdict(), transposed.verdict()) == (expected, expected)
+  }
+}
+
+// Checks a square, a product and a ReLU layer. Each transposed form is exact, or else mishandles
+// negative weights.
+fn backward_passes(is_exact: Bool, options: Options) -> List<Report> {
+  [
+    check(
+      x => [x[0] * x[0]],
+      (x, v) => [2.0 * x[0] * v[0]],
+      (x, w) => [2.0 * x[0] * if is_exact { w[0] } else { max(w[0], 0.0) }],
+      [[0.7]],
+      options,
+    ),
+    check(
+      x => [x[0] * x[1]],
+      (x, v) => [x[1] * v[0] + x[0] * v[1]],
+      (x, w) => [x[1], x[0]][..].map(t => t * if is_exact { w[0] } else { w[0].abs() }),
+      [[0.7, 1.3]],
+      options,
+    ),
+    check(
+      x => x.map(t => max(t, 0.0)),
+      (x, v) => List.filled_by(5, i => if x[i] > 0.0 { v[i] } else { 0.0 }),
+      (x, w) => List.filled_by(5, i => if x[i] > 0.0 and (is_exact or w[i] > 0.0) {
+        w[i]
+      } else {
+        0.0
+      }),
+      [[0.7, -1.3, 0.4, -0.2, -0.9]],
+      options,
+    ),
+  ]
+}
+
+test "a transposed form that drops negative weights is doubted, for every seed" {
+  options = Options { seed: each(0..100), one_by_one: each(false, true) }
+  expect backward_passes(is_exact: true, options).all(found => found.verdict() == :agrees)
+  for found in backward_passes(is_exact: false, options) {
+    expect found.verdict() == :inconclusive and found.points[0].doubts == [:forms_disagree]
   }
 }
