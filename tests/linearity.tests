@@ -1,5 +1,5 @@
 // Spoils one sum in a matrix product, in ways that leave it right for every unit vector.
-import derivcheck { Bounds, Options, Report, Verdict, check, check_forward }
+import derivcheck { Block, Bounds, Form, Options, Report, Verdict, check, check_forward }
 import random
 
 type Fault = overwrites | keeps_largest | squares_weight | drops_sign
@@ -101,4 +101,37 @@ test "a transposed form that drops negative weights is doubted, for every seed" 
   for found in backward_passes(is_exact: false, options) {
     expect found.verdict() == :inconclusive and found.points[0].doubts == [:forms_disagree]
   }
+}
+
+test "neither form is passed if any one entry is wrong for just one sign of its weight" {
+  (form, sign, factor) = (each(Form.all), each(-1.0, 1.0), each(0.0, -1.0, 0.01, 2.0))
+  var rng = random.new(each(0..40))
+  (inputs, outputs) = (rng.between(1, 3), rng.between(1, 3))
+  matrix = List.filled_by(outputs, _ => List.filled_by(inputs, _ => 0.5 + rng.float()))
+  columns = List.filled_by(inputs, input => matrix.map(row => row[input]))
+  (output, input) = (rng.below(outputs), rng.below(inputs))
+  slip = (factor - 1.0) * matrix[output][input]
+  found = check(
+    x => apply(matrix, x, none),
+    (_, v) => {
+      var slopes = apply(matrix, v, none)
+      if form == :forward and sign * v[input] > 0.0 { slopes[output] += slip * v[input] }
+      slopes
+    },
+    (_, w) => {
+      var slopes = apply(columns, w, none)
+      if form == :transposed and sign * w[output] > 0.0 { slopes[input] += slip * w[output] }
+      slopes
+    },
+    [List.filled(inputs, 0.7)],
+    Options {
+      seed: rng.below(1000),
+      one_by_one: rng.chance(0.5),
+      inputs: List.filled_by(inputs, i => Block { name: "x{i}", size: 1 }),
+      entries_per_pair: if rng.chance(0.5) { 1 } else { none },
+    },
+  )
+
+  expect found.verdict() is :wrong | :inconclusive
+  expect found.points[0].pair(form, "f", "x{input}")?.verdict is some(:wrong | :inconclusive)
 }
