@@ -35,7 +35,7 @@ None.
 - A claimed entry that's NaN or infinite is wrong, wherever a slope can be measured. A form that multiplies it by zero makes its neighbors NaN too, and they're reported with it.
 - A claim that could account for the noise at the shortest steps is a doubt, since the function may just be too fast for them.
 - A difference of less than a millionth of `absolute_tolerance` is never blamed. Between two one-sided slopes it's a doubt, and not a kink.
-- A form that isn't linear in its vector is a doubt and not an entry, since no one entry can be confirmed. That includes one that overwrites a sum, or that's right for a unit vector and NaN for others.
+- A form that isn't linear in its vector is a doubt and not an entry, since no one entry can be confirmed. That includes one that overwrites a sum, that's wrong for negative weights, or that's right for a unit vector and NaN for others.
 - An overflow is never called a form that isn't linear. Where a form's result isn't finite, it's asked again with a vector that's too short to overflow, which may cost a correct derivative a few more calls, or two more for each coordinate with `one_by_one`. If it's linear there, the most that's said is the doubt `overflow`, once for the point. An infinite claim whose slope can't be measured gets that doubt too.
 - A group of coordinates that's off by more than its parts account for is a doubt, even if each part is within the tolerance.
 - `one_by_one` still probes each group once, since some kinks only show when several coordinates move.

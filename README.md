@@ -29,7 +29,7 @@ fn main() -> u8 {
 ```
 point 0: wrong
   forward df[1]/dx[1] is 0.9635582, but measures -0.9635582: wrong sign?
-verdict: wrong, after 140 evaluations
+verdict: wrong, after 141 evaluations
 ```
 
 demo/main.stet is a longer example, with three slips and a kink.
@@ -124,7 +124,7 @@ The search leaves a pair that has reached the limit, and goes on with the others
 ## How it works
 1. It moves many coordinates at once, in a random direction, by steps that shrink by four each time. On each side it extrapolates the slope, and takes the step where curvature and the measured noise together give the least error.
 2. It halves a group that doesn't match, until single coordinates are left. If an entry would be blamed, but a group's slope isn't the sum of its parts' slopes, as for a median at a tie, the point is nonsmooth.
-3. It tests that w · J v equals Jᵀ w · v, and halves w and v if not. A probe of that coordinate then decides which form is wrong. Under a limit, where one form is wrong in too many places for that, the other is held to the measured slopes.
+3. It tests that w · J v equals Jᵀ w · v, and that negating w negates Jᵀ w. It halves w and v if the products differ. A probe of that coordinate then decides which form is wrong. Under a limit, where one form is wrong in too many places for that, the other is held to the measured slopes.
 4. For each pair whose entries share a pattern, it probes the whole input block to see whether the pattern holds.
 
 A correct derivative takes about 20 to 60 evaluations for each point, however many coordinates it has. Tiny coordinates take more, if an output is tiny too: about 120 at 1e-20, and 1,000 at 1e-300. One slip among 200,000 coordinates takes about 1,300. If nearly everything is wrong or too noisy to pass, expect up to about 140 for each coordinate, so set a budget if the function is slow. With a limit of 3, a slip throughout a block of 200,000 takes about 2,000. Entries that are in doubt, or off within the tolerance, don't count toward the limit, and cost as much as ever. A slip in the transposed form alone still takes about three calls for each output and coordinate, if it's under `absolute_tolerance` or hardly changes any row or column.

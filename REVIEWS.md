@@ -39,22 +39,17 @@ The code is as it was at 7234560, so the bugs above still stand. I looked elsewh
 ### Bugs, worst first
 The options are the defaults unless they're given.
 
-1. **A transposed form that's wrong for every negative weight agrees about half of the time.** A backward pass that masks on the sign of the incoming gradient has this slip.
-   - Input: `check(x => [x[0] * x[0]], (x, v) => [2.0 * x[0] * v[0]], (x, w) => [2.0 * x[0] * max(w[0], 0.0)], [[0.7]])`.
-   - Right answer: `inconclusive`, since a form that isn't linear is a doubt (NOTES.md). At w = -1 it gives 0 for -1.4, which is far past the gap that README.md allows. The same slip in the forward form is caught for every seed.
-   - Got: `agrees`, after 18 evaluations. That happens for 41 of seeds 0 to 99, with or without `one_by_one`, and for 21 with a second point at 1.3.
-   - It's 50 of 100 for a sum of 1,000 squares, and 34 for a ReLU layer at (0.7, -1.3, 0.4, -0.2, -0.9) that masks on both x and w. With `w[0].abs()` in the transposed form of x[0]·x[1] at (0.7, 1.3), it's 55.
-2. **A slip in a function that has no kink anywhere is excused as nonsmooth, and the check can then say `agrees`.** Unlike the first review's bug 1, the two one-sided slopes are equal at every point. Only the curvature jumps.
+1. **A slip in a function that has no kink anywhere is excused as nonsmooth, and the check can then say `agrees`.** Unlike the first review's bug 1, the two one-sided slopes are equal at every point. Only the curvature jumps.
    - Input: `check_gradient` of the Huber loss, `if x.abs() < 1.0 { x * x / 2.0 } else { x.abs() - 0.5 }`, at 0.5 and 1.00003. The gradient forgets the outer branch: `if x.abs() < 1.0 { x } else { 0.0 }`.
    - Right answer: `wrong`, since the slope at point 1 is 1 (NOTES.md, rule 8). The exact gradient agrees at both points.
    - Got: `point 1: nonsmooth`, "slope 1.00003 on one side and 1 on the other", and `verdict: agrees`. A negated gradient is excused too for ELU at 3e-5, and for max(x, 0)² at 1e-5.
    - A large layer meets this by chance. I negated the whole forward form of Huber on each of 10,000 random coordinates from -2 to 2, with `entries_per_pair: 3`. It was `nonsmooth`, with no entries, at 10 of 20 such points. For ELU that was 5, and for softsign 4.
-3. **Ordinary rounding to single precision is called a jump, which excuses a slip.** Below, `r(x)` is `F64(F32(x))`, and the tolerance is 1e-2, as README.md advises.
+2. **Ordinary rounding to single precision is called a jump, which excuses a slip.** Below, `r(x)` is `F64(F32(x))`, and the tolerance is 1e-2, as README.md advises.
    - Input: `check_gradient` of `r(r(x[0]) * r(x[0]))`, with the gradient -2·x[0], at 1.5136443972567206.
    - Right answer: `wrong` (rule 8). The stairs are about 2e-7 high, far under the 1e-4 that README.md takes to be meant, and the exact gradient agrees there.
    - Got: `nonsmooth`, "has a jump or an infinite slope".
    - Such a coordinate is rare, but one excuses the whole point. Take `check_forward` of r(x[i])², with the form -2·x[i]·v[i], at x[i] = 2·sin(i) for i from 0 to 9,999. Every nonzero entry is wrong, and it's `nonsmooth` along x[8901]. So were two of the next seven runs of 10,000 values of i.
-4. **A correct derivative at a bell curve takes tens of thousands of calls.** README.md says 20 to 60 for a point, and about 1,000 with coordinates as tiny as 1e-300.
+3. **A correct derivative at a bell curve takes tens of thousands of calls.** README.md says 20 to 60 for a point, and about 1,000 with coordinates as tiny as 1e-300.
    - Input: `check` of the heat equation's x[i+1] − 2·x[i] + x[i−1] on a ring of n cells, with that same map as both forms, at x[i] = exp(−(50·(i/n − 0.5))²). Its least coordinate is about 1e-271.
    - Right answer: `agrees` after about 1,000 evaluations at most. With 1 added to each of 100,000 coordinates, it takes 22, and 0.1 s.
    - Got: `agrees` after 17,000 evaluations for 100 cells, and after 27,817 (52 s) for 100,000.

@@ -9,16 +9,18 @@ import ./site { Ask, Site }
 
 // The rows and columns in which the two forms differ by more than rounding. `is_gross` says that
 // the two products differed by more than the tolerance, and `may_overflow` that just the transposed
-// one wasn't finite.
+// one wasn't finite. `minds_signs` says that negating the transposed form's weights didn't just
+// negate its result.
 pub data Mismatch {
   outputs: List<Size>,
   inputs: List<Size>,
   is_gross: Bool,
   may_overflow: Bool = false,
+  minds_signs: Bool = false,
 }
 
-// Halves w to find the rows, and v to find the columns. If the forms agree, it takes two calls. It
-// returns none once more than `limit` rows or columns are plainly off.
+// Halves w to find the rows, and v to find the columns. If the forms agree, it takes three calls.
+// It returns none once more than `limit` rows or columns are plainly off.
 pub fn find_mismatch<E>(
   site: Site,
   tested: [Size],
@@ -42,8 +44,13 @@ pub fn find_mismatch<E>(
 
   pulled = site.transposed(w, ask)
 
+  // The products only try one sign of each weight, and a form may be right for just that one.
+  negated = site.transposed(w.map(weight => -weight), ask)
+  minds_signs =
+    axes.any(axis => not is_same(pulled[axis.input], -negated[axis.input], site.tolerance.relative))
+
   if imbalance(w, pushed, v, pulled) <= claim_rounding {
-    return Mismatch { outputs: [], inputs: [], is_gross: false }
+    return Mismatch { outputs: [], inputs: [], is_gross: false, minds_signs }
   }
 
   // Two correct forms may differ by the absolute tolerance in an entry, and by rounding in each
@@ -69,7 +76,7 @@ pub fn find_mismatch<E>(
   is_gross =
     imbalance(w, pushed, v, pulled, least_size: 1.0) > max(site.tolerance.relative, claim_rounding)
   may_overflow = dot(w, pushed).1.is_finite() and not dot(v, pulled).1.is_finite()
-  Mismatch { outputs, inputs, is_gross, may_overflow }
+  Mismatch { outputs, inputs, is_gross, may_overflow, minds_signs }
 }
 
 // A linear form that's finite for each unit vector can't overflow for `count` weights of this size,

@@ -33,18 +33,25 @@ fn sample(rows: Size, columns: Size) -> Matrix {
   List.filled_by(rows, i => List.filled_by(columns, j => F64(i * columns + j + 1).sin()))
 }
 
-test "forms that agree take two calls" {
+test "forms that agree take three calls" {
   expect compare(sample(30, 50), sample(30, 50))
-    == (Mismatch { outputs: [], inputs: [], is_gross: false }, 2)
+    == (Mismatch { outputs: [], inputs: [], is_gross: false }, 3)
 }
 
 test "halving finds the row and the column of a difference" {
   var other = sample(64, 128)
   other[40][77] = each(0.0, 5.0, F64.nan())
   (found, calls) = compare(sample(64, 128), other)
-  may_overflow = other[40][77].is_nan()
-  expect found == Mismatch { outputs: [40], inputs: [77], is_gross: true, may_overflow }
-  expect calls == 30
+  is_nan = other[40][77].is_nan()
+  expect found == Mismatch {
+    outputs: [40],
+    inputs: [77],
+    is_gross: true,
+    may_overflow: is_nan,
+    minds_signs: is_nan,
+  }
+
+  expect calls == 31
 }
 
 test "two entries that have changed places don't cancel out" {

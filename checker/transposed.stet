@@ -111,8 +111,10 @@ pub fn search_transposed<E>(
 
   // If every entry passed, the forms should only have differed by rounding or within the tolerance.
   // And a product that wasn't finite only overflowed if the form is linear.
-  has_differed =
-    mismatch.is_gross or not mismatch.outputs.is_empty() or not mismatch.inputs.is_empty()
+  has_differed = mismatch.is_gross
+    or mismatch.minds_signs
+    or not mismatch.outputs.is_empty()
+    or not mismatch.inputs.is_empty()
   has_overflowed = is_unexplained and mismatch.may_overflow
   if not has_overflowed and not (has_differed and report.verdict() == :agrees) { return true }
   if doubt_transposed(site, tested, axes, edit rng, ask) is some(doubt) {
