@@ -1,5 +1,5 @@
 // Checks large problems, and fails unless just the planted slips are found, in few evaluations.
-import derivcheck { Block, Options, Report, check, check_gradient }
+import derivcheck { Block, Options, Report, Verdict, check, check_forward, check_gradient }
 
 fn start(size: Size) -> List<F64> { List.filled_by(size, i => 1.5 * F64(i).sin()) }
 
@@ -155,6 +155,36 @@ fn verify_blocks(size: Size) {
   )
 }
 
+// In a whole layer, some coordinate is near a seam or a stair's edge by chance. That mustn't excuse
+// a derivative that's wrong throughout, or spoil one that's right.
+fn verify_layer(name: Str, cases: [Int], tolerance: F64, f: fn(F64) -> F64, slope: fn(F64) -> F64) {
+  size = 10_000
+  for case in cases {
+    for (sign, expected) in [(1.0, Verdict.agrees), (-1.0, Verdict.wrong)] {
+      report = check_forward(
+        x => x.map(f),
+        (x, v) => List.filled_by(size, i => sign * slope(x[i]) * v[i]),
+        [List.filled_by(size, i => 2.0 * F64(i + size * case).sin())],
+        Options { tolerance, entries_per_pair: 3 },
+      )
+
+      if report.verdict() != expected { fail Unexpected { name: "{name}, at point {case}" } }
+    }
+  }
+
+  Console.print("{name}: as expected")
+}
+
+// All twenty cases take too long for the gate, so it only has the hardest. slow/large.sh has the
+// rest.
+fn all_or(hardest: [Int]) -> List<Int> {
+  if Env.args() is ["all"] { List.filled_by(20, case => case) } else { copy hardest }
+}
+
+fn huber(x: F64) -> F64 {
+  if x.abs() < 1.0 { x * x / 2.0 } else { x.abs() - 0.5 }
+}
+
 fn main() {
   size = 200_000
   (point, minimum) = (start(size), List.filled(size, 1.0))
@@ -173,6 +203,7 @@ fn main() {
   verify_flat_filter(20_000)
   verify_lasso(size)
   verify_blocks(size)
+  verify_layer("a Huber layer", all_or([1, 8, 12, 19]), 1e-5, huber, x => x.clamp(-1.0, 1.0))
   verify("ring", check_ring(size, 1, none, none), [], 60)
   verify("a factor in each form", check_ring(size, 1, 123, 876), [123, 876], 1600)
 
