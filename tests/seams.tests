@@ -1,6 +1,7 @@
 // Checks points that are near a kink, or near a jump in curvature, but aren't on a kink.
-import derivcheck { check_gradient }
-import ./shapes { Seam, huber }
+import derivcheck { Options, check_gradient }
+import random
+import ./shapes { Seam, huber, random_sign, single, size_between, smooth_seams }
 
 test "a Huber gradient that forgets the outer branch is wrong just past the seam" {
   points: List<List<F64>> = [[0.5], [1.00003]]
@@ -16,4 +17,44 @@ test "so is a negated gradient of ELU, or of a squared hinge" {
   (seam, at) = each((Seam.elu, 3e-5), (Seam.squared_hinge, 1e-5))
   expect check_gradient(x => seam.value(x[0]), x => [seam.slope(x[0])], [[at]]).verdict() == :agrees
   expect check_gradient(x => seam.value(x[0]), x => [-seam.slope(x[0])], [[at]]).verdict() == :wrong
+}
+
+test "a function that has a slope everywhere doesn't excuse a slip, however near its seam" {
+  (seam, offset) = (each(smooth_seams), each(0.0, 1.0, 1e4))
+  var rng = random.new(each(0..100))
+  (center, gain) = (rng.normal(), size_between(-1.0, 2.0, edit rng))
+  at = center + random_sign(edit rng) * size_between(-12.0, -2.0, edit rng)
+  truth = 1.0 + gain * seam.slope(at - center)
+  found =
+    check_gradient(x => offset + x[0] + gain * seam.value(x[0] - center), _ => [-truth], [[at]])
+
+  // Beside a large value, a seam that's further off passes for noise too rough to tell anything by.
+  expect found.verdict() == :wrong
+    or (found.verdict() == :inconclusive and offset > 1.0 and (at - center).abs() > 1e-4)
+  expect found.points[0].entries.all(
+    entry => entry.measured.value.is_near(truth, entry.measured.error)
+  )
+}
+
+test "nor does it in single precision" {
+  seam = each(smooth_seams)
+  var rng = random.new(each(0..100))
+  at = 1.0 + random_sign(edit rng) * size_between(-6.0, -2.0, edit rng)
+  found = check_gradient(x => single(seam.value(single(x[0]) - 1.0)), _ => [-1.0], [[at]], Options {
+    tolerance: 1e-2,
+  })
+
+  expect found.verdict() == :wrong
+}
+
+test "a slight kink is still nonsmooth where the curvature jumps as well" {
+  (seam, offset) = (each(smooth_seams), each(0.0, 100.0))
+  var rng = random.new(each(0..50))
+  (at, kink) = (rng.normal(), size_between(-4.0, 0.0, edit rng))
+  found = check_gradient(
+    x => offset + seam.value(x[0] - at) + kink * (x[0] - at).abs(),
+    _ => [5.0],
+    [[at]],
+  )
+  expect found.verdict() == :nonsmooth
 }
