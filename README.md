@@ -136,6 +136,7 @@ A correct derivative takes about 20 to 60 evaluations for each point, however ma
 - A term that isn't linear in the vector can hide if it's within the tolerance of the sum that it's part of. `one_by_one` finds such a term in the forward form, if it doesn't scale.
 - A slope that's too slight to measure is passed as zero if it's under `tolerance` times the steepest slope nearby, so a slip can hide at the bottom of a very stiff valley.
 - The shortest step is about 1e-14 of a coordinate's size, or of 1 if it's zero. Detail that's narrower than about 1e-8 of that size may be taken for rounding, and then a derivative that omits it is passed. Below about 1e-11, a derivative that includes it may be blamed. For zero in very small units, declare bounds of that scale.
+- A jump in curvature, as in Huber or ELU, isn't a kink. But within about 1e-5 of the point it can still look like a very slight one, if the slope is next to zero there, or if there are two such jumps. That excused about 1 in 100 sums with several terms that near their seams. The other way round, a kink is missed if such a jump could mimic it, to within the function's rounding.
 - A tiny ripple that's too fast for the steps can be taken for rounding, and then its exact derivative is blamed.
 - It only sees the values that your function returns. Rounding that makes stairs higher than 1e-4 (of the output, if that's over 1) is taken to be meant, so a derivative that ignores those stairs may be blamed. So may one that depends on a feature that rounding erases, or on a flat spot narrower than about 1e-7. Among 100,000 random formulas that could round to single precision, six correct derivatives were blamed. Among 300,000 in double precision, none was. Random noise of that size can mislead it too: with 1e-4 of it in every value, 6 of 40,000 were blamed at the default tolerance, and with 1e-8, none of 400,000.
 - A kink that only shows when several coordinates move together is missed if they're in different groups, or if it needs them to move in a way that the random direction doesn't. An entry may then be blamed for differing from its own coordinate's slope, as it can be for `max(min(x, y), 0)` at the origin. Coordinates that are tiny, or on or near a bound, are grouped apart from the rest.
@@ -147,7 +148,7 @@ A *probe* steps along one direction, and judges the slopes that were claimed for
 
 - **Bounds.** Your code is only reached through one gate, which never passes on a position that's outside your bounds or isn't finite. The few lines between the gate and your function are only tested.
 - **Budget.** Your code is never called more often than your budget allows. `evaluations` is within the budget, and is never less than the number of those calls. That it's exactly that number is only tested.
-- **Kinks.** If a probe measures two one-sided slopes that clearly differ, by more than the tolerances, the point is marked nonsmooth. It then has no entries or pairs, even if the budget runs out. A probe only stops before its shortest step if the claim has matched, so it can miss a narrow kink. Measuring the slopes is only tested, and so is noticing a jump, an infinite slope or slopes that don't add up.
+- **Kinks.** If a probe measures two one-sided slopes that clearly differ, by more than the tolerances, the point is marked nonsmooth. It then has no entries or pairs, even if the budget runs out. A probe only stops before its shortest step if the claim has matched, so it can miss a narrow kink. Measuring the slopes is only tested. So are telling a kink from a jump in curvature, and noticing a jump, an infinite slope or slopes that don't add up.
 - **Entries.** Each reported entry or suspect was found wrong, with that very claim and measurement, by a probe at that point which moved no other coordinate. Adding the guesses changes nothing else in the report. That the claim is what your derivative returned is only tested.
 - **A spent budget.** A point that the budget cut short has the doubt `out_of_budget`, and no entries or pairs. It's nonsmooth if a kink was found, and otherwise inconclusive. Only such an inconclusive point can have suspects. That the budget changes nothing at earlier points is only tested.
 - **What `agrees` means.** A point only agrees if the forward form passed a probe of every coordinate that can move, for every output. One probe may cover many coordinates. If the two forms are compared, that also ran to its end, and each of its probes passed. These are only tested: that it finds every entry in which the forms differ, the tests of linearity, and the test of a group against its parts.

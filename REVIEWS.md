@@ -39,17 +39,12 @@ The code is as it was at 7234560, so the bugs above still stand. I looked elsewh
 ### Bugs, worst first
 The options are the defaults unless they're given.
 
-1. **A slip in a function that has no kink anywhere is excused as nonsmooth, and the check can then say `agrees`.** Unlike the first review's bug 1, the two one-sided slopes are equal at every point. Only the curvature jumps.
-   - Input: `check_gradient` of the Huber loss, `if x.abs() < 1.0 { x * x / 2.0 } else { x.abs() - 0.5 }`, at 0.5 and 1.00003. The gradient forgets the outer branch: `if x.abs() < 1.0 { x } else { 0.0 }`.
-   - Right answer: `wrong`, since the slope at point 1 is 1 (NOTES.md, rule 8). The exact gradient agrees at both points.
-   - Got: `point 1: nonsmooth`, "slope 1.00003 on one side and 1 on the other", and `verdict: agrees`. A negated gradient is excused too for ELU at 3e-5, and for max(x, 0)² at 1e-5.
-   - A large layer meets this by chance. I negated the whole forward form of Huber on each of 10,000 random coordinates from -2 to 2, with `entries_per_pair: 3`. It was `nonsmooth`, with no entries, at 10 of 20 such points. For ELU that was 5, and for softsign 4.
-2. **Ordinary rounding to single precision is called a jump, which excuses a slip.** Below, `r(x)` is `F64(F32(x))`, and the tolerance is 1e-2, as README.md advises.
+1. **Ordinary rounding to single precision is called a jump, which excuses a slip.** Below, `r(x)` is `F64(F32(x))`, and the tolerance is 1e-2, as README.md advises.
    - Input: `check_gradient` of `r(r(x[0]) * r(x[0]))`, with the gradient -2·x[0], at 1.5136443972567206.
    - Right answer: `wrong` (rule 8). The stairs are about 2e-7 high, far under the 1e-4 that README.md takes to be meant, and the exact gradient agrees there.
    - Got: `nonsmooth`, "has a jump or an infinite slope".
    - Such a coordinate is rare, but one excuses the whole point. Take `check_forward` of r(x[i])², with the form -2·x[i]·v[i], at x[i] = 2·sin(i) for i from 0 to 9,999. Every nonzero entry is wrong, and it's `nonsmooth` along x[8901]. So were two of the next seven runs of 10,000 values of i.
-3. **A correct derivative at a bell curve takes tens of thousands of calls.** README.md says 20 to 60 for a point, and about 1,000 with coordinates as tiny as 1e-300.
+2. **A correct derivative at a bell curve takes tens of thousands of calls.** README.md says 20 to 60 for a point, and about 1,000 with coordinates as tiny as 1e-300.
    - Input: `check` of the heat equation's x[i+1] − 2·x[i] + x[i−1] on a ring of n cells, with that same map as both forms, at x[i] = exp(−(50·(i/n − 0.5))²). Its least coordinate is about 1e-271.
    - Right answer: `agrees` after about 1,000 evaluations at most. With 1 added to each of 100,000 coordinates, it takes 22, and 0.1 s.
    - Got: `agrees` after 17,000 evaluations for 100 cells, and after 27,817 (52 s) for 100,000.

@@ -63,11 +63,27 @@ const least_wave = 1e-8
 pub fn Ladder.measure(self, least_noise: F64 = 0.0) -> Reading {
   var reading: Reading = :unknown
   for index, noise in @noise_by_level(least_noise) {
-    level = first_level + index
-    reading = reading.refined(@slope_on(@left, level, noise), @slope_on(@right, level, noise))
+    (left, right) = @slopes_at(first_level + index, noise)
+    reading = reading.refined(left, right)
   }
 
   reading
+}
+
+// The left slope and the right slope, or one that covers both if they needn't differ.
+//
+// Where the curvature jumps near the point, one side's long steps follow the curve from beyond the
+// jump. It comes back with another slope, and misses the point by gap² / (2 · jump). If the noise
+// could hide that miss, the gap is no sign of a kink.
+fn Ladder.slopes_at(self, level: Int, noise: F64) -> (Slope?, Slope?) {
+  (left, right) = (@slope_on(@left, level, noise), @slope_on(@right, level, noise))
+  if left is some(a) and right is some(b) and clearly_differ(a, b) {
+    jump = (@left.curvature(level) - @right.curvature(level)).abs()
+    miss = gap(a, b) / (2.0 * jump) * gap(a, b)
+    if miss <= 2.0 * max(noise, F64.epsilon() * @base.abs()) { return (hull(a, b), hull(a, b)) }
+  }
+
+  (left, right)
 }
 
 // One slope that holds whether the roughness is fine detail or rounding. The flat tread of a stair

@@ -17,6 +17,11 @@ pub fn Side.estimate(self, level: Int) -> F64 {
   fine + (fine - middle) * (19.0 / 45.0) - (middle - coarse) / 45.0
 }
 
+// The second derivative, from two secants.
+pub fn Side.curvature(self, level: Int) -> F64 {
+  (@secant(level - 1) - @secant(level)) / (1.5 * @step(level).copysign(@top_step))
+}
+
 // The first level that has a drift.
 pub const first_level = 3
 
