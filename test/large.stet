@@ -185,6 +185,8 @@ fn huber(x: F64) -> F64 {
   if x.abs() < 1.0 { x * x / 2.0 } else { x.abs() - 0.5 }
 }
 
+fn single(x: F64) -> F64 { F64(F32(x)) }
+
 fn main() {
   size = 200_000
   (point, minimum) = (start(size), List.filled(size, 1.0))
@@ -204,6 +206,13 @@ fn main() {
   verify_lasso(size)
   verify_blocks(size)
   verify_layer("a Huber layer", all_or([1, 8, 12, 19]), 1e-5, huber, x => x.clamp(-1.0, 1.0))
+  verify_layer(
+    "a layer in single precision",
+    all_or([0, 2, 11]),
+    1e-2,
+    x => single(single(x) * single(x)),
+    x => 2.0 * x,
+  )
   verify("ring", check_ring(size, 1, none, none), [], 60)
   verify("a factor in each form", check_ring(size, 1, 123, 876), [123, 876], 1600)
 

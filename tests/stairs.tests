@@ -63,3 +63,14 @@ test "a jump that's the only one is nonsmooth, even if it's as low as a stair" {
 
   expect found.verdict() == :nonsmooth
 }
+
+fn single_square(x: [F64]) -> F64 { single(single(x[0]) * single(x[0])) }
+
+test "the edge of a stair in single precision doesn't excuse a wrong sign" {
+  points: List<List<F64>> = [[1.5136443972567206]]
+  expect check_gradient(single_square, x => [2.0 * x[0]], points, loose).verdict() == :agrees
+
+  found = check_gradient(single_square, x => [-2.0 * x[0]], points, loose)
+  [entry] = found.points[0].entries else panic("there should be one entry, but got {found}")
+  expect entry.measured.value.is_near(3.027, 1e-3)
+}
