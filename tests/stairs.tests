@@ -1,7 +1,7 @@
 // Rounding makes stairs. They mustn't hide a kink or a jump at the point, or be taken for one.
-import derivcheck { Options, check_forward, check_gradient }
+import derivcheck { Bounds, Options, check_forward, check_gradient }
 import random
-import ./shapes { Rounding, single, size_between }
+import ./shapes { Rounding, random_sign, single, size_between }
 
 const loose = Options { tolerance: 1e-2 }
 
@@ -73,4 +73,31 @@ test "the edge of a stair in single precision doesn't excuse a wrong sign" {
   found = check_gradient(single_square, x => [-2.0 * x[0]], points, loose)
   [entry] = found.points[0].entries else panic("there should be one entry, but got {found}")
   expect entry.measured.value.is_near(3.027, 1e-3)
+}
+
+// The last number after `start` that's rounded as it is.
+fn edge_after(start: F64, rounding: Rounding) -> F64 {
+  var low = start, high = start + 1e-5
+  for _ in 0..60 {
+    middle = (low + high) / 2.0
+    if rounding.apply(middle) == rounding.apply(start) { low = middle } else { high = middle }
+  }
+
+  low
+}
+
+test "no place on a stair is nonsmooth, however near its edge, on a bound or off it" {
+  (rounding, trend, sign) = (each(Rounding.all), each(0.0, 1.0), each(1.0, -1.0))
+  var rng = random.new(each(0..100))
+  at = edge_after(0.5 + rng.float(), rounding)
+    + random_sign(edit rng) * size_between(-17.0, -8.0, edit rng)
+  bounds = [Bounds {}, Bounds {}, Bounds { low: at }, Bounds { high: at }][rng.below(4)]
+  found = check_gradient(
+    x => rounding.apply(x[0]).powi(2) + trend * x[0],
+    x => [sign * (2.0 * x[0] + trend)],
+    [[at]],
+    Options { ..loose, bounds: [bounds] },
+  )
+
+  expect found.verdict() == if sign > 0.0 { :agrees } else { :wrong }
 }
