@@ -26,6 +26,7 @@ None.
 - Suspects and entries count alike as evidence for each other's guesses.
 - No entry or suspect is reported until every group of coordinates at that point has been probed once for kinks. A kink that's found later withdraws the point's entries.
 - A jump and an infinite slope count as nonsmooth. So may a kink that's too near the point to be told from one at it.
+- A jump of under 1e-4 (of the output, if that's over 1) is rounding if there are others about as high around it. By itself, it's a jump.
 - Two one-sided slopes aren't a kink if a jump in curvature beside the point accounts for their difference.
 - Where an entry would be blamed, and a group's measured slope clearly differs from the sum of its parts' slopes, the point is nonsmooth. On the bounds, it's enough that the group's own claim is wrong. A tie at which nothing would be blamed may agree, or be inconclusive.
 - A gap in that sum that's past both tolerances, and a millionth of its terms, excuses any entry. A slighter one only excuses an entry of the same output that's off by at most 100 times as much, since it may be rounding.

@@ -39,18 +39,13 @@ The code is as it was at 7234560, so the bugs above still stand. I looked elsewh
 ### Bugs, worst first
 The options are the defaults unless they're given.
 
-1. **Ordinary rounding to single precision is called a jump, which excuses a slip.** Below, `r(x)` is `F64(F32(x))`, and the tolerance is 1e-2, as README.md advises.
-   - Input: `check_gradient` of `r(r(x[0]) * r(x[0]))`, with the gradient -2·x[0], at 1.5136443972567206.
-   - Right answer: `wrong` (rule 8). The stairs are about 2e-7 high, far under the 1e-4 that README.md takes to be meant, and the exact gradient agrees there.
-   - Got: `nonsmooth`, "has a jump or an infinite slope".
-   - Such a coordinate is rare, but one excuses the whole point. Take `check_forward` of r(x[i])², with the form -2·x[i]·v[i], at x[i] = 2·sin(i) for i from 0 to 9,999. Every nonzero entry is wrong, and it's `nonsmooth` along x[8901]. So were two of the next seven runs of 10,000 values of i.
-2. **A correct derivative at a bell curve takes tens of thousands of calls.** README.md says 20 to 60 for a point, and about 1,000 with coordinates as tiny as 1e-300.
+1. **A correct derivative at a bell curve takes tens of thousands of calls.** README.md says 20 to 60 for a point, and about 1,000 with coordinates as tiny as 1e-300.
    - Input: `check` of the heat equation's x[i+1] − 2·x[i] + x[i−1] on a ring of n cells, with that same map as both forms, at x[i] = exp(−(50·(i/n − 0.5))²). Its least coordinate is about 1e-271.
    - Right answer: `agrees` after about 1,000 evaluations at most. With 1 added to each of 100,000 coordinates, it takes 22, and 0.1 s.
    - Got: `agrees` after 17,000 evaluations for 100 cells, and after 27,817 (52 s) for 100,000.
 
 ### For the owner to decide
-These could hurt a user. README.md or NOTES.md allows each of them. The tolerance is 1e-2 in all three, and `r` is as above.
+These could hurt a user. README.md or NOTES.md allows each of them. The tolerance is 1e-2 in all three, and `r(x)` is `F64(F32(x))`.
 
 - **In single precision, a steep function's verdict can be backwards.** For `r(r(x).tan())` at 1.57, the exact derivative is `wrong` ("is 1576948, but measures 0"), and a claim of 0 agrees. It's the same for sin at 5000.3. Their stairs are over 1e-4, so they're taken to be meant.
 - **A gradient that's rounded to single precision gets the wrong guess.** For x², the gradient `r(-2·x)` at 0.7 and 1.3 gives "is -1.4, but measures 1.4: omitted a term worth 2.8?". A whole block that's negated in this way gets no cause.

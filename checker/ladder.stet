@@ -43,8 +43,10 @@ pub fn Ladder.ends_flat(self) -> Bool {
 // A staircase whose stairs are higher than this part of the output, or of 1, is taken to be meant.
 const most_rounding = 1e-4
 
+fn Ladder.plausible_noise(self) -> F64 { most_rounding * max(@base.abs(), 1.0) }
+
 pub fn Ladder.hidden_noise(self) -> F64 {
-  plausible = most_rounding * max(@base.abs(), 1.0)
+  plausible = @plausible_noise()
   max(@left.hidden_noise(plausible, @right), @right.hidden_noise(plausible, @left))
 }
 
@@ -132,10 +134,15 @@ fn Reading.with_slope(self, slope: Slope) -> Reading {
 // Whether the secants on a side grow without settling, as at a jump or at the tip of a square root.
 // `measure` can't tell that from noise.
 pub fn Ladder.runs_away(self, reading: Reading) -> Bool {
-  [@left.runaway(@base), @right.runaway(@base)].any(found => {
-    run = found else return false
-    not (reading is :slope(slope) and slope.step < run.step and slope.error < run.growth / 4.0)
-  })
+  @runs_away_on(@left, @right, reading) or @runs_away_on(@right, @left, reading)
+}
+
+fn Ladder.runs_away_on(self, side: Side, other: Side, reading: Reading) -> Bool {
+  run = side.runaway(@base) else return false
+  has_settled = reading is :slope(slope)
+    and slope.step < side.step(run.level)
+    and slope.error < run.growth / 4.0
+  not has_settled and not side.is_stair(run, @plausible_noise(), other)
 }
 
 // The noise at each usable level, from `first_level` on. It's the worst roughness that any finer

@@ -54,7 +54,7 @@ pub fn Side.swing(self, top: Int) -> F64 {
 }
 
 // Where a steady growth of the secants was last seen, and how much they grew there.
-pub data Runaway { step: F64, growth: F64 }
+pub data Runaway { level: Int, growth: F64 }
 
 // Noise doesn't keep one rate of growth for this many levels.
 const steady_levels = 5
@@ -74,12 +74,20 @@ pub fn Side.runaway(self, base: F64) -> Runaway? {
     is_steady = rate > 0.99 and rate.is_near(@growth(level - 1) / @growth(level - 2), 0.05 * rate)
     is_counted = is_steady and (length > 0 or @growth(level).abs() * @step(level) > least_bend)
     length = if is_counted { length + 1 } else { 0 }
-    if length >= steady_levels {
-      found = Runaway { step: @step(level), growth: @growth(level).abs() }
-    }
+    if length >= steady_levels { found = Runaway { level, growth: @growth(level).abs() } }
   }
 
   found
+}
+
+// Whether the run is only the edge of one stair among many: a jump that's no more than `plausible`,
+// with others about as high beyond it.
+pub fn Side.is_stair(self, run: Runaway, plausible: F64, other: Side) -> Bool {
+  level = run.level
+  is_jump = (@growth(level) / @growth(level - 1)).is_near(4.0, 0.2)
+  height = @growth(level) * @step(level).copysign(@top_step) / 0.75
+  beyond = Side { ..self, changes: @changes[..=level].map(change => change - height) }
+  is_jump and height.abs() <= min(plausible, 4.0 * beyond.hidden_noise(plausible, other))
 }
 
 fn Side.growth(self, level: Int) -> F64 { @secant(level) - @secant(level - 1) }
