@@ -108,6 +108,27 @@ fn verify_lasso(size: Size) {
   }
 }
 
+// Half of the weights are 0, and the nudge moves some of the others very near it.
+fn verify_nudged_lasso() {
+  points = [List.filled_by(1000, i => if i % 2 == 0 { 0.0 } else { 0.05 * F64(i).sin() })]
+  for seed in all_or([0, 16, 17]) {
+    for (penalty, expected) in [(1.0, Verdict.agrees), (0.0, Verdict.wrong)] {
+      found = check_gradient(
+        x => x.sum(t => t * t + t.abs()),
+        x => x.map(t => 2.0 * t + penalty * t.sign()),
+        points,
+        Options { seed, nudge: 0.01 },
+      )
+
+      if found.points.map(checked => checked.verdict()) != [:nonsmooth, expected] {
+        fail Unexpected { name: "a nudged lasso, with seed {seed}" }
+      }
+    }
+  }
+
+  Console.print("a nudged lasso: as expected")
+}
+
 // `line` is what should be said of the first pair that doesn't agree.
 fn verify_limited(name: Str, report: Report, line: Str, most_evaluations: Int) {
   Console.print("{name}: {report.verdict()}, after {report.evaluations} evaluations")
@@ -204,6 +225,7 @@ fn main() {
   )
   verify_flat_filter(20_000)
   verify_lasso(size)
+  verify_nudged_lasso()
   verify_blocks(size)
   verify_layer("a Huber layer", all_or([1, 8, 12, 19]), 1e-5, huber, x => x.clamp(-1.0, 1.0))
   verify_layer(

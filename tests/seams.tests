@@ -58,3 +58,17 @@ test "a slight kink is still nonsmooth where the curvature jumps as well" {
   )
   expect found.verdict() == :nonsmooth
 }
+
+test "a gradient of 1 is wrong just to the left of a kink" {
+  (kink, at) = each((0.0, -1e-5), (0.0, -1e-6), (0.0, -1e-7), (1.0, 1.0 - 1e-6))
+  points: List<List<F64>> = [[kink + 0.5], [at]]
+  exact = check_gradient(x => (x[0] - kink).abs(), x => [(x[0] - kink).sign()], points)
+  expect exact.points.all(point => point.verdict() == :agrees)
+
+  found = check_gradient(x => (x[0] - kink).abs(), _ => [1.0], points)
+  expect found.points.map(point => point.verdict()) == [:agrees, :wrong]
+  [entry] = found.points[1].entries else panic("there should be one entry")
+  expect found.verdict() == :wrong
+    and entry.claimed == 1.0
+    and entry.measured.value.is_near(-1.0, 1e-9)
+}
