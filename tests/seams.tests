@@ -72,3 +72,43 @@ test "a gradient of 1 is wrong just to the left of a kink" {
     and entry.claimed == 1.0
     and entry.measured.value.is_near(-1.0, 1e-9)
 }
+
+test "no kinks beside the point excuse a slip, down to 1e-8 away, and the exact gradient agrees" {
+  (seam, center, slip) = (each(Seam.absolute, :relu), each(0.0, 1.0, -50.0), each(0.0, 3.0))
+  var rng = random.new(each(0..60))
+  point = List.filled_by(rng.between(1, 5), _ => {
+    center + random_sign(edit rng) * size_between(-8.0, -2.0, edit rng) * max(center.abs(), 1.0)
+  })
+
+  found = check_gradient(
+    x => x.sum(t => seam.value(t - center)),
+    x => x.map(t => seam.slope(t - center) + slip),
+    [point],
+    Options { seed: rng.below(1000), one_by_one: rng.chance(0.5) },
+  )
+
+  expect found.verdict() == if slip == 0.0 { :agrees } else { :wrong }
+  for entry in found.points[0].entries {
+    expect entry.measured.value.is_near(
+      seam.slope(point[entry.input] - center),
+      entry.measured.error,
+    )
+  }
+}
+
+test "nor does a kink that's near zero in single precision" {
+  (seam, at) = (each(Seam.absolute, :relu), each(1.0, -1.0) * 10.0.powi(-each(3..8)))
+  found = check_gradient(x => single(seam.value(single(x[0]))), _ => [5.0], [[at]], Options {
+    tolerance: 1e-2,
+  })
+
+  expect found.verdict() == :wrong
+}
+
+test "a kink at the point is still nonsmooth if there's another beside it" {
+  seam = each(Seam.absolute, :relu)
+  var rng = random.new(each(0..100))
+  (at, away) = (rng.normal(), random_sign(edit rng) * size_between(-9.0, -2.0, edit rng))
+  found = check_gradient(x => seam.value(x[0] - at) + (x[0] - at - away).abs(), _ => [5.0], [[at]])
+  expect found.verdict() == :nonsmooth
+}
