@@ -25,7 +25,7 @@ None.
 - Points are checked in order, so an early one can use up the budget. Entries that were confirmed at that point become suspects, except those of the last halving. With `one_by_one` there's no suspect until every coordinate has been probed.
 - Suspects and entries count alike as evidence for each other's guesses.
 - No entry or suspect is reported until every group of coordinates at that point has been probed once for kinks. A kink that's found later withdraws the point's entries.
-- A jump and an infinite slope count as nonsmooth. So may a kink that's too near the point to be told from one at it.
+- A jump and an infinite slope count as nonsmooth. So may a kink that's nearer than about 1e-8 of the coordinate's size, or of 1 if that's more. One that's further off excuses nothing, unless rounding hides where it is.
 - A jump of under 1e-4 (of the output, if that's over 1) is rounding if there are others about as high around it. By itself, it's a jump.
 - Two one-sided slopes aren't a kink if a jump in curvature beside the point accounts for their difference.
 - Where an entry would be blamed, and a group's measured slope clearly differs from the sum of its parts' slopes, the point is nonsmooth. On the bounds, it's enough that the group's own claim is wrong. A tie at which nothing would be blamed may agree, or be inconclusive.

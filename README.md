@@ -86,7 +86,7 @@ A nearby point's `near` holds its `coordinates`, and the number of the `point` t
 
 The bounds come first. A move that would cross one goes the other way, a coordinate with too little room on both sides moves by less, and one whose bounds are equal stays where it is.
 
-Choose a nudge that's at least about 1e-4 of your coordinates' size, or of 1 at zero. A much smaller one often leaves the nearby point nonsmooth or inconclusive. So can a coordinate that was about a nudge away from a kink, and is moved toward it.
+Choose a nudge that's at least about 1e-4 of your coordinates' size, or of 1 at zero. A much smaller one often leaves the nearby point inconclusive, or nonsmooth in single precision. So can a coordinate that was about a nudge away from a kink, and is moved toward it.
 
 ## Blocks
 If your coordinates are really arrays, name them, and set a limit:
@@ -122,7 +122,7 @@ A cause has to fit two or more entries, and then a probe that moves the whole in
 The search leaves a pair that has reached the limit, and goes on with the others. The point still counts as finished, and a kink or a tie that any probe shows still excuses it. **One that only the skipped probes would show may be missed,** and then entries are blamed that would be excused with no limit. `one_by_one` probes every coordinate in any case.
 
 ## How it works
-1. It moves many coordinates at once, in a random direction, by steps that shrink by four each time. On each side it extrapolates the slope, and takes the step where curvature and the measured noise together give the least error.
+1. It moves many coordinates at once, in a random direction, by steps that shrink by four each time. On each side it extrapolates the slope, and takes the step where curvature and the measured noise together give the least error. If the short steps and the long ones are at odds, it takes a short step further out, to see whether the roughness is everywhere, as rounding is.
 2. It halves a group that doesn't match, until single coordinates are left. If an entry would be blamed, but a group's slope isn't the sum of its parts' slopes, as for a median at a tie, the point is nonsmooth.
 3. It tests that w · J v equals Jᵀ w · v, and that negating w negates Jᵀ w. It halves w and v if the products differ. A probe of that coordinate then decides which form is wrong. Under a limit, where one form is wrong in too many places for that, the other is held to the measured slopes.
 4. For each pair whose entries share a pattern, it probes the whole input block to see whether the pattern holds.
@@ -136,6 +136,7 @@ A correct derivative takes about 20 to 60 evaluations for each point, however ma
 - A term that isn't linear in the vector can hide if it's within the tolerance of the sum that it's part of. `one_by_one` finds such a term in the forward form, if it doesn't scale.
 - A slope that's too slight to measure is passed as zero if it's under `tolerance` times the steepest slope nearby, so a slip can hide at the bottom of a very stiff valley.
 - The shortest step is about 1e-14 of a coordinate's size, or of 1 if it's zero. Detail that's narrower than about 1e-8 of that size may be taken for rounding, and then a derivative that omits it is passed. Below about 1e-11, a derivative that includes it may be blamed. For zero in very small units, declare bounds of that scale.
+- A kink that's nearer than about 1e-8 of a coordinate's size, or of 1 if that's more, may count as being at the point, and excuse a slip. That distance grows with the output, once that's over about 10,000 times the kink's change of slope. In single precision, it's about 1e-4. A kink that's further off can still leave the point inconclusive, if it changes the output by less than 1e-4 (of the output, if that's over 1).
 - A jump in curvature, as in Huber or ELU, isn't a kink. But within about 1e-5 of the point it can still look like a very slight one, if the slope is next to zero there, or if there are two such jumps. That excused about 1 in 100 sums with several terms that near their seams. The other way round, a kink is missed if such a jump could mimic it, to within the function's rounding.
 - A tiny ripple that's too fast for the steps can be taken for rounding, and then its exact derivative is blamed.
 - It only sees the values that your function returns. Rounding that makes stairs higher than 1e-4 (of the output, if that's over 1) is taken to be meant, so a derivative that ignores those stairs may be blamed. So may one that depends on a feature that rounding erases, or on a flat spot narrower than about 1e-7. Among 100,000 random formulas that could round to single precision, six correct derivatives were blamed. Among 300,000 in double precision, none was. Random noise of that size can mislead it too: with 1e-4 of it in every value, 6 of 40,000 were blamed at the default tolerance, and with 1e-8, none of 400,000.

@@ -9,8 +9,9 @@ pub data Slope { value: F64, error: F64, step: F64 }
 // had enough finite values in a row.
 pub type Reading = slope(Slope) | split(Slope, Slope) | unknown
 
-// One output along one direction. `base` is its value at the point itself.
-pub data Ladder { base: F64, left: Side, right: Side }
+// One output along one direction. `base` is its value at the point itself. Roughness over
+// `tallest_stair` has been shown not to be rounding.
+pub data Ladder { base: F64, left: Side, right: Side, tallest_stair: F64 = F64.infinity() }
 
 // An estimate is only used if this many finer levels can show how noisy the function is.
 const witness_levels = 2
@@ -43,7 +44,9 @@ pub fn Ladder.ends_flat(self) -> Bool {
 // A staircase whose stairs are higher than this part of the output, or of 1, is taken to be meant.
 const most_rounding = 1e-4
 
-fn Ladder.plausible_noise(self) -> F64 { most_rounding * max(@base.abs(), 1.0) }
+fn Ladder.plausible_noise(self) -> F64 {
+  min(most_rounding * max(@base.abs(), 1.0), @tallest_stair)
+}
 
 pub fn Ladder.hidden_noise(self) -> F64 {
   plausible = @plausible_noise()
@@ -92,8 +95,40 @@ fn Ladder.slopes_at(self, level: Int, noise: F64) -> (Slope?, Slope?) {
 // is no detail.
 pub fn Ladder.firm_slope(self) -> Slope? {
   (as_detail, as_rounding) = (try @measure().cover(), try @measure(@hidden_noise()).cover())
-  is_tread = @ends_flat() and as_detail.value.abs() <= as_detail.error
-  if is_tread { as_rounding } else { hull(as_detail, as_rounding) }
+  if @is_on_tread() { as_rounding } else { hull(as_detail, as_rounding) }
+}
+
+// Whether the short steps show no slope at all. Those of a large output can end flat and still show
+// one.
+pub fn Ladder.is_on_tread(self) -> Bool {
+  @ends_flat() and @measure().cover() is some(fine) and fine.value.abs() <= fine.error
+}
+
+// If roughness of `noise` is read as rounding, one side's slope at `level` is `gap` away from the
+// slope that the short steps show.
+pub data Conflict { level: Int, gap: F64, noise: F64 }
+
+// Finds the level at which the two readings are most plainly at odds. It takes both sides, since
+// stairs can't be tested for on a side where the slope happens to vanish.
+pub fn Ladder.conflict(self) -> Conflict? {
+  :slope(fine) = @measure() else return none
+  hidden = @hidden_noise()
+  var found: Conflict? = none, plainest = 1.0
+  for index, noise in reverse @noise_by_level(hidden) {
+    level = first_level + index
+    left = @slope_on(@left, level, noise) else continue
+    right = @slope_on(@right, level, noise) else continue
+    apart = max(gap(left, fine), gap(right, fine))
+    plainness = apart / (left.error + right.error + fine.error)
+    if left.step > fine.step and plainness > plainest {
+      (found, plainest) = (Conflict { level, gap: apart, noise: hidden }, plainness)
+    }
+
+    // Much further out, a step as short as the roughness would be lost in rounding.
+    if found is some(kept) and kept.gap * @right.step(level) > 1e6 * hidden { break }
+  }
+
+  found
 }
 
 fn Reading.cover(self) -> Slope? {

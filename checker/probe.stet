@@ -2,8 +2,10 @@
 import ./direction { Direction }
 import ./judge { Finding, Tolerance, is_settled, judge }
 import ./ladder { Ladder, Slope, fewest_levels }
+import ./rung { Rung }
 import ./side { Side }
 import ./site { Ask, Site }
+import ./stairs { rule_out_stairs }
 
 // Which of the two claimed derivatives is meant.
 pub type Form = forward | transposed
@@ -72,36 +74,47 @@ pub fn probe<E>(
   }
 
   (top_step, levels) = (direction.top_step(), direction.levels())
-  (is_two_sided, shortest_step) = (direction.is_two_sided(), top_step.ldexp(-2 * (levels - 1)))
   absolute = site.tolerance.absolute * direction.least_component()
-  tolerance = Tolerance { ..site.tolerance, absolute }
+  terms = Terms {
+    tolerance: Tolerance { ..site.tolerance, absolute },
+    is_two_sided: direction.is_two_sided(),
+    shortest_step: top_step.ldexp(-2 * (levels - 1)),
+  }
 
   var open = List.filled_by(trials.size, index => {
     Open { index, ladder: empty_ladder(site.values[trials[index].output], top_step) }
   })
 
-  var firm_slopes = Map<Size, Slope?>()
-  for level in 0..levels {
+  // Steps that are `wanted` are taken ahead of the next level, and kept as `extras`.
+  var firm_slopes = Map<Size, Slope?>(), wanted = List<F64>(), extras = List<Rung>(), level = 0
+  while not open.is_empty() and (level < levels or not wanted.is_empty()) {
+    invariant 0 <= level <= levels and (levels > 0 or wanted.is_empty())
     invariant every item in open { item.ladder.levels() == level }
     invariant levels == 0 or every i, trial in trials {
       is_judged(trial, levels) or (level < levels and is_open(open, i))
     }
 
-    if open.is_empty() { break }
-    step = top_step.ldexp(-2 * level)
-    left = site.values_at(direction.moved(site.point, -step), ask)
-    right = site.values_at(direction.moved(site.point, step), ask)
-    add_level(edit open, trials, left, right)
-    if level + 1 < levels and not is_checkpoint(level + 1) { continue }
-    open = judge_open(
-      edit trials,
-      edit firm_slopes,
-      open,
-      level + 1,
-      tolerance,
-      is_two_sided,
-      shortest_step,
-    )
+    step = wanted.last() else top_step.ldexp(-2 * level)
+    rung = Rung {
+      step,
+      left: site.values_at(direction.moved(site.point, -step), ask),
+      right: site.values_at(direction.moved(site.point, step), ask),
+    }
+
+    if wanted.pop() is none {
+      add_level(edit open, trials, rung)
+      level += 1
+      if level < levels and not is_checkpoint(level) { continue }
+      open = judge_open(edit trials, edit firm_slopes, open, level, terms)
+    } else {
+      extras.push(rung)
+    }
+
+    if level == levels and wanted.is_empty() { wanted = test_stairs(edit open, trials, extras) }
+  }
+
+  if open.any(item => item.ladder.tallest_stair.is_finite()) {
+    open = judge_open(edit trials, edit firm_slopes, open, level, terms)
   }
 
   for item in open {
@@ -111,17 +124,41 @@ pub fn probe<E>(
   Probe { direction, trials, firm_slopes }
 }
 
-fn add_level(edit open: [Open], trials: [Trial], left: List<F64>?, right: List<F64>?) {
+// Tests the rounding that the findings rest on, and returns the steps that it still needs for that.
+fn test_stairs(edit open: [Open], trials: [Trial], extras: [Rung]) -> List<F64> {
+  claim every i, item in open {
+    item.index == (old open)[i].index and item.ladder.levels() == (old open)[i].ladder.levels()
+  }
+
+  var wanted = List<F64>()
+  for edit item in open {
+    Trial { output, finding, .. } = trials[item.index]
+
+    // Every output in single precision is on a tread, so that's only worth a test if it's excused.
+    is_tested = finding is :nonsmooth(_)
+      or (finding is :wrong(_) | :unsure(_) and not item.ladder.is_on_tread())
+    if is_tested and rule_out_stairs(edit item.ladder, output, extras) is some(step) {
+      wanted.push_unique(step)
+    }
+  }
+
+  wanted
+}
+
+fn add_level(edit open: [Open], trials: [Trial], rung: Rung) {
   claim every i, item in open {
     item.index == (old open)[i].index and item.ladder.levels() == (old open)[i].ladder.levels() + 1
   }
 
   for edit item in open {
-    output = trials[item.index].output
-    item.ladder.left.changes.push(change(left, output, item.ladder.base))
-    item.ladder.right.changes.push(change(right, output, item.ladder.base))
+    (left, right) = rung.changes(trials[item.index].output, item.ladder.base)
+    item.ladder.left.changes.push(left)
+    item.ladder.right.changes.push(right)
   }
 }
+
+// What a probe's trials are judged by.
+data Terms { tolerance: Tolerance, is_two_sided: Bool, shortest_step: F64 }
 
 // Judges each open trial from its `levels` steps, and returns those that need more.
 fn judge_open(
@@ -129,9 +166,7 @@ fn judge_open(
   edit firm_slopes: Map<Size, Slope?>,
   take open: List<Open>,
   levels: Int,
-  tolerance: Tolerance,
-  is_two_sided: Bool,
-  shortest_step: F64,
+  terms: Terms,
 ) -> List<Open> {
   proved require every item in open { item.ladder.levels() == levels }
 
@@ -145,6 +180,7 @@ fn judge_open(
     }
   }
 
+  Terms { tolerance, is_two_sided, shortest_step } = terms
   var still_open = List<Open>()
   for item in take open {
     invariant same_claims(trials, old trials)
@@ -199,10 +235,6 @@ fn empty_ladder(base: F64, top_step: F64) -> Ladder {
     left: Side { top_step: -top_step, changes: [] },
     right: Side { top_step, changes: [] },
   }
-}
-
-fn change(values: List<F64>?, output: Size, base: F64) -> F64 {
-  if values is some(found) and found[output].is_finite() { found[output] - base } else { F64.nan() }
 }
 
 // Near a bound only the shorter steps fit on one side, and a kink can't be seen without them.

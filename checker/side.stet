@@ -22,6 +22,18 @@ pub fn Side.curvature(self, level: Int) -> F64 {
   (@secant(level - 1) - @secant(level)) / (1.5 * @step(level).copysign(@top_step))
 }
 
+// How far a slope is from what the long steps show at the far end of a level's step. That's near
+// the parabola through the ends around it. A kink among those can move it, so a difference counts
+// for less as long as the slope stays between their chords.
+pub fn Side.miss_at(self, level: Int, slope: F64) -> F64 {
+  (inner, outer) = (@chord(level), @chord(level - 1))
+  outside = (slope - (inner + outer) / 2.0).abs() - (outer - inner).abs() / 2.0
+  max(outside, (slope - (0.8 * inner + 0.2 * outer)).abs() / 4.0)
+}
+
+// The slope from the end of a level's step to the end of the next.
+fn Side.chord(self, level: Int) -> F64 { (4.0 * @secant(level) - @secant(level + 1)) / 3.0 }
+
 // The first level that has a drift.
 pub const first_level = 3
 

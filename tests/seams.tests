@@ -10,7 +10,7 @@ test "a Huber gradient that forgets the outer branch is wrong just past the seam
   found = check_gradient(x => huber(x[0]), x => [if x[0].abs() < 1.0 { x[0] } else { 0.0 }], points)
   expect found.points.map(point => point.verdict()) == [:agrees, :wrong]
   [entry] = found.points[1].entries else panic("there should be one entry")
-  expect entry.claimed == 0.0 and entry.measured.value.is_near(1.0, entry.measured.error)
+  expect entry.claimed == 0.0 and entry.measured.value.is_near(1.0, 1e-7)
 }
 
 test "so is a negated gradient of ELU, or of a squared hinge" {

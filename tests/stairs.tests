@@ -101,3 +101,16 @@ test "no place on a stair is nonsmooth, however near its edge, on a bound or off
 
   expect found.verdict() == if sign > 0.0 { :agrees } else { :wrong }
 }
+
+test "noisy stairs aren't taken for detail beside a bound, where their slope vanishes further out" {
+  var rng = random.new(each(0..300))
+  at = size_between(-6.0, -5.0, edit rng)
+  found = check_gradient(
+    x => (1.0 + x[0] * x[0]).ln() * (1.0 + 1e-8 * rng.float()),
+    x => [2.0 * x[0] / (1.0 + x[0] * x[0])],
+    [[at]],
+    Options { bounds: [Bounds { high: at }] },
+  )
+
+  expect found.verdict() is :agrees | :inconclusive
+}
