@@ -1,5 +1,7 @@
 // Checks derivatives that omit a term which has a slope at the point, and dies out close by.
-import derivcheck { check_gradient }
+import derivcheck { Form, Options, check, check_gradient }
+import random
+import ./shapes { size_between }
 
 fn bump(t: F64, width: F64) -> F64 { (-(t / width).powi(2)).exp() }
 
@@ -20,4 +22,41 @@ test "a narrow pulse has a slope, though it's flat to the long steps" {
   })
 
   expect verdicts == [:wrong, :agrees]
+}
+
+// Each has slope 1 at 0, and next to no value beyond a few times 1.
+fn wiggle(shape: Int, u: F64) -> F64 {
+  [u * bump(u, 1.0), u / (1.0 + u.powi(4)), u * max(1.0 - u * u, 0.0).powi(3)][shape]
+}
+
+test "just the forms that omit a narrow term are blamed, at any width down to 1e-8 of its coordinate" {
+  forms: List<Form> = each([Form.forward][..], [Form.transposed][..], Form.all[..], Form.all[..0])
+  var rng = random.new(each(0..150))
+  point = List.filled_by(rng.between(1, 6), _ => [0.0, 1.0, 0.37, -50.0, 0.01][rng.below(5)])
+  (input, shape, gain) = (rng.below(point.size), rng.below(3), [1.0, -2.0, 30.0][rng.below(3)])
+  at = point[input]
+  width = size_between(-8.0, -4.0, edit rng) * if at == 0.0 { 1.0 } else { at.abs() }
+  [forward, transposed] = Form.all.map(form => {
+    List.filled_by(
+      point.size,
+      i => point[i].cos() + if i == input and not forms.has(form) { gain } else { 0.0 },
+    )
+  }) else panic("there are two forms")
+
+  found = check(
+    x => [
+      List.filled_by(x.size, i => x[i].sin() - point[i].sin()).sum()
+        + gain * width * wiggle(shape, (x[input] - at) / width),
+    ],
+    (_, v) => [List.filled_by(v.size, i => forward[i] * v[i]).sum()],
+    (_, w) => transposed.map(slope => slope * w[0]),
+    [point],
+    Options { seed: rng.below(1000), one_by_one: rng.chance(0.5) },
+  )
+
+  expect found.points[0].kink is none
+  expect found.points[0].entries
+      .map(entry => (entry.form, Int(entry.input)))
+      .sorted_by(((form, _)) => Int(form))
+    == forms.map(form => (form, input))
 }
