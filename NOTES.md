@@ -30,6 +30,7 @@ None.
 - Two one-sided slopes aren't a kink if a jump in curvature beside the point accounts for their difference.
 - Where an entry would be blamed, and a group's measured slope clearly differs from the sum of its parts' slopes, the point is nonsmooth. On the bounds, it's enough that the group's own claim is wrong. A tie at which nothing would be blamed may agree, or be inconclusive.
 - A gap in that sum that's past both tolerances, and a millionth of its terms, excuses any entry. A slighter one only excuses an entry of the same output that's off by at most 100 times as much, since it may be rounding.
+- Narrow terms are looked for once in each group. Its parts are only searched for them if the group is off, so a correct derivative pays nothing more for each coordinate.
 - Slopes are added up from the probes that the search makes anyway, so a correct derivative pays nothing for it. An entry that only the comparison of the two forms led to costs a few more probes.
 - A coordinate that's within about 1e-11 of its own size from a bound has only its inside slope measured. Zero has both, unless it's on the bound.
 - A coordinate whose two bounds are equal is left out, in both forms. If none can move, the point is inconclusive.

@@ -29,7 +29,7 @@ fn main() -> u8 {
 ```
 point 0: wrong
   forward df[1]/dx[1] is 0.9635582, but measures -0.9635582: wrong sign?
-verdict: wrong, after 141 evaluations
+verdict: wrong, after 149 evaluations
 ```
 
 demo/main.stet is a longer example, with three slips and a kink.
@@ -122,12 +122,12 @@ A cause has to fit two or more entries, and then a probe that moves the whole in
 The search leaves a pair that has reached the limit, and goes on with the others. The point still counts as finished, and a kink or a tie that any probe shows still excuses it. **One that only the skipped probes would show may be missed,** and then entries are blamed that would be excused with no limit. `one_by_one` probes every coordinate in any case.
 
 ## How it works
-1. It moves many coordinates at once, in a random direction, by steps that shrink by four each time. On each side it extrapolates the slope, and takes the step where curvature and the measured noise together give the least error. If the short steps and the long ones are at odds, it takes a short step further out, to see whether the roughness is everywhere, as rounding is.
+1. It moves many coordinates at once, in a random direction, by steps that shrink by four each time. On each side it extrapolates the slope, and takes the step where curvature and the measured noise together give the least error. Before it passes a claim on the long steps alone, it tries two or three much shorter ones, in case they stepped over a narrow term. If the short steps and the long ones are at odds, it takes a short step further out, to see whether the roughness is everywhere, as rounding is.
 2. It halves a group that doesn't match, until single coordinates are left. If an entry would be blamed, but a group's slope isn't the sum of its parts' slopes, as for a median at a tie, the point is nonsmooth.
 3. It tests that w · J v equals Jᵀ w · v, and that negating w negates Jᵀ w. It halves w and v if the products differ. A probe of that coordinate then decides which form is wrong. Under a limit, where one form is wrong in too many places for that, the other is held to the measured slopes.
 4. For each pair whose entries share a pattern, it probes the whole input block to see whether the pattern holds.
 
-A correct derivative takes about 20 to 60 evaluations for each point, however many coordinates it has. Tiny coordinates take more, if an output is tiny too: about 120 at 1e-20, and 1,000 at 1e-300. One slip among 200,000 coordinates takes about 1,300. If nearly everything is wrong or too noisy to pass, expect up to about 140 for each coordinate, so set a budget if the function is slow. With a limit of 3, a slip throughout a block of 200,000 takes about 2,000. Entries that are in doubt, or off within the tolerance, don't count toward the limit, and cost as much as ever. A slip in the transposed form alone still takes about three calls for each output and coordinate, if it's under `absolute_tolerance` or hardly changes any row or column.
+A correct derivative takes about 20 to 80 evaluations for each point, however many coordinates it has, and up to about 150 in single precision. Tiny coordinates add about 25 for each factor of 65,000 that their sizes span. They take more if an output is tiny too: about 120 at 1e-20, and 1,000 at 1e-300. One slip among 200,000 coordinates takes about 1,350. If nearly everything is wrong or too noisy to pass, expect up to about 140 for each coordinate, so set a budget if the function is slow. With a limit of 3, a slip throughout a block of 200,000 takes about 1,700 to 2,600. Entries that are in doubt, or off within the tolerance, don't count toward the limit, and cost as much as ever. A slip in the transposed form alone still takes about three calls for each output and coordinate, if it's under `absolute_tolerance` or hardly changes any row or column.
 
 ## What it can't see
 - In a group, a slip or a kink can hide if it changes an output's slope by less than the error of the measurement. That's typically a billionth of the group's slope, and at worst about the tolerance. Each coordinate moves in proportion to its size, so one of 1e13 can hide one of 1. `one_by_one` doesn't have this gap.
@@ -136,10 +136,12 @@ A correct derivative takes about 20 to 60 evaluations for each point, however ma
 - A term that isn't linear in the vector can hide if it's within the tolerance of the sum that it's part of. `one_by_one` finds such a term in the forward form, if it doesn't scale.
 - A slope that's too slight to measure is passed as zero if it's under `tolerance` times the steepest slope nearby, so a slip can hide at the bottom of a very stiff valley.
 - The shortest step is about 1e-14 of a coordinate's size, or of 1 if it's zero. Detail that's narrower than about 1e-8 of that size may be taken for rounding, and then a derivative that omits it is passed. Below about 1e-11, a derivative that includes it may be blamed. For zero in very small units, declare bounds of that scale.
+- A wider term that dies out within about 1e-4 of the point has to show above the output's rounding, in a step of about 1e-7 or 1e-9. It has to show in its group too, even with `one_by_one`. On a bound, a derivative that omits it may only be inconclusive.
+- A flat spot looks like the tread of a stair. If it's narrower than about 1e-4 of a coordinate's size, or of 1 if that's more, a derivative that ignores it may be passed, and one that includes it may be inconclusive. Below about 1e-6, one that includes it may be blamed.
 - A kink that's nearer than about 1e-8 of a coordinate's size, or of 1 if that's more, may count as being at the point, and excuse a slip. That distance grows with the output, once that's over about 10,000 times the kink's change of slope. In single precision, it's about 1e-4. A kink that's further off can still leave the point inconclusive, if it changes the output by less than 1e-4 (of the output, if that's over 1).
 - A jump in curvature, as in Huber or ELU, isn't a kink. But within about 1e-5 of the point it can still look like a very slight one, if the slope is next to zero there, or if there are two such jumps. That excused about 1 in 100 sums with several terms that near their seams. The other way round, a kink is missed if such a jump could mimic it, to within the function's rounding.
 - A tiny ripple that's too fast for the steps can be taken for rounding, and then its exact derivative is blamed.
-- It only sees the values that your function returns. Rounding that makes stairs higher than 1e-4 (of the output, if that's over 1) is taken to be meant, so a derivative that ignores those stairs may be blamed. So may one that depends on a feature that rounding erases, or on a flat spot narrower than about 1e-7. Among 100,000 random formulas that could round to single precision, six correct derivatives were blamed. Among 300,000 in double precision, none was. Random noise of that size can mislead it too: with 1e-4 of it in every value, 6 of 40,000 were blamed at the default tolerance, and with 1e-8, none of 400,000.
+- It only sees the values that your function returns. Rounding that makes stairs higher than 1e-4 (of the output, if that's over 1) is taken to be meant, so a derivative that ignores those stairs may be blamed. So may one that depends on a feature that rounding erases. Among 100,000 random formulas that could round to single precision, eight correct derivatives were blamed. Among 300,000 in double precision, none was. Random noise of that size can mislead it too: with 1e-4 of it in every value, 6 of 40,000 were blamed at the default tolerance, and with 1e-8, none of 400,000.
 - A kink that only shows when several coordinates move together is missed if they're in different groups, or if it needs them to move in a way that the random direction doesn't. An entry may then be blamed for differing from its own coordinate's slope, as it can be for `max(min(x, y), 0)` at the origin. Coordinates that are tiny, or on or near a bound, are grouped apart from the rest.
 - A tie is only seen if the slopes that don't add up are sharp, whether their roughness is read as rounding or as detail. So a median that's rounded to single precision, and then added to terms that aren't, is blamed at about half of its ties. The other way round, detail under 1e-8 or stairs over 1e-4 can look like a tie, and excuse a slip.
 - On a bound only the inside slope exists, and the derivative is held to it. So `abs` at a lower bound of 0 should claim 1, and not 0.

@@ -6,16 +6,11 @@ I called the package with softmax, layer norm, Huber, entropy, a chaotic map, la
 ### Bugs, worst first
 The options are the defaults unless they're given.
 
-1. **A derivative that omits a term 1e-5 wide agrees.** README.md only allows that for detail narrower than about 1e-8.
-   - Input: `check_gradient(x => x[0] + x[0] * (-(x[0] / 1e-5).powi(2)).exp(), _ => [1.0], [[0.0]])`.
-   - Right answer: `wrong`, since the slope is 2.
-   - Got: `agrees`, after 16 evaluations. A claim of 2 agrees as well. It's the same with `one_by_one`, and with the feature and the point moved to 1.
-   - Likewise at 0, the dead zone `if x[0].abs() < 1e-5 { 0.0 } else { x[0] }` agrees with a claim of 1, though its slope is 0. And the pulse sin(t/1e-7)·exp(-(t/1e-7)²) agrees with a claim of 0, though its slope is 1e7.
-2. **One wrong column of a large Jacobian takes minutes.**
+1. **One wrong column of a large Jacobian takes minutes.**
    - Input: `check_forward` with n = 200,000 outputs x[i]·x[n] + x[n]², the forward form v[i]·x[n] + x[i]·v[n], and the point x[i] = 1.5 + sin(i) for i from 0 to n.
    - Right answer: the report that it gives, in seconds. It makes only about 1,200 calls, and those take 0.2 s in all.
    - Got: 211 s, and 199 s with `entries_per_pair: 3`, where it reports three entries. With n = 25,000 it's 21 s.
-3. **A correct derivative can cost several calls for each coordinate.** README.md says about 20 to 60 for a point, "however many coordinates it has".
+2. **A correct derivative can cost several calls for each coordinate.** README.md says about 20 to 60 for a point, "however many coordinates it has".
    - Input: `check` of tanh(x[i]), with the forward form v[i]·(1 − tanh(x[i])²) and the transposed form w[i]/cosh(x[i])², at x[i] = 20·sin(i). Both forms are exact but for rounding.
    - Right answer: `agrees` after about 50 evaluations, as it is at x[i] = 8·sin(i).
    - Got: `agrees` after 11,155 evaluations for 1,000 coordinates, and after 89,899 (17 s) for 30,000.

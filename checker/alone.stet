@@ -70,7 +70,7 @@ fn search_rows<E>(
   claim adds_only_confirmed(report, old report)
 
   (parts, outputs) = (id.parts_of(groups, report.layout), id.outputs_of(site, report.layout))
-  probes = try_all(edit report, site, :forward, parts, outputs, ask) else return
+  probes = try_all(edit report, site, :forward, parts, outputs, seeks_detail: true, ask) else return
   for found in probes {
     invariant not is_kink_seen() and report.kink is none and adds_only_confirmed(report, old report)
 

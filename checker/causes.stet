@@ -57,7 +57,8 @@ pub fn find_causes<E>(
 
     // Each group keeps its own steps, since those of another could pass right over its slopes.
     (parts, outputs) = (id.parts_of(groups, layout), id.outputs_of(site, layout))
-    probes = try_all(edit report, site, :forward, parts, outputs, ask) else return
+    probes =
+      try_all(edit report, site, :forward, parts, outputs, seeks_detail: true, ask) else return
     if first_fit(guesses, id.form, probes, site, edit rng, ask) is some(cause) {
       prove every input: Size {
         if covers(parts, input) { is_borne_out(cause, id.form, input, outputs) }

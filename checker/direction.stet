@@ -167,6 +167,16 @@ pub fn Direction.levels(self) -> Int {
   max(depth / 2 + 1, 0)
 }
 
+// The steps at which a narrow term would show: about 1e-7 and 1e-9 of a coordinate's size or of 1,
+// and 1e-9 of the smallest coordinate if that's much less. Each is the step of some level.
+pub fn Direction.narrow_steps(self) -> List<F64> {
+  var depth = 0, levels: List<Int> = [10, 14]
+  for axis in @axes { depth = max(depth, axis.depth) }
+  own = min(depth / 2 - 8, @levels() - 1)
+  if own > 15 { levels.push(own) }
+  levels.filter(level => level < @levels()).map(level => @top_step().ldexp(-2 * level))
+}
+
 pub fn Direction.moved(self, point: [F64], step: F64) -> List<F64> {
   claim @only_moves(point, result)
 

@@ -53,6 +53,12 @@ pub fn Ladder.hidden_noise(self) -> F64 {
   max(@left.hidden_noise(plausible, @right), @right.hidden_noise(plausible, @left))
 }
 
+// The noise that the shortest steps show, or that an F64 has in any case.
+pub fn Ladder.finest_noise(self) -> F64 {
+  least = F64.epsilon() * @base.abs() + F64.smallest_normal()
+  @noise_by_level(least).last() else least
+}
+
 // Whether what looks like noise could be a wave that adds this much to the slope, and is too fast
 // for even the shortest steps to follow.
 pub fn Ladder.could_hide(self, slope: F64) -> Bool {

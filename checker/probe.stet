@@ -1,5 +1,6 @@
 // Steps along one direction, with shorter and shorter steps, and judges the slopes claimed for it.
 import ./direction { Direction }
+import ./glimpse { is_borne_out }
 import ./judge { Finding, Tolerance, is_settled, judge }
 import ./ladder { Ladder, Slope, fewest_levels }
 import ./rung { Rung }
@@ -17,6 +18,9 @@ pub data Trial { form: Form, output: Size, claimed: F64, finding: Finding = :uns
 pub type Probe {
   pub readonly direction: Direction,
   pub readonly trials: List<Trial>,
+  // Whether some claim is off by a slope that counts, and that isn't rounding. Only then are its
+  // parts searched for narrow terms, so that a correct derivative doesn't pay for each of them.
+  pub readonly is_off: Bool,
   firm_slopes: Map<Size, Slope?>,  // For each output whose steps can be read in two ways.
 }
 
@@ -54,11 +58,13 @@ pub spec fn is_kink_seen() -> Bool {
 }
 
 // It stops once every claim has clearly matched. Any other finding rests on all the steps, down to
-// the shortest, since one of those might overturn it.
+// the shortest, since one of those might overturn it. If it `seeks_detail`, it takes a few more
+// calls to see that no narrow term would overturn a match.
 pub fn probe<E>(
   site: Site,
   take direction: Direction,
   take trials: List<Trial>,
+  seeks_detail: Bool,
   ask: Ask<E>,
 ) -> Probe {
   claim if succeeds {
@@ -86,7 +92,8 @@ pub fn probe<E>(
   })
 
   // Steps that are `wanted` are taken ahead of the next level, and kept as `extras`.
-  var firm_slopes = Map<Size, Slope?>(), wanted = List<F64>(), extras = List<Rung>(), level = 0
+  var wanted: List<F64> = if seeks_detail and levels > 0 { direction.narrow_steps() } else { [] }
+  var firm_slopes = Map<Size, Slope?>(), extras = List<Rung>(), level = 0
   while not open.is_empty() and (level < levels or not wanted.is_empty()) {
     invariant 0 <= level <= levels and (levels > 0 or wanted.is_empty())
     invariant every item in open { item.ladder.levels() == level }
@@ -95,7 +102,7 @@ pub fn probe<E>(
     }
 
     step = wanted.last() else top_step.ldexp(-2 * level)
-    rung = Rung {
+    rung = extras.first_where(rung => rung.step == step) else Rung {
       step,
       left: site.values_at(direction.moved(site.point, -step), ask),
       right: site.values_at(direction.moved(site.point, step), ask),
@@ -105,27 +112,44 @@ pub fn probe<E>(
       add_level(edit open, trials, rung)
       level += 1
       if level < levels and not is_checkpoint(level) { continue }
-      open = judge_open(edit trials, edit firm_slopes, open, level, terms)
+      open = judge_open(edit trials, edit firm_slopes, open, level, terms, extras)
     } else {
       extras.push(rung)
     }
 
-    if level == levels and wanted.is_empty() { wanted = test_stairs(edit open, trials, extras) }
+    if level == levels and wanted.is_empty() {
+      wanted = test_stairs(edit open, trials, extras, seeks_detail)
+    }
   }
 
   if open.any(item => item.ladder.tallest_stair.is_finite()) {
-    open = judge_open(edit trials, edit firm_slopes, open, level, terms)
+    open = judge_open(edit trials, edit firm_slopes, open, level, terms, extras)
   }
 
   for item in open {
     firm_slopes[trials[item.index].output] = item.ladder.firm_slope()
   }
 
-  Probe { direction, trials, firm_slopes }
+  is_off = open.any(item => is_trial_off(trials[item.index], item.ladder, absolute))
+  Probe { direction, trials, is_off, firm_slopes }
+}
+
+// A conflict that's left has been put down to stairs.
+fn is_trial_off(trial: Trial, ladder: Ladder, absolute: F64) -> Bool {
+  if trial.finding is not :close(_) | :unsure(_) { return trial.finding is :wrong(_) }
+  ladder.measure() is :slope(fine)
+    and not trial.claimed.is_near(fine.value, fine.error + absolute)
+    and not ladder.is_on_tread()
+    and ladder.conflict() is none
 }
 
 // Tests the rounding that the findings rest on, and returns the steps that it still needs for that.
-fn test_stairs(edit open: [Open], trials: [Trial], extras: [Rung]) -> List<F64> {
+fn test_stairs(
+  edit open: [Open],
+  trials: [Trial],
+  extras: [Rung],
+  seeks_detail: Bool,
+) -> List<F64> {
   claim every i, item in open {
     item.index == (old open)[i].index and item.ladder.levels() == (old open)[i].ladder.levels()
   }
@@ -136,7 +160,7 @@ fn test_stairs(edit open: [Open], trials: [Trial], extras: [Rung]) -> List<F64> 
 
     // Every output in single precision is on a tread, so that's only worth a test if it's excused.
     is_tested = finding is :nonsmooth(_)
-      or (finding is :wrong(_) | :unsure(_) and not item.ladder.is_on_tread())
+      or ((seeks_detail or finding is :wrong(_)) and not item.ladder.is_on_tread())
     if is_tested and rule_out_stairs(edit item.ladder, output, extras) is some(step) {
       wanted.push_unique(step)
     }
@@ -167,6 +191,7 @@ fn judge_open(
   take open: List<Open>,
   levels: Int,
   terms: Terms,
+  extras: [Rung],
 ) -> List<Open> {
   proved require every item in open { item.ladder.levels() == levels }
 
@@ -187,9 +212,13 @@ fn judge_open(
 
     edit trial = trials[item.index]
     trial.finding = judge(item.ladder, trial.claimed, tolerance)
-    is_done = trial.finding is :matches(slope) and is_settled(item.ladder, slope, shortest_step)
+    is_sharp = trial.finding is :matches(slope) and is_settled(item.ladder, slope, shortest_step)
+    is_missed = is_sharp
+      and trial.finding is :matches(slope)
+      and not is_borne_out(item.ladder, slope, shortest_step, trial.output, extras)
+    is_done = is_sharp and not is_missed and not item.may_hold_detail()
     if not is_done or (is_two_sided and not has_both_sides(item.ladder)) {
-      still_open.push(item)
+      still_open.push(Open { ..item, has_missed: item.has_missed or is_missed })
     } else if item.ladder.ends_flat() and item.ladder.hidden_noise() > 0.0 {
       // This match was only settled because the steps ran out of digits.
       firm_slopes[trial.output] = item.ladder.firm_slope()
@@ -226,8 +255,13 @@ fn is_checkpoint(levels: Int) -> Bool {
   levels >= fewest_levels and levels % (if levels < 32 { 2 } else { 32 }) == 0
 }
 
-// A trial that needs more steps.
-data Open { index: Size, ladder: Ladder }
+// A trial that needs more steps. `has_missed` says that a match of its long steps wasn't borne out.
+data Open { index: Size, ladder: Ladder, has_missed: Bool = false }
+
+// A miss may only have been noise, but that doesn't show until the steps run out of digits.
+fn Open.may_hold_detail(self) -> Bool {
+  @has_missed and not (@ladder.ends_flat() and @ladder.conflict() is none)
+}
 
 fn empty_ladder(base: F64, top_step: F64) -> Ladder {
   Ladder {

@@ -14,7 +14,7 @@ fn run(
   site = Site { point, values: f(point), tolerance: Tolerance { relative: 1e-5, absolute: 1e-6 } }
   trials =
     List.filled_by(claims.size, output => Trial { form: :forward, output, claimed: claims[output] })
-  found = probe(site, group_axes(point, bounds, edit rng)[0], trials, (call, at, vector) => {
+  found = probe(site, group_axes(point, bounds, edit rng)[0], trials, true, (call, at, vector) => {
     gate.call(call, at, vector, (_, position, _) => f(position))
   })
 

@@ -53,7 +53,8 @@ pub fn search_groups<E>(
   }
 
   var pending = List<Probe>()
-  var latest = try_all(edit report, site, claims, groups, outputs, ask) else return
+  var latest =
+    try_all(edit report, site, claims, groups, outputs, seeks_detail: true, ask) else return
   if one_by_one {
     latest = try_singly(edit report, site, latest, ask) else return
   }
@@ -86,8 +87,9 @@ pub fn search_groups<E>(
       continue
     }
 
-    latest = try_all(edit report, site, claims, parent.direction.halves(), suspects(parent), ask)
-      else return
+    (halves, seeks_detail) = (parent.direction.halves(), parent.is_off)
+    latest =
+      try_all(edit report, site, claims, halves, suspects(parent), seeks_detail, ask) else return
     compare_with_parts(edit report, site, parent, parent.trials.filter(is_suspect), latest)
     if report.kink is not none { return }
   }
@@ -190,7 +192,8 @@ fn try_singly<E>(
       continue
     }
 
-    parts = try try_all(edit report, site, :forward, group.direction.singles(), site.outputs(), ask)
+    (singles, seeks_detail) = (group.direction.singles(), group.is_off)
+    parts = try try_all(edit report, site, :forward, singles, site.outputs(), seeks_detail, ask)
     compare_with_parts(edit report, site, group, group.trials, parts)
     if report.kink is not none { return none }
     probes.append(parts)
@@ -228,7 +231,7 @@ pub fn search_ridges<E>(
     for direction in [group][..] + parts {
       invariant not is_kink_seen()
 
-      found = probe_forward(site, direction, outputs, ask)
+      found = probe_forward(site, direction, outputs, seeks_detail: true, ask)
       if kink_in(found) is some(kink) { return report.mark_nonsmooth(kink) }
       probes.push(found)
     }
@@ -316,6 +319,7 @@ pub fn try_all<E>(
   claims: Claims,
   directions: [Direction],
   outputs: [Size],
+  seeks_detail: Bool,
   ask: Ask<E>,
 ) -> List<Probe>? {
   claim if is_kink_seen() { report.kink is not none and (fails or result is none) }
@@ -347,7 +351,7 @@ pub fn try_all<E>(
       }
     }
 
-    found = probe(site, direction, claims.trials(site, direction, outputs, ask), ask)
+    found = probe(site, direction, claims.trials(site, direction, outputs, ask), seeks_detail, ask)
     if kink_in(found) is some(kink) {
       locate_kink(edit report, site, direction, kink, ask)
       return none
@@ -372,14 +376,21 @@ fn locate_kink<E>(
   report.mark_nonsmooth(kink)
   var untried = direction.halves()
   while untried.pop() is some(half) {
-    narrower = kink_in(probe_forward(site, half, [kink.output], ask)) else continue
+    narrower =
+      kink_in(probe_forward(site, half, [kink.output], seeks_detail: false, ask)) else continue
     report.mark_nonsmooth(narrower)
     untried = half.halves()
   }
 }
 
-fn probe_forward<E>(site: Site, direction: Direction, outputs: [Size], ask: Ask<E>) -> Probe {
-  probe(site, direction, Claims.forward.trials(site, direction, outputs, ask), ask)
+fn probe_forward<E>(
+  site: Site,
+  direction: Direction,
+  outputs: [Size],
+  seeks_detail: Bool,
+  ask: Ask<E>,
+) -> Probe {
+  probe(site, direction, Claims.forward.trials(site, direction, outputs, ask), seeks_detail, ask)
 }
 
 fn Claims.form(self) -> Form {

@@ -215,7 +215,7 @@ fn main() {
     "gradient",
     check_gradient(rosenbrock, x => rosenbrock_gradient(x, none), [point, minimum]),
     [],
-    100,
+    110,
   )
   verify(
     "one sign",

@@ -15,9 +15,9 @@ fn negated_weights(options: Options) -> Report {
 
 test "the exact gradient agrees in each pair, in no more calls" {
   found = check_loss(limited(2), (_, slope) => slope)
-  expect "{found}" == "point 0: agrees\nverdict: agrees, after 24 evaluations"
+  expect "{found}" == "point 0: agrees\nverdict: agrees, after 28 evaluations"
   expect found.points[0].pairs.map(pair => pair.verdict) == [:agrees, :agrees]
-  expect check_loss(Options {}, (_, slope) => slope).evaluations == 24
+  expect check_loss(Options {}, (_, slope) => slope).evaluations == 28
 }
 
 test "a limit by itself makes one pair, and one entry is too few for a cause" {

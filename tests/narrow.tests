@@ -1,7 +1,7 @@
 // Checks derivatives that omit a term which has a slope at the point, and dies out close by.
-import derivcheck { Form, Options, check, check_gradient }
+import derivcheck { Bounds, Form, Options, check, check_gradient }
 import random
-import ./shapes { size_between }
+import ./shapes { single, size_between }
 
 fn bump(t: F64, width: F64) -> F64 { (-(t / width).powi(2)).exp() }
 
@@ -59,4 +59,35 @@ test "just the forms that omit a narrow term are blamed, at any width down to 1e
       .map(entry => (entry.form, Int(entry.input)))
       .sorted_by(((form, _)) => Int(form))
     == forms.map(form => (form, input))
+}
+
+test "a correct derivative pays for that once, and not for each coordinate" {
+  [few, many] = [10, 110].map(size => {
+    check_gradient(x => x.sum(), x => x.map(_ => 1.0), [List.filled(size, 0.7)], Options {
+      one_by_one: true,
+    }).evaluations
+  }) else panic("there are two")
+
+  // Each coordinate takes six steps to each side, and three calls of the gradient.
+  expect many - few == 100 * 15
+}
+
+test "inputs that are rounded to single precision still agree where the long steps are exact" {
+  found = check_gradient(x => x.sum(t => single(t).sin()), x => x.map(t => t.cos()), [
+    List.filled(each(1, 3), 0.5),
+  ])
+  expect found.verdict() == :agrees
+}
+
+test "a narrow term on a bound isn't passed, though it only leaves its group unsure" {
+  var rng = random.new(each(0..60))
+  (size, width) = (rng.between(2, 5), size_between(-7.0, -4.0, edit rng))
+  found = check_gradient(
+    x => 1.0 + x.sum() + x[0] * bump(x[0], width),
+    x => x.map(_ => 1.0),
+    [List.filled(size, 0.0)],
+    Options { bounds: List.filled(size, Bounds { low: 0.0 }), seed: rng.below(1000) },
+  )
+
+  expect found.verdict() is :wrong | :inconclusive
 }
