@@ -141,7 +141,7 @@ A correct derivative takes about 20 to 80 evaluations for each point, however ma
 - A kink that's nearer than about 1e-8 of a coordinate's size, or of 1 if that's more, may count as being at the point, and excuse a slip. That distance grows with the output, once that's over about 10,000 times the kink's change of slope. In single precision, it's about 1e-4. A kink that's further off can still leave the point inconclusive, if it changes the output by less than 1e-4 (of the output, if that's over 1).
 - A jump in curvature, as in Huber or ELU, isn't a kink. But within about 1e-5 of the point it can still look like a very slight one, if the slope is next to zero there, or if there are two such jumps. That excused about 1 in 100 sums with several terms that near their seams. The other way round, a kink is missed if such a jump could mimic it, to within the function's rounding.
 - A tiny ripple that's too fast for the steps can be taken for rounding, and then its exact derivative is blamed.
-- It only sees the values that your function returns. Rounding that makes stairs higher than 1e-4 (of the output, if that's over 1) is taken to be meant, so a derivative that ignores those stairs may be blamed. So may one that depends on a feature that rounding erases. Among 100,000 random formulas that could round to single precision, eight correct derivatives were blamed. Among 300,000 in double precision, none was. Random noise of that size can mislead it too: with 1e-4 of it in every value, 6 of 40,000 were blamed at the default tolerance, and with 1e-8, none of 400,000.
+- It only sees the values that your function returns. Rounding that makes stairs higher than 1e-4 (of the output, if that's over 1) is taken to be meant, so a derivative that ignores those stairs may be blamed. So may one that depends on a feature that rounding erases. Among 100,000 random formulas that could round to single precision, eight correct derivatives were blamed. Among 300,000 in double precision, none was. Random noise of that size can mislead it too: with 1e-4 of it in every value, 3 of 40,000 were blamed at the default tolerance, and with 1e-8, none of 400,000.
 - A kink that only shows when several coordinates move together is missed if they're in different groups, or if it needs them to move in a way that the random direction doesn't. An entry may then be blamed for differing from its own coordinate's slope, as it can be for `max(min(x, y), 0)` at the origin. Coordinates that are tiny, or on or near a bound, are grouped apart from the rest.
 - A tie is only seen if the slopes that don't add up are sharp, whether their roughness is read as rounding or as detail. So a median that's rounded to single precision, and then added to terms that aren't, is blamed at about half of its ties. The other way round, detail under 1e-8 or stairs over 1e-4 can look like a tie, and excuse a slip.
 - On a bound only the inside slope exists, and the derivative is held to it. So `abs` at a lower bound of 0 should claim 1, and not 0.

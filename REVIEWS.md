@@ -10,7 +10,7 @@ The options are the defaults unless they're given.
    - Input: `check_forward` with n = 200,000 outputs x[i]·x[n] + x[n]², the forward form v[i]·x[n] + x[i]·v[n], and the point x[i] = 1.5 + sin(i) for i from 0 to n.
    - Right answer: the report that it gives, in seconds. It makes only about 1,200 calls, and those take 0.2 s in all.
    - Got: 211 s, and 199 s with `entries_per_pair: 3`, where it reports three entries. With n = 25,000 it's 21 s.
-2. **A correct derivative can cost several calls for each coordinate.** README.md says about 20 to 60 for a point, "however many coordinates it has".
+2. **A correct derivative can cost several calls for each coordinate.** README.md says about 20 to 80 for a point, "however many coordinates it has".
    - Input: `check` of tanh(x[i]), with the forward form v[i]·(1 − tanh(x[i])²) and the transposed form w[i]/cosh(x[i])², at x[i] = 20·sin(i). Both forms are exact but for rounding.
    - Right answer: `agrees` after about 50 evaluations, as it is at x[i] = 8·sin(i).
    - Got: `agrees` after 11,155 evaluations for 1,000 coordinates, and after 89,899 (17 s) for 30,000.
@@ -29,7 +29,7 @@ The code is as it was at 7234560, so the bugs above still stand. I looked elsewh
 ### Bugs, worst first
 The options are the defaults unless they're given.
 
-1. **A correct derivative at a bell curve takes tens of thousands of calls.** README.md says 20 to 60 for a point, and about 1,000 with coordinates as tiny as 1e-300.
+1. **A correct derivative at a bell curve takes tens of thousands of calls.** README.md says 20 to 80 for a point, and about 1,000 with coordinates as tiny as 1e-300.
    - Input: `check` of the heat equation's x[i+1] − 2·x[i] + x[i−1] on a ring of n cells, with that same map as both forms, at x[i] = exp(−(50·(i/n − 0.5))²). Its least coordinate is about 1e-271.
    - Right answer: `agrees` after about 1,000 evaluations at most. With 1 added to each of 100,000 coordinates, it takes 22, and 0.1 s.
    - Got: `agrees` after 17,000 evaluations for 100 cells, and after 27,817 (52 s) for 100,000.
