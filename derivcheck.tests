@@ -431,3 +431,20 @@ test "a transposed entry is held to the slope, and not to a forward entry that's
   found = check(x => [x[0]], (_, v) => [1.009 * v[0]], (_, w) => [1.018 * w[0]], [[1.0]], options)
   expect blamed(found) == [(:transposed, 0, 0)]
 }
+
+test "points may differ in size" {
+  found = check_gradient(
+    x => x.sum(t => t * t),
+    x => List.filled_by(x.size, i => if i == 2 { -2.0 * x[i] } else { 2.0 * x[i] }),
+    [[0.7], [0.3, 0.7, 1.1], []],
+  )
+
+  expect "{found}" == """
+    point 0: agrees
+    point 1: wrong
+      forward df[0]/dx[2] is -2.2, but measures 2.2: wrong sign?
+    point 2: inconclusive
+      the bounds let no coordinate move
+    verdict: wrong, after {found.evaluations} evaluations
+    """
+}

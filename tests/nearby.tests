@@ -1,5 +1,5 @@
 // With `nudge`, a point that's on a kink gets one that's near it.
-import derivcheck { BadInput, Bounds, Near, Options, Report, check, check_gradient }
+import derivcheck { BadInput, Bounds, Near, Options, Report, WrongSize, check, check_gradient }
 import ./models { block, check_with_calls }
 
 const on_kink: List<F64> = [0.3, 0.7, 0.0]
@@ -190,4 +190,32 @@ test "a correct gradient isn't blamed near a kink, however small the nudge is" {
   )
 
   expect found.points.size == 2 and found.verdict() != :wrong
+}
+
+// The gradient has the wrong length wherever x[1] isn't 0.
+fn check_short_gradient(options: Options) -> Report {
+  check_gradient(
+    x => x[0] * x[0] + x[1].abs(),
+    x => if x[1] == 0.0 { [2.0 * x[0], 0.0] } else { [2.0 * x[0]] },
+    [[0.3, 0.0]],
+    options,
+  )
+}
+
+test "a failure at a nearby point fails the whole check" {
+  expect check_short_gradient(Options {}).verdict() == :nonsmooth
+  expect check_short_gradient(nudging) fails WrongSize { call: :transposed, expected: 2, found: 1 }
+}
+
+test "a kink on a bound is held to its inside slope, and gets no nearby point" {
+  options = Options { ..nudging, bounds: [Bounds { low: 0.0 }] }
+  expect headings(check_gradient(x => x[0].abs(), _ => [1.0], [[0.0]], options))
+    == ["point 0: agrees"]
+
+  found = check_gradient(x => x[0].abs(), _ => [0.0], [[0.0]], options)
+  expect "{found}" == """
+    point 0: wrong
+      forward df[0]/dx[0] is 0, but measures 1: omitted a term worth 1?
+    verdict: wrong, after {found.evaluations} evaluations
+    """
 }

@@ -1,7 +1,8 @@
 // Makes the slips that people make, and expects each to be named.
-import derivcheck { Options, Report, Slip, check_forward, check_gradient }
+import derivcheck { Options, Report, Slip, check, check_forward, check_gradient }
 import math { pi }
 import random
+import ./models { lines_of }
 
 fn slips_in(found: Report) -> List<Slip> {
   found.points[0].entries.sorted_by(entry => (entry.output, entry.input)).map(entry => entry.slip)
@@ -62,6 +63,14 @@ test "swapped indices" {
     == [:swapped_with(0, 1), :swapped_with(0, 0)]
   expect slips_between(truth, [[1.0, 4.0], [3.0, 2.0]])
     == [:swapped_with(1, 1), :swapped_with(0, 1)]
+}
+
+test "where a wrong sign and a swap both fit, the guess is the sign" {
+  found = check(x => [x[1], -x[0]], (_, v) => [v[1], -v[0]], (_, w) => [w[1], -w[0]], [[0.3, 0.7]])
+  expect lines_of(found) == [
+    "transposed df[0]/dx[1] is -1, but measures 1: wrong sign?",
+    "transposed df[1]/dx[0] is 1, but measures -1: wrong sign?",
+  ]
 }
 
 test "an entry that was put in the wrong column" {
