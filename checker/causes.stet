@@ -3,9 +3,9 @@
 import random { Rng }
 import ./agreement { dot }
 import ./direction { Direction, covers }
+import ./estimate { Estimate }
 import ./fit { Expected, transposed_misfits }
 import ./judge { Tolerance }
-import ./ladder { Slope }
 import ./pairs { PairId, pair_of }
 import ./probe { Form, Probe, Trial, is_kink_seen }
 import ./report { Entry, PointReport, adds_only_confirmed }
@@ -82,33 +82,32 @@ fn guesses_for(entries: [Entry], point: [F64]) -> List<Guess> {
     if factor.value.is_near(-1.0, factor.error) {
       guesses.push(Guess { cause: :wrong_sign, off_by })
     } else if factor.error <= roughest * (factor.value - 1.0).abs() {
-      (value, error) = tidied(factor)
+      Estimate { value, error } = tidied(factor)
       guesses.push(Guess { cause: :missing_factor(value), error, off_by })
     }
   }
 
   if common_ratio(entries, entry => (entry.measured.value - entry.claimed, point[entry.input]))
       is some(multiple) {
-    (value, error) = tidied(multiple)
+    Estimate { value, error } = tidied(multiple)
     guesses.push(Guess { cause: :omitted_multiple(value), error, off_by })
   }
 
   guesses
 }
 
-// Returns a familiar number that the ratio could be, or else the shortest, and how far off it may
-// be.
-fn tidied(ratio: Slope) -> (F64, F64) {
+// Moves the ratio to a familiar number that it could be, or else to the shortest.
+fn tidied(ratio: Estimate) -> Estimate {
   shortest = List
     .filled_by(17, digits => rounded(ratio.value, digits + 1))
     .first_where(x => x.is_near(ratio.value, ratio.error))
   value = familiar_factor(ratio) else shortest else ratio.value
-  (value, ratio.error + (value - ratio.value).abs())
+  Estimate { value, error: ratio.error + (value - ratio.value).abs() }
 }
 
 // The one number that each entry's fraction could be, if it's clearly not zero. A numerator has the
 // error of the entry's measurement, and a denominator is exact.
-fn common_ratio(entries: [Entry], fraction: fn(Entry) -> (F64, F64)) -> Slope? {
+fn common_ratio(entries: [Entry], fraction: fn(Entry) -> (F64, F64)) -> Estimate? {
   var low = -F64.infinity(), high = F64.infinity(), witnesses = 0
   for entry in entries {
     (above, below) = fraction(entry)
@@ -126,7 +125,7 @@ fn common_ratio(entries: [Entry], fraction: fn(Entry) -> (F64, F64)) -> Slope? {
 
   // A numerator that could be zero fits any number that's small enough.
   is_clear = witnesses >= 2 and value.is_finite() and 0.0 <= error < roughest * value.abs()
-  if is_clear { Slope { value, error, step: 0.0 } } else { none }
+  if is_clear { Estimate { value, error } } else { none }
 }
 
 fn first_fit<E>(

@@ -1,6 +1,8 @@
 // Chooses the directions to probe in, and how long their steps are.
 import random { Rng }
+import ./estimate { Estimate }
 import ./gate { Bounds, bounds_of }
+import ./ladder { Slope }
 
 // How one coordinate may be moved.
 pub data Axis {
@@ -135,6 +137,11 @@ pub fn Direction.apart(self, alone: Set<Size>, together: Set<Size>) -> List<Dire
 // What a slope along this direction is multiplied by to give its share of a larger group's slope.
 pub fn Direction.scale_in_group(self) -> F64 {
   if @is_single() { @axes[0].weight } else { 1.0 }
+}
+
+// That share, for a slope that was measured.
+pub fn Direction.share_of(self, slope: Slope) -> Estimate {
+  slope.estimate().times(@scale_in_group())
 }
 
 fn Direction.component(self, axis: Axis) -> F64 {

@@ -1,9 +1,12 @@
 // Measures a slope from shrinking steps, choosing the step at which the error from curvature and
 // the error from rounding noise are together least.
+import ./estimate { Estimate }
 import ./side { Side, first_level }
 
 // The true slope is taken to be within `error` of `value`. `step` is the step that was chosen.
 pub data Slope { value: F64, error: F64, step: F64 }
+
+internal fn Slope.estimate(self) -> Estimate { Estimate { value: @value, error: @error } }
 
 // `split` has the left and the right slope, which clearly differ. `unknown` means that neither side
 // had enough finite values in a row.
@@ -206,9 +209,9 @@ fn Ladder.slope_on(self, side: Side, level: Int, noise: F64) -> Slope? {
   if error.is_finite() { Slope { value: side.estimate(level), error, step } } else { none }
 }
 
-pub fn gap(a: Slope, b: Slope) -> F64 { (a.value - b.value).abs() }
+pub fn gap(a: Slope, b: Slope) -> F64 { a.estimate().gap_to(b.estimate()) }
 
-pub fn clearly_differ(a: Slope, b: Slope) -> Bool { gap(a, b) > 2.0 * (a.error + b.error) }
+fn clearly_differ(a: Slope, b: Slope) -> Bool { a.estimate().clearly_differs_from(b.estimate()) }
 
 fn Slope.overlaps(self, other: Slope) -> Bool { gap(self, other) <= @error + other.error }
 

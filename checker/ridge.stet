@@ -1,7 +1,7 @@
 // A derivative is linear, so a group's slope is the sum of its parts' slopes. Where it isn't,
 // there's no derivative, even if no probe shows a corner, as for a median at a tie.
+import ./estimate { Estimate }
 import ./judge { Break, Tolerance }
-import ./ladder { Slope, clearly_differ, gap }
 import ./probe { Probe, Trial }
 import ./report { Kink }
 
@@ -20,11 +20,11 @@ pub fn widest_ridge(group: Probe, trials: [Trial], parts: [Probe], tolerance: To
   least = group.direction.least_component()
   var widest: (Size, Break)? = none, width = 0.0
   for index, trial in trials {
-    whole = group.firm_slope(trial) else continue
+    whole = group.firm_slope(trial)?.estimate() else continue
     (total, size) = total_of(parts, index) else continue
-    if not size.is_finite() or not clearly_differ(whole, total) { continue }
+    if not size.is_finite() or not whole.clearly_differs_from(total) { continue }
 
-    off_by = gap(whole, total) / least
+    off_by = whole.gap_to(total) / least
     allowance = tolerance.absolute + max(tolerance.relative, unseen_rounding) * size / least
     found = if off_by > allowance { F64.infinity() } else { leeway * off_by }
     if found > width {
@@ -43,13 +43,12 @@ const unseen_rounding = 1e-6
 const leeway = 100.0
 
 // Returns the sum of the parts' slopes and the size of its terms, or none if one wasn't measured.
-fn total_of(parts: [Probe], index: Size) -> (Slope, F64)? {
-  var total = Slope { value: 0.0, error: 0.0, step: 0.0 }, size = 0.0
+fn total_of(parts: [Probe], index: Size) -> (Estimate, F64)? {
+  var total = Estimate { value: 0.0, error: 0.0 }, size = 0.0
   for part in parts {
-    (scale, slope) = (part.direction.scale_in_group(), try part.firm_slope(part.trials[index]))
-    total.value += scale * slope.value
-    total.error += scale.abs() * slope.error
-    size += (scale * slope.value).abs()
+    share = part.direction.share_of(try part.firm_slope(part.trials[index]))
+    total = total.plus(share)
+    size += share.value.abs()
   }
 
   (total, size)

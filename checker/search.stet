@@ -1,6 +1,7 @@
 // Finds the wrong entries of a derivative. It probes many coordinates at once, and halves
 // any group that doesn't match until single coordinates are left.
 import ./direction { Direction, covers }
+import ./estimate { Estimate }
 import ./judge { Finding, Tolerance }
 import ./ladder { Slope }
 import ./pairs { pair_of, pairs_among }
@@ -284,16 +285,15 @@ fn compare_with_parts(
 }
 
 // One part's trial, with its slopes in the units of the whole group.
-data Share { claimed: F64, measured: Slope, finding: Finding }
+data Share { claimed: F64, measured: Estimate, finding: Finding }
 
 // Returns none if a part couldn't be measured.
 fn shares_of(parts: [Probe], index: Size) -> List<Share>? {
   var shares = List<Share>()
   for part in parts {
     Trial { claimed, finding, .. } = part.trials[index]
-    (scale, slope) = (part.direction.scale_in_group(), try finding.slope())
-    measured = Slope { ..slope, value: scale * slope.value, error: scale.abs() * slope.error }
-    shares.push(Share { claimed: scale * claimed, measured, finding })
+    measured = part.direction.share_of(try finding.slope())
+    shares.push(Share { claimed: part.direction.scale_in_group() * claimed, measured, finding })
   }
 
   shares
@@ -305,7 +305,7 @@ fn is_explained(claimed: F64, slope: Slope, shares: [Share], tolerance: Toleranc
   if shares.any(share => share.finding is :wrong(_)) { return true }
   if shares.all(share => share.finding is :matches(_)) { return false }
   leeway = shares.sum(share => {
-    Slope { value, error, .. } = share.measured
+    Estimate { value, error } = share.measured
     (share.claimed - value).abs() + error + tolerance.relative * value.abs()
   })
 

@@ -1,6 +1,6 @@
 // Guesses what slip made each wrong entry, from its numbers and those of the other wrong entries.
 import math { pi, tau }
-import ./ladder { Slope }
+import ./estimate { Estimate }
 import ./probe { Form }
 import ./report { Entry, PointReport, same_findings }
 
@@ -81,8 +81,9 @@ fn sample_of(entries: [Entry]) -> List<Entry> {
 
 // Only an entry that claims this one's slope can have changed places with it.
 fn Line.partner_of(self, entry: Entry) -> Entry? {
+  measured = entry.measured.estimate()
   first = @by_claim.partition_point(other => {
-    other.claimed < entry.measured.value and not admits(entry.measured, other.claimed)
+    other.claimed < measured.value and not admits(measured, other.claimed)
   })
 
   @by_claim[first..].first_items(most_compared).first_where(other => are_swapped(entry, other))
@@ -90,7 +91,7 @@ fn Line.partner_of(self, entry: Entry) -> Entry? {
 
 // Any difference could be called an omitted term, so that's the guess when nothing else fits.
 fn likely_slip(entry: Entry, evidence: Evidence) -> Slip {
-  Entry { claimed, measured, .. } = entry
+  (claimed, measured) = (entry.claimed, entry.measured.estimate())
   if not claimed.is_finite() { return :not_finite }
 
   // A difference that's within the guesses' own margin would fit every pattern.
@@ -112,7 +113,7 @@ fn swap_partner(entry: Entry, evidence: Evidence) -> Entry? {
 }
 
 fn are_swapped(a: Entry, b: Entry) -> Bool {
-  admits(a.measured, b.claimed) and admits(b.measured, a.claimed)
+  admits(a.measured.estimate(), b.claimed) and admits(b.measured.estimate(), a.claimed)
 }
 
 // At one point a factor and a term look alike, so other points count for more than a round number
@@ -145,7 +146,7 @@ fn factor_slip(entry: Entry, evidence: Evidence) -> Slip? {
 const familiar_constants = [pi, tau, 180.0 / pi, 2.0.sqrt(), 2.0.ln(), 10.0.ln()]
 
 // Returns the ratio exactly, if it or its reciprocal is a whole number or a common constant.
-pub fn familiar_factor(ratio: Slope) -> F64? {
+pub fn familiar_factor(ratio: Estimate) -> F64? {
   size = ratio.value.abs()
   whole = max(size, 1.0 / size).round()
 
@@ -163,22 +164,18 @@ pub fn familiar_factor(ratio: Slope) -> F64? {
 // Allows for rounding in the claimed entries.
 pub const guess_margin = 1e-9
 
-fn admits(slope: Slope, x: F64) -> Bool {
-  x.is_near(slope.value, slope.error + guess_margin * slope.value.abs())
+fn admits(estimate: Estimate, x: F64) -> Bool {
+  x.is_near(estimate.value, estimate.error + guess_margin * estimate.value.abs())
 }
 
-fn meet(a: Slope, b: Slope) -> Bool { admits(Slope { ..a, error: a.error + b.error }, b.value) }
-
-fn ratio_of(entry: Entry) -> Slope {
-  Slope {
-    ..entry.measured,
-    value: entry.measured.value / entry.claimed,
-    error: entry.measured.error / entry.claimed.abs(),
-  }
+fn meet(a: Estimate, b: Estimate) -> Bool {
+  admits(Estimate { ..a, error: a.error + b.error }, b.value)
 }
 
-fn shortfall_of(entry: Entry) -> Slope {
-  Slope { ..entry.measured, value: entry.measured.value - entry.claimed }
+fn ratio_of(entry: Entry) -> Estimate { entry.measured.estimate().divided_by(entry.claimed) }
+
+fn shortfall_of(entry: Entry) -> Estimate {
+  Estimate { value: entry.measured.value - entry.claimed, error: entry.measured.error }
 }
 
 fn is_rough(entry: Entry) -> Bool {
