@@ -16,8 +16,8 @@ pub fn is_borne_out(
   misses = rungs.filter_map(rung => {
     (left, right) = rung.changes(output, ladder.base)
     is_miss = rung.step < ladder.right.step(ladder.levels() - 1)
-      and (is_off(ladder.left, -rung.step, left, slope, noise)
-        or is_off(ladder.right, rung.step, right, slope, noise))
+      and (is_unexplained(ladder.left, -rung.step, left, slope, noise)
+        or is_unexplained(ladder.right, rung.step, right, slope, noise))
     if is_miss { (rung.step, [left, right]) } else { none }
   })
 
@@ -27,7 +27,7 @@ pub fn is_borne_out(
 }
 
 // Whether the slope, the side's curvature and the noise can't account for the change at a step.
-fn is_off(side: Side, step: F64, change: F64, slope: Slope, noise: F64) -> Bool {
+fn is_unexplained(side: Side, step: F64, change: F64, slope: Slope, noise: F64) -> Bool {
   bend = (side.curvature(side.changes.size - 1) * step).abs()
   (change - slope.value * step).abs() > noise + (slope.error + bend) * step.abs()
 }

@@ -1,6 +1,6 @@
 // Steps along one direction, with shorter and shorter steps, and judges the slopes claimed for it.
+import ./detail { Lead, parts_need_detail }
 import ./direction { Direction }
-import ./glimpse { is_borne_out }
 import ./judge { Finding, Tolerance, is_settled, judge }
 import ./ladder { Ladder, Slope, fewest_levels }
 import ./rung { Rung }
@@ -18,10 +18,8 @@ pub data Trial { form: Form, output: Size, claimed: F64, finding: Finding = :uns
 pub type Probe {
   pub readonly direction: Direction,
   pub readonly trials: List<Trial>,
-  // Whether some claim is off by a slope that counts, and that isn't rounding. Only then are its
-  // parts searched for narrow terms, so that a correct derivative doesn't pay for each of them.
-  pub readonly is_off: Bool,
-  firm_slopes: Map<Size, Slope?>,  // For each output whose steps can be read in two ways.
+  pub readonly parts_seek_detail: Bool,  // Whether a probe of one of its parts should.
+  firm_slopes: Map<Size, Slope?>,        // For each output whose steps can be read in two ways.
 }
 
 // A finding has whichever reading suits its claim, so the findings of two probes may not add up
@@ -130,17 +128,8 @@ pub fn probe<E>(
     firm_slopes[trials[item.index].output] = item.ladder.firm_slope()
   }
 
-  is_off = open.any(item => is_trial_off(trials[item.index], item.ladder, absolute))
-  Probe { direction, trials, is_off, firm_slopes }
-}
-
-// A conflict that's left has been put down to stairs.
-fn is_trial_off(trial: Trial, ladder: Ladder, absolute: F64) -> Bool {
-  if trial.finding is not :close(_) | :unsure(_) { return trial.finding is :wrong(_) }
-  ladder.measure() is :slope(fine)
-    and not trial.claimed.is_near(fine.value, fine.error + absolute)
-    and not ladder.is_on_tread()
-    and ladder.conflict() is none
+  parts_seek_detail = open.any(item => parts_need_detail(trials[item.index], item.ladder, absolute))
+  Probe { direction, trials, parts_seek_detail, firm_slopes }
 }
 
 // Tests the rounding that the findings rest on, and returns the steps that it still needs for that.
@@ -212,13 +201,12 @@ fn judge_open(
 
     edit trial = trials[item.index]
     trial.finding = judge(item.ladder, trial.claimed, tolerance)
-    is_sharp = trial.finding is :matches(slope) and is_settled(item.ladder, slope, shortest_step)
-    is_missed = is_sharp
-      and trial.finding is :matches(slope)
-      and not is_borne_out(item.ladder, slope, shortest_step, trial.output, extras)
-    is_done = is_sharp and not is_missed and not item.may_hold_detail()
+    var lead = item.lead
+    is_done = trial.finding is :matches(slope)
+      and is_settled(item.ladder, slope, shortest_step)
+      and not lead.needs_detail(item.ladder, slope, shortest_step, trial.output, extras)
     if not is_done or (is_two_sided and not has_both_sides(item.ladder)) {
-      still_open.push(Open { ..item, has_missed: item.has_missed or is_missed })
+      still_open.push(Open { ..item, lead })
     } else if item.ladder.ends_flat() and item.ladder.hidden_noise() > 0.0 {
       // This match was only settled because the steps ran out of digits.
       firm_slopes[trial.output] = item.ladder.firm_slope()
@@ -255,13 +243,8 @@ fn is_checkpoint(levels: Int) -> Bool {
   levels >= fewest_levels and levels % (if levels < 32 { 2 } else { 32 }) == 0
 }
 
-// A trial that needs more steps. `has_missed` says that a match of its long steps wasn't borne out.
-data Open { index: Size, ladder: Ladder, has_missed: Bool = false }
-
-// A miss may only have been noise, but that doesn't show until the steps run out of digits.
-fn Open.may_hold_detail(self) -> Bool {
-  @has_missed and not (@ladder.ends_flat() and @ladder.conflict() is none)
-}
+// A trial that needs more steps.
+data Open { index: Size, ladder: Ladder, lead: Lead = Lead() }
 
 fn empty_ladder(base: F64, top_step: F64) -> Ladder {
   Ladder {

@@ -88,7 +88,7 @@ pub fn search_groups<E>(
       continue
     }
 
-    (halves, seeks_detail) = (parent.direction.halves(), parent.is_off)
+    (halves, seeks_detail) = (parent.direction.halves(), parent.parts_seek_detail)
     latest =
       try_all(edit report, site, claims, halves, suspects(parent), seeks_detail, ask) else return
     compare_with_parts(edit report, site, parent, parent.trials.filter(is_suspect), latest)
@@ -193,7 +193,7 @@ fn try_singly<E>(
       continue
     }
 
-    (singles, seeks_detail) = (group.direction.singles(), group.is_off)
+    (singles, seeks_detail) = (group.direction.singles(), group.parts_seek_detail)
     parts = try try_all(edit report, site, :forward, singles, site.outputs(), seeks_detail, ask)
     compare_with_parts(edit report, site, group, group.trials, parts)
     if report.kink is not none { return none }

@@ -4,6 +4,7 @@
 import random { Rng }
 import ./agreement { doubt_transposed, find_mismatch }
 import ./blocks { Limit }
+import ./detail { entry_needs_detail }
 import ./direction { Axis, Direction }
 import ./pairs { pair_of }
 import ./probe { Form, Trial, is_kink_seen, probe }
@@ -64,7 +65,7 @@ pub fn search_transposed<E>(
   // The forward entry may have used up the tolerance, so one that shares its verdict gets little
   // more.
   margin = site.tolerance.relative / 100.0
-  var trials = Map<Size, List<Trial>>(), doubtful = Set<Size>(), has_disagreement = false
+  var trials = Map<Size, List<Trial>>(), detailed = Set<Size>(), has_disagreement = false
   for output in outputs {
     row = site.row(output, ask)
     for input in inputs {
@@ -73,10 +74,9 @@ pub fn search_transposed<E>(
       is_same = other.is_finite() and claimed.is_near(other, margin * other.abs())
       if is_same and not blamed.has(place) { continue }
       has_disagreement = has_disagreement or not is_same
-
-      // The forward form was searched for narrow terms, and that covers a claim that's as good.
-      leeway = site.tolerance.absolute + site.tolerance.relative * other.abs()
-      if blamed.has(place) or not claimed.is_near(other, leeway) { doubtful.add(input) }
+      if entry_needs_detail(claimed, other, blamed.has(place), site.tolerance) {
+        detailed.add(input)
+      }
 
       for trial in [
         Trial { form: :transposed, output, claimed },
@@ -103,7 +103,7 @@ pub fn search_transposed<E>(
       continue
     }
 
-    found = probe(site, Direction { axes: [axis] }, column, doubtful.has(axis.input), ask)
+    found = probe(site, Direction { axes: [axis] }, column, detailed.has(axis.input), ask)
     if kink_in(found) is some(kink) {
       report.mark_nonsmooth(kink)
       return true
