@@ -1,6 +1,7 @@
 import random
 import ./direction { group_axes }
 import ./gate { Bounds, Gate }
+import ./judge { Tolerance }
 import ./site { WrongSize }
 
 // Probes all the coordinates together, and returns each output's finding and the number of calls.

@@ -1,8 +1,14 @@
 // Tells rounding from detail, where a ladder's short steps and long steps are at odds. Rounding
 // makes stairs everywhere, so a short step is at odds with the long ones far from the point too. A
 // kink beside the point, or a narrow term, is only here.
+import ./judge { Finding }
 import ./ladder { Conflict, Ladder }
-import ./rung { Rung }
+import ./rung { Rung, rung_at }
+
+// Every output in single precision is on a tread, so that's only worth a test if it's excused.
+pub fn is_worth_testing(finding: Finding, ladder: Ladder, seeks_detail: Bool) -> Bool {
+  finding is :nonsmooth(_) or ((seeks_detail or finding is :wrong(_)) and not ladder.is_on_tread())
+}
 
 // Stops an output's ladder from taking roughness for rounding, as far as the `rungs` show that it
 // isn't. Returns the step of a rung that it needs before it can go on.
@@ -16,7 +22,7 @@ pub fn rule_out_stairs(edit ladder: Ladder, output: Size, rungs: [Rung]) -> F64?
     level = conflict.level + 1
     for short in try short_steps(ladder, conflict) {
       step = ladder.right.step(level) - short
-      rung = rungs.first_where(rung => rung.step == step) else return step
+      rung = rung_at(rungs, step) else return step
       (left, right) = rung.changes(output, ladder.base)
       misses = [
         ladder.left.miss_at(level, (left - ladder.left.changes[level]) / short),
