@@ -16,6 +16,16 @@ pub data Axis {
 // One coordinate moves along its unit vector, and a group of them along their weights.
 pub data Direction { axes: List<Axis> } where axes.size >= 1
 
+// A group's depths, and its delays, are within one band of this many halvings. That's a factor of
+// about 65,000. Narrower bands would mean more groups to probe, and wider ones would leave a small
+// coordinate with steps that are too long for it.
+const band = 16
+
+// A coordinate of 0, or of 1 or more, has a depth of 43. That's in the middle of the band which
+// starts here, so it shares a group with any down to about 0.004, and with any that bounds cramp a
+// little.
+const usual_band_start = 36
+
 // Sorts the coordinates that have room to move into groups, each of which can share its steps. One
 // that's tiny, or on or near a bound, would otherwise spoil the steps of all the rest.
 pub fn group_axes(point: [F64], bounds: [Bounds], edit rng: Rng) -> List<Direction> {
@@ -34,7 +44,7 @@ pub fn group_axes(point: [F64], bounds: [Bounds], edit rng: Rng) -> List<Directi
     }
 
     axis = axis_for(input, x, bounds_of(bounds, input), edit rng) else continue
-    key = ((axis.depth - 36).floor_div(16), axis.delay.map(delay => delay / 16))
+    key = ((axis.depth - usual_band_start).floor_div(band), axis.delay.map(delay => delay / band))
     groups.get_or_insert(key, []).push(axis)
   }
 

@@ -1,5 +1,5 @@
 // Decides what a ladder says about a claimed slope.
-import ./ladder { Ladder, Reading, Slope, gap, hull }
+import ./ladder { Ladder, Reading, Slope, could_be_tread, gap, hull }
 
 pub data Tolerance { relative: F64, absolute: F64 }
 
@@ -77,11 +77,11 @@ fn reconcile(as_detail: Finding, as_rounding: Finding, grain_step: F64) -> Findi
 
   // The tread of any stair agrees with a claim of zero, so that proves little.
   fine = as_detail.slope() else return as_detail
-  (is_tread, is_below_grain) = (fine.value.abs() <= fine.error, fine.step < grain_step)
-  if as_detail is :wrong(_) or (is_tread and is_below_grain) { return as_rounding }
+  is_below_grain = fine.step < grain_step
+  if as_detail is :wrong(_) or (could_be_tread(fine) and is_below_grain) { return as_rounding }
 
   match as_rounding {
-    :wrong(coarse) if is_tread or is_below_grain => :unsure(coarse)
+    :wrong(coarse) if could_be_tread(fine) or is_below_grain => :unsure(coarse)
     :nonsmooth(_) if as_detail is :unsure(_) => as_rounding
     else => as_detail
   }

@@ -107,10 +107,14 @@ pub fn Ladder.firm_slope(self) -> Slope? {
   if @is_on_tread() { as_rounding } else { hull(as_detail, as_rounding) }
 }
 
-// Whether the short steps show no slope at all. Those of a large output can end flat and still show
-// one.
+// Whether the short steps show no slope at all, as on the tread of a stair. This holds on a noisy
+// tread too.
+pub fn could_be_tread(fine: Slope) -> Bool { fine.value.abs() <= fine.error }
+
+// Whether the point could be on a tread, and the shortest steps didn't move the output either. That
+// isn't enough by itself, since those of a large output can end flat and still show a slope.
 pub fn Ladder.is_on_tread(self) -> Bool {
-  @ends_flat() and @measure().cover() is some(fine) and fine.value.abs() <= fine.error
+  @ends_flat() and @measure().cover() is some(fine) and could_be_tread(fine)
 }
 
 // If roughness of `noise` is read as rounding, one side's slope at `level` is `gap` away from the

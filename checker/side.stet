@@ -28,8 +28,16 @@ pub fn Side.curvature(self, level: Int) -> F64 {
 pub fn Side.miss_at(self, level: Int, slope: F64) -> F64 {
   (inner, outer) = (@chord(level), @chord(level - 1))
   outside = (slope - (inner + outer) / 2.0).abs() - (outer - inner).abs() / 2.0
-  max(outside, (slope - (0.8 * inner + 0.2 * outer)).abs() / 4.0)
+
+  // A parabola has each chord's slope at its middle, which is 5/8 of the step for the inner chord
+  // and 5/2 for the outer. The step's end is a fifth of the way from the one to the other.
+  on_parabola = 0.8 * inner + 0.2 * outer
+  max(outside, (slope - on_parabola).abs() / kink_discount)
 }
+
+// `rule_out_stairs` lets an eighth of a conflict's gap pass, so this makes that half of the gap. A
+// stair misses by about all of it, and still shows.
+const kink_discount = 4.0
 
 // The slope from the end of a level's step to the end of the next.
 fn Side.chord(self, level: Int) -> F64 { (4.0 * @secant(level) - @secant(level + 1)) / 3.0 }
