@@ -2,7 +2,6 @@
 
 pub module
 
-import ./checker/agreement
 import ./checker/blocks
 import ./checker/causes
 import ./checker/gate
@@ -14,6 +13,7 @@ import ./checker/report
 import ./checker/run
 import ./checker/site
 import ./checker/slips
+import ./checker/vectors
 
 pub type Options = run.Options
 pub type Margin = run.Margin
@@ -78,7 +78,7 @@ pub fn check_gradient<E>(
         fail WrongSize { call: :transposed, expected: x.size, found: slopes.size }
       }
 
-      [agreement.dot(v, slopes).0]
+      [vectors.dot(v, slopes).0]
     },
     points,
     options,

@@ -1,7 +1,6 @@
 // Looks for one slip behind all the entries of a pair. The entries suggest it, and a probe of the
 // whole input block has to bear it out.
 import random { Rng }
-import ./agreement { dot }
 import ./direction { Direction, covers }
 import ./estimate { Estimate }
 import ./fit { Expected, transposed_misfits }
@@ -12,6 +11,7 @@ import ./report { Entry, PointReport, adds_only_confirmed }
 import ./search { try_all }
 import ./site { Ask, Site }
 import ./slips { familiar_factor, guess_margin }
+import ./vectors { dot }
 import ./wording { rounded }
 
 pub type Cause =

@@ -93,6 +93,20 @@ pub fn movable_inputs(size: Size, bounds: [Bounds]) -> List<Size> {
   })
 }
 
+// A linear form that's finite for each unit vector can't overflow for `count` weights of this size,
+// even if they're doubled.
+fn safe_weight(count: Size) -> F64 { 0.5 / F64(count) }
+
+// Whether these axes' weights may be longer than that.
+pub fn could_overflow(axes: [Axis]) -> Bool {
+  axes.any(axis => axis.reach > safe_weight(axes.size))
+}
+
+// The axis with a weight that's safe among `count` of them.
+pub fn Axis.shortened(self, count: Size) -> Axis {
+  Axis { ..self, weight: @weight / @reach * min(@reach, safe_weight(count)) }
+}
+
 // A weight that's never so small that it hides its entry.
 pub fn random_size(edit rng: Rng) -> F64 { 0.5 + 0.5 * rng.float() }
 

@@ -1,9 +1,9 @@
 // Compares what a form claims along one direction with what it's expected to claim there.
 import random { Rng }
-import ./agreement { dot }
 import ./direction { Direction, random_size }
 import ./judge { claim_rounding }
 import ./site { Ask, Site }
+import ./vectors { dot }
 
 // The claim for `output` should be within `error` of `value`. That shows nothing if the error is
 // more than `leeway`.

@@ -1,10 +1,11 @@
 // Tests that the forms are linear, since their entries are only read at unit vectors.
 import random { Rng }
-import ./agreement { doubt_forward, doubt_transposed }
-import ./direction { Axis, Direction }
+import ./direction { Axis, Direction, could_overflow, random_size }
+import ./judge { claim_rounding }
 import ./pairs { PairId }
-import ./report { PointReport, adds_only_confirmed }
+import ./report { Doubt, PointReport, adds_only_confirmed }
 import ./site { Ask, Site }
+import ./vectors { keep_only }
 
 // The forward form has to add up over `parts`.
 pub fn test_linearity<E>(edit report: PointReport, site: Site, parts: [Direction], ask: Ask<E>) {
@@ -90,4 +91,161 @@ fn retest_transposed<E>(
     outputs = clear.flat_map(block => layout.outputs.members(block, site.values.size))
     if doubt_transposed(site, outputs, tested, edit rng, ask) is some(doubt) { report.doubt(doubt) }
   }
+}
+
+// How a test of linearity failed. A number that isn't finite may only have overflowed, so the test
+// is made again with a vector that's too short for that.
+type Failure = differs | not_finite
+
+fn failure_of(a: F64, b: F64) -> Failure {
+  if a.is_finite() and b.is_finite() { :differs } else { :not_finite }
+}
+
+// Tests that the forward form is linear, as far as `counts` says that a failure in an output does.
+fn doubt_forward<E>(
+  site: Site,
+  parts: [Direction],
+  counts: fn(Size, Failure) -> Bool,
+  ask: Ask<E>,
+) -> Doubt? {
+  claim if succeeds and result is some(doubt) { doubt is :not_linear(_) | :overflow }
+
+  var failures =
+    find_nonlinear(site, parts, ask).filter((output, failure) => counts(output, failure))
+  axes = parts.flat_map(part => part.axes)
+  if failures.any((_, failure) => failure == :not_finite) and could_overflow(axes) {
+    short = parts.map(part => Direction { axes: part.axes.map(axis => axis.shortened(axes.size)) })
+    again = find_nonlinear(site, short, ask)
+    failures.retain((output, failure) => failure == :differs or again.has(output))
+    if failures.is_empty() { return :overflow }
+  }
+
+  :not_linear(try failures.keys().first())
+}
+
+// Returns the outputs for which the forward form doesn't scale with its vector, or doesn't add up
+// over the `parts` that were probed separately. A lone coordinate is only probed along its unit
+// vector, so a form that forgot to multiply by v, or that overwrites a sum, would pass that probe.
+fn find_nonlinear<E>(site: Site, parts: [Direction], ask: Ask<E>) -> Map<Size, Failure> {
+  var found = Map<Size, Failure>(), sums = List.filled(site.values.size, Sum {})
+  for part in parts {
+    v = site.weights_of(part.axes)
+    once = site.forward(v, ask)
+    scale = test_scale(once)
+    scaled = site.forward(v.map(x => scale * x), ask).map(slope => slope / scale)
+    for output, slope in once {
+      if not is_same(slope, scaled[output], site.tolerance.relative) {
+        note(edit found, output, failure_of(slope, scaled[output]))
+      }
+
+      sums[output].add(slope)
+    }
+  }
+
+  if parts.size > 1 {
+    v = site.weights_of(parts.flat_map(part => part.axes))
+
+    // A part's slope can be all rounding, if its own terms cancel.
+    slack = site.tolerance.absolute * v.sum(weight => weight.abs())
+    for output, slope in site.forward(v, ask) {
+      if slope.is_nan() or sums[output].rules_out(slope, site.tolerance.relative, slack) {
+        note(edit found, output, failure_of(slope, sums[output].total))
+      }
+    }
+  }
+
+  found
+}
+
+// An overflow in one test doesn't excuse a difference in another.
+fn note(edit found: Map<Size, Failure>, output: Size, failure: Failure) {
+  if found.get(output) != :differs { found[output] = failure }
+}
+
+// The same tests for the transposed form, whose entries are only read at unit vectors too.
+pub fn doubt_transposed<E>(
+  site: Site,
+  outputs: [Size],
+  axes: [Axis],
+  edit rng: Rng,
+  ask: Ask<E>,
+) -> Doubt? {
+  claim if succeeds and result is some(found) { found is :forms_disagree | :overflow }
+
+  var w = List.filled(site.values.size, 0.0)
+  for output in outputs { w[output] = random_size(edit rng) / 2.0 }
+
+  // The second vector is too short to overflow.
+  var doubt: Doubt? = none
+  for divisor in [1.0, F64(outputs.size)] {
+    failure = test_transposed(site, axes, w.map(weight => weight / divisor), ask) else return doubt
+    if failure == :differs or outputs.size == 1 { break }
+    doubt = :overflow
+  }
+
+  :forms_disagree
+}
+
+fn test_transposed<E>(site: Site, axes: [Axis], w: [F64], ask: Ask<E>) -> Failure? {
+  once = site.transposed(w, ask)
+  scale = test_scale(once)
+  scaled = site.transposed(w.map(x => scale * x), ask).map(slope => slope / scale)
+  for axis in axes {
+    if not is_same(once[axis.input], scaled[axis.input], site.tolerance.relative) {
+      return failure_of(once[axis.input], scaled[axis.input])
+    }
+  }
+
+  // The outputs are split by each bit of their index in turn, so that any two are parted once.
+  slack = site.tolerance.absolute + claim_rounding * axes.sum(axis => once[axis.input].abs())
+  var bit = 1
+  while bit < w.size {
+    var sums = List.filled(site.point.size, Sum {})
+    for side in [0, bit] {
+      half = keep_only(w, site.outputs().filter(output => (output & bit) == side))
+      for input, slope in site.transposed(half, ask) { sums[input].add(slope) }
+    }
+
+    for axis in axes {
+      if sums[axis.input].rules_out(once[axis.input], site.tolerance.relative, slack) {
+        return failure_of(once[axis.input], sums[axis.input].total)
+      }
+    }
+
+    bit *= 2
+  }
+
+  none
+}
+
+// Whether negating the weights `w` just negates `pulled`, which is the transposed form's result for
+// them.
+pub fn negates_with<E>(site: Site, axes: [Axis], w: [F64], pulled: [F64], ask: Ask<E>) -> Bool {
+  negated = site.transposed(w.map(weight => -weight), ask)
+  axes.all(axis => is_same(pulled[axis.input], -negated[axis.input], site.tolerance.relative))
+}
+
+// A total, and the size of its terms.
+data Sum { total: F64 = 0.0, size: F64 = 0.0 }
+
+fn Sum.add(edit self, term: F64) {
+  @total += term
+  @size += term.abs()
+}
+
+// A sum whose terms aren't finite rules nothing out.
+fn Sum.rules_out(self, total: F64, tolerance: F64, slack: F64) -> Bool {
+  @size.is_finite() and not total.is_near(@total, (tolerance + claim_rounding) * @size + slack)
+}
+
+// Doubling is exact, so a linear form gives the same digits however much it cancels. So is
+// halving, which is for slopes that would overflow.
+fn test_scale(slopes: [F64]) -> F64 {
+  if slopes.any(slope => slope.is_finite() and not (2.0 * slope).is_finite()) { -0.5 } else { -2.0 }
+}
+
+// It's false for a NaN, which shows nothing. Two slopes that overflowed only need the right signs.
+fn is_same(once: F64, again: F64, tolerance: F64) -> Bool {
+  if not once.is_finite() { return again == once }
+  once.is_near(again, tolerance * once.abs() + F64.smallest_normal())
 }

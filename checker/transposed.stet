@@ -2,10 +2,11 @@
 // shares the forward form's verdict, and where they don't, a probe of that coordinate decides
 // between them.
 import random { Rng }
-import ./agreement { doubt_transposed, find_mismatch }
+import ./agreement { find_mismatch }
 import ./blocks { Limit }
 import ./detail { entry_needs_detail }
 import ./direction { Axis, Direction }
+import ./linearity { doubt_transposed }
 import ./pairs { pair_of }
 import ./probe { Form, Trial, is_kink_seen, probe }
 import ./regions { Region }
