@@ -2,11 +2,12 @@
 // both have the same J, then w · J v equals Jᵀ w · v for any v and w.
 import random { Rng }
 import ./blocks { Limit }
-import ./direction { Axis, could_overflow, random_size }
+import ./direction { Axis, could_overflow }
+import ./halving { Outcome, failing_alone }
 import ./judge { Tolerance, claim_rounding }
 import ./linearity { negates_with }
 import ./site { Ask, Site }
-import ./vectors { dot, keep_only }
+import ./vectors { dot, keep_only, random_weight }
 
 // The rows and columns in which the two forms differ by more than rounding. `is_gross` says that
 // the two products differed by more than the tolerance, and `may_overflow` that just the transposed
@@ -57,31 +58,35 @@ pub fn find_mismatch<E>(
   Tolerance { relative, absolute } = site.tolerance
   (longest, rounding) =
     (v.map(weight => weight.abs()).max() else 0.0, claim_rounding * F64(tested.size))
-  outputs = try failing_alone(tested, limit, group => {
+  too_many = limit.map(most => most + 1)
+  rows = failing_alone(tested, too_many, group => {
     part = keep_only(w, group)
     slack = absolute * w[group[0]].abs() * longest + rounding
     difference(part, pushed, v, site.transposed(part, ask), relative, slack)
   })
 
-  weight = outputs.sum(output => w[output].abs())
-  inputs = try failing_alone(axes.map(axis => axis.input), limit, group => {
+  if rows.has_enough { return none }
+  weight = rows.items.sum(output => w[output].abs())
+  columns = failing_alone(axes.map(axis => axis.input), too_many, group => {
     part = keep_only(v, group)
     slack = absolute * weight * v[group[0]].abs() + rounding
     difference(w, site.forward(part, ask), part, pulled, relative, slack)
   })
+
+  if columns.has_enough { return none }
 
   // The weights bring each output's term to about 1, unless its slope is negligible. Then it may be
   // all rounding, which the two forms needn't share.
   is_gross =
     imbalance(w, pushed, v, pulled, least_size: 1.0) > max(site.tolerance.relative, claim_rounding)
   may_overflow = dot(w, pushed).1.is_finite() and not dot(v, pulled).1.is_finite()
-  Mismatch { outputs, inputs, is_gross, may_overflow, minds_signs }
+  Mismatch { outputs: rows.items, inputs: columns.items, is_gross, may_overflow, minds_signs }
 }
 
 // Each output is weighed against its own slope, or the large ones would drown the small.
 fn output_weight(slope: F64, least_slope: F64, edit rng: Rng) -> F64 {
   size = max(slope.abs(), least_slope)
-  weight = random_size(edit rng) * if rng.chance(0.5) { 1.0 } else { -1.0 }
+  weight = random_weight(edit rng)
   if 1e-100 < size < F64.infinity() { weight / size } else { weight }
 }
 
@@ -95,8 +100,6 @@ fn imbalance(w: [F64], pushed: [F64], v: [F64], pulled: [F64], least_size: F64 =
 
 // A plain difference in one row or column is more than two correct forms can have. So a correct
 // derivative is never given up on, and takes the same calls with a limit as without.
-type Difference = rounding | slight | plain
-
 fn difference(
   w: [F64],
   pushed: [F64],
@@ -104,35 +107,13 @@ fn difference(
   pulled: [F64],
   relative: F64,
   slack: F64,
-) -> Difference {
+) -> Outcome {
   share = imbalance(w, pushed, v, pulled)
-  if not (share > claim_rounding) { return :rounding }
+  if not (share > claim_rounding) { return :passes }
   size = dot(w, pushed).1 + dot(v, pulled).1
-  if size.is_finite() and share <= 2.0 * (relative + slack / size) { :slight } else { :plain }
-}
-
-// Halves each group that differs, and returns the items that differ by themselves, or none if more
-// than `limit` of them do so plainly.
-fn failing_alone<E>(
-  items: [Size],
-  limit: Limit?,
-  difference_in: fn([Size]) -> Difference fails E,
-) -> List<Size>? {
-  claim if succeeds and limit is none { result is not none }
-
-  var found = List<Size>(), plain = 0, pending: List<(Int, Int)> = [(0, items.size)]
-  while pending.pop() is some((start, end)) {
-    how = difference_in(items[start..end])
-    if how == :rounding { continue }
-    if end - start == 1 {
-      if how == :plain { plain += 1 }
-      if limit is some(most) and plain > most { return none }
-      found.push(items[start])
-    } else {
-      middle = (start + end) / 2
-      pending.extend([(middle, end), (start, middle)])
-    }
+  if size.is_finite() and share <= 2.0 * (relative + slack / size) {
+    :fails_slightly
+  } else {
+    :fails_plainly
   }
-
-  found
 }

@@ -3,6 +3,7 @@ import random { Rng }
 import ./estimate { Estimate }
 import ./gate { Bounds, bounds_of }
 import ./ladder { Slope }
+import ./vectors { random_size }
 
 // How one coordinate may be moved.
 pub data Axis {
@@ -106,9 +107,6 @@ pub fn could_overflow(axes: [Axis]) -> Bool {
 pub fn Axis.shortened(self, count: Size) -> Axis {
   Axis { ..self, weight: @weight / @reach * min(@reach, safe_weight(count)) }
 }
-
-// A weight that's never so small that it hides its entry.
-pub fn random_size(edit rng: Rng) -> F64 { 0.5 + 0.5 * rng.float() }
 
 fn exponent(x: F64) -> Int { x.frexp().1 }
 

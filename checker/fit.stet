@@ -1,9 +1,10 @@
 // Compares what a form claims along one direction with what it's expected to claim there.
 import random { Rng }
-import ./direction { Direction, random_size }
+import ./direction { Direction }
+import ./halving { failing_alone }
 import ./judge { claim_rounding }
 import ./site { Ask, Site }
-import ./vectors { dot }
+import ./vectors { dot, random_sign, random_weight }
 
 // The claim for `output` should be within `error` of `value`. That shows nothing if the error is
 // more than `leeway`.
@@ -28,18 +29,11 @@ pub fn transposed_misfits<E>(
   ask: Ask<E>,
 ) -> List<Size> {
   v = direction.vector(site.point.size)
-  var found = List<Size>(), pending: List<(Int, Int)> = [(0, expected.size)]
-  while found.size < most and pending.pop() is some((start, end)) {
-    if is_sum_met(site, v, expected[start..end], edit rng, ask) { continue }
-    if end - start == 1 {
-      found.push(expected[start].output)
-    } else {
-      middle = (start + end) / 2
-      pending.extend([(middle, end), (start, middle)])
-    }
-  }
+  misfits = failing_alone(expected, most, run => {
+    if is_sum_met(site, v, run, edit rng, ask) { :passes } else { :fails_plainly }
+  })
 
-  found
+  misfits.items.map(item => item.output)
 }
 
 // Each output is weighed against its own leeway, and their errors together have to be within that.
@@ -47,10 +41,15 @@ pub fn transposed_misfits<E>(
 fn is_sum_met<E>(site: Site, v: [F64], expected: [Expected], edit rng: Rng, ask: Ask<E>) -> Bool {
   var w = List.filled(site.values.size, 0.0), value = 0.0, error = 0.0
   for item in expected {
-    size = if expected.size == 1 { 1.0 } else { random_size(edit rng) / item.leeway }
-    w[item.output] = if rng.chance(0.5) { size } else { -size }
+    (weight, unit) = if expected.size == 1 {
+      (random_sign(edit rng), 1.0)
+    } else {
+      (random_weight(edit rng), item.leeway)
+    }
+
+    w[item.output] = weight / unit
     value += w[item.output] * item.value
-    error += size * item.error
+    error += weight.abs() / unit * item.error
   }
 
   leeway = if expected is [only] { only.leeway } else { 1.0 }

@@ -1,11 +1,11 @@
 // Tests that the forms are linear, since their entries are only read at unit vectors.
 import random { Rng }
-import ./direction { Axis, Direction, could_overflow, random_size }
+import ./direction { Axis, Direction, could_overflow }
 import ./judge { claim_rounding }
 import ./pairs { PairId }
 import ./report { Doubt, PointReport, adds_only_confirmed }
 import ./site { Ask, Site }
-import ./vectors { keep_only }
+import ./vectors { keep_only, random_size }
 
 // The forward form has to add up over `parts`.
 pub fn test_linearity<E>(edit report: PointReport, site: Site, parts: [Direction], ask: Ask<E>) {

@@ -1,7 +1,8 @@
 // Chooses a point near one that's on a kink.
 import random { Rng }
-import ./direction { finite_part, random_size }
+import ./direction { finite_part }
 import ./gate { Bounds, bounds_of, is_within }
+import ./vectors { random_weight }
 
 pub type Distance = F64 where 0.0 < it <= F64.max_value()
 
@@ -20,7 +21,7 @@ fn nudged_coordinate(x: F64, bounds: Bounds, distance: Distance, edit rng: Rng) 
   claim if x.is_finite() and bounds.low <= x <= bounds.high { bounds.low <= result <= bounds.high }
 
   Bounds { low, high } = bounds
-  step = random_size(edit rng) * if rng.chance(0.5) { distance } else { -distance }
+  step = random_weight(edit rng) * distance
   if low <= x + step <= high { return x + step }
   if low <= x - step <= high { return x - step }
 
