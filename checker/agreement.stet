@@ -21,6 +21,22 @@ pub data Mismatch {
   minds_signs: Bool = false,
 }
 
+// What the products showed, beyond the entries in which the forms differ.
+pub type Leftover =
+  | nothing
+  | difference    // They differed, but rounding or those entries may be why.
+  | disagreement  // They were far apart, though no entry differs.
+  | overflow      // Just the transposed one wasn't finite, though no entry differs.
+
+pub fn Mismatch.leftover(self, does_entry_differ: Bool) -> Leftover {
+  if @is_gross and not does_entry_differ {
+    return if @may_overflow { :overflow } else { :disagreement }
+  }
+
+  is_exact = @outputs.is_empty() and @inputs.is_empty() and not @is_gross and not @minds_signs
+  if is_exact { :nothing } else { :difference }
+}
+
 // Halves w to find the rows, and v to find the columns. If the forms agree, it takes three calls.
 // It returns none once more than `limit` rows or columns are plainly off.
 pub fn find_mismatch<E>(

@@ -2,6 +2,7 @@
 import random { Rng }
 import ./blocks { Block, Blocks, Layout, Limit }
 import ./direction { Direction, can_move, group_axes, movable_inputs }
+import ./disputes { blamed_places }
 import ./gate { Bounds, Call, Gate, OutOfBudget, first_outside, is_within }
 import ./judge { Tolerance }
 import ./nudge { Distance, nudged }
@@ -16,7 +17,6 @@ import ./stages {
   compare_forms_through, find_causes_through, retest_through, search_forward_alone_through,
   search_transposed_alone_through, search_ridges_through, search_through, test_linearity_through,
 }
-import ./transposed { blamed_places }
 
 pub type Margin = F64 where 0.0 <= it <= F64.max_value()
 

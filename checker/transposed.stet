@@ -2,24 +2,17 @@
 // shares the forward form's verdict, and where they don't, a probe of that coordinate decides
 // between them.
 import random { Rng }
-import ./agreement { find_mismatch }
+import ./agreement { Leftover, find_mismatch }
 import ./blocks { Limit }
-import ./detail { entry_needs_detail }
 import ./direction { Axis, Direction }
+import ./disputes { Disputes, Scope, find_disputes }
 import ./linearity { doubt_transposed }
 import ./pairs { pair_of }
-import ./probe { Form, Trial, is_kink_seen, probe }
+import ./probe { is_kink_seen, probe }
 import ./regions { Region }
 import ./report { PointReport, adds_only_confirmed }
 import ./search { kink_in }
 import ./site { Ask, Site }
-
-// An output and an input.
-type Place = (Size, Size)
-
-pub fn blamed_places(report: PointReport) -> Set<(Size, Size)> {
-  Set.of(report.entries.map(entry => (entry.output, entry.input)))
-}
 
 // `axes` are the region's. It gives up, and returns false with nothing recorded, if the `limit` may
 // have stopped the forward form's search there, or if the forms differ in too many places.
@@ -44,116 +37,79 @@ pub fn search_transposed<E>(
     return false
   }
 
-  tested = region.outputs_of(site, report.layout)
-  mismatch = find_mismatch(site, tested, axes, limit, edit rng, ask) else return false
-  blamed = blamed_places(report)
-    .filter(((output, input)) => region.has(pair_of(report.layout, :forward, output, input)))
-  var outputs = Set.of(mismatch.outputs), inputs = Set.of(mismatch.inputs)
-  for (output, input) in blamed {
-    outputs.add(output)
-    inputs.add(input)
-  }
+  outputs = region.outputs_of(site, report.layout)
+  mismatch = find_mismatch(site, outputs, axes, limit, edit rng, ask) else return false
+
+  var scope = Scope.of(mismatch, report, region)
 
   // The products add up all the entries, so a slight one can hide there as it can in a group.
-  if one_by_one {
-    outputs.extend(tested)
-    inputs.extend(axes.map(axis => axis.input))
-  }
+  if one_by_one { scope.widen(outputs, axes) }
 
-  forward = forward_entries(site, outputs, inputs, ask)
-  judged = judged_places(report)
-
-  // The forward entry may have used up the tolerance, so one that shares its verdict gets little
-  // more.
-  margin = site.tolerance.relative / 100.0
-  var trials = Map<Size, List<Trial>>(), detailed = Set<Size>(), has_disagreement = false
-  for output in outputs {
-    row = site.row(output, ask)
-    for input in inputs {
-      place = (output, input)
-      (claimed, other) = (row[input], forward.get(place) else 0.0)
-      is_same = other.is_finite() and claimed.is_near(other, margin * other.abs())
-      if is_same and not blamed.has(place) { continue }
-      has_disagreement = has_disagreement or not is_same
-      if entry_needs_detail(claimed, other, blamed.has(place), site.tolerance) {
-        detailed.add(input)
-      }
-
-      for trial in [
-        Trial { form: :transposed, output, claimed },
-        Trial { form: :forward, output, claimed: other },
-      ] {
-        if not judged.has((trial.form, output, input)) {
-          trials.get_or_insert(input, []).push(trial)
-        }
-      }
-    }
-  }
-
-  is_unexplained = mismatch.is_gross and not has_disagreement
-  if is_unexplained and not mismatch.may_overflow { report.doubt(:forms_disagree) }
-  for axis in axes {
-    invariant not is_kink_seen() and report.kink is none
-    invariant adds_only_confirmed(report, old report)
-    invariant if report.is_clear() { has_every_probe_passed() }
-
-    column = trials.get(axis.input) else continue
-    if column.all(
-      trial => report.is_full(pair_of(report.layout, :transposed, trial.output, axis.input))
-    ) {
-      continue
-    }
-
-    found = probe(site, Direction { axes: [axis] }, column, detailed.has(axis.input), ask)
-    if kink_in(found) is some(kink) {
-      report.mark_nonsmooth(kink)
-      return true
-    }
-
-    report.record(found)
-    if report.kink is not none { return true }
-  }
-
-  // If every entry passed, the forms should only have differed by rounding or within the tolerance.
-  // And a product that wasn't finite only overflowed if the form is linear.
-  has_differed = mismatch.is_gross
-    or mismatch.minds_signs
-    or not mismatch.outputs.is_empty()
-    or not mismatch.inputs.is_empty()
-  has_overflowed = is_unexplained and mismatch.may_overflow
-  if not has_overflowed and not (has_differed and report.verdict() == :agrees) { return true }
-  if doubt_transposed(site, tested, axes, edit rng, ask) is some(doubt) {
-    report.doubt(doubt)
-  } else if has_overflowed {
-    report.doubt(:overflow)
+  disputes = find_disputes(site, scope, report, ask)
+  leftover = mismatch.leftover(disputes.has_difference)
+  if leftover == :disagreement { report.doubt(:forms_disagree) }
+  probe_disputes(edit report, site, axes, disputes, ask)
+  if report.kink is none {
+    test_leftover(edit report, site, leftover, outputs, axes, edit rng, ask)
   }
 
   true
 }
 
-// Zeros are left out, since a large Jacobian is mostly those.
-fn forward_entries<E>(
+// Probes each coordinate that has an entry in dispute, and stops at a kink.
+fn probe_disputes<E>(
+  edit report: PointReport,
   site: Site,
-  outputs: Set<Size>,
-  inputs: Set<Size>,
+  axes: [Axis],
+  disputes: Disputes,
   ask: Ask<E>,
-) -> Map<Place, F64> {
-  var entries = Map<Place, F64>()
-  for input in inputs {
-    column = site.column(input, ask)
-    for output in outputs {
-      if column[output] != 0.0 { entries[(output, input)] = column[output] }
-    }
-  }
+) {
+  proved require report.kink is none
 
-  entries
+  claim if is_kink_seen() { report.kink is not none }
+  claim adds_only_confirmed(report, old report)
+  claim if report.is_clear() { has_every_probe_passed() }
+
+  for axis in axes {
+    invariant not is_kink_seen() and report.kink is none
+    invariant adds_only_confirmed(report, old report)
+    invariant if report.is_clear() { has_every_probe_passed() }
+
+    column = disputes.columns.get(axis.input) else continue
+    if column.trials.all(
+      trial => report.is_full(pair_of(report.layout, :transposed, trial.output, axis.input))
+    ) {
+      continue
+    }
+
+    found = probe(site, Direction { axes: [axis] }, column.trials, column.seeks_detail, ask)
+    if kink_in(found) is some(kink) { return report.mark_nonsmooth(kink) }
+    report.record(found)
+    if report.kink is not none { return }
+  }
 }
 
-// The entries that the report already speaks of.
-fn judged_places(report: PointReport) -> Set<(Form, Size, Size)> {
-  var places = Set.of(report.entries.map(entry => (entry.form, entry.output, entry.input)))
-  places.extend(report.unmeasured().map(entry => (entry.form, entry.output, entry.input)))
-  places
+// Tests the transposed form for linearity, if that's all that could account for the products.
+fn test_leftover<E>(
+  edit report: PointReport,
+  site: Site,
+  leftover: Leftover,
+  outputs: [Size],
+  axes: [Axis],
+  edit rng: Rng,
+  ask: Ask<E>,
+) {
+  claim adds_only_confirmed(report, old report)
+
+  // If every entry passed, the forms should only have differed by rounding or within the tolerance.
+  // And a product that wasn't finite only overflowed if the form is linear.
+  is_due = leftover == :overflow or (leftover == :difference and report.verdict() == :agrees)
+  if not is_due { return }
+  if doubt_transposed(site, outputs, axes, edit rng, ask) is some(doubt) {
+    report.doubt(doubt)
+  } else if leftover == :overflow {
+    report.doubt(:overflow)
+  }
 }
 
 spec fn has_every_probe_passed() -> Bool {
