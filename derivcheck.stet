@@ -7,16 +7,18 @@ import ./checker/causes
 import ./checker/gate
 import ./checker/judge
 import ./checker/ladder
+import ./checker/options
 import ./checker/pairs
 import ./checker/probe
+import ./checker/refusals
 import ./checker/report
 import ./checker/run
 import ./checker/site
 import ./checker/slips
 import ./checker/vectors
 
-pub type Options = run.Options
-pub type Margin = run.Margin
+pub type Options = options.Options
+pub type Margin = options.Margin
 pub type Bounds = gate.Bounds
 pub type Block = blocks.Block
 
@@ -35,7 +37,7 @@ pub type Break = judge.Break
 pub type Doubt = report.Doubt
 pub type Unmeasured = report.Unmeasured
 
-pub type BadInput = run.BadInput
+pub type BadInput = refusals.BadInput
 pub type WrongSize = site.WrongSize
 pub type Call = gate.Call
 

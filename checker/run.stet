@@ -1,13 +1,15 @@
 // Runs a whole check: it tests what it was given, and then examines each point in turn.
 import random { Rng }
-import ./blocks { Block, Blocks, Layout, Limit }
+import ./blocks { Layout }
 import ./direction { Direction, can_move, group_axes, movable_inputs }
 import ./disputes { blamed_places }
-import ./gate { Bounds, Call, Gate, OutOfBudget, first_outside, is_within }
+import ./gate { Bounds, Call, Gate, OutOfBudget, is_within }
 import ./judge { Tolerance }
-import ./nudge { Distance, nudged }
+import ./nudge { Distance, are_nearby_points, nearby_points }
+import ./options { Options }
 import ./pairs { PairId, pair_of, pairs_among }
 import ./probe { Form, is_kink_seen, is_passed }
+import ./refusals { BadInput, distance_for, layout_for, validate }
 import ./regions { Region, is_compared }
 import ./report { Near, PointReport, Report, adds_only_confirmed, is_confirmed, same_findings }
 import ./search { is_faulted, search_groups }
@@ -16,63 +18,6 @@ import ./slips { suggest_slips }
 import ./stages {
   compare_forms_through, find_causes_through, retest_through, search_forward_alone_through,
   search_transposed_alone_through, search_ridges_through, search_through, test_linearity_through,
-}
-
-pub type Margin = F64 where 0.0 <= it <= F64.max_value()
-
-pub data Options {
-  // One for each coordinate, or none at all.
-  bounds: List<Bounds> = [],
-  // The most calls of the function and its derivatives, over all the points together.
-  budget: Size = 1 << 56,
-  // An entry that's within this part of the measured slope is good enough.
-  tolerance: Margin = 1e-5,
-  // A slope this small counts as zero, where the function can't show any better.
-  absolute_tolerance: Margin = 1e-6,
-  // Probes every coordinate alone. It costs more, but a slight slope can't hide beside a steep one.
-  one_by_one: Bool = false,
-  // Chooses the random directions. The same seed gives the same report.
-  seed: Int = 0,
-  // Divides the coordinates into consecutive blocks. If there are none, they're all `x`.
-  inputs: List<Block> = [],
-  // The same for the outputs, which are otherwise `f`.
-  outputs: List<Block> = [],
-  // The most entries to report at a point, for each pair of an output block and an input block.
-  entries_per_pair: Size? = none,
-  // Tries one more point near each that's nonsmooth, with each coordinate moved by up to this much.
-  nudge: F64? = none,
-}
-
-// A check that can't be made as it was asked for. Points and coordinates are counted from 0.
-pub type BadInput =
-  | no_points
-  | no_outputs(Size)     // The function returned an empty list at this point.
-  | bounds_size(Size)    // This point doesn't have as many coordinates as there are bounds.
-  | outside(Size, Size)  // At this point, this coordinate is out of bounds or isn't finite.
-  | empty_name
-  | repeated_name(Text)
-  | empty_block(Text)
-  | inputs_size(Size)   // The input blocks don't add up to this point's coordinates.
-  | outputs_size(Size)  // The output blocks don't add up to the function's outputs at this point.
-  | zero_limit          // `entries_per_pair` is 0.
-  | bad_nudge           // `nudge` isn't a finite number above 0.
-
-BadInput is Shown {
-  fn text(self) -> Text {
-    match self {
-      :no_points => "there are no test points"
-      :no_outputs(point) => "the function has no outputs at point {point}"
-      :bounds_size(point) => "point {point} doesn't have one coordinate for each of the bounds"
-      :outside(point, input) => "x[{input}] of point {point} is out of bounds or isn't finite"
-      :empty_name => "a block has an empty name"
-      :repeated_name(name) => "two blocks in one list are named {name}"
-      :empty_block(name) => "the block {name} has a size of 0"
-      :inputs_size(point) => "the input blocks don't add up to the coordinates of point {point}"
-      :outputs_size(point) => "the output blocks don't add up to the outputs at point {point}"
-      :zero_limit => "`entries_per_pair` has to be at least 1"
-      :bad_nudge => "`nudge` has to be a finite number above 0"
-    }
-  }
 }
 
 pub fn run<E>(
@@ -105,7 +50,7 @@ pub fn run<E>(
 
   validate(points, options.bounds)
   layout = layout_for(points, options)
-  distance = options.nudge.map(nudge => Distance.of(nudge) else fail BadInput.bad_nudge)
+  distance = distance_for(options)
 
   var meter = Gate(options.bounds, options.budget)
   reports = check_points(edit meter, points, distance, options, layout, has_transposed, user)
@@ -181,28 +126,6 @@ fn check_points<E>(
   reports
 }
 
-// Whether there's just one for each of the first `count` reports that's nonsmooth, in order, or
-// none at all if there's no nudge.
-spec fn are_nearby_points(
-  nearby: [Near],
-  reports: [PointReport],
-  count: Int,
-  has_nudge: Bool,
-) -> Bool {
-  opaque
-
-  count <= reports.size
-    and (every near in nearby {
-      has_nudge and near.point < count and reports[near.point].kink is not none
-    })
-    and (every i in 1..nearby.size { nearby[i - 1].point < nearby[i].point })
-    and every i in 0..count {
-      if has_nudge and reports[i].kink is not none {
-        any near in nearby { near.point == i }
-      }
-    }
-}
-
 // Whether the reports so far are those of `count` test points, and then of these nearby points.
 spec fn are_in_order(reports: [PointReport], count: Int, nearby: [Near]) -> Bool {
   opaque
@@ -210,30 +133,6 @@ spec fn are_in_order(reports: [PointReport], count: Int, nearby: [Near]) -> Bool
   reports.size <= count + nearby.size and every i, found in reports {
     if i < count { found.near is none } else { identical(found.near, nearby[i - count]) }
   }
-}
-
-// One for each point that was found to be nonsmooth, if there's a distance.
-fn nearby_points(
-  points: [List<F64>],
-  reports: [PointReport],
-  distance: Distance?,
-  options: Options,
-) -> List<Near> {
-  proved require reports.size == points.size
-
-  claim are_nearby_points(result, reports, points.size, distance is not none)
-
-  most = distance else return []
-  var nearby = List<Near>()
-  for index, point in points {
-    if reports[index].verdict() != :nonsmooth { continue }
-
-    // The streams from 0 up choose the directions that each point is probed in.
-    var rng = random.stream(options.seed, -1 - index)
-    nearby.push(Near { point: index, coordinates: nudged(point, options.bounds, most, edit rng) })
-  }
-
-  nearby
 }
 
 // `origin` is the test point that this one is near, if a nudge added it.
@@ -339,38 +238,6 @@ fn movable_pairs(
   forms = Form.all.filter(form => form == :forward or has_transposed)
   input_blocks = layout.inputs.holding_any(movable_inputs(point.size, bounds))
   pairs_among(forms, layout.outputs.numbers(), input_blocks)
-}
-
-fn validate(points: [List<F64>], bounds: [Bounds]) {
-  claim if succeeds { not points.is_empty() }
-
-  if points.is_empty() { fail BadInput.no_points }
-  for index, point in points {
-    if not bounds.is_empty() and point.size != bounds.size { fail BadInput.bounds_size(index) }
-    if first_outside(point, bounds) is some(input) { fail BadInput.outside(index, input) }
-  }
-}
-
-fn layout_for(points: [List<F64>], options: Options) -> Layout {
-  validate_blocks(options.inputs)
-  validate_blocks(options.outputs)
-  inputs = Blocks.of(options.inputs) else fail BadInput.inputs_size(0)
-  outputs = Blocks.of(options.outputs) else fail BadInput.outputs_size(0)
-  if points.find_where(point => not inputs.add_up_to(point.size)) is some(index) {
-    fail BadInput.inputs_size(index)
-  }
-
-  limit = options.entries_per_pair.map(limit => Limit.of(limit) else fail BadInput.zero_limit)
-  Layout { inputs, outputs, limit }
-}
-
-fn validate_blocks(blocks: [Block]) {
-  var names = Set<Text>()
-  for block in blocks {
-    if block.name.is_empty() { fail BadInput.empty_name }
-    if not names.add(block.name) { fail BadInput.repeated_name(block.name) }
-    if block.size == 0 { fail BadInput.empty_block(block.name) }
-  }
 }
 
 fn examine<E>(
