@@ -15,10 +15,7 @@ import ./report { Near, PointReport, Report, adds_only_confirmed, is_confirmed, 
 import ./search { is_faulted, search_groups }
 import ./site { Site }
 import ./slips { suggest_slips }
-import ./stages {
-  compare_forms_through, find_causes_through, retest_through, search_forward_alone_through,
-  search_transposed_alone_through, search_ridges_through, search_through, test_linearity_through,
-}
+import ./stages { Meter }
 
 pub fn run<E>(
   points: [List<F64>],
@@ -52,14 +49,14 @@ pub fn run<E>(
   layout = layout_for(points, options)
   distance = distance_for(options)
 
-  var meter = Gate(options.bounds, options.budget)
+  var meter = Meter(options.bounds, options.budget)
   reports = check_points(edit meter, points, distance, options, layout, has_transposed, user)
-  Report { points: reports, evaluations: meter.spent }
+  Report { points: reports, evaluations: meter.gate.spent }
 }
 
 // Checks the test points, and then those that a nudge adds.
 fn check_points<E>(
-  edit meter: Gate,
+  edit meter: Meter,
   points: [List<F64>],
   distance: Distance?,
   options: Options,
@@ -137,7 +134,7 @@ spec fn are_in_order(reports: [PointReport], count: Int, nearby: [Near]) -> Bool
 
 // `origin` is the test point that this one is near, if a nudge added it.
 fn check_point<E>(
-  edit meter: Gate,
+  edit meter: Meter,
   index: Size,
   point: [F64],
   origin: Size?,
@@ -147,7 +144,7 @@ fn check_point<E>(
   user: fn(Call, [F64], [F64]) -> List<F64> fails E,
 ) -> PointReport {
   // A point that the budget cut short always has a doubt that says so, and is never blamed.
-  claim if succeeds and (meter.has_run_out or examine failed _) {
+  claim if succeeds and (meter.gate.has_run_out or examine failed _) {
     result.doubts.has(:out_of_budget)
       and result.entries.is_empty()
       and result.pairs.is_empty()
@@ -156,7 +153,7 @@ fn check_point<E>(
 
   // Only such a point has suspects, and only if it has no kink.
   claim if succeeds and not result.has_no_suspects() {
-    (meter.has_run_out or examine failed _) and result.kink is none
+    (meter.gate.has_run_out or examine failed _) and result.kink is none
   }
 
   // A kink that any probe finds marks the point, even if the budget then runs out.
@@ -213,7 +210,7 @@ fn check_point<E>(
   report.keep_to_limit()
 
   // The gate is asked as well, so that a helper that caught its failure couldn't hide it.
-  if is_cut_short or meter.has_run_out {
+  if is_cut_short or meter.gate.has_run_out {
     report.cut_short()
   } else if layout.has_pairs() {
     prove every id: PairId {
@@ -241,7 +238,7 @@ fn movable_pairs(
 }
 
 fn examine<E>(
-  edit meter: Gate,
+  edit meter: Meter,
   edit report: PointReport,
   index: Size,
   point: [F64],
@@ -267,7 +264,7 @@ fn examine<E>(
     is_compared(Region.whole(report.layout))
   }
 
-  values = meter.call(:function, point, [], user) else panic("the point was found to be in bounds")
+  values = meter.values_at(point, user) else panic("the point was found to be in bounds")
   if values.is_empty() { fail BadInput.no_outputs(index) }
   if not report.layout.outputs.add_up_to(values.size) { fail BadInput.outputs_size(index) }
   if values.find_where(value => not value.is_finite()) is some(output) {
@@ -280,7 +277,7 @@ fn examine<E>(
 
   tolerance = Tolerance { relative: options.tolerance, absolute: options.absolute_tolerance }
   site = Site { point, values, tolerance }
-  search_through(edit meter, edit report, site, groups, options.one_by_one, user)
+  meter.search_groups(edit report, site, groups, options.one_by_one, user)
   if report.kink is not none { return }
 
   prove every input, x in point {
@@ -294,20 +291,20 @@ fn examine<E>(
   prove if report.is_clear() { is_all_passed(point, options.bounds) }
 
   parts = if options.one_by_one { groups.flat_map(group => group.singles()) } else { copy groups }
-  test_linearity_through(edit meter, edit report, site, parts, user)
+  meter.test_linearity(edit report, site, parts, user)
   if has_transposed {
     examine_transposed(edit meter, edit report, site, groups, options.one_by_one, edit rng, user)
   }
 
   if not report.layout.has_pairs() or report.verdict() is :agrees | :nonsmooth { return }
-  retest_through(edit meter, edit report, site, parts, has_transposed, edit rng, user)
-  find_causes_through(edit meter, edit report, site, groups, edit rng, user)
+  meter.retest_linearity(edit report, site, parts, has_transposed, edit rng, user)
+  meter.find_causes(edit report, site, groups, edit rng, user)
 }
 
 // Checks the transposed form against the forward form. Under a limit, a pair in which one form is
 // too far off for that has the other held to the function itself.
 fn examine_transposed<E>(
-  edit meter: Gate,
+  edit meter: Meter,
   edit report: PointReport,
   site: Site,
   groups: [Direction],
@@ -322,32 +319,14 @@ fn examine_transposed<E>(
   (axes, whole) = (groups.flat_map(group => group.axes), Region.whole(report.layout))
   searched = blamed_places(report)
   limit = if one_by_one { none } else { report.layout.limit }
-  given_up = compare_forms_through(
-    edit meter,
-    edit report,
-    site,
-    axes,
-    [whole],
-    one_by_one,
-    limit,
-    edit rng,
-    user,
-  )
+  given_up =
+    meter.compare_forms(edit report, site, axes, [whole], one_by_one, limit, edit rng, user)
 
   prove if given_up.is_empty() and report.kink is none { is_compared(whole) }
 
   if limit is some(most) {
     unsettled = given_up.filter_map(region => region.only_pair(:transposed))
-    search_transposed_alone_through(
-      edit meter,
-      edit report,
-      site,
-      groups,
-      unsettled,
-      most,
-      edit rng,
-      user,
-    )
+    meter.search_transposed_alone(edit report, site, groups, unsettled, most, edit rng, user)
 
     // What made the forms differ may be too slight for a group's probe, or may not be linear.
     rest = if report.verdict() == :agrees and not given_up.is_empty() {
@@ -358,24 +337,14 @@ fn examine_transposed<E>(
         .map(id => Region.of(id))
     }
 
-    _ = compare_forms_through(
-      edit meter,
-      edit report,
-      site,
-      axes,
-      rest,
-      one_by_one,
-      none,
-      edit rng,
-      user,
-    )
+    _ = meter.compare_forms(edit report, site, axes, rest, one_by_one, none, edit rng, user)
 
     prove if report.is_clear() { is_compared(whole) }
-    search_forward_alone_through(edit meter, edit report, site, groups, user)
+    meter.search_forward_alone(edit report, site, groups, user)
   }
 
   unsearched = report.entries.filter(entry => not searched.has((entry.output, entry.input)))
-  search_ridges_through(edit meter, edit report, site, groups, unsearched, user)
+  meter.search_ridges(edit report, site, groups, unsearched, user)
 }
 
 // Whether a probe has passed the forward form for each output, by each coordinate that can move.

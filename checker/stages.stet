@@ -1,14 +1,16 @@
 // Runs each stage of the work at a point through the gate.
 //
-// The proof of these claims follows `meter` through every loop that it's passed to, and only
-// finishes if there aren't too many and the function has no other claims. So each stage has a
-// function of its own, and claims about the report go on the stage itself or on its caller.
+// The proof of Meter's claims follows the gate through every loop that it's passed to, and only
+// finishes if there aren't too many and the method has no other claims. So each stage has a method
+// of its own, and claims about the report go on the stage itself or on its caller. One method that
+// took the stage as a closure wouldn't do, since a proof can't count the calls of a closure that
+// it's given.
 import random { Rng }
 import ./alone { search_forward_alone, search_transposed_alone }
 import ./blocks { Limit }
 import ./causes { find_causes }
 import ./direction { Axis, Direction }
-import ./gate { Call, Gate, is_within }
+import ./gate { Bounds, Call, Gate, is_within }
 import ./linearity { retest_linearity, test_linearity }
 import ./pairs { PairId }
 import ./regions { Region, compare_forms }
@@ -16,8 +18,40 @@ import ./report { Entry, PointReport }
 import ./search { search_groups, search_ridges }
 import ./site { Site }
 
-pub fn search_through<E>(
-  edit meter: Gate,
+// The gate, as the stages use it. A stage's method has its name, and takes the user's code in place
+// of `ask`.
+pub unique type Meter { pub readonly gate: Gate }
+  // Each call of the user's code is counted, and the budget and the bounds stay as they were.
+  claim every method {
+    @gate.spent == old @gate.spent + gate.call_user.calls.size and @gate.budget == old @gate.budget
+  }
+
+  claim every method { identical(@gate.bounds, old @gate.bounds) }
+
+  // No call is out of bounds, or over the budget.
+  claim every method {
+    before gate.call_user(_, position, _, _) { is_within(position, old @gate.bounds) }
+  }
+
+  claim every method {
+    before gate.call_user {
+      old @gate.spent + gate.call_user.calls.size < old @gate.budget
+    }
+  }
+
+pub fn Meter.new(bounds: [Bounds], budget: Size) -> Meter { Meter { gate: Gate(bounds, budget) } }
+
+// Returns none if the position is out of bounds.
+pub fn Meter.values_at<E>(
+  edit self,
+  position: [F64],
+  user: fn(Call, [F64], [F64]) -> List<F64> fails E,
+) -> List<F64>? {
+  @gate.call(:function, position, [], user)
+}
+
+pub fn Meter.search_groups<E>(
+  edit self,
   edit report: PointReport,
   site: Site,
   groups: [Direction],
@@ -26,15 +60,6 @@ pub fn search_through<E>(
 ) {
   proved require report.kink is none
 
-  claim meter.spent == old meter.spent + gate.call_user.calls.size
-    and meter.budget == old meter.budget
-  claim before gate.call_user(_, position, _, _) { is_within(position, old meter.bounds) }
-  claim before gate.call_user {
-    old meter.spent + gate.call_user.calls.size < old meter.budget
-  }
-
-  claim identical(meter.bounds, old meter.bounds)
-
   search_groups(
     edit report,
     site,
@@ -42,33 +67,24 @@ pub fn search_through<E>(
     groups,
     site.outputs(),
     one_by_one,
-    (call, at, vector) => { meter.call(call, at, vector, user) },
+    (call, at, vector) => { @gate.call(call, at, vector, user) },
   )
 }
 
-pub fn test_linearity_through<E>(
-  edit meter: Gate,
+pub fn Meter.test_linearity<E>(
+  edit self,
   edit report: PointReport,
   site: Site,
   parts: [Direction],
   user: fn(Call, [F64], [F64]) -> List<F64> fails E,
 ) {
-  claim meter.spent == old meter.spent + gate.call_user.calls.size
-    and meter.budget == old meter.budget
-  claim before gate.call_user(_, position, _, _) { is_within(position, old meter.bounds) }
-  claim before gate.call_user {
-    old meter.spent + gate.call_user.calls.size < old meter.budget
-  }
-
-  claim identical(meter.bounds, old meter.bounds)
-
   test_linearity(edit report, site, parts, (call, at, vector) => {
-    meter.call(call, at, vector, user)
+    @gate.call(call, at, vector, user)
   })
 }
 
-pub fn compare_forms_through<E>(
-  edit meter: Gate,
+pub fn Meter.compare_forms<E>(
+  edit self,
   edit report: PointReport,
   site: Site,
   axes: [Axis],
@@ -78,15 +94,6 @@ pub fn compare_forms_through<E>(
   edit rng: Rng,
   user: fn(Call, [F64], [F64]) -> List<F64> fails E,
 ) -> List<Region> {
-  claim meter.spent == old meter.spent + gate.call_user.calls.size
-    and meter.budget == old meter.budget
-  claim before gate.call_user(_, position, _, _) { is_within(position, old meter.bounds) }
-  claim before gate.call_user {
-    old meter.spent + gate.call_user.calls.size < old meter.budget
-  }
-
-  claim identical(meter.bounds, old meter.bounds)
-
   compare_forms(
     edit report,
     site,
@@ -95,12 +102,12 @@ pub fn compare_forms_through<E>(
     one_by_one,
     limit,
     edit rng,
-    (call, at, vector) => { meter.call(call, at, vector, user) },
+    (call, at, vector) => { @gate.call(call, at, vector, user) },
   )
 }
 
-pub fn search_transposed_alone_through<E>(
-  edit meter: Gate,
+pub fn Meter.search_transposed_alone<E>(
+  edit self,
   edit report: PointReport,
   site: Site,
   groups: [Direction],
@@ -109,65 +116,38 @@ pub fn search_transposed_alone_through<E>(
   edit rng: Rng,
   user: fn(Call, [F64], [F64]) -> List<F64> fails E,
 ) {
-  claim meter.spent == old meter.spent + gate.call_user.calls.size
-    and meter.budget == old meter.budget
-  claim before gate.call_user(_, position, _, _) { is_within(position, old meter.bounds) }
-  claim before gate.call_user {
-    old meter.spent + gate.call_user.calls.size < old meter.budget
-  }
-
-  claim identical(meter.bounds, old meter.bounds)
-
   search_transposed_alone(edit report, site, groups, ids, limit, edit rng, (call, at, vector) => {
-    meter.call(call, at, vector, user)
+    @gate.call(call, at, vector, user)
   })
 }
 
-pub fn search_forward_alone_through<E>(
-  edit meter: Gate,
+pub fn Meter.search_forward_alone<E>(
+  edit self,
   edit report: PointReport,
   site: Site,
   groups: [Direction],
   user: fn(Call, [F64], [F64]) -> List<F64> fails E,
 ) {
-  claim meter.spent == old meter.spent + gate.call_user.calls.size
-    and meter.budget == old meter.budget
-  claim before gate.call_user(_, position, _, _) { is_within(position, old meter.bounds) }
-  claim before gate.call_user {
-    old meter.spent + gate.call_user.calls.size < old meter.budget
-  }
-
-  claim identical(meter.bounds, old meter.bounds)
-
   search_forward_alone(edit report, site, groups, (call, at, vector) => {
-    meter.call(call, at, vector, user)
+    @gate.call(call, at, vector, user)
   })
 }
 
-pub fn search_ridges_through<E>(
-  edit meter: Gate,
+pub fn Meter.search_ridges<E>(
+  edit self,
   edit report: PointReport,
   site: Site,
   groups: [Direction],
   entries: [Entry],
   user: fn(Call, [F64], [F64]) -> List<F64> fails E,
 ) {
-  claim meter.spent == old meter.spent + gate.call_user.calls.size
-    and meter.budget == old meter.budget
-  claim before gate.call_user(_, position, _, _) { is_within(position, old meter.bounds) }
-  claim before gate.call_user {
-    old meter.spent + gate.call_user.calls.size < old meter.budget
-  }
-
-  claim identical(meter.bounds, old meter.bounds)
-
   search_ridges(edit report, site, groups, entries, (call, at, vector) => {
-    meter.call(call, at, vector, user)
+    @gate.call(call, at, vector, user)
   })
 }
 
-pub fn retest_through<E>(
-  edit meter: Gate,
+pub fn Meter.retest_linearity<E>(
+  edit self,
   edit report: PointReport,
   site: Site,
   parts: [Direction],
@@ -175,38 +155,20 @@ pub fn retest_through<E>(
   edit rng: Rng,
   user: fn(Call, [F64], [F64]) -> List<F64> fails E,
 ) {
-  claim meter.spent == old meter.spent + gate.call_user.calls.size
-    and meter.budget == old meter.budget
-  claim before gate.call_user(_, position, _, _) { is_within(position, old meter.bounds) }
-  claim before gate.call_user {
-    old meter.spent + gate.call_user.calls.size < old meter.budget
-  }
-
-  claim identical(meter.bounds, old meter.bounds)
-
   retest_linearity(edit report, site, parts, has_transposed, edit rng, (call, at, vector) => {
-    meter.call(call, at, vector, user)
+    @gate.call(call, at, vector, user)
   })
 }
 
-pub fn find_causes_through<E>(
-  edit meter: Gate,
+pub fn Meter.find_causes<E>(
+  edit self,
   edit report: PointReport,
   site: Site,
   groups: [Direction],
   edit rng: Rng,
   user: fn(Call, [F64], [F64]) -> List<F64> fails E,
 ) {
-  claim meter.spent == old meter.spent + gate.call_user.calls.size
-    and meter.budget == old meter.budget
-  claim before gate.call_user(_, position, _, _) { is_within(position, old meter.bounds) }
-  claim before gate.call_user {
-    old meter.spent + gate.call_user.calls.size < old meter.budget
-  }
-
-  claim identical(meter.bounds, old meter.bounds)
-
   find_causes(edit report, site, groups, edit rng, (call, at, vector) => {
-    meter.call(call, at, vector, user)
+    @gate.call(call, at, vector, user)
   })
 }
