@@ -110,6 +110,10 @@ pub fn Axis.shortened(self, count: Size) -> Axis {
 
 fn exponent(x: F64) -> Int { x.frexp().1 }
 
+pub fn axes_of(directions: [Direction]) -> List<Axis> {
+  directions.flat_map(direction => direction.axes)
+}
+
 pub fn Direction.inputs(self) -> List<Size> { @axes.map(axis => axis.input) }
 
 pub fn Direction.is_single(self) -> Bool { @axes.size == 1 }

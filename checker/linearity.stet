@@ -1,6 +1,6 @@
 // Tests that the forms are linear, since their entries are only read at unit vectors.
 import random { Rng }
-import ./direction { Axis, Direction, could_overflow }
+import ./direction { Axis, Direction, axes_of, could_overflow }
 import ./judge { claim_rounding }
 import ./pairs { PairId }
 import ./report { Doubt, PointReport, adds_only_confirmed }
@@ -43,7 +43,7 @@ pub fn retest_linearity<E>(
 
   retest_forward(edit report, site, parts, ask)
   if has_transposed {
-    retest_transposed(edit report, site, parts.flat_map(part => part.axes), edit rng, ask)
+    retest_transposed(edit report, site, axes_of(parts), edit rng, ask)
   }
 }
 
@@ -112,7 +112,7 @@ fn doubt_forward<E>(
 
   var failures =
     find_nonlinear(site, parts, ask).filter((output, failure) => counts(output, failure))
-  axes = parts.flat_map(part => part.axes)
+  axes = axes_of(parts)
   if failures.any((_, failure) => failure == :not_finite) and could_overflow(axes) {
     short = parts.map(part => Direction { axes: part.axes.map(axis => axis.shortened(axes.size)) })
     again = find_nonlinear(site, short, ask)
@@ -143,7 +143,7 @@ fn find_nonlinear<E>(site: Site, parts: [Direction], ask: Ask<E>) -> Map<Size, F
   }
 
   if parts.size > 1 {
-    v = site.weights_of(parts.flat_map(part => part.axes))
+    v = site.weights_of(axes_of(parts))
 
     // A part's slope can be all rounding, if its own terms cancel.
     slack = site.tolerance.absolute * v.sum(weight => weight.abs())

@@ -1,7 +1,7 @@
 // Runs a whole check: it tests what it was given, and then examines each point in turn.
 import random { Rng }
-import ./blocks { Layout }
-import ./direction { Direction, can_move, group_axes, movable_inputs }
+import ./blocks { Layout, Limit }
+import ./direction { Direction, axes_of, can_move, group_axes, movable_inputs }
 import ./disputes { blamed_places }
 import ./gate { Bounds, Call, Gate, OutOfBudget, is_within }
 import ./judge { Tolerance }
@@ -301,8 +301,7 @@ fn examine<E>(
   meter.find_causes(edit report, site, groups, edit rng, user)
 }
 
-// Checks the transposed form against the forward form. Under a limit, a pair in which one form is
-// too far off for that has the other held to the function itself.
+// Checks the transposed form against the forward form, and looks for a tie behind each new entry.
 fn examine_transposed<E>(
   edit meter: Meter,
   edit report: PointReport,
@@ -316,7 +315,7 @@ fn examine_transposed<E>(
   claim adds_only_confirmed(report, old report)
   claim if succeeds and report.is_clear() { is_compared(Region.whole(report.layout)) }
 
-  (axes, whole) = (groups.flat_map(group => group.axes), Region.whole(report.layout))
+  (axes, whole) = (axes_of(groups), Region.whole(report.layout))
   searched = blamed_places(report)
   limit = if one_by_one { none } else { report.layout.limit }
   given_up =
@@ -325,26 +324,50 @@ fn examine_transposed<E>(
   prove if given_up.is_empty() and report.kink is none { is_compared(whole) }
 
   if limit is some(most) {
-    unsettled = given_up.filter_map(region => region.only_pair(:transposed))
-    meter.search_transposed_alone(edit report, site, groups, unsettled, most, edit rng, user)
-
-    // What made the forms differ may be too slight for a group's probe, or may not be linear.
-    rest = if report.verdict() == :agrees and not given_up.is_empty() {
-      [whole][..]
-    } else {
-      unsettled
-        .filter(id => not report.is_full(id) and not report.is_full(id.twin()))
-        .map(id => Region.of(id))
-    }
-
-    _ = meter.compare_forms(edit report, site, axes, rest, one_by_one, none, edit rng, user)
-
-    prove if report.is_clear() { is_compared(whole) }
-    meter.search_forward_alone(edit report, site, groups, user)
+    examine_forms_alone(edit meter, edit report, site, groups, given_up, most, edit rng, user)
   }
 
   unsearched = report.entries.filter(entry => not searched.has((entry.output, entry.input)))
   meter.search_ridges(edit report, site, groups, unsearched, user)
+}
+
+// Under a limit, one form of a pair can be too far off to be compared with the other. The other is
+// then held to the function itself. `given_up` has the regions in which the comparison stopped.
+fn examine_forms_alone<E>(
+  edit meter: Meter,
+  edit report: PointReport,
+  site: Site,
+  groups: [Direction],
+  given_up: [Region],
+  limit: Limit,
+  edit rng: Rng,
+  user: fn(Call, [F64], [F64]) -> List<F64> fails E,
+) {
+  claim if is_kink_seen() { report.kink is not none }
+  claim adds_only_confirmed(report, old report)
+  claim if succeeds and report.is_clear() and not given_up.is_empty() {
+    is_compared(Region.whole(report.layout))
+  }
+
+  unsettled = given_up.filter_map(region => region.only_pair(:transposed))
+  meter.search_transposed_alone(edit report, site, groups, unsettled, limit, edit rng, user)
+
+  // What made the forms differ may be too slight for a group's probe, or may not be linear.
+  rest = if report.verdict() == :agrees and not given_up.is_empty() {
+    [Region.whole(report.layout)][..]
+  } else {
+    unsettled
+      .filter(id => not report.is_full(id) and not report.is_full(id.twin()))
+      .map(id => Region.of(id))
+  }
+
+  axes = axes_of(groups)
+  _ = meter.compare_forms(edit report, site, axes, rest, one_by_one: false, none, edit rng, user)
+  prove if report.is_clear() and not given_up.is_empty() {
+    is_compared(Region.whole(report.layout))
+  }
+
+  meter.search_forward_alone(edit report, site, groups, user)
 }
 
 // Whether a probe has passed the forward form for each output, by each coordinate that can move.
