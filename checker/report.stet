@@ -154,7 +154,6 @@ pub fn Report.verdict(self) -> Verdict {
 
 // Writes down what a probe of one coordinate found. It's the only way for an entry to be reported.
 internal fn PointReport.record(edit self, probe: Probe) {
-  require probe.direction.is_single(), @kink is none
   proved require probe.direction.is_single(), @kink is none
 
   claim only_adds(self, old self)
