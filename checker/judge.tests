@@ -1,3 +1,4 @@
+import ../tests/shapes { single }
 import ./ladders { jitter, ladder_of }
 
 const usual = Tolerance { relative: 1e-5, absolute: 1e-6 }
@@ -52,17 +53,15 @@ test "a large constant doesn't excuse a slip in small units" {
   expect finding_at(0.3, -1e-10, t => 1e-10 * (1e4 + t)) is :wrong(_)
 }
 
-fn single_precision(x: F64) -> F64 { F64(F32(x)) }
-
 test "stairs from single precision aren't mistaken for the slope" {
   x = each(0.3, 1.0, 1.7, 2.9)
-  expect finding_at(x, x.cos(), t => single_precision(t.sin())) is :unsure(_)
-  expect finding_at(x, x.cos() + 1.0, t => single_precision(t.sin()) + t) is :unsure(_)
-  expect finding_at(x, 0.0, t => single_precision(t.sin())) is :wrong(_) | :unsure(_)
-  expect finding_at(x, -x.cos(), t => single_precision(t.sin())) is :wrong(_)
+  expect finding_at(x, x.cos(), t => single(t.sin())) is :unsure(_)
+  expect finding_at(x, x.cos() + 1.0, t => single(t.sin()) + t) is :unsure(_)
+  expect finding_at(x, 0.0, t => single(t.sin())) is :wrong(_) | :unsure(_)
+  expect finding_at(x, -x.cos(), t => single(t.sin())) is :wrong(_)
 
   loose = Tolerance { ..usual, relative: 1e-2 }
-  expect judge(ladder_of(x, t => single_precision(t.sin())), x.cos(), loose) is :matches(_)
+  expect judge(ladder_of(x, t => single(t.sin())), x.cos(), loose) is :matches(_)
 }
 
 test "stairs from a subtraction hide neither a right claim nor an omitted one" {

@@ -1,3 +1,4 @@
+import ../tests/shapes { extremes }
 import ./gate { first_outside }
 
 // Nudges 200 coordinates that are tied at x.
@@ -51,17 +52,6 @@ test "a move that would overflow goes the other way" {
   most = F64.max_value()
   expect nudged_ties(most, Bounds {}, most).all(x => 0.0 <= x <= most / 2.0)
 }
-
-const extremes = [
-  0.0,
-  5e-324,
-  -1e-300,
-  0.1,
-  1.0.nextafter(2.0),
-  1e300,
-  F64.max_value(),
-  -F64.max_value(),
-]
 
 test "extreme points stay within their bounds, and go no further than rounding takes them" {
   [low, x, high] = [each(extremes), each(extremes), each(extremes)].sorted_by(value => value)

@@ -1,7 +1,6 @@
 // Checks problems with very many wrong entries, and fails if guessing their slips is slow.
 import derivcheck { Report, check_forward, check_gradient }
-
-data Unexpected { name: Text }
+import ./unexpected { Unexpected }
 
 // Each of these checks takes a few seconds at most. Comparing every entry with every other takes
 // minutes.

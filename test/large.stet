@@ -1,5 +1,7 @@
 // Checks large problems, and fails unless just the planted slips are found, in few evaluations.
 import derivcheck { Block, Options, Report, Verdict, check, check_forward, check_gradient }
+import ../tests/shapes { huber, single }
+import ./unexpected { Unexpected }
 
 fn start(size: Size) -> List<F64> { List.filled_by(size, i => 1.5 * F64(i).sin()) }
 
@@ -37,8 +39,6 @@ fn ring_derivative(x: [F64], v: [F64], shift: Int, halved: Size?) -> List<F64> {
   })
 }
 
-data Unexpected { name: Text }
-
 // `inputs` are the columns of the entries that should be reported.
 fn verify(name: Str, report: Report, inputs: [Int], most_evaluations: Int) {
   Console.print("{name}: {report.verdict()}, after {report.evaluations} evaluations")
@@ -50,7 +50,12 @@ fn verify(name: Str, report: Report, inputs: [Int], most_evaluations: Int) {
 }
 
 // `shift` is 1 for the right derivative, and -1 has the two forms exchanged.
-fn check_ring(size: Size, shift: Int, forward_halved: Size?, transposed_halved: Size?) -> Report {
+fn check_pulled_ring(
+  size: Size,
+  shift: Int,
+  forward_halved: Size?,
+  transposed_halved: Size?,
+) -> Report {
   check(
     ring,
     (x, v) => ring_derivative(x, v, shift, forward_halved),
@@ -202,12 +207,6 @@ fn all_or(hardest: [Int]) -> List<Int> {
   if Env.args() is ["all"] { List.filled_by(20, case => case) } else { copy hardest }
 }
 
-fn huber(x: F64) -> F64 {
-  if x.abs() < 1.0 { x * x / 2.0 } else { x.abs() - 0.5 }
-}
-
-fn single(x: F64) -> F64 { F64(F32(x)) }
-
 fn main() {
   size = 200_000
   (point, minimum) = (start(size), List.filled(size, 1.0))
@@ -235,8 +234,8 @@ fn main() {
     x => single(single(x) * single(x)),
     x => 2.0 * x,
   )
-  verify("ring", check_ring(size, 1, none, none), [], 60)
-  verify("a factor in each form", check_ring(size, 1, 123, 876), [123, 876], 1600)
+  verify("ring", check_pulled_ring(size, 1, none, none), [], 60)
+  verify("a factor in each form", check_pulled_ring(size, 1, 123, 876), [123, 876], 1600)
 
   // No coordinate is probed a second time to see whether the slopes add up. Column 0 has one
   // entry that isn't zero, and the others have two.
@@ -255,7 +254,7 @@ fn main() {
   // Each column has two wrong entries in each form.
   verify(
     "all exchanged",
-    check_ring(1000, -1, none, none),
+    check_pulled_ring(1000, -1, none, none),
     List.filled_by(4000, i => i / 4),
     150_000,
   )

@@ -2,9 +2,10 @@
 import derivcheck { Bounds, Form, Options, check, check_forward, check_gradient }
 import random
 import ./models {
-  block, check_loss, check_ring, check_uv, lines_of, loss_blocks, pair_lines, weighted,
+  block, check_loss, check_sine_ring, check_uv, lines_of, loss_blocks, pair_lines, weighted,
   weights_and_bias,
 }
+import ./shapes { single }
 
 test "one slip in all the weights is named, and the bias agrees" {
   (factor, term, cause) = each(
@@ -57,9 +58,13 @@ test "a wrong sign in one transposed pair is named, and the other seven agree" {
 
 test "one right entry among many outputs rules a cause out, in either form" {
   (spoiled, factor, spared) = (each(Form.all), each(-1.0, 0.0, 3.7), each(-1, 0, 17, 39))
-  found = check_ring(40, Options { outputs: [block("g", 40)] }, (form, output, input, slope) => {
-    if form == spoiled and (output, input) != (spared, spared) { factor * slope } else { slope }
-  })
+  found = check_sine_ring(
+    40,
+    Options { outputs: [block("g", 40)] },
+    (form, output, input, slope) => {
+      if form == spoiled and (output, input) != (spared, spared) { factor * slope } else { slope }
+    },
+  )
 
   expect found.points[0].pairs.count(pair => pair.cause is not none)
     == if spared < 0 { 1 } else { 0 }
@@ -118,7 +123,7 @@ test "a cause that only fits the entries gives way to a later one that fits the 
 test "single precision doesn't hide a cause, or invent one" {
   (spared, tolerance) = (each(-1, 2), each(1e-5, 1e-2))
   found = check_gradient(
-    x => F64(F32(x.sum(w => w.exp()))),
+    x => single(x.sum(w => w.exp())),
     x => List.filled_by(x.size, i => if i == spared { x[i].exp() } else { -x[i].exp() }),
     [weights_and_bias],
     Options { inputs: [block("w", 5)], tolerance, seed: each(0..10) },
@@ -132,7 +137,7 @@ test "nor does it hide one where some of many outputs hardly move along the prob
   gains = List.filled_by(400, o => F64(o).sin())
   signs = Form.all.map(form => if form == spoiled { -1.0 } else { 1.0 })
   found = check(
-    x => gains.map(gain => F64(F32(1.0 + x[0] + 3.0 * gain * x[1]))),
+    x => gains.map(gain => single(1.0 + x[0] + 3.0 * gain * x[1])),
     (_, v) => gains.map(gain => signs[0] * (v[0] + 3.0 * gain * v[1])),
     (_, w) => [signs[1] * w.sum(), signs[1] * weighted(w, o => 3.0 * gains[o])],
     [[0.3, 0.7]],

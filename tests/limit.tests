@@ -3,8 +3,8 @@ import derivcheck { Form, Options, Report, check, check_forward, check_gradient 
 import random
 import ./formulas { random_bounds, random_point }
 import ./models {
-  block, check_loss, check_ring, check_uv, lines_of, loss, loss_blocks, loss_gradient, pair_lines,
-  weighted, weights_and_bias,
+  block, check_loss, check_sine_ring, check_uv, lines_of, loss, loss_blocks, loss_gradient,
+  pair_lines, weighted, weights_and_bias,
 }
 
 fn limited(limit: Size) -> Options { Options { ..loss_blocks(), entries_per_pair: limit } }
@@ -13,7 +13,7 @@ fn negated_weights(options: Options) -> Report {
   check_loss(options, (i, slope) => if i < 4 { -slope } else { slope })
 }
 
-test "the exact gradient agrees in each pair, in no more calls" {
+test "the exact gradient agrees in each pair, in no more calls than with no blocks or limit" {
   found = check_loss(limited(2), (_, slope) => slope)
   expect "{found}" == "point 0: agrees\nverdict: agrees, after 28 evaluations"
   expect found.points[0].pairs.map(pair => pair.verdict) == [:agrees, :agrees]
@@ -110,7 +110,7 @@ test "a slip throughout 19,000 coordinates doesn't hide one among the next 1,000
 test "the calls don't grow with the wrong entries, whichever forms have them" {
   forms: List<Form> = each([Form.forward][..], [Form.transposed][..], Form.all[..])
   factor = each(-1.0, 0.0, 1.001, F64.nan())
-  found = check_ring(1000, Options { entries_per_pair: 2 }, (form, _, _, slope) => {
+  found = check_sine_ring(1000, Options { entries_per_pair: 2 }, (form, _, _, slope) => {
     if forms.has(form) { factor * slope } else { slope }
   })
 
@@ -137,7 +137,7 @@ test "nor do they for a slight term that's omitted from a long gradient" {
 
 test "a slip that both forms share isn't passed where the forward search had stopped" {
   shared_slip = each(0..12)
-  found = check_ring(12, Options { entries_per_pair: 2 }, (form, output, input, slope) => {
+  found = check_sine_ring(12, Options { entries_per_pair: 2 }, (form, output, input, slope) => {
     if form == :forward or (output, input) == (shared_slip, shared_slip) { -slope } else { slope }
   })
 

@@ -77,7 +77,7 @@ pub fn weighted(weights: [F64], term: fn(Int) -> F64) -> F64 {
 
 // A model of `size` cells, whose output i is x[i]³ + sin(x[i + 1]), around a ring. `claimed` is
 // given each form, and the output, the input and the exact slope of each entry that isn't zero.
-pub fn check_ring(
+pub fn check_sine_ring(
   size: Size,
   options: Options,
   claimed: readonly fn(Form, Int, Int, F64) -> F64,

@@ -2,6 +2,7 @@
 import derivcheck { Bounds, Margin, Options, Report, check, check_forward, check_gradient }
 import random { Rng }
 import ./formulas { Formula, Operation, Step, random_bounds, random_formula, random_point, smooth }
+import ./shapes { extremes }
 
 port Spy {
   saw(is_function: Bool, position: List<F64>)
@@ -76,17 +77,6 @@ fn watched_sum(is_function: Bool, x: [F64]) -> F64 {
   Spy.saw(is_function, copy x)
   x.sum()
 }
-
-const extremes = [
-  0.0,
-  5e-324,
-  -1e-300,
-  1.0,
-  1.0.nextafter(2.0),
-  1e300,
-  F64.max_value(),
-  -F64.max_value(),
-]
 
 test "extreme points and bounds are kept to as well" {
   [low, x, high] = [each(extremes), each(extremes), each(extremes)].sorted_by(value => value)

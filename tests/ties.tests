@@ -2,6 +2,7 @@
 import derivcheck { Bounds, Options, Report, check, check_forward, check_gradient }
 import random
 import ./formulas { Operation, random_formula, random_point, smooth }
+import ./shapes { single }
 
 fn median(x: [F64]) -> F64 { x.sorted_by(value => value)[x.size / 2] }
 
@@ -66,7 +67,7 @@ fn tied_check(setting: Setting, seed: Int, one_by_one: Bool) -> Report {
         + List.filled_by(x.size, i => gains[i] * x[i].sin()).sum()
       match setting {
         :noise => [value * (1.0 + 1e-9 * rng.float())]
-        :single => [F64(F32(value))]
+        :single => [single(value)]
         else => [value]
       }
     },

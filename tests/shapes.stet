@@ -1,7 +1,20 @@
-// Functions and random numbers that the tests of kinks, stairs and narrow terms share.
+// Functions and numbers that many tests share. It isn't a .tests file, since the scripts in test/
+// use it too.
 import random { Rng }
 
 pub fn single(x: F64) -> F64 { F64(F32(x)) }
+
+pub const extremes = [
+  0.0,
+  5e-324,
+  -1e-300,
+  0.1,
+  1.0,
+  1.0.nextafter(2.0),
+  1e300,
+  F64.max_value(),
+  -F64.max_value(),
+]
 
 // A size between two powers of ten.
 pub fn size_between(low: F64, high: F64, edit rng: Rng) -> F64 {
