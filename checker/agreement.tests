@@ -1,8 +1,7 @@
 import random
+import ../tests/matrices { Matrix, columns_of, product }
 import ./direction { group_axes }
 import ./judge { Tolerance }
-
-type Matrix = List<List<F64>>
 
 // Compares the forms of two matrices, and returns what was found and the number of calls.
 fn compare(forward: Matrix, transposed: Matrix) -> (Mismatch, Int) {
@@ -19,9 +18,9 @@ fn compare(forward: Matrix, transposed: Matrix) -> (Mismatch, Int) {
     (call, _, vector) => {
       calls += 1
       if call == :forward {
-        forward.map(row => dot(vector, row).0)
+        product(forward, vector)
       } else {
-        List.filled_by(point.size, input => dot(vector, transposed.map(row => row[input])).0)
+        product(columns_of(transposed), vector)
       }
     },
   ) else panic("there's no limit")

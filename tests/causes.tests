@@ -1,9 +1,9 @@
 // Spoils whole pairs, and parts of them, and looks at the cause that's given.
 import derivcheck { Bounds, Form, Options, check, check_forward, check_gradient }
 import random
+import ./matrices { weighted }
 import ./models {
-  block, check_loss, check_sine_ring, check_uv, lines_of, loss_blocks, pair_lines, weighted,
-  weights_and_bias,
+  block, check_loss, check_sine_ring, check_uv, lines_of, loss_blocks, pair_lines, weights_and_bias,
 }
 import ./shapes { single }
 

@@ -2,10 +2,12 @@
 import derivcheck { Form, Options, Report, check, check_forward, check_gradient }
 import random
 import ./formulas { random_bounds, random_point }
+import ./matrices { weighted }
 import ./models {
   block, check_loss, check_sine_ring, check_uv, lines_of, loss, loss_blocks, loss_gradient,
-  pair_lines, weighted, weights_and_bias,
+  pair_lines, weights_and_bias,
 }
+import ./spy { are_calls_inside, are_calls_paid_for, watched }
 
 fn limited(limit: Size) -> Options { Options { ..loss_blocks(), entries_per_pair: limit } }
 
@@ -190,10 +192,6 @@ test "the example in README.md" {
   ]
 }
 
-port Spy {
-  saw(position: List<F64>)
-}
-
 test "the probes for a limit or a cause keep to the bounds and the budget" {
   var rng = random.new(each(0..60))
   point = random_point(5, edit rng)
@@ -206,20 +204,13 @@ test "the probes for a limit or a cause keep to the bounds and the budget" {
   }
 
   found = check(
-    x => watched(x, x.map(t => t.sin())),
-    (x, v) => watched(x, List.filled_by(5, i => signs[0] * x[i].cos() * v[i])),
-    (x, w) => watched(x, List.filled_by(5, i => signs[1] * x[i].cos() * w[i])),
+    x => watched(true, x, x.map(t => t.sin())),
+    (x, v) => watched(false, x, List.filled_by(5, i => signs[0] * x[i].cos() * v[i])),
+    (x, w) => watched(false, x, List.filled_by(5, i => signs[1] * x[i].cos() * w[i])),
     [point],
     options,
   )
 
-  expect Spy.saw.calls.size == found.evaluations and found.evaluations <= options.budget
-  expect Spy.saw.calls.all(call => every i, x in call.args.position {
-    options.bounds[i].low <= x <= options.bounds[i].high
-  })
-}
-
-fn watched(position: [F64], take answer: List<F64>) -> List<F64> {
-  Spy.saw(copy position)
-  answer
+  expect are_calls_paid_for(found, options.budget)
+  expect are_calls_inside(options.bounds)
 }

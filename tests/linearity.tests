@@ -1,30 +1,32 @@
 // Spoils one sum in a matrix product, in ways that leave it right for every unit vector.
 import derivcheck { Block, Bounds, Form, Options, Report, Verdict, check, check_forward }
 import random
+import ./matrices { columns_of, product }
 
 type Fault = overwrites | keeps_largest | squares_weight | drops_sign
 
-// The product of a row and a vector, with the fault if there is one.
-fn product(row: [F64], vector: [F64], fault: Fault?) -> F64 {
+// The product of a row and a vector, with the fault.
+fn faulty_sum(row: [F64], vector: [F64], fault: Fault) -> F64 {
   var sum = 0.0
   for i, weight in vector {
     term = row[i] * weight
     if term == 0.0 { continue }
     sum = match fault {
-      none => sum + term
-      some(:overwrites) => term
-      some(:keeps_largest) => if term.abs() > sum.abs() { term } else { sum }
-      some(:squares_weight) => sum + term * weight
-      some(:drops_sign) => sum + row[i] * weight.abs()
+      :overwrites => term
+      :keeps_largest => if term.abs() > sum.abs() { term } else { sum }
+      :squares_weight => sum + term * weight
+      :drops_sign => sum + row[i] * weight.abs()
     }
   }
 
   sum
 }
 
-// Only the first row has the fault.
-fn apply(matrix: [List<F64>], vector: [F64], fault: Fault?) -> List<F64> {
-  List.filled_by(matrix.size, i => product(matrix[i], vector, if i == 0 { fault } else { none }))
+// Only the first row has the fault, if there is one.
+fn faulty_product(matrix: [List<F64>], vector: [F64], planted: Fault?) -> List<F64> {
+  var sums = product(matrix, vector)
+  if planted is some(fault) { sums[0] = faulty_sum(matrix[0], vector, fault) }
+  sums
 }
 
 test "a form that's only right for unit vectors isn't passed, and a linear one is" {
@@ -37,7 +39,7 @@ test "a form that's only right for unit vectors isn't passed, and a linear one i
     List.filled_by(inputs, input => if output > 1 and input == 0 { 0.0 } else { 1.0 + rng.float() })
   })
 
-  columns = List.filled_by(inputs, input => matrix.map(row => row[input]))
+  columns = columns_of(matrix)
 
   // Tiny coordinates and those on a bound are in groups of their own.
   points = [List.filled_by(inputs, _ => [0.0, 1e-12, 0.7][rng.below(3)])]
@@ -45,15 +47,15 @@ test "a form that's only right for unit vectors isn't passed, and a linear one i
   options = Options { bounds, one_by_one, tolerance: [1e-5, 1e-2][rng.below(2)] }
   for planted in [none, some(fault)] {
     forward = check_forward(
-      x => apply(matrix, x, none),
-      (_, v) => apply(matrix, v, planted),
+      x => product(matrix, x),
+      (_, v) => faulty_product(matrix, v, planted),
       points,
       options,
     )
     transposed = check(
-      x => apply(matrix, x, none),
-      (_, v) => apply(matrix, v, none),
-      (_, w) => apply(columns, w, planted),
+      x => product(matrix, x),
+      (_, v) => product(matrix, v),
+      (_, w) => faulty_product(columns, w, planted),
       points,
       options,
     )
@@ -108,18 +110,18 @@ test "neither form is passed if any one entry is wrong for just one sign of its 
   var rng = random.new(each(0..40))
   (inputs, outputs) = (rng.between(1, 3), rng.between(1, 3))
   matrix = List.filled_by(outputs, _ => List.filled_by(inputs, _ => 0.5 + rng.float()))
-  columns = List.filled_by(inputs, input => matrix.map(row => row[input]))
+  columns = columns_of(matrix)
   (output, input) = (rng.below(outputs), rng.below(inputs))
   slip = (factor - 1.0) * matrix[output][input]
   found = check(
-    x => apply(matrix, x, none),
+    x => product(matrix, x),
     (_, v) => {
-      var slopes = apply(matrix, v, none)
+      var slopes = product(matrix, v)
       if form == :forward and sign * v[input] > 0.0 { slopes[output] += slip * v[input] }
       slopes
     },
     (_, w) => {
-      var slopes = apply(columns, w, none)
+      var slopes = product(columns, w)
       if form == :transposed and sign * w[output] > 0.0 { slopes[input] += slip * w[output] }
       slopes
     },

@@ -1,5 +1,6 @@
 // Small models with named blocks, whose derivatives the tests spoil in different ways.
 import derivcheck { Block, Form, Options, Report, check, check_gradient }
+import ./matrices { weighted }
 
 pub fn block(name: Str, size: Size) -> Block { Block { name, size } }
 
@@ -63,16 +64,6 @@ fn uv_slope(x: [F64], output: Int, input: Int) -> F64 {
     [x[0].cos(), 0.0, 0.0, 1.0],
     [0.0, x[1].cos(), 1.0, 0.0],
   ][output][input]
-}
-
-// As in sparse code, a weight of zero leaves its term out, even a NaN.
-pub fn weighted(weights: [F64], term: fn(Int) -> F64) -> F64 {
-  var sum = 0.0
-  for i, weight in weights {
-    if weight != 0.0 { sum += weight * term(i) }
-  }
-
-  sum
 }
 
 // A model of `size` cells, whose output i is x[i]³ + sin(x[i + 1]), around a ring. `claimed` is

@@ -1,6 +1,7 @@
 // Checks derivatives whose entries are finite, but overflow once they're multiplied and added up.
 import derivcheck { Options, Report, Slip, check, check_forward, check_gradient }
 import random
+import ./matrices { product }
 
 fn both_forms(at: F64, sign: F64, options: Options) -> Report {
   check(
@@ -32,10 +33,6 @@ fn is_excused(found: Report) -> Bool {
     or (found.verdict() == :inconclusive
       and text.contains("overflow")
       and not text.contains("isn't linear"))
-}
-
-fn product(matrix: [List<F64>], vector: [F64]) -> List<F64> {
-  matrix.map(row => List.filled_by(row.size, i => row[i] * vector[i]).sum())
 }
 
 test "no size of a matrix's entries, or of the point, makes its products look nonlinear" {

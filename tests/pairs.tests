@@ -1,7 +1,8 @@
 // Looks at the verdict that each pair of blocks gets.
 import derivcheck { Bounds, Options, Report, Verdict, check, check_forward, check_gradient }
+import ./matrices { weighted }
 import ./models {
-  block, check_loss, check_uv, lines_of, loss, loss_blocks, loss_gradient, pair_lines, weighted,
+  block, check_loss, check_uv, lines_of, loss, loss_blocks, loss_gradient, pair_lines,
   weights_and_bias,
 }
 

@@ -3,36 +3,7 @@ import derivcheck { Bounds, Margin, Options, Report, check, check_forward, check
 import random { Rng }
 import ./formulas { Formula, Operation, Step, random_bounds, random_formula, random_point, smooth }
 import ./shapes { extremes }
-
-port Spy {
-  saw(is_function: Bool, position: List<F64>)
-}
-
-// Checks a formula whose derivatives both have the wrong sign for x[0], so that there's a search.
-fn watched_check(formula: Formula, points: [List<F64>], options: Options) -> Report {
-  check(
-    x => {
-      Spy.saw(true, copy x)
-      formula.values(x)
-    },
-    (x, v) => {
-      Spy.saw(false, copy x)
-      formula.forward(x, [-v[0]][..] + v[1..])
-    },
-    (x, w) => {
-      Spy.saw(false, copy x)
-      var slopes = formula.transposed(x, w)
-      slopes[0] = -slopes[0]
-      slopes
-    },
-    points,
-    options,
-  )
-}
-
-fn is_inside(position: [F64], bounds: [Bounds]) -> Bool {
-  every i, x in position { x.is_finite() and bounds[i].low <= x <= bounds[i].high }
-}
+import ./spy { Spy, are_calls_inside, are_calls_paid_for, watched, watched_check }
 
 test "no call leaves the bounds or exceeds the budget" (seed: Int, budget: u8, one_by_one: Bool) {
   var rng = random.new(seed)
@@ -40,8 +11,8 @@ test "no call leaves the bounds or exceeds the budget" (seed: Int, budget: u8, o
   point = random_point(formula.inputs, edit rng)
   options = Options { bounds: random_bounds(point, edit rng), budget: 2 * Int(budget), one_by_one }
   found = watched_check(formula, [point, point], options)
-  expect Spy.saw.calls.all(call => is_inside(call.args.position, options.bounds))
-  expect Spy.saw.calls.size == found.evaluations and found.evaluations <= options.budget
+  expect are_calls_inside(options.bounds)
+  expect are_calls_paid_for(found, options.budget)
 }
 
 test "nor does one that's made for a forward form alone, or for a gradient" (
@@ -54,28 +25,23 @@ test "nor does one that's made for a forward form alone, or for a gradient" (
   options = Options { bounds: random_bounds(point, edit rng), budget: Int(budget) }
   found = if is_gradient {
     check_gradient(
-      x => watched_sum(true, x),
-      x => List.filled(x.size, watched_sum(false, x)),
+      x => watched(true, x, x.sum()),
+      x => List.filled(x.size, watched(false, x, x.sum())),
       [point],
       options,
     )
   } else {
     check_forward(
-      x => [watched_sum(true, x)],
-      (x, v) => [watched_sum(false, x) * v.sum()],
+      x => [watched(true, x, x.sum())],
+      (x, v) => [watched(false, x, x.sum()) * v.sum()],
       [point],
       options,
     )
   }
 
-  expect Spy.saw.calls.all(call => is_inside(call.args.position, options.bounds))
+  expect are_calls_inside(options.bounds)
   expect Spy.saw.calls.all(call => call.args.is_function or call.args.position == point)
-  expect Spy.saw.calls.size == found.evaluations and found.evaluations <= options.budget
-}
-
-fn watched_sum(is_function: Bool, x: [F64]) -> F64 {
-  Spy.saw(is_function, copy x)
-  x.sum()
+  expect are_calls_paid_for(found, options.budget)
 }
 
 test "extreme points and bounds are kept to as well" {
@@ -83,7 +49,7 @@ test "extreme points and bounds are kept to as well" {
     else panic("there are three")
   options = Options { bounds: [Bounds { low, high }] }
   found = watched_check(Formula { inputs: 1, steps: [], outputs: [0] }, [[x]], options)
-  expect Spy.saw.calls.all(call => is_inside(call.args.position, options.bounds))
+  expect are_calls_inside(options.bounds)
   expect found.verdict() is :wrong | :inconclusive
 }
 
@@ -262,8 +228,8 @@ test "no nudge takes a call out of the bounds or over the budget" {
   }
 
   found = watched_check(formula, [points[1], points[1]], options)
-  expect Spy.saw.calls.all(call => is_inside(call.args.position, options.bounds))
-  expect Spy.saw.calls.size == found.evaluations and found.evaluations <= options.budget
+  expect are_calls_inside(options.bounds)
+  expect are_calls_paid_for(found, options.budget)
 }
 
 test "nearby points get the same calls and findings as if I had added them myself" {

@@ -2,7 +2,8 @@
 import derivcheck { Block, Form, Options, Report, check }
 import random { Rng }
 import ./formulas { Formula, Operation, random_bounds, random_formula, random_point, smooth }
-import ./models { block, weighted }
+import ./matrices { weighted }
+import ./models { block }
 
 // `slips` has what's added to the exact entry for a form, an output and an input.
 data Case {

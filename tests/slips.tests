@@ -2,6 +2,7 @@
 import derivcheck { Options, Report, Slip, check, check_forward, check_gradient }
 import math { pi }
 import random
+import ./matrices { Matrix, product }
 import ./models { lines_of }
 
 fn slips_in(found: Report) -> List<Slip> {
@@ -13,12 +14,8 @@ fn slip_for(points: [F64], f: fn(F64) -> F64, derivative: fn(F64) -> F64) -> Sli
   slips_in(check_gradient(x => f(x[0]), x => [derivative(x[0])], points.map(x => [x])))[0]
 }
 
-fn apply(matrix: [[F64; 2]; 2], v: [F64]) -> List<F64> {
-  matrix.map(row => row[0] * v[0] + row[1] * v[1])
-}
-
-fn slips_between(truth: [[F64; 2]; 2], claimed: [[F64; 2]; 2]) -> List<Slip> {
-  slips_in(check_forward(x => apply(truth, x), (_, v) => apply(claimed, v), [[0.3, 0.7]]))
+fn slips_between(truth: Matrix, claimed: Matrix) -> List<Slip> {
+  slips_in(check_forward(x => product(truth, x), (_, v) => product(claimed, v), [[0.3, 0.7]]))
 }
 
 test "a wrong sign" {
@@ -56,7 +53,7 @@ test "a factor that's one of the coordinates" {
 }
 
 test "swapped indices" {
-  truth = [[1.0, 2.0], [3.0, 4.0]]
+  truth: Matrix = [[1.0, 2.0], [3.0, 4.0]]
   expect slips_between(truth, [[1.0, 3.0], [2.0, 4.0]])
     == [:swapped_with(1, 0), :swapped_with(0, 1)]
   expect slips_between(truth, [[2.0, 1.0], [3.0, 4.0]])
