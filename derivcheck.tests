@@ -1,28 +1,8 @@
+// Makes each of the three calls in the plainest ways. Each topic has its own file in tests/.
 import random
-
-fn curve(x: [F64]) -> List<F64> { [x[0] * x[1], x[0].sin() + x[2] * x[2]] }
-
-fn curve_forward(x: [F64], v: [F64]) -> List<F64> {
-  [x[1] * v[0] + x[0] * v[1], x[0].cos() * v[0] + 2.0 * x[2] * v[2]]
+import ./tests/models {
+  blamed, curve, curve_forward, curve_transposed, quadrant, ramp, squares, squares_forward,
 }
-
-fn places(point: PointReport) -> List<(Int, Int)> {
-  point.entries.map(entry => (Int(entry.output), Int(entry.input))).sorted()
-}
-
-fn squares(x: [F64]) -> List<F64> { [x.sum(t => t * t)] }
-
-// The derivative of `squares`, with the wrong sign for the given coordinates.
-fn squares_forward(x: [F64], v: [F64], flipped: [Int]) -> List<F64> {
-  var total = 0.0
-  for i, t in x {
-    total += 2.0 * t * v[i] * if flipped.has(i) { -1.0 } else { 1.0 }
-  }
-
-  [total]
-}
-
-fn ramp(size: Size) -> List<F64> { List.filled_by(size, i => 1.0 + F64(i) / F64(size)) }
 
 test "a correct derivative agrees" {
   found = check_forward(curve, curve_forward, [[0.3, -2.0, 5.0], [0.0, 0.0, 0.0], [1e-9, 1e6, 1.0]])
@@ -35,28 +15,6 @@ test "a wrong entry is reported with what was claimed and what was measured" {
   expect found.verdict() == :wrong
   expect (entry.form, entry.output, entry.input, entry.claimed) == (:forward, 0, 1, -6.0)
   expect entry.measured.value.is_near(6.0, entry.measured.error) and entry.measured.error < 1e-9
-}
-
-test "two slips among a thousand coordinates take fewer calls than one for each coordinate" {
-  found = check_forward(squares, (x, v) => squares_forward(x, v, [613, 620]), [ramp(1000)])
-  expect places(found.points[0]) == [(0, 613), (0, 620)]
-  expect found.evaluations < 1000
-}
-
-test "a small entry doesn't hide behind a large one" {
-  found = check_forward(x => [1e7 * x[0] + x[1]], (_, v) => [1e7 * v[0] - v[1]], [[1.0, 1.0]])
-  expect places(found.points[0]) == [(0, 1)]
-}
-
-test "a nonsmooth point isn't blamed, even for a real slip, and the other points still are" {
-  found = check_forward(
-    x => [x[0].abs(), x[1] * x[1]],
-    (x, v) => [x[0].sign() * v[0], x[1] * v[1]],
-    [[0.0, 1.0], [-1.0, 1.0]],
-  )
-
-  expect found.points.map(point => point.verdict()) == [:nonsmooth, :wrong]
-  expect found.points.map(places) == [[], [(1, 1)]]
 }
 
 test "a budget that runs out leaves what was confirmed as suspects, and is never taken for a pass" {
@@ -113,121 +71,10 @@ test "a failure of the user's code is passed on" {
   ]) fails Diverged {}
 }
 
-test "a kink is narrowed to its coordinate" {
-  var point = ramp(50)
-  point[37] = 0.0
-  found = check_forward(x => [x.sum(t => t.abs())], (_, v) => [v.sum()], [point])
-  kink = found.points[0].kink else panic("there should be a kink")
-  :corner(left, right) = kink.shape else panic("it should be a corner")
-  expect kink.inputs == [37] and left.is_near(-1.0, 1e-6) and right.is_near(1.0, 1e-6)
-}
-
-test "a kink that only shows when two coordinates move together names both" {
-  found = check_forward(
-    x => [max(min(x[0], x[1]), 0.0), max(min(x[0], -x[1]), 0.0)],
-    (_, _) => [0.0, 0.0],
-    [[0.0, 0.0]],
-    Options { one_by_one: each(false, true) },
-  )
-  expect found.points[0].kink?.inputs == [0, 1]
-}
-
-test "a slight kink beside a steep slope still marks the point" {
-  found = check_forward(x => [1e7 * x[0] + x[1].abs()], (_, v) => [-1e7 * v[0]], [[1.0, 0.0]])
-  expect found.verdict() == :nonsmooth
-}
-
-test "a norm is nonsmooth at the corner of its bounds, though no coordinate has two sides" {
-  options = Options {
-    bounds: [Bounds { low: 0.0 }, Bounds { low: 0.0 }],
-    one_by_one: each(false, true),
-  }
-
-  claimed = each(0.0, 1.0)
-  found = check_forward(
-    x => [x[0].hypot(x[1])],
-    (_, v) => [claimed * (v[0] + v[1])],
-    [[0.0, 0.0]],
-    options,
-  )
-  expect found.points[0].kink?.shape is some(:ridge(_, _))
-}
-
-test "a mismatch that no coordinate shows alone is neither blamed nor passed" {
-  found = check_forward(x => [x[0] + x[1]], (_, v) => [v[0] + v[1] + v[0] * v[1]], [[1.0, 1.0]])
-  expect found.points[0].doubts.has(:unexplained(0, [0, 1])) and found.verdict() == :inconclusive
-}
-
-// It has a slope in every direction at the origin, but they aren't those of any one gradient.
-fn twisted(x: [F64]) -> F64 {
-  x[0] + x[1] + if x[0] == 0.0 { 0.0 } else { x[0] * x[1] * x[1] / (x[0] * x[0] + x[1] * x[1]) }
-}
-
-test "an entry that's off within the tolerance doesn't explain a group that's far off" {
-  slope = each(1.0, 1.000001)
-  found = check_gradient(twisted, _ => [slope, 1.0], [[0.0, 0.0]], Options {
-    one_by_one: each(false, true),
-  })
-
-  expect found.points[0].doubts == [:unexplained(0, [0, 1])]
-}
-
-test "entries that are within the tolerance agree, even where their slopes cancel in a group" {
-  options = Options { seed: each(0..20), one_by_one: each(false, true) }
-  found = check_gradient(x => x[0] + x[1], _ => [1.000009, 0.999991], [[0.0, 0.0]], options)
-  expect found.verdict() == :agrees
-}
-
-fn curve_transposed(x: [F64], w: [F64]) -> List<F64> {
-  [x[1] * w[0] + x[0].cos() * w[1], x[0] * w[0], 2.0 * x[2] * w[1]]
-}
-
-fn blamed(found: Report) -> List<(Form, Int, Int)> {
-  found.points[0].entries.map(entry => (entry.form, Int(entry.output), Int(entry.input)))
-}
-
 test "both forms of a correct derivative agree" {
   expect check(curve, curve_forward, curve_transposed, [[0.3, -2.0, 5.0], [0.0, 0.0, 0.0]])
       .verdict()
     == :agrees
-}
-
-test "the blame goes to whichever form is wrong" {
-  (forward_offset, transposed_offset) = each((1.0, 0.0), (0.0, 1.0), (1.0, 1.0), (1.0, 2.0))
-  found = check(
-    curve,
-    (x, v) => {
-      var slopes = curve_forward(x, v)
-      slopes[1] += forward_offset * v[2]
-      slopes
-    },
-    (x, w) => {
-      var slopes = curve_transposed(x, w)
-      slopes[2] += transposed_offset * w[1]
-      slopes
-    },
-    [[0.3, -2.0, 5.0]],
-  )
-
-  var expected = List<(Form, Int, Int)>()
-  if forward_offset != 0.0 { expected.push((:forward, 1, 2)) }
-  if transposed_offset != 0.0 { expected.push((:transposed, 1, 2)) }
-  expect blamed(found) == expected and found.points[0].doubts.is_empty()
-}
-
-test "the transposed form gives away a forward slip that a steep slope had hidden" {
-  found = check(
-    x => [1e10 * x[0] + x[1]],
-    (_, v) => [1e10 * v[0] + 1.1 * v[1]],
-    (_, w) => [1e10 * w[0], w[0]],
-    [[0.0, 0.0]],
-  )
-  expect blamed(found) == [(:forward, 0, 1)]
-}
-
-test "forms that differ at a kink aren't blamed" {
-  found = check(x => [x[0].abs()], (_, v) => [v[0].abs()], (_, _) => [0.0], [[0.0]])
-  expect found.verdict() == :nonsmooth and found.points[0].doubts.is_empty()
 }
 
 test "a transposed form that ignores its vector isn't passed" {
@@ -248,23 +95,6 @@ test "nor is it passed beside an entry that the forms round differently, or wher
   expect tiny.points[0].doubts == [:forms_disagree]
 }
 
-test "forms that differ within the tolerance agree" {
-  found = check(x => [x[0]], (_, v) => [1.000009 * v[0]], (_, w) => [0.999991 * w[0]], [[1.0]])
-  expect found.verdict() == :agrees
-}
-
-test "a pinned coordinate is left out of both forms" {
-  options = Options { bounds: [Bounds {}, Bounds { low: 2.0, high: 2.0 }] }
-  found = check(
-    x => [x[0] * x[1]],
-    (x, v) => [x[1] * v[0]],
-    (x, w) => [x[1] * w[0], F64.nan()],
-    [[1.0, 2.0]],
-    options,
-  )
-  expect found.verdict() == :agrees
-}
-
 test "a forward form that ignores its direction isn't passed" {
   found = check_forward(x => [x[0].sin()], (x, _) => [x[0].cos()], [[1.0]])
   expect found.points[0].doubts == [:not_linear(0)]
@@ -283,24 +113,6 @@ test "neither a NaN entry nor an overflow is taken for a form that isn't linear"
   found = check_forward(x => [x[0]], (_, v) => [F64.nan() * v[0]], [[1.0]])
   expect blamed(found) == [(:forward, 0, 0)] and found.points[0].doubts.is_empty()
   expect check_gradient(x => x[0].exp(), x => [x[0].exp()], [[707.0]]).verdict() == :agrees
-}
-
-test "probing one by one finds a slip that a steep slope hides from a group" {
-  options = Options { one_by_one: true }
-  found =
-    check_forward(x => [1e14 * x[0] + x[1]], (_, v) => [1e14 * v[0] - v[1]], [[0.0, 0.0]], options)
-  expect blamed(found) == [(:forward, 0, 1)]
-}
-
-test "probing one by one finds such a slip in the transposed form too" {
-  found = check(
-    x => [1e14 * x[0] + x[1]],
-    (_, v) => [1e14 * v[0] + v[1]],
-    (_, w) => [1e14 * w[0], -w[0]],
-    [[0.0, 0.0]],
-    Options { one_by_one: true },
-  )
-  expect blamed(found) == [(:transposed, 0, 1)]
 }
 
 test "a gradient is checked entry by entry" {
@@ -357,13 +169,6 @@ test "a wave that's too fast for the shortest step isn't blamed on its derivativ
     check_gradient(x => (3000.0 * (x[0] - now) + 1.0).sin(), _ => [3000.0 * 1.0.cos()], [[now]])
   expect found.verdict() == :inconclusive
 }
-
-test "a kink is seen when a bound was relaxed to just beyond it" {
-  options = Options { bounds: [Bounds { low: -1e-12 }] }
-  expect check_gradient(x => x[0].abs(), _ => [0.0], [[0.0]], options).verdict() == :nonsmooth
-}
-
-const quadrant = [Bounds { low: 0.0 }, Bounds { low: 0.0 }]
 
 test "a tie at the corner of the bounds isn't blamed when probing one by one" {
   options = Options { bounds: quadrant, one_by_one: true, seed: each(0..10) }
@@ -424,12 +229,6 @@ test "nor beside an entry that the forms round differently" {
   )
 
   expect found.points[0].doubts == [:forms_disagree]
-}
-
-test "a transposed entry is held to the slope, and not to a forward entry that's nearly off" {
-  options = Options { tolerance: 1e-2 }
-  found = check(x => [x[0]], (_, v) => [1.009 * v[0]], (_, w) => [1.018 * w[0]], [[1.0]], options)
-  expect blamed(found) == [(:transposed, 0, 0)]
 }
 
 test "points may differ in size" {

@@ -1,5 +1,5 @@
-// Small models with named blocks, whose derivatives the tests spoil in different ways.
-import derivcheck { Block, Form, Options, Report, check, check_gradient }
+// Small models whose derivatives the tests spoil in different ways, and ways to read a report.
+import derivcheck { Block, Bounds, Form, Options, PointReport, Report, check, check_gradient }
 import ./matrices { weighted }
 
 pub fn block(name: Str, size: Size) -> Block { Block { name, size } }
@@ -10,6 +10,40 @@ pub fn lines_of(found: Report) -> List<Text> {
     .filter(line => line.starts_with("  "))
     .map(line => "{line.trim()}")
 }
+
+pub fn places(point: PointReport) -> List<(Int, Int)> {
+  point.entries.map(entry => (Int(entry.output), Int(entry.input))).sorted()
+}
+
+pub fn blamed(found: Report) -> List<(Form, Int, Int)> {
+  found.points[0].entries.map(entry => (entry.form, Int(entry.output), Int(entry.input)))
+}
+
+pub fn curve(x: [F64]) -> List<F64> { [x[0] * x[1], x[0].sin() + x[2] * x[2]] }
+
+pub fn curve_forward(x: [F64], v: [F64]) -> List<F64> {
+  [x[1] * v[0] + x[0] * v[1], x[0].cos() * v[0] + 2.0 * x[2] * v[2]]
+}
+
+pub fn curve_transposed(x: [F64], w: [F64]) -> List<F64> {
+  [x[1] * w[0] + x[0].cos() * w[1], x[0] * w[0], 2.0 * x[2] * w[1]]
+}
+
+pub fn squares(x: [F64]) -> List<F64> { [x.sum(t => t * t)] }
+
+// The derivative of `squares`, with the wrong sign for the given coordinates.
+pub fn squares_forward(x: [F64], v: [F64], flipped: [Int]) -> List<F64> {
+  var total = 0.0
+  for i, t in x {
+    total += 2.0 * t * v[i] * if flipped.has(i) { -1.0 } else { 1.0 }
+  }
+
+  [total]
+}
+
+pub fn ramp(size: Size) -> List<F64> { List.filled_by(size, i => 1.0 + F64(i) / F64(size)) }
+
+pub const quadrant = [Bounds { low: 0.0 }, Bounds { low: 0.0 }]
 
 // Four weights, and then a bias.
 pub const weights_and_bias: List<F64> = [0.3, 0.7, 1.1, 1.9, 0.4]

@@ -111,31 +111,6 @@ fn exact_check(formula: Formula, points: [List<F64>], options: Options) -> Repor
   )
 }
 
-// Functions that have no derivative at the origin.
-fn kinked(shape: Int, x: F64, y: F64) -> F64 {
-  [x.abs(), max(x, y), x.hypot(y), max(x, 0.0) * y.exp(), x.abs().sqrt(), x.floor()][shape]
-}
-
-test "a kink marks the point in any coordinate, beside any others, whatever is claimed" {
-  (shape, one_by_one) = (each(0..6), each(false, true))
-  var rng = random.new(each(0..20))
-  size = rng.between(2, 9)
-  var point = List.filled_by(size, _ => [0.0, 1e-12, 0.7, -3.0, 1e3][rng.below(5)])
-  first = rng.below(size)
-  second = (first + 1 + rng.below(size - 1)) % size
-  claimed = [0.0, 1.0, -7.0, F64.nan()][rng.below(4)]
-  (point[first], point[second]) = (0.0, 0.0)
-  found = check(
-    x => [x.sum(t => t.sin()), x.sum(t => t.cos()) + kinked(shape, x[first], x[second])],
-    (_, v) => [claimed * v.sum(), claimed * v.sum()],
-    (x, w) => x.map(_ => claimed * w.sum()),
-    [point],
-    Options { one_by_one },
-  )
-
-  expect found.verdict() == :nonsmooth and found.points[0].kink?.output == 1
-}
-
 // Picks one of the numbers by the bits of its arguments, so the same call gives the same answer.
 fn scrambled(numbers: [F64], x: [F64], salt: u64) -> F64 {
   var bits = salt
@@ -169,15 +144,6 @@ test "whatever numbers come back, there's a report, and no entry in it is within
     entry.measured.value.is_finite()
       and not entry.claimed.is_near(entry.measured.value, entry.measured.error)
   })
-}
-
-test "a kink at zero marks the point, however little room there is on one side" {
-  (shape, room) = (each(0..6), 10.0.powi(-each(1, 5, 10, 11, 12, 13, 14, 15, 16, 30, 200)))
-  bounds = each(Bounds { low: -room }, Bounds { high: room })
-  found =
-    check_gradient(x => kinked(shape, x[0], 0.0), _ => [7.0], [[0.0]], Options { bounds: [bounds] })
-
-  expect found.verdict() == :nonsmooth
 }
 
 test "no way of breaking a tie on the bounds is blamed, in either form" {
