@@ -5,7 +5,7 @@ import ./direction { Direction, covers }
 import ./estimate { Estimate }
 import ./fit { Expected, transposed_misfits }
 import ./judge { Tolerance }
-import ./pairs { PairId, pair_of }
+import ./pairs { pair_of }
 import ./probe { Form, Probe, Trial, is_kink_seen }
 import ./report { Entry, PointReport, adds_only_confirmed }
 import ./search { try_all }
