@@ -1,4 +1,4 @@
-// Compares the checker's verdicts with the exact Jacobians of random formulas.
+// Compares the checker's verdicts with exact Jacobians, mostly those of random formulas.
 import derivcheck { Bounds, Form, Options, Report, Slip, check, check_forward, check_gradient }
 import random
 import ./formulas { Formula, Operation, Step, random_bounds, random_formula, random_point, smooth }
@@ -169,6 +169,19 @@ test "an omitted term isn't passed, however short the distance that it acts over
   expect planted >= 50
 }
 
+test "a bound that's close by doesn't let a wrong sign pass in a noisy function" {
+  var rng = random.new(each(0..20))
+  options = Options { bounds: [Bounds { low: 0.0 }] }
+  found =
+    check_gradient(x => 1.0 + 1e-3 * x[0] + 1e-6 * rng.float(), _ => [-1e-3], [[1e-12]], options)
+  expect found.verdict() != :agrees
+}
+
+test "nor does a stiff term that only matters far from the point" {
+  found = check_gradient(x => x[0] + 1e20 * x[0] * x[0], _ => [-1.48], [[2.4e-21]])
+  expect found.verdict() != :agrees
+}
+
 test "noise doesn't get a wrong sign passed, however near a bound the point is" {
   (noise, tolerance) = (each(1e-8, 1e-6, 1e-4), each(1e-5, 1e-2))
   for seed in 0..200 {
@@ -207,6 +220,14 @@ test "an omitted bump isn't passed anywhere on its flank" {
   for place in 20..400 {
     expect not is_omission_passed(bump, [F64(place) / 200.0], 0.0, width)
   }
+}
+
+test "a wave that's too fast for the shortest step isn't blamed on its derivative" {
+  // The coordinate is a time in seconds since 1970, and the wave is at about 500 Hz.
+  now = 1.7e9
+  found =
+    check_gradient(x => (3000.0 * (x[0] - now) + 1.0).sin(), _ => [3000.0 * 1.0.cos()], [[now]])
+  expect found.verdict() == :inconclusive
 }
 
 test "the exact derivative of a wave isn't blamed, whatever its frequency" {

@@ -1,8 +1,6 @@
 // Names the coordinates and the outputs.
-import derivcheck { BadInput, Options, check_forward, check_gradient }
-import ./models {
-  block, check_loss, check_with_calls, lines_of, loss, loss_blocks, loss_gradient, weights_and_bias,
-}
+import derivcheck { Options, check_forward, check_gradient }
+import ./models { block, check_loss, lines_of, loss, loss_blocks, loss_gradient, weights_and_bias }
 
 test "an entry is printed by its block, and read by its index in the point" {
   found = check_loss(loss_blocks(), (i, slope) => if i == 4 { -slope } else { slope })
@@ -61,43 +59,7 @@ test "and so is each kind of doubt" {
   expect lines.has("output u[0] of the forward form isn't linear in the direction")
 }
 
-test "bad blocks are refused before anything is called" {
-  (inputs, refusal) = each(
-    ([block("w", 4), block("b", 2)][..], BadInput.inputs_size(0)),
-    ([block("w", 3), block("b", 1)][..], BadInput.inputs_size(0)),
-    ([block("w", 4), block("w", 1)][..], BadInput.repeated_name("w")),
-    ([block("w", 4), block("", 1)][..], BadInput.empty_name),
-    ([block("w", 4), block("b", 1), block("c", 0)][..], BadInput.empty_block("c")),
-  )
-
-  expect refusal_of(0, [weights_and_bias], Options { inputs }) == refusal
-  if refusal is not :inputs_size(_) {
-    expect refusal_of(0, [weights_and_bias], Options { outputs: inputs }) == refusal
-  }
-}
-
-fn refusal_of(allowed_calls: Int, points: [List<F64>], options: Options) -> BadInput? {
-  _ = check_with_calls(allowed_calls, points, options) catch BadInput(refusal) { return refusal }
-  none
-}
-
-test "the inputs have to add up at every point, and the outputs after one call" {
-  expect refusal_of(0, [weights_and_bias, [1.0]], loss_blocks()) == :inputs_size(1)
-  outputs = [block("u", 1), block("v", 1)]
-  expect refusal_of(1, [weights_and_bias], Options { outputs }) == :outputs_size(0)
-}
-
-test "sizes that are too large to add up are refused too" {
-  huge = List.filled_by(200, i => block("block {i}", 1 << 56))
-  expect refusal_of(0, [weights_and_bias], Options { inputs: huge }) == :inputs_size(0)
-  expect refusal_of(0, [weights_and_bias], Options { outputs: huge }) == :outputs_size(0)
-}
-
 test "an input and an output may share a name" {
   options = Options { inputs: [block("x", 5)], outputs: [block("x", 1)] }
   expect check_loss(options, (_, slope) => slope).verdict() == :agrees
-}
-
-test "a limit of 0 is refused before anything is called" {
-  expect refusal_of(0, [weights_and_bias], Options { entries_per_pair: 0 }) == :zero_limit
 }

@@ -1,7 +1,24 @@
 // Cuts checks short, and looks at what's reported for the point that wasn't finished.
-import derivcheck { Options, Report, check, check_gradient }
+import derivcheck { Options, Report, check, check_forward, check_gradient }
 import random
 import ./formulas { Formula, Operation, random_bounds, random_formula, random_point }
+import ./models { curve, curve_forward, ramp, squares, squares_forward }
+import ./spy { watched_check }
+
+test "a budget that runs out leaves what was confirmed as suspects, and is never taken for a pass" {
+  points = [ramp(8), ramp(8)]
+  flipped = [0, 1, 2, 3, 4, 5, 6, 7]
+  short = check_forward(squares, (x, v) => squares_forward(x, v, flipped), points, Options {
+    budget: 400,
+  })
+
+  expect short.points.map(point => point.verdict()) == [:inconclusive, :inconclusive]
+  expect short.points[0].doubts is [:suspect(_), :suspect(_), :out_of_budget]
+  expect short.points[1].doubts == [:out_of_budget] and short.evaluations == 400
+
+  spent = check_forward(curve, curve_forward, [[1.0, 2.0, 3.0]], Options { budget: each(0, 1, 9) })
+  expect spent.verdict() == :inconclusive
+}
 
 // The kink in x[0] is so slight that it's only seen after the wrong sign for x[3].
 fn slight_kink(options: Options) -> Report {
@@ -20,6 +37,52 @@ test "no budget turns a slight kink into blame" {
     expect found.verdict() != :wrong and found.points[0].entries.is_empty()
     if found.verdict() == :nonsmooth { expect found.points[0].suspects().is_empty() }
   }
+}
+
+fn bent(x: [F64]) -> List<F64> { [x[0] * x[1] + x[2], (x[3] - 1e-9).abs()] }
+
+test "wherever the budget runs out, a point with a kink isn't blamed or passed" {
+  // The kink is in a tiny coordinate, which is probed after the others.
+  found = check(
+    bent,
+    (_, _) => [7.0, 7.0],
+    (_, _) => [7.0, 7.0, 7.0, 7.0],
+    [[1.0, 2.0, 3.0, 1e-9]],
+    Options { budget: each(0..200), one_by_one: each(false, true) },
+  )
+  expect found.verdict() is :nonsmooth | :inconclusive
+}
+
+test "wherever the budget runs out, a slip isn't passed" {
+  formula = Formula { inputs: 3, steps: [], outputs: [0, 2] }
+  found = watched_check(formula, [[1.0, 2.0, 3.0]], Options { budget: each(0..200) })
+  expect found.verdict() is :wrong | :inconclusive
+  expect (found.points[0].entries + found.points[0].suspects()).all(
+    entry => (entry.output, entry.input) == (0, 0)
+  )
+}
+
+fn exact_check(formula: Formula, points: [List<F64>], options: Options) -> Report {
+  check(
+    x => formula.values(x),
+    (x, v) => formula.forward(x, v),
+    (x, w) => formula.transposed(x, w),
+    points,
+    options,
+  )
+}
+
+test "a budget that's one call short is never taken for a pass, and one that's enough changes nothing" {
+  var rng = random.new(each(0..40))
+  formula = random_formula(Operation.all, edit rng)
+  points = [random_point(formula.inputs, edit rng), random_point(formula.inputs, edit rng)]
+  one_by_one = each(false, true)
+  full = exact_check(formula, points, Options { one_by_one })
+  enough = exact_check(formula, points, Options { one_by_one, budget: full.evaluations })
+  expect "{enough}" == "{full}"
+
+  short = exact_check(formula, points, Options { one_by_one, budget: full.evaluations - 1 })
+  expect short.points[1].doubts.has(:out_of_budget) and short.points[1].verdict() != :agrees
 }
 
 // Both forms have the wrong sign for x[0], and the transposed one also ignores the last input.

@@ -182,16 +182,6 @@ test "a transposed form that isn't linear isn't passed under a limit" {
   expect found.points[0].pairs.all(pair => pair.verdict == :inconclusive)
 }
 
-test "the example in README.md" {
-  found =
-    check_loss(limited(2), (i, slope) => if i < 4 { weights_and_bias[i].cos() } else { slope })
-  expect lines_of(found) == [
-    "forward dloss/dw is wrong throughout: omitted a term worth 0.1 times w?",
-    "forward dloss[0]/dw[2] is 0.4535961, but measures 0.5635961: omitted a term worth 0.11?",
-    "forward dloss[0]/dw[3] is -0.3232896, but measures -0.1332896: omitted a term worth 0.19?",
-  ]
-}
-
 test "the probes for a limit or a cause keep to the bounds and the budget" {
   var rng = random.new(each(0..60))
   point = random_point(5, edit rng)

@@ -1,7 +1,96 @@
-// Spoils one sum in a matrix product, in ways that leave it right for every unit vector.
-import derivcheck { Block, Bounds, Form, Options, Report, Verdict, check, check_forward }
+// Checks forms that are right for every unit vector, but aren't linear.
+import derivcheck {
+  Block, Bounds, Form, Options, Report, Verdict, check, check_forward, check_gradient,
+}
 import random
 import ./matrices { columns_of, product }
+import ./models { blamed, quadrant, ramp, squares }
+
+test "a forward form that ignores its direction isn't passed" {
+  found = check_forward(x => [x[0].sin()], (x, _) => [x[0].cos()], [[1.0]])
+  expect found.points[0].doubts == [:not_linear(0)]
+}
+
+test "a forward form that's NaN for all but a unit vector isn't passed" {
+  root = check_forward(x => [x[0].sin()], (x, v) => [x[0].cos() * v[0].sqrt()], [[1.0]])
+  expect root.points[0].doubts == [:not_linear(0)]
+
+  unit_only =
+    check_forward(x => [x[0]], (_, v) => [if v[0] == 1.0 { 1.0 } else { F64.nan() }], [[1.0]])
+  expect unit_only.points[0].doubts == [:not_linear(0)]
+}
+
+test "neither a NaN entry nor an overflow is taken for a form that isn't linear" {
+  found = check_forward(x => [x[0]], (_, v) => [F64.nan() * v[0]], [[1.0]])
+  expect blamed(found) == [(:forward, 0, 0)] and found.points[0].doubts.is_empty()
+  expect check_gradient(x => x[0].exp(), x => [x[0].exp()], [[707.0]]).verdict() == :agrees
+}
+
+test "probing one by one finds a slight term that isn't linear" {
+  found = check_forward(
+    x => [1e7 * x[0] + x[1]],
+    (_, v) => [1e7 * v[0] + v[1] * v[1]],
+    [[1.0, 1.0]],
+    Options { one_by_one: true },
+  )
+
+  expect found.points[0].doubts == [:not_linear(0)]
+}
+
+test "a transposed form that ignores its vector isn't passed" {
+  found = check(x => [3.0 * x[0]], (_, v) => [3.0 * v[0]], (_, _) => [3.0], [[1.0]])
+  expect found.points[0].doubts == [:forms_disagree]
+}
+
+test "nor is it passed beside an entry that the forms round differently, or where it's tiny" {
+  beside = check(
+    x => [3.0 * x[0] + x[1].sin()],
+    (x, v) => [3.0 * v[0] + x[1].cos() * v[1]],
+    (x, _) => [3.0, (1.0 - x[1].sin().powi(2)).sqrt()],
+    [[1.0, 1.5707963267948966]],
+  )
+  expect beside.points[0].doubts == [:forms_disagree]
+
+  tiny = check(squares, (x, v) => [2.0 * x[0] * v[0]], (x, _) => [2.0 * x[0]], [[1e-13]])
+  expect tiny.points[0].doubts == [:forms_disagree]
+}
+
+// Adds up two terms as sparse code does, but with `=` in place of `+=`.
+fn last_term(weights: [F64]) -> F64 {
+  if weights[1] != 0.0 { 2.0 * weights[1] } else { weights[0] }
+}
+
+test "a forward form that overwrites its sum isn't passed, even across two groups" {
+  found = check_forward(x => [x[0] + 2.0 * x[1]], (_, v) => [last_term(v)], [[0.0, 1.0]], Options {
+    bounds: quadrant,
+    one_by_one: each(false, true),
+  })
+
+  expect found.points[0].doubts == [:not_linear(0)]
+}
+
+test "a transposed form that overwrites its sum isn't passed among many outputs" {
+  found = check(
+    x => [x[0], 2.0 * x[0]][..] + x[1..],
+    (_, v) => [v[0], 2.0 * v[0]][..] + v[1..],
+    (_, w) => [last_term(w)][..] + w[2..],
+    [ramp(300)],
+    Options { tolerance: 1e-2, one_by_one: each(false, true) },
+  )
+
+  expect found.points[0].doubts == [:forms_disagree]
+}
+
+test "nor beside an entry that the forms round differently" {
+  found = check(
+    x => [x[0], 2.0 * x[0], x[1].sin()],
+    (x, v) => [v[0], 2.0 * v[0], x[1].cos() * v[1]],
+    (x, w) => [last_term(w), (1.0 - x[1].sin().powi(2)).sqrt() * w[2]],
+    [[1.0, 1.5707963267948966]],
+  )
+
+  expect found.points[0].doubts == [:forms_disagree]
+}
 
 type Fault = overwrites | keeps_largest | squares_weight | drops_sign
 

@@ -1,6 +1,7 @@
 // Checks derivatives that omit a term which has a slope at the point, and dies out close by.
 import derivcheck { Bounds, Form, Options, check, check_gradient }
 import random
+import ./models { blamed }
 import ./shapes { single, size_between }
 
 fn bump(t: F64, width: F64) -> F64 { (-(t / width).powi(2)).exp() }
@@ -22,6 +23,28 @@ test "a narrow pulse has a slope, though it's flat to the long steps" {
   })
 
   expect verdicts == [:wrong, :agrees]
+}
+
+const nanometer = 1e-9
+
+test "a term that only acts over nanometers isn't stepped over" {
+  found =
+    check_gradient(x => x[0] + nanometer * (x[0] / nanometer).tanh(), _ => [1.0], [[nanometer]])
+  expect blamed(found) == [(:forward, 0, 0)]
+}
+
+test "nor is a kink where a gap of two nanometers begins" {
+  found =
+    check_gradient(x => x[0] - x[0].clamp(nanometer, 3.0 * nanometer), _ => [1.0], [[nanometer]])
+  expect found.verdict() == :nonsmooth
+}
+
+test "a narrow bump isn't taken for rounding where its curvature changes sign" {
+  bump = 1.6317113445319134 * nanometer
+  found = check_gradient(x => x[0] + nanometer * (-(x[0] / nanometer).powi(2)).exp(), _ => [1.0], [
+    [bump],
+  ])
+  expect blamed(found) == [(:forward, 0, 0)]
 }
 
 // Each has slope 1 at 0, and next to no value beyond a few times 1.

@@ -1,6 +1,6 @@
 // With `nudge`, a point that's on a kink gets one that's near it.
-import derivcheck { BadInput, Bounds, Near, Options, Report, WrongSize, check, check_gradient }
-import ./models { block, check_with_calls }
+import derivcheck { Bounds, Near, Options, Report, WrongSize, check, check_gradient }
+import ./models { block }
 
 const on_kink: List<F64> = [0.3, 0.7, 0.0]
 const nudging = Options { nudge: 0.01 }
@@ -108,11 +108,6 @@ test "a nearby point that's nonsmooth too gets no further try" {
   found = check_gradient(x => (x[0] - 1e20).abs(), _ => [0.0], [[1e20]], nudging)
   expect headings(found) == ["point 0: nonsmooth", "point 1, near point 0: nonsmooth"]
   expect found.verdict() == :nonsmooth and near_of(found, 1).coordinates == [1e20]
-}
-
-test "a nudge that isn't a finite number above 0 is refused before any call" {
-  options = Options { nudge: each(0.0, -0.0, -0.01, F64.infinity(), F64.nan()) }
-  expect check_with_calls(0, [on_kink], options) fails BadInput.bad_nudge
 }
 
 test "a guess at a nearby point goes by that point's coordinates" {

@@ -1,5 +1,5 @@
-// Watches every call that the checker makes, as the user's code would see it.
-import derivcheck { Bounds, Margin, Options, Report, check, check_forward, check_gradient }
+// Tests the promises that hold whatever is being checked, mostly by watching every call.
+import derivcheck { Bounds, Margin, Options, check, check_forward, check_gradient }
 import random { Rng }
 import ./formulas { Formula, Operation, Step, random_bounds, random_formula, random_point, smooth }
 import ./shapes { extremes }
@@ -65,52 +65,6 @@ test "each entry's or suspect's coordinate was moved alone, by the step that's r
   }
 }
 
-fn bent(x: [F64]) -> List<F64> { [x[0] * x[1] + x[2], (x[3] - 1e-9).abs()] }
-
-test "wherever the budget runs out, a point with a kink isn't blamed or passed" {
-  // The kink is in a tiny coordinate, which is probed after the others.
-  found = check(
-    bent,
-    (_, _) => [7.0, 7.0],
-    (_, _) => [7.0, 7.0, 7.0, 7.0],
-    [[1.0, 2.0, 3.0, 1e-9]],
-    Options { budget: each(0..200), one_by_one: each(false, true) },
-  )
-  expect found.verdict() is :nonsmooth | :inconclusive
-}
-
-test "wherever the budget runs out, a slip isn't passed" {
-  formula = Formula { inputs: 3, steps: [], outputs: [0, 2] }
-  found = watched_check(formula, [[1.0, 2.0, 3.0]], Options { budget: each(0..200) })
-  expect found.verdict() is :wrong | :inconclusive
-  expect (found.points[0].entries + found.points[0].suspects()).all(
-    entry => (entry.output, entry.input) == (0, 0)
-  )
-}
-
-test "a budget that's one call short is never taken for a pass, and one that's enough changes nothing" {
-  var rng = random.new(each(0..40))
-  formula = random_formula(Operation.all, edit rng)
-  points = [random_point(formula.inputs, edit rng), random_point(formula.inputs, edit rng)]
-  one_by_one = each(false, true)
-  full = exact_check(formula, points, Options { one_by_one })
-  enough = exact_check(formula, points, Options { one_by_one, budget: full.evaluations })
-  expect "{enough}" == "{full}"
-
-  short = exact_check(formula, points, Options { one_by_one, budget: full.evaluations - 1 })
-  expect short.points[1].doubts.has(:out_of_budget) and short.points[1].verdict() != :agrees
-}
-
-fn exact_check(formula: Formula, points: [List<F64>], options: Options) -> Report {
-  check(
-    x => formula.values(x),
-    (x, v) => formula.forward(x, v),
-    (x, w) => formula.transposed(x, w),
-    points,
-    options,
-  )
-}
-
 // Picks one of the numbers by the bits of its arguments, so the same call gives the same answer.
 fn scrambled(numbers: [F64], x: [F64], salt: u64) -> F64 {
   var bits = salt
@@ -144,28 +98,6 @@ test "whatever numbers come back, there's a report, and no entry in it is within
     entry.measured.value.is_finite()
       and not entry.claimed.is_near(entry.measured.value, entry.measured.error)
   })
-}
-
-test "no way of breaking a tie on the bounds is blamed, in either form" {
-  (is_least, one_by_one) = (each(false, true), each(false, true))
-  var rng = random.new(each(0..100))
-  size = rng.between(2, 9)
-  var tied = List.filled_by(size, i => i)
-  rng.shuffle(edit tied)
-  tied.truncate(rng.between(2, size))
-  (forward_pick, transposed_pick) = (tied[rng.below(tied.size)], tied[rng.below(tied.size)])
-  found = check(
-    x => {
-      values = tied.map(i => x[i]).sorted_by(value => value)
-      [x.sum(t => t.sin()) + values[if is_least { 0 } else { values.size - 1 }]]
-    },
-    (_, v) => [v.sum() + v[forward_pick]],
-    (_, w) => List.filled_by(size, i => if i == transposed_pick { 2.0 * w[0] } else { w[0] }),
-    [List.filled(size, 0.0)],
-    Options { bounds: List.filled(size, Bounds { low: 0.0 }), one_by_one, seed: rng.below(1000) },
-  )
-
-  expect found.verdict() is :nonsmooth | :agrees
 }
 
 // A formula whose first output has a kink where one of its coordinates is 0, and three points. The

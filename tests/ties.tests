@@ -2,6 +2,7 @@
 import derivcheck { Bounds, Options, Report, check, check_forward, check_gradient }
 import random
 import ./formulas { Operation, random_formula, random_point, smooth }
+import ./models { quadrant }
 import ./shapes { single }
 
 fn median(x: [F64]) -> F64 { x.sorted_by(value => value)[x.size / 2] }
@@ -32,6 +33,41 @@ test "away from a tie, a median's slip is blamed" {
       forward df[0]/dx[1] is -1, but measures 1: wrong sign?
     verdict: wrong, after {found.evaluations} evaluations
     """
+}
+
+test "a tie at the corner of the bounds isn't blamed when probing one by one" {
+  options = Options { bounds: quadrant, one_by_one: true, seed: each(0..10) }
+  found = check_gradient(x => max(x[0], x[1]), _ => [1.0, 0.0], [[0.0, 0.0]], options)
+  expect found.verdict() == :nonsmooth
+}
+
+test "nor is it blamed when the two forms break the tie differently" {
+  options = Options { bounds: quadrant, seed: each(0..10) }
+  found =
+    check(x => [max(x[0], x[1])], (_, v) => [v[0]], (_, w) => [0.0, w[0]], [[0.0, 0.0]], options)
+  expect found.verdict() == :nonsmooth
+}
+
+test "no way of breaking a tie on the bounds is blamed, in either form" {
+  (is_least, one_by_one) = (each(false, true), each(false, true))
+  var rng = random.new(each(0..100))
+  size = rng.between(2, 9)
+  var tied = List.filled_by(size, i => i)
+  rng.shuffle(edit tied)
+  tied.truncate(rng.between(2, size))
+  (forward_pick, transposed_pick) = (tied[rng.below(tied.size)], tied[rng.below(tied.size)])
+  found = check(
+    x => {
+      values = tied.map(i => x[i]).sorted_by(value => value)
+      [x.sum(t => t.sin()) + values[if is_least { 0 } else { values.size - 1 }]]
+    },
+    (_, v) => [v.sum() + v[forward_pick]],
+    (_, w) => List.filled_by(size, i => if i == transposed_pick { 2.0 * w[0] } else { w[0] }),
+    [List.filled(size, 0.0)],
+    Options { bounds: List.filled(size, Bounds { low: 0.0 }), one_by_one, seed: rng.below(1000) },
+  )
+
+  expect found.verdict() is :nonsmooth | :agrees
 }
 
 // What else the function does, or where the point is.
