@@ -6,6 +6,7 @@ import ./direction { Axis, could_overflow }
 import ./halving { Outcome, failing_alone }
 import ./judge { Tolerance, claim_rounding }
 import ./linearity { negates_with }
+import ./report { Verdict }
 import ./site { Ask, Site }
 import ./vectors { dot, keep_only, random_weight }
 
@@ -37,6 +38,13 @@ pub fn Mismatch.leftover(self, does_entry_differ: Bool) -> Leftover {
   if is_exact { :nothing } else { :difference }
 }
 
+// Whether the transposed form has to be tested for linearity. If every entry passed, the forms
+// should only have differed by rounding or within the tolerance. And a product that wasn't finite
+// only overflowed if the form is linear.
+pub fn Leftover.needs_test(self, verdict: Verdict) -> Bool {
+  self == :overflow or (self == :difference and verdict == :agrees)
+}
+
 // Halves w to find the rows, and v to find the columns. If the forms agree, it takes three calls.
 // It returns none once more than `limit` rows or columns are plainly off.
 pub fn find_mismatch<E>(
@@ -65,7 +73,8 @@ pub fn find_mismatch<E>(
   // The products only try one sign of each weight, and a form may be right for just that one.
   minds_signs = not negates_with(site, axes, w, pulled, ask)
 
-  if imbalance(w, pushed, v, pulled) <= claim_rounding {
+  whole = Products(w, pushed, v, pulled)
+  if whole.imbalance() <= claim_rounding {
     return Mismatch { outputs: [], inputs: [], is_gross: false, minds_signs }
   }
 
@@ -78,7 +87,7 @@ pub fn find_mismatch<E>(
   rows = failing_alone(tested, too_many, group => {
     part = keep_only(w, group)
     slack = absolute * w[group[0]].abs() * longest + rounding
-    difference(part, pushed, v, site.transposed(part, ask), relative, slack)
+    Products(part, pushed, v, site.transposed(part, ask)).outcome(relative, slack)
   })
 
   if rows.has_enough { return none }
@@ -86,16 +95,15 @@ pub fn find_mismatch<E>(
   columns = failing_alone(axes.map(axis => axis.input), too_many, group => {
     part = keep_only(v, group)
     slack = absolute * weight * v[group[0]].abs() + rounding
-    difference(w, site.forward(part, ask), part, pulled, relative, slack)
+    Products(w, site.forward(part, ask), part, pulled).outcome(relative, slack)
   })
 
   if columns.has_enough { return none }
 
   // The weights bring each output's term to about 1, unless its slope is negligible. Then it may be
   // all rounding, which the two forms needn't share.
-  is_gross =
-    imbalance(w, pushed, v, pulled, least_size: 1.0) > max(site.tolerance.relative, claim_rounding)
-  may_overflow = dot(w, pushed).1.is_finite() and not dot(v, pulled).1.is_finite()
+  is_gross = whole.imbalance(least_size: 1.0) > max(site.tolerance.relative, claim_rounding)
+  may_overflow = whole.forward_size.is_finite() and not whole.transposed_size.is_finite()
   Mismatch { outputs: rows.items, inputs: columns.items, is_gross, may_overflow, minds_signs }
 }
 
@@ -106,30 +114,28 @@ fn output_weight(slope: F64, least_slope: F64, edit rng: Rng) -> F64 {
   if 1e-100 < size < F64.infinity() { weight / size } else { weight }
 }
 
-// How far w · pushed is from v · pulled, as a part of the size of their terms.
-fn imbalance(w: [F64], pushed: [F64], v: [F64], pulled: [F64], least_size: F64 = 0.0) -> F64 {
-  ((forward, forward_size), (backward, backward_size)) = (dot(w, pushed), dot(v, pulled))
-  size = max(forward_size + backward_size, least_size)
+// How far w · J v is from Jᵀ w · v, and the size of each one's terms.
+data Products { gap: F64, forward_size: F64, transposed_size: F64 }
+
+fn Products.new(w: [F64], pushed: [F64], v: [F64], pulled: [F64]) -> Products {
+  ((forward, forward_size), (transposed, transposed_size)) = (dot(w, pushed), dot(v, pulled))
+  Products { gap: (forward - transposed).abs(), forward_size, transposed_size }
+}
+
+fn Products.size(self) -> F64 { @forward_size + @transposed_size }
+
+// The gap, as a part of the size of the terms.
+fn Products.imbalance(self, least_size: F64 = 0.0) -> F64 {
+  size = max(@size(), least_size)
   if not size.is_finite() { return F64.infinity() }
-  if size == 0.0 { 0.0 } else { (forward - backward).abs() / size }
+  if size == 0.0 { 0.0 } else { @gap / size }
 }
 
 // A plain difference in one row or column is more than two correct forms can have. So a correct
 // derivative is never given up on, and takes the same calls with a limit as without.
-fn difference(
-  w: [F64],
-  pushed: [F64],
-  v: [F64],
-  pulled: [F64],
-  relative: F64,
-  slack: F64,
-) -> Outcome {
-  share = imbalance(w, pushed, v, pulled)
+fn Products.outcome(self, relative: F64, slack: F64) -> Outcome {
+  share = @imbalance()
   if not (share > claim_rounding) { return :passes }
-  size = dot(w, pushed).1 + dot(v, pulled).1
-  if size.is_finite() and share <= 2.0 * (relative + slack / size) {
-    :fails_slightly
-  } else {
-    :fails_plainly
-  }
+  is_slight = @size().is_finite() and share <= 2.0 * (relative + slack / @size())
+  if is_slight { :fails_slightly } else { :fails_plainly }
 }

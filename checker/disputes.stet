@@ -43,37 +43,45 @@ pub data Column { trials: List<Trial> = [], seeks_detail: Bool = false }
 // `columns` is by input. `has_difference` says that the forms differ in at least one entry.
 pub data Disputes { columns: Map<Size, Column> = Map(), has_difference: Bool = false }
 
-// An entry is in dispute if the forms differ in it, or if it's blamed. It gets a trial in each form
-// that the report doesn't speak of yet.
 pub fn find_disputes<E>(site: Site, scope: Scope, report: PointReport, ask: Ask<E>) -> Disputes {
-  forward_claims = forward_entries(site, scope.outputs, scope.inputs, ask)
-  judged = judged_places(report)
+  forward = forward_entries(site, scope.outputs, scope.inputs, ask)
+  known = Known { forward, judged: judged_places(report), tolerance: site.tolerance }
   var disputes = Disputes {}
   for output in scope.outputs {
-    row = site.row(output, ask)
-    for input in scope.inputs {
-      (transposed, forward) = (row[input], forward_claims.get((output, input)) else 0.0)
-      is_blamed = scope.blamed.has((output, input))
-      if not shares_verdict(transposed, forward, site.tolerance) {
-        disputes.has_difference = true
-      } else if not is_blamed {
-        continue
-      }
-
-      edit column = disputes.columns.get_or_insert(input, Column {})
-      if entry_needs_detail(transposed, forward, is_blamed, site.tolerance) {
-        column.seeks_detail = true
-      }
-
-      for (form, claimed) in [(Form.transposed, transposed), (Form.forward, forward)] {
-        if not judged.has((form, output, input)) {
-          column.trials.push(Trial { form, output, claimed })
-        }
-      }
-    }
+    disputes.add_row(output, site.row(output, ask), scope, known)
   }
 
   disputes
+}
+
+// What each row of the transposed form is read against.
+data Known { forward: Map<Place, F64>, judged: Set<(Form, Size, Size)>, tolerance: Tolerance }
+
+// An entry is in dispute if the forms differ in it, or if it's blamed. It gets a trial in each form
+// that the report doesn't speak of yet.
+fn Disputes.add_row(edit self, output: Size, row: [F64], scope: Scope, known: Known) {
+  claim if old @has_difference { @has_difference }
+
+  for input in scope.inputs {
+    (transposed, forward) = (row[input], known.forward.get((output, input)) else 0.0)
+    is_blamed = scope.blamed.has((output, input))
+    if not shares_verdict(transposed, forward, known.tolerance) {
+      @has_difference = true
+    } else if not is_blamed {
+      continue
+    }
+
+    edit column = @columns.get_or_insert(input, Column {})
+    if entry_needs_detail(transposed, forward, is_blamed, known.tolerance) {
+      column.seeks_detail = true
+    }
+
+    for (form, claimed) in [(Form.transposed, transposed), (Form.forward, forward)] {
+      if not known.judged.has((form, output, input)) {
+        column.trials.push(Trial { form, output, claimed })
+      }
+    }
+  }
 }
 
 // The forward entry may have used up the tolerance, so one that shares its verdict gets little

@@ -2,7 +2,7 @@
 // shares the forward form's verdict, and where they don't, a probe of that coordinate decides
 // between them.
 import random { Rng }
-import ./agreement { Leftover, find_mismatch }
+import ./agreement { find_mismatch }
 import ./blocks { Limit }
 import ./direction { Axis, Direction }
 import ./disputes { Disputes, Scope, find_disputes }
@@ -49,8 +49,11 @@ pub fn search_transposed<E>(
   leftover = mismatch.leftover(disputes.has_difference)
   if leftover == :disagreement { report.doubt(:forms_disagree) }
   probe_disputes(edit report, site, axes, disputes, ask)
-  if report.kink is none {
-    test_leftover(edit report, site, leftover, outputs, axes, edit rng, ask)
+  if report.kink is not none or not leftover.needs_test(report.verdict()) { return true }
+  if doubt_transposed(site, outputs, axes, edit rng, ask) is some(doubt) {
+    report.doubt(doubt)
+  } else if leftover == :overflow {
+    report.doubt(:overflow)
   }
 
   true
@@ -71,10 +74,6 @@ fn probe_disputes<E>(
   claim if report.is_clear() { has_every_probe_passed() }
 
   for axis in axes {
-    invariant not is_kink_seen() and report.kink is none
-    invariant adds_only_confirmed(report, old report)
-    invariant if report.is_clear() { has_every_probe_passed() }
-
     column = disputes.columns.get(axis.input) else continue
     if column.trials.all(
       trial => report.is_full(pair_of(report.layout, :transposed, trial.output, axis.input))
@@ -86,29 +85,6 @@ fn probe_disputes<E>(
     if kink_in(found) is some(kink) { return report.mark_nonsmooth(kink) }
     report.record(found)
     if report.kink is not none { return }
-  }
-}
-
-// Tests the transposed form for linearity, if that's all that could account for the products.
-fn test_leftover<E>(
-  edit report: PointReport,
-  site: Site,
-  leftover: Leftover,
-  outputs: [Size],
-  axes: [Axis],
-  edit rng: Rng,
-  ask: Ask<E>,
-) {
-  claim adds_only_confirmed(report, old report)
-
-  // If every entry passed, the forms should only have differed by rounding or within the tolerance.
-  // And a product that wasn't finite only overflowed if the form is linear.
-  is_due = leftover == :overflow or (leftover == :difference and report.verdict() == :agrees)
-  if not is_due { return }
-  if doubt_transposed(site, outputs, axes, edit rng, ask) is some(doubt) {
-    report.doubt(doubt)
-  } else if leftover == :overflow {
-    report.doubt(:overflow)
   }
 }
 
