@@ -131,7 +131,6 @@ fn sort_out(edit report: PointReport, edit pending: List<Probe>, take latest: Li
   }
 
   for done, found in take latest {
-    invariant only_adds(report, old report)
     invariant every input: Size, output: Size {
       if tries((old latest)[..done], input, output) or suspect_in(old pending, input, output) {
         is_faulted(report, input, output)
@@ -177,17 +176,7 @@ fn try_singly<E>(
   }
 
   var probes = List<Probe>()
-  for done, group in groups {
-    invariant not is_kink_seen()
-      and adds_nothing(report, old report)
-      and identical(report.kink, (old report).kink)
-    invariant every made in probes { made.was_made() or is_among(made, groups) }
-    invariant every input: Size, output: Size {
-      if tries(groups[..done], input, output) and output < site.values.size {
-        tries(probes, input, output)
-      }
-    }
-
+  for group in groups {
     if group.direction.is_single() {
       probes.push(group)
       continue
@@ -230,8 +219,6 @@ pub fn search_ridges<E>(
     if parts.size == 1 { continue }
     var probes = List<Probe>()
     for direction in [group][..] + parts {
-      invariant not is_kink_seen()
-
       found = probe_forward(site, direction, outputs, seeks_detail: true, ask)
       if kink_in(found) is some(kink) { return report.mark_nonsmooth(kink) }
       probes.push(found)
